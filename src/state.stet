@@ -1,0 +1,29 @@
+// The saved data, which is every edition of the style sheet.
+import server/saved_state
+import server/store
+
+// Edition 0, which is in force until an editor revises it.
+const starter_sheet: Str = embed "starter.sheet"
+
+pub data Edition { editor: Text, saved_at: Moment, text: Text }
+
+// The editions are numbered from 1, with no gaps.
+pub type State { editions: store.Table<Int, Edition> = store.Table() }
+
+pub State is store.Tables
+
+pub const database = saved_state.Database<State>.new()
+
+pub State is saved_state.Stored {
+  fn rules(before: State, after: State, edit tx: saved_state.Tx) {
+    editions_are_fixed = after.editions.all_old_rows(before.editions, _ => false)
+    tx.guard_rule("an edition is never changed or removed", editions_are_fixed)
+  }
+}
+
+// The number of the edition that's in force.
+pub fn State.latest(self) -> Size { @editions.size() }
+
+pub fn State.text_of(self, number: Int) -> Text? {
+  if number == 0 { starter_sheet } else { @editions.get(number)?.text }
+}
