@@ -11,3 +11,9 @@ pub const leading_abbreviations = word_set("""
 
 // The period of one of these may also end a sentence.
 pub const trailing_abbreviations = word_set("Jr. Sr. Inc. Corp. Co. Ltd. Ave. Blvd. Rd. Dept. etc.")
+
+// Words that start with an apostrophe, as 'em does.
+pub const elided_starts = word_set("em til till tis twas Tis Twas cause bout n")
+
+// Words that may end with an apostrophe, apart from plurals and those like runnin'.
+pub const elided_ends = word_set("ol o an th n")

@@ -1,0 +1,307 @@
+// Finds the quotations in a paragraph, and curls its quotation marks and apostrophes.
+//
+// Marks are often ambiguous or missing. Wherever they are, this *holds* the text that might be
+// speech, which protects it as if it were, and raises a query.
+import ./english
+import ./suggestions { Suggestions }
+import ./tokens { Paragraph, Token }
+
+// The quotations that are still open at the end of a paragraph.
+pub data Open { double: Bool = false, single: Bool = false }
+
+pub fn Open.is_any(self) -> Bool { @double or @single }
+
+// What's on either side of a mark. An opening bracket counts as a gap on the left, and a comma or
+// the like as one on the right.
+type Left = gap | dash | text
+type Right = gap | word | symbol
+
+type Facing = opens | closes | unclear
+
+table facing_between(left: Left, right: Right) -> Facing {
+  :gap  | :gap    => :unclear
+  :gap  | _       => :opens
+  :dash | :word   => :opens
+  :dash | :symbol => :unclear
+  :text | :word   => :unclear
+  _     | _       => :closes
+}
+
+table double_shape(mark: Str) -> Facing? {
+  "\""                      => :unclear
+  "“" or "„" or "«" or "「" => :opens
+  "”" or "»" or "」"        => :closes
+  else                      => none
+}
+
+type Scanner {
+  doubles: Int,             // How many double quotations are open.
+  is_single_open: Bool,     // Single marks inside double ones aren't counted.
+  may_have_opened: Bool,    // An earlier single mark might be the start of a quotation.
+  is_unmarked: Bool,        // A quotation was carried in, and no mark has confirmed it.
+  held_from: Size? = none,  // The paragraph is held from this offset to its end.
+}
+
+fn Scanner.is_open(self) -> Bool { @doubles > 0 or @is_single_open }
+
+fn Scanner.hold(edit self, from: Size) { @held_from = min(from, @held_from else from) }
+
+// Returns, for each byte, whether it's speech or is held. `open` is carried between paragraphs.
+pub fn scan(paragraph: Paragraph, edit open: Open, edit suggestions: Suggestions) -> List<Bool> {
+  var is_spoken = List.filled(paragraph.text.size, false)
+  if paragraph.tokens.is_empty() { return is_spoken }
+
+  var scanner = resume(paragraph, open, edit suggestions), left = Left.gap
+  for index, token in paragraph.tokens {
+    if token.gap is not :nothing { left = :gap }
+    was_open = scanner.is_open()
+    facing = facing_between(left, right_of(paragraph, index))
+    var has_opened = false
+    if double_shape(token.text) is some(shape) {
+      has_opened = scanner.read_double(paragraph, index, facing, shape, edit suggestions)
+    } else if token.text is "'" | "‘" | "’" {
+      has_opened = scanner.read_single(paragraph, index, facing, edit suggestions)
+    } else if token.text == ">" and token.gap is :line_break {
+      scanner.hold(token.start)  // This is a block quotation.
+    } else if token.kind is not :address {
+      curl_apostrophes(token, edit suggestions)
+    }
+
+    if was_open or scanner.is_open() {
+      start = if was_open { paragraph.at(index - 1).end() } else { token.start }
+      for at in start..token.end() { is_spoken[at] = true }
+    }
+
+    left = match token.text {
+      "(" | "[" | "\{" => :gap
+      "-" | "–" | "—" | ":" | "/" | "=" => :dash
+      "*" | "_" => left
+      else => if has_opened { :gap } else { :text }
+    }
+  }
+
+  for at in (scanner.held_from else is_spoken.size)..is_spoken.size { is_spoken[at] = true }
+
+  open = Open { double: scanner.doubles > 0, single: scanner.is_single_open }
+  is_spoken
+}
+
+// A quotation that runs on should have an opening mark at the start of each paragraph.
+fn resume(paragraph: Paragraph, open: Open, edit suggestions: Suggestions) -> Scanner {
+  first = paragraph.at(0)
+  has_mark = if open.single {
+    first.text is "'" | "‘"
+  } else {
+    double_shape(first.text) is not none
+  }
+
+  is_unmarked = open.is_any() and not has_mark
+  if is_unmarked {
+    suggestions.ask(first, :quotes, "An earlier quotation is still open. Is a mark missing?")
+  }
+
+  Scanner {
+    doubles: if open.double and is_unmarked { 1 } else { 0 },
+    is_single_open: open.single,
+    may_have_opened: open.single,
+    is_unmarked,
+  }
+}
+
+fn right_of(paragraph: Paragraph, index: Int) -> Right {
+  next = paragraph.at(index + 1)
+  if next.gap is not :nothing or next.text is "," | ";" | ":" | "!" | "?" | ")" | "]" | "}" {
+    :gap
+  } else if next.text == "." and paragraph.at(index + 2).text != "." {
+    :gap
+  } else if next.is_wordlike() {
+    :word
+  } else {
+    :symbol
+  }
+}
+
+fn curl_apostrophes(token: Token, edit suggestions: Suggestions) {
+  for at, byte in token.text.bytes {
+    if byte == '\'' {
+      suggestions.replace(token.start + at, token.start + at + 1, "’", :quotes)
+    }
+  }
+}
+
+fn curl(mark: Token, curly: Str, edit suggestions: Suggestions) {
+  if mark.text is "\"" | "'" { suggestions.replace(mark.start, mark.end(), curly, :quotes) }
+}
+
+fn follows_figure(paragraph: Paragraph, index: Int) -> Bool {
+  before = paragraph.at(index - 1)
+  paragraph.at(index).gap is :nothing
+    and (before.kind is :number and before.text.bytes[before.text.size - 1].is_digit()
+      or before.text is "½" | "¼" | "¾")
+}
+
+fn has_words_after(paragraph: Paragraph, index: Int) -> Bool {
+  paragraph.tokens[index + 1..].any(token => token.is_wordlike())
+}
+
+// Holds the whole paragraph, because this mark leaves it unclear where the speech is.
+fn Scanner.doubt(edit self, mark: Token, question: Str, edit suggestions: Suggestions) {
+  @hold(0)
+  suggestions.ask(mark, :quotes, "{question} The paragraph's words were left alone.")
+}
+
+// Holds the rest of the paragraph, because the quotation might go on after this mark.
+fn Scanner.doubt_end(edit self, mark: Token, question: Str, edit suggestions: Suggestions) {
+  @hold(mark.start)
+  suggestions.ask(mark, :quotes, "{question} The rest of the paragraph was left alone.")
+}
+
+// Returns whether the mark opens a quotation.
+fn Scanner.read_double(
+  edit self,
+  paragraph: Paragraph,
+  index: Int,
+  context: Facing,
+  shape: Facing,
+  edit suggestions: Suggestions,
+) -> Bool {
+  mark = paragraph.at(index)
+  facing = if context is :unclear { shape } else { context }
+  if shape is not :unclear and shape != facing {
+    @doubt(mark, "Does this mark face the wrong way?", edit suggestions)
+  }
+
+  match facing {
+    :unclear => {
+      @doubt(mark, "Does this mark open a quotation or close one?", edit suggestions)
+      @doubles = if @doubles > 0 { @doubles - 1 } else { 1 }
+    }
+    :opens => {
+      // Without blank lines between paragraphs, the mark that continues a quotation starts a line.
+      before = paragraph.at(index - 1).text
+      continues = mark.gap is :line_break and (before.ends_with(".") or before is "?" | "!")
+      if @doubles == 0 {
+        @doubles = 1
+      } else if @is_unmarked {
+        @hold(0)  // The earlier quotation has probably lost its closing mark.
+      } else if not continues {
+        suggestions.ask(mark, :quotes, "This opens a quotation inside another. Is a mark missing?")
+        @doubles += 1
+      }
+
+      curl(mark, "“", edit suggestions)
+    }
+    :closes => {
+      may_be_inches = follows_figure(paragraph, index)
+      if @doubles == 0 and may_be_inches {
+        suggestions.ask(mark, :quotes, "Does this mark mean inches?")
+      } else if @doubles == 0 {
+        @doubt(mark, "Where does the quotation that ends here start?", edit suggestions)
+        curl(mark, "”", edit suggestions)
+      } else if may_be_inches and has_words_after(paragraph, index) {
+        @doubt_end(mark, "Does this mark end the quotation, or mean inches?", edit suggestions)
+      } else {
+        curl(mark, "”", edit suggestions)
+      }
+
+      @doubles = max(@doubles - 1, 0)
+    }
+  }
+
+  @is_unmarked = false
+  facing is :opens
+}
+
+// Returns whether the mark opens a quotation.
+fn Scanner.read_single(
+  edit self,
+  paragraph: Paragraph,
+  index: Int,
+  facing: Facing,
+  edit suggestions: Suggestions,
+) -> Bool {
+  mark = paragraph.at(index)
+  if is_sure_apostrophe(paragraph, index) {
+    curl(mark, "’", edit suggestions)
+    return false
+  }
+
+  match facing {
+    :opens => {
+      opens = mark.text != "’" and not starts_elision(paragraph, index)
+      curl(mark, if opens { "‘" } else { "’" }, edit suggestions)
+      if @doubles == 0 {
+        @may_have_opened = true
+        @is_single_open = @is_single_open or opens
+      }
+
+      return opens
+    }
+    :closes => {
+      may_be_feet = follows_figure(paragraph, index) and not @may_have_opened and @doubles == 0
+      if not may_be_feet { curl(mark, "’", edit suggestions) }
+      if @doubles == 0 { @close_single(paragraph, index, edit suggestions) }
+    }
+    :unclear => {
+      is_height = follows_figure(paragraph, index) and paragraph.at(index + 1).kind is :number
+      if @doubles == 0 and not is_height {
+        @doubt(mark, "Does this mark open a quotation or close one?", edit suggestions)
+      }
+    }
+  }
+
+  false
+}
+
+fn Scanner.close_single(
+  edit self,
+  paragraph: Paragraph,
+  index: Int,
+  edit suggestions: Suggestions,
+) {
+  (before, mark) = (paragraph.at(index - 1), paragraph.at(index))
+  if @is_single_open {
+    @is_single_open = false
+    if may_take_apostrophe(before) and has_words_after(paragraph, index) {
+      @doubt_end(
+        mark,
+        "Does this mark end the quotation, or is it an apostrophe?",
+        edit suggestions,
+      )
+    }
+  } else if @may_have_opened or not before.is_wordlike() {
+    @doubt(mark, "Does a quotation end here, and where does it start?", edit suggestions)
+  }
+}
+
+// These are the marks in U.S.'s and in rock 'n' roll.
+fn is_sure_apostrophe(paragraph: Paragraph, index: Int) -> Bool {
+  is_joined = paragraph.at(index).gap is :nothing and paragraph.at(index + 1).gap is :nothing
+  (is_joined and paragraph.at(index + 1).text == "s")
+    or is_clipped_and(paragraph, index - 1)
+    or is_clipped_and(paragraph, index + 1)
+}
+
+fn is_clipped_and(paragraph: Paragraph, index: Int) -> Bool {
+  paragraph.at(index).text == "n"
+    and paragraph.at(index - 1).text is "'" | "‘" | "’"
+    and paragraph.at(index + 1).text is "'" | "’"
+}
+
+// Whether the mark starts a word such as 'em or '90s, or a year as in "the class of '27".
+fn starts_elision(paragraph: Paragraph, index: Int) -> Bool {
+  (before, word) = (paragraph.at(index - 1), paragraph.at(index + 1).text)
+  digits = word.trim_suffix("s")
+  is_year = digits.size == 2
+    and digits.bytes.all(byte => byte.is_digit())
+    and (word.ends_with("s") or before.is_capitalized() or before.text is "of" | "in" | "since")
+  is_year or english.elided_starts.has(word)
+}
+
+// Whether a mark after this token could belong to it, as in students', runnin' or 6'.
+fn may_take_apostrophe(token: Token) -> Bool {
+  word = token.text.lower_ascii()
+  token.kind is :number
+    or english.elided_ends.has(word)
+    or ["s", "x", "z", "in"].any(ending => word.ends_with(ending))
+}

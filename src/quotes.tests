@@ -1,0 +1,70 @@
+import ./changes
+
+// Shows the speech in the paragraphs, which | separates, as it is, and each other byte as _. A ? is
+// added for each query.
+fn speech(article: Str) -> Text {
+  var open = Open {}, shown = List<Text>()
+  for text in article.split('|') {
+    var suggestions = Suggestions {}
+    is_spoken = scan(tokens.read(text), edit open, edit suggestions)
+    bytes = List.filled_by(text.size, at => if is_spoken[at] { text.bytes[at] } else { '_' })
+    shown.push(bytes.utf8_lossy() + "?".repeat(suggestions.queries.size))
+  }
+
+  shown.join("|")
+}
+
+test "quotations are found, whatever their marks" {
+  expect speech(`A "b c," d "e." f`) == `__"b c,"___"e."__`
+  expect speech(`A “b” c «d» e`) == `__“b”___«d»__`
+  expect speech(`A 'b, I'm c,' d`) == `__'b, I'm c,'__`
+  expect speech(`"A 'b' c" d 'e "f" g' h`) == `"A 'b' c"___'e "f" g'__`
+  expect speech(`("A") b--"c--" d:"e"`) == `_"A"_____"c--"___"e"`
+  expect speech("A\n> b c") == "__> b c"
+}
+
+test "an apostrophe isn't a quotation" {
+  expect speech(`kids' Jo's`) == `__________`
+  expect speech(`the '90s, 'em`) == `_____________`
+  expect speech(`a 'n' b U.S.'s 6'2`) == `__________________`
+}
+
+test "a quotation runs across paragraphs" {
+  expect speech(`A "b.|"C.|"D." e|f`) == `__"b.|"C.|"D."__|_`
+  expect speech(`A 'b.|'C.' d|e`) == `__'b.|'C.'__|_`
+  expect speech("\"A.\n\"B.\" c|d") == "\"A.\n\"B.\"__|_"
+  expect speech(`'Go.|'Tis b.|'C.' d`) == `'Go.|'Tis b.|'C.'__`
+  expect speech(`"A.||"B." c`) == `"A.||"B."__`
+}
+
+test "a quotation that runs on without marks is still speech, until a mark settles it" {
+  expect speech(`"A.|B.|C." d|e`) == `"A.|B.?|C."__?|_`
+  expect speech(`"A.|B "c" d|e`) == `"A.|B "c" d?|_`
+}
+
+test "text that might be speech is held, with a query" {
+  expect speech(`A b," c|d`) == `A b," c?|_`
+  expect speech(`A b,' c|d`) == `A b,' c?|_`
+  expect speech(`A " b " c|d`) == `A " b " c??|_`
+  expect speech(`A ”b” c|d`) == `A ”b” c?|_`
+  expect speech(`"A "b" c" d`) == `"A "b" c"__?`
+  expect speech(`A "b 12" c.|"D" e`) == `__"b 12" c.?|"D"__`
+  expect speech(`A 'kids' b.|'C,' d`) == `__'kids' b.?|'C,'__`
+  expect speech(`'cause of it' b`) == `'cause of it' b?`
+  expect speech(`A 12" b`) == `_______?`
+}
+
+fn curled(text: Str) -> Text {
+  var open = Open {}, suggestions = Suggestions {}
+  is_spoken = scan(tokens.read(text), edit open, edit suggestions)
+  changes.apply(text, is_spoken, suggestions.proposals).text
+}
+
+test curled {
+  `"I don't," O'Neil's aide said.`            => `“I don’t,” O’Neil’s aide said.`
+  `"'Go,' he said, 'now.'"`                   => `“‘Go,’ he said, ‘now.’”`
+  `rock 'n' roll, the '90s, the class of '27` => `rock ’n’ roll, the ’90s, the class of ’27`
+  `'20 came,' the kids' aide said`            => `‘20 came,’ the kids’ aide said`
+  `He is 6'2" and saw "Apollo 13".`           => `He is 6'2" and saw “Apollo 13”.`
+  `*"Hi"* ("...and")`                         => `*“Hi”* (“...and”)`
+}
