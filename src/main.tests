@@ -48,3 +48,49 @@ test "a silent client is let go, and a shutdown doesn't wait for one" {
     expect checkpoint().at - since.at < 1000
   })
 }
+
+test "each paragraph comes back as soon as it ends, with its changes and queries" {
+  with_server(() => {
+    expect send("a", "COPY\n\"Go,\" I\n") == ""
+    expect send("a", "said 12\" away.\n\n") == """
+      TEXT "“Go,” I\\nsaid 12\\" away.\\n\\n"
+      CHANGE 0 quotes "\\"" "“"
+      CHANGE 6 quotes "\\"" "”"
+      QUERY 19 quotes "\\"" "Does this mark mean inches?"
+
+      """
+    expect send("a", "-30-\n") == "OK edition 0\n"
+  })
+}
+
+test "blank lines, line endings and lines like commands all come back as they were sent" {
+  with_server(() => {
+    expect send("a", "COPY end\r\n\nSHEET\r\n-30-\n \r\n\n\nend\r\n")
+      == "TEXT \"\\nSHEET\\r\\n-30-\\n \\r\\n\"\nTEXT \"\\n\\n\"\nOK edition 0\n"
+    expect send("a", "COPY\n-30-\n") == "OK edition 0\n"
+  })
+}
+
+test "a quotation that's never closed is queried, and doesn't reach the next article" {
+  with_server(() => {
+    reply = send("a", "COPY\n“Go\n\n-30-\n")
+    expect reply.contains("TEXT \"\"\nQUERY 0 quotes \"\" \"The article ends inside a quotation.")
+    expect send("a", "COPY\nHello\n-30-\n") == "TEXT \"Hello\\n\"\nOK edition 0\n"
+  })
+}
+
+test "copy that can't be read closes the connection" {
+  with_server(() => {
+    expect send_last("a", concat(["COPY\n", [0xff], "\nSHEET\n"])) == "BYE that line isn't UTF-8\n"
+    expect send_last("b", "COPY\n{"{"x".repeat(999)}\n".repeat(66)}")
+      == "BYE that paragraph is too long\n"
+  })
+}
+
+test "a shutdown between paragraphs says goodbye, and doesn't call the article finished" {
+  with_server(() => {
+    expect send("a", "COPY\nHello\n\n") == "TEXT \"Hello\\n\\n\"\n"
+    send_sigterm()
+    expect send_last("a", "") == "BYE the server is shutting down\n"
+  })
+}

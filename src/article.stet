@@ -1,0 +1,32 @@
+// Corrects an article a paragraph at a time, and remembers what later paragraphs depend on.
+import ./changes { Change }
+import ./quotes
+import ./suggestions { Query, Suggestions }
+import ./tokens
+
+// The offsets of its queries, like those of its changes, are in the corrected text.
+pub data Corrected { text: Text, changes: List<Change>, queries: List<Query> }
+
+pub type Article { open: quotes.Open = quotes.Open {} }
+
+pub fn Article.new() -> Article { Article {} }
+
+// The last paragraph may be empty.
+pub fn Article.correct(edit self, submitted: Str, is_last: Bool) -> Corrected {
+  paragraph = tokens.read(submitted)
+  var suggestions = Suggestions {}
+  is_spoken = quotes.scan(paragraph, edit @open, edit suggestions)
+  if is_last and @open.is_any() {
+    end = paragraph.at(paragraph.tokens.size)
+    suggestions.ask(end, :quotes, "The article ends inside a quotation. Is a mark missing?")
+  }
+
+  // Where proposals overlap, the one that starts first is made, and then the longest.
+  suggestions.proposals.sort_by(proposal => (proposal.start, -proposal.end))
+  revision = changes.apply(submitted, is_spoken, suggestions.proposals)
+
+  suggestions.queries.sort_by(query => query.at)
+  queries =
+    suggestions.queries.map(query => Query { ..query, at: revision.corrected_offset(query.at) })
+  Corrected { text: revision.text, changes: revision.changes, queries }
+}
