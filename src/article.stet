@@ -1,15 +1,17 @@
 // Corrects an article a paragraph at a time, and remembers what later paragraphs depend on.
 import ./changes { Change }
 import ./quotes
+import ./sheet { Sheet }
+import ./spellings
 import ./suggestions { Query, Suggestions }
 import ./tokens
 
 // The offsets of its queries, like those of its changes, are in the corrected text.
 pub data Corrected { text: Text, changes: List<Change>, queries: List<Query> }
 
-pub type Article { open: quotes.Open = quotes.Open {} }
+pub type Article { sheet: Sheet, open: quotes.Open = quotes.Open {} }
 
-pub fn Article.new() -> Article { Article {} }
+pub fn Article.new(take sheet: Sheet) -> Article { Article { sheet } }
 
 // The last paragraph may be empty.
 pub fn Article.correct(edit self, submitted: Str, is_last: Bool) -> Corrected {
@@ -21,10 +23,14 @@ pub fn Article.correct(edit self, submitted: Str, is_last: Bool) -> Corrected {
     suggestions.ask(end, :quotes, "The article ends inside a quotation. Is a mark missing?")
   }
 
+  spellings.check(paragraph, @sheet, edit suggestions)
+
   // Where proposals overlap, the one that starts first is made, and then the longest.
   suggestions.proposals.sort_by(proposal => (proposal.start, -proposal.end))
   revision = changes.apply(submitted, is_spoken, suggestions.proposals)
 
+  // The style doesn't apply to speech, so only its marks are worth asking about.
+  suggestions.queries.retain(query => query.rule is :quotes or not is_spoken[query.at])
   suggestions.queries.sort_by(query => query.at)
   queries =
     suggestions.queries.map(query => Query { ..query, at: revision.corrected_offset(query.at) })

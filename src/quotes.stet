@@ -34,6 +34,10 @@ table double_shape(mark: Str) -> Facing? {
   else                      => none
 }
 
+fn is_single_mark(text: Str) -> Bool { text is "'" | "‘" | "’" }
+
+pub fn is_mark(text: Str) -> Bool { double_shape(text) is not none or is_single_mark(text) }
+
 type Scanner {
   doubles: Int,             // How many double quotations are open.
   is_single_open: Bool,     // Single marks inside double ones aren't counted.
@@ -59,7 +63,7 @@ pub fn scan(paragraph: Paragraph, edit open: Open, edit suggestions: Suggestions
     var has_opened = false
     if double_shape(token.text) is some(shape) {
       has_opened = scanner.read_double(paragraph, index, facing, shape, edit suggestions)
-    } else if token.text is "'" | "‘" | "’" {
+    } else if is_single_mark(token.text) {
       has_opened = scanner.read_single(paragraph, index, facing, edit suggestions)
     } else if token.text == ">" and token.gap is :line_break {
       scanner.hold(token.start)  // This is a block quotation.
@@ -284,7 +288,7 @@ fn is_sure_apostrophe(paragraph: Paragraph, index: Int) -> Bool {
 
 fn is_clipped_and(paragraph: Paragraph, index: Int) -> Bool {
   paragraph.at(index).text == "n"
-    and paragraph.at(index - 1).text is "'" | "‘" | "’"
+    and is_single_mark(paragraph.at(index - 1).text)
     and paragraph.at(index + 1).text is "'" | "’"
 }
 

@@ -1,6 +1,7 @@
 // The saved data, which is every edition of the style sheet.
 import server/saved_state
 import server/store
+import ./sheet { Sheet }
 
 // Edition 0, which is in force until an editor revises it.
 const starter_sheet: Str = embed "starter.sheet"
@@ -26,4 +27,10 @@ pub fn State.latest(self) -> Size { @editions.size() }
 
 pub fn State.text_of(self, number: Int) -> Text? {
   if number == 0 { starter_sheet } else { @editions.get(number)?.text }
+}
+
+// Returns the latest edition's number and its rules.
+pub fn State.sheet_in_force(self) -> (Size, Sheet) {
+  text = @text_of(@latest()) else panic("the editions have no gaps")
+  (@latest(), sheet.parse(text) catch _ { panic("a sheet is checked before it's saved") })
 }

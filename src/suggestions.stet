@@ -1,6 +1,6 @@
 // What the style rules would like done to one paragraph.
 import ./changes { Proposal, Rule }
-import ./tokens { Token }
+import ./tokens { Paragraph, Token }
 
 // A question for the writer about the text at the offset `at`.
 pub data Query { at: Size, rule: Rule, about: Text, question: Text }
@@ -13,4 +13,31 @@ pub fn Suggestions.replace(edit self, start: Size, end: Size, now: Str, rule: Ru
 
 pub fn Suggestions.ask(edit self, token: Token, rule: Rule, question: Str) {
   @queries.push(Query { at: token.start, rule, about: token.text, question })
+}
+
+// Proposes new text for the tokens from `first` through `last`, unless that's what they say
+// already.
+pub fn Suggestions.rewrite(
+  edit self,
+  paragraph: Paragraph,
+  first: Int,
+  last: Int,
+  now: Str,
+  rule: Rule,
+) {
+  if paragraph.span(first, last) == now { return }
+  @replace(paragraph.at(first).start, paragraph.at(last).end(), now, rule)
+}
+
+// Asks about the tokens from `first` through `last`.
+pub fn Suggestions.ask_about(
+  edit self,
+  paragraph: Paragraph,
+  first: Int,
+  last: Int,
+  rule: Rule,
+  question: Str,
+) {
+  about = paragraph.span(first, last)
+  @queries.push(Query { at: paragraph.at(first).start, rule, about, question })
 }

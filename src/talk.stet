@@ -75,8 +75,8 @@ fn show_sheet(edition: Int?) -> Text {
 
 // Sends each paragraph back as soon as the blank line after it arrives.
 fn correct_article(edit connection: Connection, end_mark: Str) {
-  edition = database.state().latest()
-  var article = Article(), paragraph = "", has_words = false, article_size = 0
+  (edition, style) = database.state().sheet_in_force()
+  var article = Article(style), paragraph = "", has_words = false, article_size = 0
   while read_text_line(edit connection, end_mark) is some(line) {
     paragraph.add(line)
     article_size += line.size

@@ -31,6 +31,11 @@ pub fn Token.is_initial(self) -> Bool {
 
 pub fn starts_with_capital(text: Str) -> Bool { unicode.is_upper(char_at(text, 0)) }
 
+pub fn capitalized(text: Str) -> Text {
+  letter = text.first_chars(1)
+  unicode.upper(letter) + text[letter.size..]
+}
+
 pub data Paragraph { text: Str, tokens: List<Token> }
 
 // Returns the token at an index. Rules look at their neighbors, so beyond either end of the
@@ -43,6 +48,11 @@ pub fn Paragraph.at(self, index: Int) -> Token {
     gap: :line_break,
     position: :starts_sentence,
   }
+}
+
+// Returns the text from one token through another.
+pub fn Paragraph.span(self, first: Int, last: Int) -> Str {
+  @text[@at(first).start..@at(last).end()]
 }
 
 // `titles` has the style sheet's own titles, some of which are abbreviations.

@@ -1,0 +1,81 @@
+// Reads a style sheet, in which each line is a rule, a comment or blank. README.md lists the rules.
+import unicode
+import ./phrases { Phrases }
+import ./quotes
+import ./tokens
+
+const max_line_size = 500
+
+// What to do about a phrase. The preferred spellings are kept, so that no part of one is respelled.
+pub type Advice = keep | respell(Text) | query(Text)
+
+pub data Sheet { spellings: Phrases<Advice> = Phrases<Advice>.new() }
+
+pub data BadSheet { line_number: Int, problem: Text }
+
+data BadRule { problem: Text }
+
+pub fn parse(text: Str) -> Sheet {
+  var sheet = Sheet {}
+  for index, line in text.lines() {
+    sheet.add_line(line.trim()) catch e {
+      fail BadSheet { line_number: index + 1, problem: e.problem }
+    }
+  }
+
+  sheet
+}
+
+fn Sheet.add_line(edit self, line: Str) {
+  if line.is_empty() or line.starts_with("#") { return }
+  if line.size > max_line_size { fail BadRule { problem: "it's over {max_line_size} bytes" } }
+  if line.replace("\t", " ").has_controls() {
+    fail BadRule { problem: "it has a control character" }
+  }
+
+  (name, rest) = line.cut(':')
+  value = rest?.trim() else fail BadRule { problem: "expected a rule's name and a colon" }
+  match name.trim() {
+    "spell" => {
+      (preferred, variants) = parse_pair(value)
+      advise(edit @spellings, preferred, :keep)
+      for variant in parse_list(variants) {
+        advise(edit @spellings, variant, :respell(preferred.replace("'", "’")))
+      }
+    }
+    "query" => {
+      (phrase, question) = parse_pair(value)
+      advise(edit @spellings, phrase, :query(question))
+    }
+    else => fail BadRule { problem: "there's no rule called {name.trim()}" }
+  }
+}
+
+fn advise(edit known: Phrases<Advice>, phrase: Str, advice: Advice) {
+  if known.get(phrase) is some(earlier) and earlier != advice {
+    fail BadRule { problem: "another rule is already about {phrase}" }
+  }
+
+  known.put(phrase, advice)
+}
+
+// Reads "PHRASE = ANYTHING".
+fn parse_pair(value: Str) -> (Str, Str) {
+  (left, right) = value.cut('=')
+  if right is some(rest) and not rest.is_blank() { return (parse_phrase(left), rest.trim()) }
+  fail BadRule { problem: "expected A = B" }
+}
+
+fn parse_list(value: Str) -> List<Str> { value.split(',').list().map(item => parse_phrase(item)) }
+
+// A phrase can't have a quotation mark, so that putting it in the copy never makes a quotation.
+fn parse_phrase(text: Str) -> Str {
+  phrase = unicode.trim(text)
+  words = tokens.read(phrase).tokens
+  if words.is_empty() { fail BadRule { problem: "a phrase is empty" } }
+  if words.any(word => quotes.is_mark(word.text)) {
+    fail BadRule { problem: "a phrase can't have a quotation mark" }
+  }
+
+  phrase
+}

@@ -1,0 +1,87 @@
+// Applies the preferred spellings, and raises the editors' own queries.
+import unicode
+import ./phrases { Found }
+import ./sheet { Advice, Sheet }
+import ./suggestions { Suggestions }
+import ./tokens { Paragraph }
+
+pub fn check(paragraph: Paragraph, sheet: Sheet, edit suggestions: Suggestions) {
+  var index: Size = 0
+  while index < paragraph.tokens.size {
+    (Found { last, value: advice }, is_exact) = find(paragraph, sheet, index) else {
+      index += 1
+      continue
+    }
+
+    match advice {
+      :keep => {}
+      :query(question) => suggestions.ask_about(paragraph, index, last, :spelling, question)
+      :respell(preferred) => respell(paragraph, index, last, preferred, is_exact, edit suggestions)
+    }
+
+    index = last + 1
+  }
+}
+
+// Also returns whether the phrase is capitalized as it is on the sheet.
+fn find(paragraph: Paragraph, sheet: Sheet, index: Size) -> (Found<Advice>, Bool)? {
+  token = paragraph.at(index)
+  is_tag = token.gap is :nothing and paragraph.at(index - 1).text is "#" | "@"
+  if is_tag or token.kind is :address { return none }
+
+  exact = sheet.spellings.find(paragraph, index)
+  if token.is_capitalized()
+      and sheet.spellings.find_uncapitalized(paragraph, index) is some(loose)
+      and loose.last > (exact?.last else -1) {
+    return (loose, false)
+  }
+
+  (try exact, true)
+}
+
+fn respell(
+  paragraph: Paragraph,
+  first: Size,
+  last: Size,
+  preferred: Str,
+  is_exact: Bool,
+  edit suggestions: Suggestions,
+) {
+  (token, next) = (paragraph.at(first), paragraph.at(last + 1))
+  has_own_capitals = preferred != unicode.lower(preferred)
+  is_capital_unexplained = match token.position {
+    :starts_sentence => false
+    :may_start_sentence => not (is_exact and has_own_capitals)
+    :inside_sentence => not is_exact
+  }
+
+  if token.is_capitalized()
+      and (is_capital_unexplained or has_capitalized_neighbor(paragraph, first, last)) {
+    question = "Is this part of a name? If not, the style is “{preferred}”."
+    return suggestions.ask_about(paragraph, first, last, :spelling, question)
+  }
+
+  may_end_sentence = next.text.is_empty() or next.position is not :inside_sentence
+  if may_end_sentence and paragraph.at(last).text.ends_with(".") and not preferred.ends_with(".") {
+    question = "Does this period end the sentence too? The style is “{preferred}”."
+    return suggestions.ask_about(paragraph, first, last, :spelling, question)
+  }
+
+  first_word = preferred.cut(' ').0
+  needs_capital = token.is_capitalized()
+    and token.position is :starts_sentence
+    and first_word == unicode.lower(first_word)
+  now: Text = if needs_capital { tokens.capitalized(preferred) } else { preferred }
+
+  // An abbreviation's period does for the sentence's as well.
+  shares_period =
+    preferred.ends_with(".") and next.text == "." and paragraph.at(last + 2).text != "."
+  suggestions.rewrite(paragraph, first, if shares_period { last + 1 } else { last }, now, :spelling)
+}
+
+// The capital of a sentence's first word doesn't count.
+fn has_capitalized_neighbor(paragraph: Paragraph, first: Size, last: Size) -> Bool {
+  (before, after) = (paragraph.at(first - 1), paragraph.at(last + 1))
+  (before.is_capitalized() and before.position is not :starts_sentence)
+    or (after.is_capitalized() and after.text != "I")
+}
