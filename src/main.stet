@@ -1,11 +1,13 @@
-// house-style --listen HOST:PORT [--data DIR]
+// EDITORS=NAME:TOKEN,… house-style --listen HOST:PORT [--data DIR]
 //
 // Applies a newspaper's style sheet to copy as it streams through. README.md has the protocol.
 
 import cli
 import net
+import settings
 import system
 import tasks
+import server/config
 import server/listener
 import server/saved_state
 import ./state { database }
@@ -16,13 +18,13 @@ data Options is cli.Cli {
   data: cli.File?,      // the folder that holds the style sheet (data by default)
 }
 
-fn run_listener(address: net.Address) {
+fn run_listener(address: net.Address, editors: config.Tokens) {
   has_listened = listener.serve(
     address.host,
     address.port,
     talk.options,
     port => Console.line("listening on {address.line_with_port(port)}"),
-    connection => talk.handle_connection(edit connection),
+    connection => talk.handle_connection(edit connection, editors),
     talk.send_goodbye,
   )
   if not has_listened { tasks.quit(1) }
@@ -34,7 +36,13 @@ fn main() {
   system.private_file_modes()  // so that this machine's other users can't read what it saves
   options = cli.read<Options>("house-style")
   folder: Path = options.data?.path() else "data"
+  editors = if settings.has("EDITORS") {
+    config.tokens_from_env("EDITORS")
+  } else {
+    config.empty_tokens()
+  }
+
   with saved_state.Store = database.open_in(folder, saved_state.Options {}) {
-    database.upkeep().run(() => run_listener(options.listen))
+    database.upkeep().run(() => run_listener(options.listen, editors))
   }
 }

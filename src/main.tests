@@ -1,10 +1,14 @@
 // These tests run the real main on a simulated network, disk and clock.
-import server/scenarios { checkpoint, send_sigterm, wait, write_bytes }
+import tasks
+import server/scenarios {
+  checkpoint, power_loss, send_sigterm, set_disk_fault, start, wait, write_bytes,
+}
 
 with scenarios
 
 fn with_server(scenario: fn()) {
-  scenarios.run(main, settings: ["--listen", "127.0.0.1:8090"], scenario)
+  editors = "EDITORS=ann:ann-0123456789abcdef,bo:bo-0123456789abcdef"
+  scenarios.run(main, settings: ["--listen", "127.0.0.1:8090", editors], scenario)
 }
 
 // Sends text on the named connection, which stays open, and returns what arrives within a second.
@@ -92,5 +96,95 @@ test "a shutdown between paragraphs says goodbye, and doesn't call the article f
     expect send("a", "COPY\nHello\n\n") == "TEXT \"Hello\\n\\n\"\n"
     send_sigterm()
     expect send_last("a", "") == "BYE the server is shutting down\n"
+  })
+}
+
+// Each editor has a connection of their own name.
+fn sign_in(editor: Str) {
+  expect send(editor, "EDITOR {editor}-0123456789abcdef\n").starts_with("OK edition ")
+}
+
+fn revise(editor: Str, based_on: Int, rule: Str) -> Text {
+  send(editor, "REVISE {based_on}\n{rule}\n-30-\n")
+}
+
+test "a revision applies to later copy, and outlasts a power failure along with its history" {
+  with_server(() => {
+    sign_in("ann")
+    sign_in("bo")
+    expect revise("ann", 0, "spell: gray = grey") == "OK edition 1\n"
+    expect revise("bo", 1, "spell: grey = gray") == "OK edition 2\n"
+
+    power_loss()
+    start([])
+    expect send("a", "SHEET\n") == "| spell: grey = gray\nOK edition 2\n"
+    expect send("a", "SHEET 1\n") == "| spell: gray = grey\nOK edition 1\n"
+    expect send("a", "COPY\ngray\n-30-\n")
+      == "TEXT \"grey\\n\"\nCHANGE 0 spelling \"gray\" \"grey\"\nOK edition 2\n"
+
+    history = send("a", "HISTORY\n")
+    expect history.lines() is [first, second, "OK edition 2"]
+      and first.starts_with("| 1 2027-03-01T09:00")
+      and first.ends_with(" ann")
+      and second.starts_with("| 2 2027-03-01T09:00")
+      and second.ends_with(" bo")
+  })
+}
+
+test "only an editor can revise the sheet" {
+  with_server(() => {
+    sign_in("ann")
+    expect send_last("a", "REVISE 0\n-30-\n") == "BYE only an editor can revise the sheet\n"
+    expect send_last("b", "EDITOR ann\nREVISE 0\n-30-\n") == "BYE that isn't an editor's token\n"
+    expect send("c", "HISTORY\n") == "OK edition 0\n"
+  })
+}
+
+test "a revision that's wrong, out of date, unfinished or can't be saved changes nothing" {
+  with_server(() => {
+    sign_in("ann")
+    expect revise("ann", 0, "spell: a = b\nspell: c") == "ERR line 2: expected A = B\n"
+    expect revise("ann", 1, "spell: a = b") == "ERR the edition in force is 0\n"
+    set_disk_fault(:full)
+    expect revise("ann", 0, "spell: a = b") == "ERR the sheet couldn't be saved, so try later\n"
+    set_disk_fault(:ok)
+    expect send("ann", "REVISE 0\nspell: a = b\n") == ""
+    scenarios.close("ann")
+    expect send("a", "HISTORY\n") == "OK edition 0\n"
+  })
+}
+
+test "an article keeps the edition that it started with" {
+  with_server(() => {
+    sign_in("ann")
+    expect revise("ann", 0, "# No rules") == "OK edition 1\n"
+    expect send("a", "COPY\ngrey\n\n") == "TEXT \"grey\\n\\n\"\n"
+    expect revise("ann", 1, "spell: gray = grey") == "OK edition 2\n"
+    expect send("a", "grey\n-30-\n") == "TEXT \"grey\\n\"\nOK edition 1\n"
+  })
+}
+
+test "when two editors revise the same edition at once, only one succeeds" {
+  with_server(() => {
+    editors = ["ann", "bo"]
+    for editor in editors { sign_in(editor) }
+    replies =
+      simulate(only: [], () => tasks.map(editors, editor => revise(editor, 0, "# {editor}")))
+    expect replies.sorted() == ["ERR the edition in force is 1\n", "OK edition 1\n"]
+    winner = if replies[0].starts_with("OK") { "ann" } else { "bo" }
+    expect send("a", "SHEET\n") == "| # {winner}\nOK edition 1\n"
+  })
+}
+
+test "whatever fails, a revision is saved whole or not at all, and a confirmed one is kept" {
+  with_server(() => {
+    sign_in("ann")
+    expect revise("ann", 0, "# Old") == "OK edition 1\n"
+    reply = simulate(() => revise("ann", 1, "# New"))
+
+    sheet = send("a", "SHEET\n")
+    was_saved = sheet == "| # New\nOK edition 2\n"
+    was_dropped = sheet == "| # Old\nOK edition 1\n"
+    expect was_saved or (was_dropped and reply != "OK edition 2\n")
   })
 }

@@ -1,9 +1,19 @@
 // Writes the server's replies. README.md describes them.
 import json { quote }
 import ./article { Corrected }
+import ./state { Refusal }
 
-pub fn sheet(number: Int, text: Str) -> Text {
-  "{text.lines().map(line => "| {line}\n").join("")}OK edition {number}\n"
+pub fn ok(edition: Int) -> Text { "OK edition {edition}\n" }
+
+pub fn listing(lines: [Str], edition: Int) -> Text {
+  lines.map(line => "| {line}\n").join("") + ok(edition)
+}
+
+pub fn refusal(reason: Refusal) -> Text {
+  match reason {
+    :out_of_date(latest) => "ERR the edition in force is {latest}\n"
+    :bad_sheet(bad) => "ERR line {bad.line_number}: {bad.problem}\n"
+  }
 }
 
 pub fn paragraph(corrected: Corrected) -> Text {

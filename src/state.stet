@@ -1,7 +1,7 @@
 // The saved data, which is every edition of the style sheet.
 import server/saved_state
 import server/store
-import ./sheet { Sheet }
+import ./sheet { BadSheet, Sheet }
 
 // Edition 0, which is in force until an editor revises it.
 const starter_sheet: Str = embed "starter.sheet"
@@ -33,4 +33,22 @@ pub fn State.text_of(self, number: Int) -> Text? {
 pub fn State.sheet_in_force(self) -> (Size, Sheet) {
   text = @text_of(@latest()) else panic("the editions have no gaps")
   (@latest(), sheet.parse(text) catch _ { panic("a sheet is checked before it's saved") })
+}
+
+// Why a revision was refused.
+pub type Refusal = out_of_date(latest: Size) | bad_sheet(BadSheet)
+
+// Adds an edition and returns its number. `based_on` is the edition that the editor has revised.
+pub fn State.revise(edit self, based_on: Int, take edition: Edition) -> Int fails Refusal {
+  // Nobody overwrites a revision that they haven't seen.
+  claim if succeeds { based_on == old @editions.size() and result == based_on + 1 }
+
+  if based_on != @latest() { fail Refusal.out_of_date(@latest()) }
+  _ = sheet.parse(edition.text) catch e { fail Refusal.bad_sheet(e) }
+  @editions.insert(based_on + 1, edition)
+  based_on + 1
+}
+
+pub fn State.history(self) -> List<Text> {
+  @editions.all().map(row => "{row.key()} {row.value().saved_at} {row.value().editor}")
 }

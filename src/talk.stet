@@ -1,14 +1,19 @@
 // Handles one connection: it reads each command, and sends the reply.
+import error
 import net
 import tasks
+import server/auth_throttle
+import server/config
 import server/listener { Connection }
+import server/rules
 import ./article { Article }
 import ./replies
-import ./state { database }
+import ./state { database, Edition, Refusal }
 
 const max_command_size = 1_024
 const max_paragraph_size = 64 << 10
 const max_article_size = 1 << 20
+const max_sheet_size = 256 << 10
 
 pub const options: listener.Options = listener.Options {
   idle_timeout: 5m,
@@ -18,10 +23,15 @@ pub const options: listener.Options = listener.Options {
   limits: tasks.Limits { cpu: :per_slice(10s), memory: 128 << 20 },
 }
 
-// The line that ends an article, unless the client chooses another.
+// The line that ends a sheet, and an article unless the client chooses another.
 const usual_end_mark = "-30-"
 
-type Command = show_sheet(edition: Int?) | correct(end_mark: Text)
+type Command =
+  | correct(end_mark: Text)
+  | show_sheet(edition: Int?)
+  | show_history
+  | sign_in(token: Text)
+  | revise(based_on: Int)
 
 // Ends the connection, because whatever the client sends next mustn't be taken for commands.
 data Goodbye { reason: Text }
@@ -32,25 +42,40 @@ fn parse_command(line: [u8]) -> Command? {
     ["SHEET", edition] => :show_sheet(try edition.parse_digits(10))
     ["COPY"] => :correct(usual_end_mark)
     ["COPY", end_mark] => :correct(end_mark)
+    ["HISTORY"] => :show_history
+    ["EDITOR", token] => :sign_in(token)
+    ["REVISE", based_on] => :revise(try based_on.parse_digits(10))
     else => none
   }
 }
 
-pub fn handle_connection(edit connection: Connection) {
+pub fn handle_connection(edit connection: Connection, editors: config.Tokens) {
+  var editor: Text? = none
   loop {
     connection.mark_idle()  // A shutdown doesn't wait for a connection that is between requests.
-    run_next_command(edit connection) catch Goodbye(goodbye) {
+    run_next_command(edit connection, edit editor, editors) catch Goodbye(goodbye) {
       return send(edit connection, "BYE {goodbye.reason}\n")
     }
   }
 }
 
-fn run_next_command(edit connection: Connection) {
+// `editor` is who has signed in on this connection.
+fn run_next_command(edit connection: Connection, edit editor: Text?, editors: config.Tokens) {
   line = connection.read_line(max_command_size)
   command = parse_command(line) else fail Goodbye { reason: "that isn't a command" }
   match command {
     :show_sheet(edition) => send(edit connection, show_sheet(edition))
     :correct(end_mark) => correct_article(edit connection, end_mark)
+    :show_history => send(edit connection, show_history())
+    :sign_in(token) => {
+      editor = identify(connection.socket, token, editors)
+      send(edit connection, replies.ok(database.state().latest()))
+    }
+    :revise(based_on) => {
+      name = editor else fail Goodbye { reason: "only an editor can revise the sheet" }
+      text = read_sheet(edit connection)
+      send(edit connection, revise(name, based_on, text))
+    }
   }
 }
 
@@ -70,7 +95,52 @@ fn read_text_line(edit connection: Connection, end_mark: Str) -> Text? {
 fn show_sheet(edition: Int?) -> Text {
   state = database.state()
   number = edition else state.latest()
-  replies.sheet(number, state.text_of(number) else return "ERR there's no edition {number}\n")
+  text = state.text_of(number) else return "ERR there's no edition {number}\n"
+  replies.listing(text.lines(), number)
+}
+
+fn show_history() -> Text {
+  state = database.state()
+  history = state.history()
+  replies.listing(history.map(line => line[..]), state.latest())
+}
+
+fn identify(socket: net.Conn, token: Str, editors: config.Tokens) -> Text {
+  match auth_throttle.verify_token_text(socket, token, editors) {
+    :valid(name) => name
+    :invalid => fail Goodbye { reason: "that isn't an editor's token" }
+    :try_later => fail Goodbye { reason: "too many wrong tokens, so try later" }
+  }
+}
+
+fn read_sheet(edit connection: Connection) -> Text {
+  var text = ""
+  while read_text_line(edit connection, usual_end_mark) is some(line) {
+    text.add(line)
+    if text.size > max_sheet_size { fail Goodbye { reason: "that sheet is too long" } }
+  }
+
+  text
+}
+
+// Replies once the new edition is on disk.
+fn revise(editor: Str, based_on: Int, text: Str) -> Text {
+  number = database.change(rules.no_caller(), (state, tx) => state.revise(based_on, Edition {
+    editor,
+    saved_at: tx.now,
+    text,
+  })) catch e {
+    match e {
+      Refusal(reason) => return replies.refusal(reason)
+      error.Error(failure) => {
+        Log.line("can't save a revision: {failure}")
+        if failure.had_no_effect() { return "ERR the sheet couldn't be saved, so try later\n" }
+        return "ERR the sheet may not have been saved, so check HISTORY\n"
+      }
+    }
+  }
+
+  replies.ok(number)
 }
 
 // Sends each paragraph back as soon as the blank line after it arrives.
@@ -96,7 +166,7 @@ fn correct_article(edit connection: Connection, end_mark: Str) {
   last = article.correct(paragraph, is_last: true)
   is_empty = last.text.is_empty() and last.queries.is_empty()
   reply = if is_empty { "" } else { replies.paragraph(last) }
-  send(edit connection, "{reply}OK edition {edition}\n")
+  send(edit connection, reply + replies.ok(edition))
 }
 
 // The listener calls this whenever a connection ends, unless handle_connection returned normally.
