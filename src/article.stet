@@ -1,5 +1,6 @@
 // Corrects an article a paragraph at a time, and remembers what later paragraphs depend on.
 import ./changes { Change }
+import ./numbers
 import ./quotes
 import ./sheet { Sheet }
 import ./spellings
@@ -24,6 +25,7 @@ pub fn Article.correct(edit self, submitted: Str, is_last: Bool) -> Corrected {
   }
 
   spellings.check(paragraph, @sheet, edit suggestions)
+  numbers.check(paragraph, @sheet, edit suggestions)
 
   // Where proposals overlap, the one that starts first is made, and then the longest.
   suggestions.proposals.sort_by(proposal => (proposal.start, -proposal.end))

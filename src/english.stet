@@ -17,3 +17,32 @@ pub const elided_starts = word_set("em til till tis twas Tis Twas cause bout n")
 
 // Words that may end with an apostrophe, apart from plurals and those like runnin'.
 pub const elided_ends = word_set("ol o an th n")
+
+pub const weekdays = word_set("Monday Tuesday Wednesday Thursday Friday Saturday Sunday")
+
+pub const months = word_set("""
+  January February March April May June July August September October November December
+  Jan. Feb. Mar. Apr. Aug. Sep. Sept. Oct. Nov. Dec.
+  """)
+
+pub const determiners =
+  word_set("a an the this these those his her its my our their your every each")
+
+// Words that join or open clauses. One is no part of a name, even with a sentence's capital.
+const function_words = word_set("""
+  i we you he she it they there here who whom whose what which that when where why how
+  and but or nor so yet if as because although though while unless until since once whether than
+  about above across after against along among around at before behind below beside besides between
+  by despite during for from in inside into like near of off on onto outside over past per through
+  to toward towards under unlike upon via with within without according
+  is are was were be been has have had does did can could would should must not no yes
+  all any both some many most several few other another only just even also nearly almost roughly
+  now then today tonight yesterday tomorrow later earlier soon recently afterward still again
+  however meanwhile instead finally first next last often sometimes never perhaps maybe
+  ask asked tell told meet met see contact call email thank thanks
+  """)
+
+pub fn is_common_word(word: Str) -> Bool {
+  lower = word.lower_ascii()
+  function_words.has(lower) or determiners.has(lower) or weekdays.has(word)
+}

@@ -9,7 +9,14 @@ const max_line_size = 500
 // What to do about a phrase. The preferred spellings are kept, so that no part of one is respelled.
 pub type Advice = keep | respell(Text) | query(Text)
 
-pub data Sheet { spellings: Phrases<Advice> = Phrases<Advice>.new() }
+pub type Threshold = Int where 0 <= it <= 100
+
+pub data Sheet {
+  spellings: Phrases<Advice> = Phrases<Advice>.new(),
+  spell_out_below: Threshold? = none,
+  figures_after: Set<Text> = Set(),  // These two are in lower case.
+  figures_before: Set<Text> = Set(),
+}
 
 pub data BadSheet { line_number: Int, problem: Text }
 
@@ -47,6 +54,9 @@ fn Sheet.add_line(edit self, line: Str) {
       (phrase, question) = parse_pair(value)
       advise(edit @spellings, phrase, :query(question))
     }
+    "spell out below" => set_once(edit @spell_out_below, parse_threshold(value))
+    "figures after" => @figures_after.extend(parse_words(value))
+    "figures before" => @figures_before.extend(parse_words(value))
     else => fail BadRule { problem: "there's no rule called {name.trim()}" }
   }
 }
@@ -57,6 +67,31 @@ fn advise(edit known: Phrases<Advice>, phrase: Str, advice: Advice) {
   }
 
   known.put(phrase, advice)
+}
+
+fn set_once<T>(edit setting: T?, take value: T) {
+  if setting is not none {
+    fail BadRule { problem: "an earlier line has already set this" }
+  }
+
+  setting = value
+}
+
+fn parse_threshold(value: Str) -> Threshold {
+  if value.parse_digits(10) is some(number) and Threshold.of(number) is some(threshold) {
+    return threshold
+  }
+
+  fail BadRule { problem: "expected a number from 0 to 100" }
+}
+
+fn parse_words(value: Str) -> List<Text> {
+  words = parse_list(value)
+  if words.any(word => word.words().count() > 1) {
+    fail BadRule { problem: "expected single words, with commas between them" }
+  }
+
+  words.map(word => unicode.lower(word))
 }
 
 // Reads "PHRASE = ANYTHING".

@@ -5,15 +5,18 @@ fn problem(text: Str) -> Text {
 
 test problem {
   "# A comment\r\n\n spell :\ta = b, c d\nspell: a = e" => "none"
-  "\nspell a = b"              => "2: expected a rule's name and a colon"
-  "spel: a = b"                => "1: there's no rule called spel"
-  "spell: a"                   => "1: expected A = B"
-  "query: a ="                 => "1: expected A = B"
-  "spell: a = b,,c"            => "1: a phrase is empty"
-  "spell: \"a\" = b"           => "1: a phrase can't have a quotation mark"
-  "spell: a = b\nspell: c = b" => "2: another rule is already about b"
-  "spell: a = b\nspell: b = c" => "2: another rule is already about b"
-  "spell: a = b\u{1b}"         => "1: it has a control character"
+  "\nspell a = b"                            => "2: expected a rule's name and a colon"
+  "spel: a = b"                              => "1: there's no rule called spel"
+  "spell: a"                                 => "1: expected A = B"
+  "query: a ="                               => "1: expected A = B"
+  "spell: a = b,,c"                          => "1: a phrase is empty"
+  "spell: \"a\" = b"                         => "1: a phrase can't have a quotation mark"
+  "spell: a = b\nspell: c = b"               => "2: another rule is already about b"
+  "spell: a = b\nspell: b = c"               => "2: another rule is already about b"
+  "spell: a = b\u{1b}"                       => "1: it has a control character"
+  "spell out below: 101"                     => "1: expected a number from 0 to 100"
+  "spell out below: 10\nspell out below: 10" => "2: an earlier line has already set this"
+  "figures after: room page"                 => "1: expected single words, with commas between them"
 }
 
 expect problem("spell: a = {"b".repeat(490)}") == "1: it's over 500 bytes"

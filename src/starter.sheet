@@ -8,3 +8,7 @@ spell: percent = per cent
 spell: OK = okay
 spell: toward = towards
 query: alumni = Is this more than one person?
+
+spell out below: 10
+figures after: age, ages, aged, chapter, grade, page, pages, room, No., p., pp., Vol.
+figures before: percent, a.m., p.m., am, pm, o'clock, cents, degrees, mph, million, billion

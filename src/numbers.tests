@@ -1,0 +1,50 @@
+import ./helpers { styled }
+
+fn numbered(text: Str) -> Text {
+  styled("spell out below: 10\nfigures after: room, No.\nfigures before: percent, p.m.", text)
+}
+
+test "numbers below the threshold are words, and the rest are figures" {
+  expect numbered("We saw 9 cats, nine rats, 10 dogs and ten hens.")
+    == "We saw nine cats, nine rats, 10 dogs and 10 hens."
+  expect numbered("In 2019, 3 came 2nd (4 fell) of twenty-one.")
+    == "In 2019, three came second (four fell) of 21."
+  expect numbered("Only 3 came, up five percent.") == "Only three came, up 5 percent."
+}
+
+test "the sheet sets the threshold, and without one nothing changes" {
+  expect styled("spell out below: 100", "all 99 of 100") == "all ninety-nine of 100"
+  expect styled("spell out below: 0", "all two, and no one") == "all 2, and no [?]one"
+  expect styled("", "3 of twelve") == "3 of twelve"
+}
+
+test "a sentence doesn't start with a figure, unless it's a year" {
+  expect numbered("12 came. 2020 was bad. Twelve left. 250 stayed. 5% slept.")
+    == "Twelve came. 2020 was bad. Twelve left. [?]250 stayed. [?]5% slept."
+  expect numbered("It ended at 5 p.m. 3 stayed.") == "It ended at 5 p.m. [?]3 stayed."
+}
+
+test "some numbers are always figures" {
+  text = each(
+    "It cost $5, or 5% of 3.5, at -2 by 7:30.",
+    "A 3-2 win for the No. 1 team, in Room 4 at 5 p.m. on May 3.",
+    "It rose 3 to 5 percent.",
+    "Ann, 9, is a 9-year-old, agent 007.",
+    "1. Eggs\n2) Milk, then (3) tea",
+    "The Big Ten",
+  )
+  expect numbered(text) == text
+}
+
+test "a number that may be a score, a range or part of something larger is queried" {
+  expect numbered("We won 3 to 2.") == "We won [?]3 to [?]2."
+  expect numbered("Apollo 8 passed 5 Main Street.") == "Apollo [?]8 passed [?]5 Main Street."
+  expect numbered("It took 3 1/2 days.") == "It took [?]3 1/2 days."
+  expect numbered("a hundred and ten men, twenty thousand hens")
+    == "a hundred and [?]ten men, [?]twenty thousand hens"
+}
+
+test "numbers in speech are neither changed nor queried" {
+  expect numbered(`"I had 3, then twelve, and won 3 to 2," said 1 fan.`)
+    == "“I had 3, then twelve, and won 3 to 2,” said one fan."
+}
