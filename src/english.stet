@@ -46,3 +46,24 @@ pub fn is_common_word(word: Str) -> Bool {
   lower = word.lower_ascii()
   function_words.has(lower) or determiners.has(lower) or weekdays.has(word)
 }
+
+// These are known as titles even if the style sheet doesn't list them.
+pub const titles = word_set("""
+  Mr. Mrs. Ms. Mx. Mr Mrs Ms Mx Miss Dr. Dr Doctor Prof. Professor Dean Provost Chancellor Principal
+  President Coach Mayor Gov. Governor Sen. Senator Rep. Representative Rev. Rabbi Imam Judge
+  Officer Chief Sgt. Lt. Capt. Col. Gen. Det. Director Chair Secretary Treasurer Editor
+  """)
+
+// Words that say what someone is, and come just before their name.
+pub const descriptions = word_set("""
+  freshman first-year sophomore junior senior alumnus alumna major professor
+  teacher coach captain spokesman spokeswoman spokesperson director manager president editor
+  """)
+
+pub const particles =
+  word_set("de del della di da dos du la le las los van von der den ter bin ibn al el st.")
+
+pub const name_suffixes = word_set("Jr. Sr. Jr Sr II III IV")
+
+// Common words that are also given names.
+pub const common_given_names = word_set("An He My Per So")

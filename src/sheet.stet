@@ -16,6 +16,9 @@ pub data Sheet {
   spell_out_below: Threshold? = none,
   figures_after: Set<Text> = Set(),  // These two are in lower case.
   figures_before: Set<Text> = Set(),
+  titles: Phrases<Text> = Phrases<Text>.new(),  // The preferred form of each.
+  abbreviations: Set<Text> = Set(),             // The words of those titles that end in a period.
+  people: Phrases<Text> = Phrases<Text>.new(),  // The surname for each full name.
 }
 
 pub data BadSheet { line_number: Int, problem: Text }
@@ -45,28 +48,49 @@ fn Sheet.add_line(edit self, line: Str) {
   match name.trim() {
     "spell" => {
       (preferred, variants) = parse_pair(value)
-      advise(edit @spellings, preferred, :keep)
+      define(edit @spellings, preferred, :keep)
       for variant in parse_list(variants) {
-        advise(edit @spellings, variant, :respell(preferred.replace("'", "’")))
+        define(edit @spellings, variant, :respell(preferred.replace("'", "’")))
       }
     }
     "query" => {
       (phrase, question) = parse_pair(value)
-      advise(edit @spellings, phrase, :query(question))
+      define(edit @spellings, phrase, :query(question))
     }
     "spell out below" => set_once(edit @spell_out_below, parse_threshold(value))
     "figures after" => @figures_after.extend(parse_words(value))
     "figures before" => @figures_before.extend(parse_words(value))
+    "title" => @add_title(value)
+    "person" => {
+      (full_name, surname) = parse_pair(value)
+      if not " {full_name} ".contains(" {surname} ") {
+        fail BadRule { problem: "{surname} isn't part of {full_name}" }
+      }
+
+      define(edit @people, full_name, Text(surname))
+    }
     else => fail BadRule { problem: "there's no rule called {name.trim()}" }
   }
 }
 
-fn advise(edit known: Phrases<Advice>, phrase: Str, advice: Advice) {
-  if known.get(phrase) is some(earlier) and earlier != advice {
+fn Sheet.add_title(edit self, value: Str) {
+  (first, variants) = value.cut('=')
+  preferred = parse_phrase(first)
+  forms: List<Str> = if variants is some(list) { parse_list(list) } else { [] }
+  for form in forms + [preferred] {
+    define(edit @titles, form, preferred.replace("'", "’"))
+    for word in form.words() {
+      if word.ends_with(".") { @abbreviations.add(word) }
+    }
+  }
+}
+
+fn define<T: Copy + Equal>(edit known: Phrases<T>, phrase: Str, take meaning: T) {
+  if known.get(phrase) is some(earlier) and earlier != meaning {
     fail BadRule { problem: "another rule is already about {phrase}" }
   }
 
-  known.put(phrase, advice)
+  known.put(phrase, meaning)
 }
 
 fn set_once<T>(edit setting: T?, take value: T) {

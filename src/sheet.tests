@@ -17,6 +17,8 @@ test problem {
   "spell out below: 101"                     => "1: expected a number from 0 to 100"
   "spell out below: 10\nspell out below: 10" => "2: an earlier line has already set this"
   "figures after: room page"                 => "1: expected single words, with commas between them"
+  "title: Dr. = Doctor\ntitle: Doctor"       => "2: another rule is already about Doctor"
+  "person: Ann Ray = Ra"                     => "1: Ra isn't part of Ann Ray"
 }
 
 expect problem("spell: a = {"b".repeat(490)}") == "1: it's over 500 bytes"

@@ -1,0 +1,162 @@
+// Finds whatever looks like a name in a paragraph, whether or not it's a person's.
+import ./english
+import ./phrases { Found }
+import ./sheet { Sheet }
+import ./tokens { Paragraph, Token }
+
+const max_particles = 3
+
+// The indexes are of tokens. If there's a title, it's from `first` up to `name_start`, and `title`
+// is its preferred form.
+pub data Mention { first: Size, name_start: Size, last: Size, title: Text? }
+
+pub fn find(paragraph: Paragraph, sheet: Sheet) -> List<Mention> {
+  var mentions = List<Mention>(), index: Size = 0
+  while index < paragraph.tokens.size {
+    title = title_at(paragraph, index, sheet)
+    name_start = if title is some(found) { found.last + 1 } else { index }
+    last = name_end(paragraph, name_start, title is not none, sheet) else {
+      index = max(name_start, index + 1)
+      continue
+    }
+
+    mentions.push(Mention { first: index, name_start, last, title: title?.value })
+    index = last + 1
+  }
+
+  mentions
+}
+
+// A title counts only if a name follows it, since Dean and Miss can be names themselves.
+fn title_at(paragraph: Paragraph, index: Size, sheet: Sheet) -> Found<Text>? {
+  word = paragraph.at(index).text
+  found = sheet.titles.find(paragraph, index)
+    else if english.titles.has(word) {
+      Found { last: index, value: Text(word) }
+    } else {
+      return none
+    }
+
+  if next_name_word(paragraph, found.last) is none { none } else { found }
+}
+
+// Returns the last token of the name that starts here, if one does.
+fn name_end(paragraph: Paragraph, start: Size, is_titled: Bool, sheet: Sheet) -> Size? {
+  listed = sheet.people.find(paragraph, start)?.last
+  first = if is_titled {
+    next_name_word(paragraph, start - 1)
+  } else {
+    first_name_word(paragraph, start)
+  }
+
+  var last = try (listed else first)
+  if is_titled and title_at(paragraph, start, sheet) is not none { return none }
+
+  while not english.name_suffixes.has(paragraph.at(last).text) {
+    next = next_name_word(paragraph, last)
+      else after_nickname(paragraph, last)
+      else suffix_after_comma(paragraph, last)
+      else break
+
+    // In "Student Body President Ann Ray", the name starts again at the title.
+    if title_at(paragraph, last + 1, sheet) is not none { break }
+    last = next
+  }
+
+  last
+}
+
+fn first_name_word(paragraph: Paragraph, index: Size) -> Size? {
+  token = paragraph.at(index)
+  next = next_name_word(paragraph, index)
+
+  // "Junior Ann Ray" is a student called Ann Ray, but "Junior Ray" may be a whole name.
+  if english.descriptions.has(token.text.lower_ascii())
+      and next is some(second)
+      and next_name_word(paragraph, second) is not none {
+    return none
+  }
+
+  is_given_name = english.common_given_names.has(token.text) and next is not none
+  if is_given_name or is_name_word(paragraph, index) { index } else { none }
+}
+
+// Returns the word that continues a name after this token, passing over particles such as "de la".
+fn next_name_word(paragraph: Paragraph, index: Int) -> Size? {
+  for next in index + 1..=index + 1 + max_particles {
+    token = paragraph.at(next)
+    if token.gap is :nothing or token.position is :starts_sentence { break }
+    if is_name_word(paragraph, next) { return next }
+    if not english.particles.has(token.text) { break }
+  }
+
+  none
+}
+
+// This is the Ray in: Robert "Big Bob" Ray.
+fn after_nickname(paragraph: Paragraph, index: Int) -> Size? {
+  if paragraph.at(index + 1).text is not "\"" | "“" | "'" | "‘" | "(" { return none }
+  if not paragraph.at(index + 2).is_capitalized() { return none }
+  close = if paragraph.at(index + 3).is_capitalized() { index + 4 } else { index + 3 }
+  if paragraph.at(close).text is not "\"" | "”" | "'" | "’" | ")" { return none }
+  next_name_word(paragraph, close)
+}
+
+fn suffix_after_comma(paragraph: Paragraph, index: Size) -> Size? {
+  has_suffix = paragraph.at(index + 1).text == "," and paragraph.at(index + 2).text is "Jr." | "Sr."
+  if has_suffix { index + 2 } else { none }
+}
+
+fn is_name_word(paragraph: Paragraph, index: Int) -> Bool {
+  token = paragraph.at(index)
+  is_date = english.weekdays.has(token.text)
+    or (english.months.has(token.text) and paragraph.at(index + 1).kind is :number)
+  if token.kind is not :word or is_date or is_first_person(token.text) { return false }
+  if not token.is_capitalized() { return has_prefix(token.text) }
+
+  // In the middle of a sentence, even a common word is a name if it has a capital.
+  token.position is :inside_sentence or not english.is_common_word(token.text)
+}
+
+fn is_first_person(word: Str) -> Bool {
+  word == "I" or word.starts_with("I'") or word.starts_with("I’")
+}
+
+// Whether it's like al-Hassan or d'Angelo.
+fn has_prefix(word: Str) -> Bool {
+  ["al-", "el-", "d'", "d’"].any(
+    prefix => word.strip_prefix(prefix) is some(rest) and tokens.starts_with_capital(rest)
+  )
+}
+
+pub fn Mention.name(self, paragraph: Paragraph) -> Text {
+  phrases.key_of(paragraph.tokens[@name_start..=@last])
+}
+
+// Whether a word of a name could be its surname.
+fn is_main_word(token: Token) -> Bool {
+  token.kind is :word
+    and not token.is_initial()
+    and not english.name_suffixes.has(token.text)
+    and not english.particles.has(token.text)
+}
+
+// Returns each word that might be the surname, which is any but the first of several.
+pub fn Mention.possible_surnames(self, paragraph: Paragraph) -> List<Str> {
+  later = paragraph.tokens[@name_start + 1..@last + 1].filter(token => is_main_word(token))
+  if later.is_empty() { [paragraph.at(@name_start).text] } else { later.map(token => token.text) }
+}
+
+// Returns the surname of a full name, or none if it's unclear, as it is in "Ana Garcia Lopez".
+pub fn Mention.surname(self, paragraph: Paragraph) -> Text? {
+  var words = paragraph.tokens[@name_start + 1..@last + 1]
+  while words.first() is some(word) and word.is_initial() { words = words[1..] }
+  while words.last() is some(word) and (english.name_suffixes.has(word.text) or word.text == ",") {
+    words = words[..words.size - 1]
+  }
+
+  if not is_main_word(try words.last()) { return none }
+  has_only_particles =
+    words[..words.size - 1].all(word => english.particles.has(word.text.lower_ascii()))
+  if has_only_particles { phrases.key_of(words) } else { none }
+}
