@@ -1,6 +1,7 @@
 // Corrects an article a paragraph at a time, and remembers what later paragraphs depend on.
 import ./changes { Change }
 import ./numbers
+import ./people { People }
 import ./quotes
 import ./sheet { Sheet }
 import ./spellings
@@ -10,13 +11,13 @@ import ./tokens
 // The offsets of its queries, like those of its changes, are in the corrected text.
 pub data Corrected { text: Text, changes: List<Change>, queries: List<Query> }
 
-pub type Article { sheet: Sheet, open: quotes.Open = quotes.Open {} }
+pub type Article { sheet: Sheet, open: quotes.Open = quotes.Open {}, people: People = People() }
 
 pub fn Article.new(take sheet: Sheet) -> Article { Article { sheet } }
 
 // The last paragraph may be empty.
 pub fn Article.correct(edit self, submitted: Str, is_last: Bool) -> Corrected {
-  paragraph = tokens.read(submitted)
+  paragraph = tokens.read(submitted, @sheet.abbreviations)
   var suggestions = Suggestions {}
   is_spoken = quotes.scan(paragraph, edit @open, edit suggestions)
   if is_last and @open.is_any() {
@@ -24,7 +25,8 @@ pub fn Article.correct(edit self, submitted: Str, is_last: Bool) -> Corrected {
     suggestions.ask(end, :quotes, "The article ends inside a quotation. Is a mark missing?")
   }
 
-  spellings.check(paragraph, @sheet, edit suggestions)
+  @people.check(paragraph, is_spoken, @sheet, edit suggestions)
+  spellings.check(paragraph, @sheet, @people, edit suggestions)
   numbers.check(paragraph, @sheet, edit suggestions)
 
   // Where proposals overlap, the one that starts first is made, and then the longest.

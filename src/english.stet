@@ -67,3 +67,16 @@ pub const name_suffixes = word_set("Jr. Sr. Jr Sr II III IV")
 
 // Common words that are also given names.
 pub const common_given_names = word_set("An He My Per So")
+
+pub const speech_verbs = word_set(
+  "said says asked asks added adds told tells wrote writes explained recalled replied noted"
+)
+
+// A name with one of these words is a place's, an organization's or a job's.
+pub const institution_words = word_set("""
+  Academy Administration Affairs Agency Airlines Assembly Association Athletics Authority Avenue Bank
+  Board Building Bureau Campus Center Centre Church City Club College Commission Committee Company
+  Corp. Council County Daily Department District Executive Foundation Government Group Health Hospital
+  Inc. Institute Journal Library Life Ministry Motors Museum News Office Officer Party Police Press
+  Safety School Senate Services Society State States Student Team Times Union United University
+  """)

@@ -11,6 +11,8 @@ pub type Advice = keep | respell(Text) | query(Text)
 
 pub type Threshold = Int where 0 <= it <= 100
 
+pub type FirstMention = full_name | title_and_full_name
+
 pub data Sheet {
   spellings: Phrases<Advice> = Phrases<Advice>.new(),
   spell_out_below: Threshold? = none,
@@ -19,6 +21,8 @@ pub data Sheet {
   titles: Phrases<Text> = Phrases<Text>.new(),  // The preferred form of each.
   abbreviations: Set<Text> = Set(),             // The words of those titles that end in a period.
   people: Phrases<Text> = Phrases<Text>.new(),  // The surname for each full name.
+  not_people: Phrases<Bool> = Phrases<Bool>.new(),
+  first_mention: FirstMention? = none,
 }
 
 pub data BadSheet { line_number: Int, problem: Text }
@@ -69,6 +73,12 @@ fn Sheet.add_line(edit self, line: Str) {
 
       define(edit @people, full_name, Text(surname))
     }
+    "not a person" => for phrase in parse_list(value) { @not_people.put(phrase, true) }
+    "first mention" => set_once(edit @first_mention, match value {
+      "full name" => FirstMention.full_name
+      "title and full name" => :title_and_full_name
+      else => fail BadRule { problem: "expected full name, or title and full name" }
+    })
     else => fail BadRule { problem: "there's no rule called {name.trim()}" }
   }
 }

@@ -1,11 +1,12 @@
 // Applies the preferred spellings, and raises the editors' own queries.
 import unicode
+import ./people { People }
 import ./phrases { Found }
 import ./sheet { Advice, Sheet }
 import ./suggestions { Suggestions }
 import ./tokens { Paragraph }
 
-pub fn check(paragraph: Paragraph, sheet: Sheet, edit suggestions: Suggestions) {
+pub fn check(paragraph: Paragraph, sheet: Sheet, people: People, edit suggestions: Suggestions) {
   var index: Size = 0
   while index < paragraph.tokens.size {
     (Found { last, value: advice }, is_exact) = find(paragraph, sheet, index) else {
@@ -16,7 +17,12 @@ pub fn check(paragraph: Paragraph, sheet: Sheet, edit suggestions: Suggestions) 
     match advice {
       :keep => {}
       :query(question) => suggestions.ask_about(paragraph, index, last, :spelling, question)
-      :respell(preferred) => respell(paragraph, index, last, preferred, is_exact, edit suggestions)
+      :respell(preferred) => if may_be_name(paragraph, index, last, preferred, is_exact, people) {
+        question = "Is this part of a name? If not, the style is “{preferred}”."
+        suggestions.ask_about(paragraph, index, last, :spelling, question)
+      } else {
+        respell(paragraph, index, last, preferred, edit suggestions)
+      }
     }
 
     index = last + 1
@@ -39,28 +45,35 @@ fn find(paragraph: Paragraph, sheet: Sheet, index: Size) -> (Found<Advice>, Bool
   (try exact, true)
 }
 
-fn respell(
+fn may_be_name(
   paragraph: Paragraph,
   first: Size,
   last: Size,
   preferred: Str,
   is_exact: Bool,
-  edit suggestions: Suggestions,
-) {
-  (token, next) = (paragraph.at(first), paragraph.at(last + 1))
-  has_own_capitals = preferred != unicode.lower(preferred)
+  people: People,
+) -> Bool {
+  token = paragraph.at(first)
   is_capital_unexplained = match token.position {
     :starts_sentence => false
-    :may_start_sentence => not (is_exact and has_own_capitals)
+    :may_start_sentence => not is_exact or preferred == unicode.lower(preferred)
     :inside_sentence => not is_exact
   }
 
-  if token.is_capitalized()
-      and (is_capital_unexplained or has_capitalized_neighbor(paragraph, first, last)) {
-    question = "Is this part of a name? If not, the style is “{preferred}”."
-    return suggestions.ask_about(paragraph, first, last, :spelling, question)
-  }
+  token.is_capitalized()
+    and (is_capital_unexplained
+      or has_capitalized_neighbor(paragraph, first, last)
+      or people.is_surname(paragraph.at(last).text))
+}
 
+fn respell(
+  paragraph: Paragraph,
+  first: Size,
+  last: Size,
+  preferred: Str,
+  edit suggestions: Suggestions,
+) {
+  (token, next) = (paragraph.at(first), paragraph.at(last + 1))
   may_end_sentence = next.text.is_empty() or next.position is not :inside_sentence
   if may_end_sentence and paragraph.at(last).text.ends_with(".") and not preferred.ends_with(".") {
     question = "Does this period end the sentence too? The style is “{preferred}”."

@@ -1,0 +1,40 @@
+// Judges from the words around a name whether it's a person's.
+import ./english
+import ./mentions { Mention }
+import ./tokens { Paragraph }
+
+pub type Verdict = person | thing | unknown
+
+pub fn judge(paragraph: Paragraph, mention: Mention) -> Verdict {
+  words = paragraph.tokens[mention.name_start..=mention.last]
+  before = paragraph.at(mention.first - 1).text.lower_ascii()
+  if words.any(word => english.institution_words.has(word.text)) { return :thing }
+  if mention.title is not none { return :person }
+
+  // In "the mayor of New York said", it isn't New York that speaks.
+  if english.determiners.has(before) or before is "in" | "at" | "on" | "near" { return :thing }
+  if before is "of" | "from" | "for" | "with" { return :unknown }
+  if is_speaker(paragraph, mention) or is_described(paragraph, mention) {
+    :person
+  } else {
+    :unknown
+  }
+}
+
+// Whether it's `Ray said` or `," said Ray`, and not `he said New York is big`.
+fn is_speaker(paragraph: Paragraph, mention: Mention) -> Bool {
+  english.speech_verbs.has(paragraph.at(mention.last + 1).text)
+    or (english.speech_verbs.has(paragraph.at(mention.first - 1).text)
+      and paragraph.at(mention.first - 2).text is "\"" | "”" | "'" | "’")
+}
+
+// Whether it's followed by an age, by "who" or by something like "a junior".
+fn is_described(paragraph: Paragraph, mention: Mention) -> Bool {
+  if paragraph.at(mention.last + 1).text != "," { return false }
+  (first, second) = (paragraph.at(mention.last + 2), paragraph.at(mention.last + 3))
+  is_age = first.kind is :number and first.text.size <= 2 and second.text == ","
+  has_description = [second, paragraph.at(mention.last + 4)].any(
+    word => english.descriptions.has(word.text) and word.text != "major"
+  )
+  is_age or first.text == "who" or (first.text is "a" | "an" and has_description)
+}

@@ -1,0 +1,228 @@
+// Keeps track of the people in an article, and applies the style for titles and mentions.
+//
+// Anything that looks like a name is taken for someone new, unless it's plainly someone we've met.
+// That errs toward finding a surname shared, which costs a query and not a confused reader.
+import unicode
+import ./english
+import ./evidence
+import ./mentions { Mention }
+import ./roster { PersonId, Roster }
+import ./sheet { Sheet }
+import ./suggestions { Suggestions }
+import ./tokens { Paragraph }
+
+const max_name_in_query = 100
+
+type Person {
+  name: Text,
+  title: Text? = none,
+  is_certain: Bool = false,     // There's evidence that this is a person.
+  is_introduced: Bool = false,  // A sentence of the writer's own has given their full name.
+}
+
+fn Person.label(self) -> Text {
+  name = @name.first_bytes(max_name_in_query)
+  if @title is some(title) { "{title} {name}" } else { name }
+}
+
+pub type People {
+  all: List<Person> = [],
+  roster: Roster = Roster(),
+  by_name: Map<Text, PersonId> = Map(),                 // The names are in lower case.
+  by_title: Map<(Text, Text), List<PersonId>> = Map(),  // by a title and a surname's key
+  surnames: Set<Text> = Set(),                          // in lower case, such as "van dyke"
+}
+
+pub fn People.new() -> People { People {} }
+
+// One mention, and what the rules need to know about its place.
+data Sighting {
+  paragraph: read Paragraph,
+  mention: Mention,
+  name: Text,
+  // It's in a sentence of the writer's own, and not in speech, a headline or a byline.
+  is_prose: Bool,
+}
+
+fn Sighting.ask(self, question: Str, edit suggestions: Suggestions) {
+  if @is_prose {
+    suggestions.ask_about(@paragraph, @mention.first, @mention.last, :names, question)
+  }
+}
+
+pub fn People.check(
+  edit self,
+  paragraph: Paragraph,
+  is_spoken: [Bool],
+  sheet: Sheet,
+  edit suggestions: Suggestions,
+) {
+  has_sentence = paragraph.tokens.any(token => token.text is "." | "?" | "!")
+    or paragraph.at(paragraph.tokens.size - 1).text.ends_with(".")
+    or paragraph.at(paragraph.tokens.size - 1).text is ":" | "," | "\"" | "”"
+  found = mentions.find(paragraph, sheet)
+  for index, mention in found {
+    name = mention.name(paragraph)
+    if sheet.not_people.get(name) is not none { continue }
+    respell_title(paragraph, mention, edit suggestions)
+
+    is_prose = has_sentence and not is_spoken[paragraph.at(mention.first).start]
+    sighting = Sighting { paragraph, mention, name, is_prose }
+    if mention.name_start < mention.last and not @surnames.has(unicode.lower(name)) {
+      @see_full_name(sighting, sheet, edit suggestions)
+    } else if mention.title is some(title) {
+      @see_titled_surname(sighting, title, sheet, edit suggestions)
+    } else {
+      @see_lone_name(sighting, sheet, edit suggestions)
+      if found.get(index + 1) is some(next) { @see_couple(sighting, next) }
+    }
+  }
+}
+
+// Whether a word is the surname of someone who is certainly a person.
+pub fn People.is_surname(self, word: Str) -> Bool {
+  bearers = @roster.bearers_of(word) else return false
+  @all[bearers.first].is_certain or (bearers.second is some(other) and @all[other].is_certain)
+}
+
+fn respell_title(paragraph: Paragraph, mention: Mention, edit suggestions: Suggestions) {
+  title = mention.title else return
+  now = capitalized_if_first(paragraph, mention, title)
+  suggestions.rewrite(paragraph, mention.first, mention.name_start - 1, now, :titles)
+}
+
+fn capitalized_if_first(paragraph: Paragraph, mention: Mention, text: Str) -> Text {
+  is_first = paragraph.at(mention.first).position is :starts_sentence
+  if is_first { tokens.capitalized(text) } else { text }
+}
+
+// ## Who is who
+
+fn People.find_or_add(edit self, key: Str, name: Str) -> PersonId {
+  if @by_name.get(key) is some(id) { return id }
+  @by_name[key] = @all.size
+  @all.push(Person { name })
+  @all.size - 1
+}
+
+// The same name with another title is someone else, as Mrs. John Ray is.
+fn People.identify(edit self, name: Str, title: Text?) -> PersonId {
+  key = unicode.lower(name)
+  id = @find_or_add(key, name)
+  given = title else return id
+  is_same = if @all[id].title is some(known) {
+    known == given
+  } else {
+    not given.starts_with("Mrs")
+  }
+
+  if is_same { id } else { @find_or_add("{given}\n{key}", name) }
+}
+
+fn People.record(edit self, id: PersonId, title: Text?, surnames: [Str]) {
+  for surname in surnames { @roster.add(id, surname) }
+
+  if title is some(given) and @all[id].title is none {
+    @all[id].title = given
+    for surname in surnames {
+      @by_title.get_or_insert((given, roster.key_of(surname)), []).push(id)
+    }
+  }
+}
+
+// "John and Maria Lopez" introduces a John Lopez, and "Mr. and Mrs. Lopez" a Mr. Lopez.
+fn People.see_couple(edit self, sighting: Sighting, next: Mention) {
+  (paragraph, last) = (sighting.paragraph, sighting.mention.last)
+  is_pair = next.first == last + 2 and paragraph.at(last + 1).text is "and" | "&"
+  shares_surname = if next.title is none {
+    next.name_start < next.last
+  } else {
+    english.titles.has(sighting.name)
+  }
+
+  if not is_pair or not shares_surname or @is_surname(sighting.name) { return }
+  id = @identify("{sighting.name} {paragraph.at(next.last).text}", none)
+  @record(id, none, next.possible_surnames(paragraph))
+}
+
+// ## The rules
+
+fn People.see_full_name(
+  edit self,
+  sighting: Sighting,
+  sheet: Sheet,
+  edit suggestions: Suggestions,
+) {
+  (paragraph, mention) = (sighting.paragraph, sighting.mention)
+  listed = sheet.people.get(sighting.name)
+  surname = listed else mention.surname(paragraph)
+  id = @identify(sighting.name, mention.title)
+  @record(id, mention.title, mention.possible_surnames(paragraph))
+
+  verdict = evidence.judge(paragraph, mention)
+  if listed is not none or verdict is :person { @all[id].is_certain = true }
+  if surname is some(known) {
+    @roster.add(id, known)
+    if @all[id].is_certain { @surnames.add(unicode.lower(known)) }
+  }
+
+  if not sighting.is_prose { return }
+  if not @all[id].is_introduced {
+    @all[id].is_introduced = true
+    if sheet.first_mention is some(:title_and_full_name)
+        and @all[id].is_certain
+        and mention.title is none {
+      sighting.ask("The style is a title on first mention. What is theirs?", edit suggestions)
+    }
+  }
+}
+
+fn People.see_titled_surname(
+  edit self,
+  sighting: Sighting,
+  title: Str,
+  sheet: Sheet,
+  edit suggestions: Suggestions,
+) {
+  surname = sighting.name
+  holders =
+    @by_title.get((Text(title), roster.key_of(surname)))?.first_items(2).map(id => id) else []
+  match holders[..] {
+    [] => {
+      if @roster.bearers_of(surname) is some(bearers) {
+        question = "Is this {@all[bearers.first].label()}, or someone else?"
+        sighting.ask(question, edit suggestions)
+      } else if sheet.first_mention is not none {
+        sighting.ask(needs_full_name, edit suggestions)
+      }
+
+      @all.push(Person { name: surname, is_certain: true })
+      @record(@all.size - 1, title, [surname])
+    }
+    [_] => {}
+    [first, second, ..] => sighting.ask(@which(first, second), edit suggestions)
+  }
+}
+
+const needs_full_name = "The style is a full name on first mention. Who is this?"
+
+fn People.which(self, first: PersonId, second: PersonId) -> Text {
+  "Who is this? Both {@all[first].label()} and {@all[second].label()} have come up."
+}
+
+fn People.see_lone_name(self, sighting: Sighting, sheet: Sheet, edit suggestions: Suggestions) {
+  bearers = @roster.bearers_of(sighting.name) else {
+    // At the start of a sentence, it's as likely to be "Officials said".
+    is_proper = sighting.paragraph.at(sighting.mention.first).position is not :starts_sentence
+    is_person = evidence.judge(sighting.paragraph, sighting.mention) is :person
+    if sheet.first_mention is not none and is_proper and is_person {
+      sighting.ask(needs_full_name, edit suggestions)
+    }
+
+    return
+  }
+
+  if bearers.second is some(other) and @is_surname(sighting.name) {
+    sighting.ask(@which(bearers.first, other), edit suggestions)
+  }
+}
