@@ -7,7 +7,7 @@ import ./english
 import ./evidence
 import ./mentions { Mention }
 import ./roster { PersonId, Roster }
-import ./sheet { Sheet }
+import ./sheet { LaterMention, Sheet }
 import ./suggestions { Suggestions }
 import ./tokens { Paragraph }
 
@@ -18,6 +18,7 @@ type Person {
   title: Text? = none,
   is_certain: Bool = false,     // There's evidence that this is a person.
   is_introduced: Bool = false,  // A sentence of the writer's own has given their full name.
+  was_queried: Bool = false,    // We've asked whether this is a person.
 }
 
 fn Person.label(self) -> Text {
@@ -40,12 +41,12 @@ data Sighting {
   paragraph: read Paragraph,
   mention: Mention,
   name: Text,
-  // It's in a sentence of the writer's own, and not in speech, a headline or a byline.
-  is_prose: Bool,
+  // The sheet has rules for mentions, and this isn't in speech, a headline or a byline.
+  is_styled: Bool,
 }
 
 fn Sighting.ask(self, question: Str, edit suggestions: Suggestions) {
-  if @is_prose {
+  if @is_styled {
     suggestions.ask_about(@paragraph, @mention.first, @mention.last, :names, question)
   }
 }
@@ -57,6 +58,7 @@ pub fn People.check(
   sheet: Sheet,
   edit suggestions: Suggestions,
 ) {
+  has_rules = sheet.first_mention is not none or sheet.later_mention is not none
   has_sentence = paragraph.tokens.any(token => token.text is "." | "?" | "!")
     or paragraph.at(paragraph.tokens.size - 1).text.ends_with(".")
     or paragraph.at(paragraph.tokens.size - 1).text is ":" | "," | "\"" | "”"
@@ -66,8 +68,8 @@ pub fn People.check(
     if sheet.not_people.get(name) is not none { continue }
     respell_title(paragraph, mention, edit suggestions)
 
-    is_prose = has_sentence and not is_spoken[paragraph.at(mention.first).start]
-    sighting = Sighting { paragraph, mention, name, is_prose }
+    is_styled = has_rules and has_sentence and not is_spoken[paragraph.at(mention.first).start]
+    sighting = Sighting { paragraph, mention, name, is_styled }
     if mention.name_start < mention.last and not @surnames.has(unicode.lower(name)) {
       @see_full_name(sighting, sheet, edit suggestions)
     } else if mention.title is some(title) {
@@ -166,14 +168,27 @@ fn People.see_full_name(
     if @all[id].is_certain { @surnames.add(unicode.lower(known)) }
   }
 
-  if not sighting.is_prose { return }
+  if not sighting.is_styled { return }
   if not @all[id].is_introduced {
     @all[id].is_introduced = true
-    if sheet.first_mention is some(:title_and_full_name)
-        and @all[id].is_certain
-        and mention.title is none {
+    lacks_title = @all[id].is_certain and mention.title is none
+    if lacks_title and sheet.first_mention is some(:title_and_full_name) {
       sighting.ask("The style is a title on first mention. What is theirs?", edit suggestions)
     }
+
+    return
+  }
+
+  style = sheet.later_mention else return
+  if @all[id].is_certain {
+    if surname is some(known) {
+      return @shorten(id, known, sighting, style, edit suggestions)
+    }
+
+    sighting.ask("The style is a surname here. Which part of this name is it?", edit suggestions)
+  } else if verdict is :unknown and surname is not none and not @all[id].was_queried {
+    @all[id].was_queried = true
+    sighting.ask("Is this a person? If so, the style is a surname here.", edit suggestions)
   }
 }
 
@@ -199,7 +214,12 @@ fn People.see_titled_surname(
       @all.push(Person { name: surname, is_certain: true })
       @record(@all.size - 1, title, [surname])
     }
-    [_] => {}
+    [id] => if sheet.later_mention is some(:surname)
+        and sighting.is_styled
+        and @all[id].is_introduced
+        and @roster.is_sole_bearer(id, surname) {
+      @shorten(id, surname, sighting, :surname, edit suggestions)
+    }
     [first, second, ..] => sighting.ask(@which(first, second), edit suggestions)
   }
 }
@@ -222,7 +242,81 @@ fn People.see_lone_name(self, sighting: Sighting, sheet: Sheet, edit suggestions
     return
   }
 
-  if bearers.second is some(other) and @is_surname(sighting.name) {
+  if not @is_surname(sighting.name) { return }
+  if bearers.second is some(other) {
     sighting.ask(@which(bearers.first, other), edit suggestions)
+  } else if sheet.later_mention is some(:title_and_surname)
+      and @all[bearers.first].title is some(title) {
+    sighting.ask(
+      "The style is “{title} {sighting.name}”, if this is the same person.",
+      edit suggestions,
+    )
   }
+}
+
+// ## Shortening
+
+fn People.shorten(
+  self,
+  id: PersonId,
+  surname: Str,
+  sighting: Sighting,
+  style: LaterMention,
+  edit suggestions: Suggestions,
+) {
+  if not @roster.is_sole_bearer(id, surname) {
+    bearers = @roster.bearers_of(surname) else panic("a person's surname is on the roster")
+    other = if bearers.first != id {
+      bearers.first
+    } else {
+      bearers.second else panic("it's shared")
+    }
+
+    question =
+      "This wasn't shortened, since {@all[other].label()} shares the name. Is that someone else?"
+    return sighting.ask(question, edit suggestions)
+  }
+
+  title = if style is :title_and_surname { @all[id].title } else { none }
+  @propose_surname(id, surname, title, sighting, edit suggestions)
+}
+
+// This is the only place where a name is shortened.
+fn People.propose_surname(
+  self,
+  id: PersonId,
+  surname: Str,
+  title: Text?,
+  sighting: Sighting,
+  edit suggestions: Suggestions,
+) {
+  // A name is shortened to a surname only if nobody else introduced so far shares it.
+  proved require roster.nobody_else_bears(@roster.entries, id, roster.key_of(surname))
+
+  (paragraph, mention) = (sighting.paragraph, sighting.mention)
+  short: Text = if title is some(given) { "{given} {surname}" } else { surname }
+  now = capitalized_if_first(paragraph, mention, short.replace("'", "’"))
+  if can_stand_in(paragraph, mention, keeps_title: title is not none) {
+    suggestions.rewrite(paragraph, mention.first, mention.last, now, :names)
+  } else {
+    sighting.ask(
+      "The style is “{now}” here. Can the sentence be recast for that?",
+      edit suggestions,
+    )
+  }
+}
+
+// Whether the sentence would still read well with the short form. It wouldn't in "the Ann Ray
+// prize" or "former President Ann Ray", and the period in "Al Ray Jr." may be the sentence's too.
+fn can_stand_in(paragraph: Paragraph, mention: Mention, keeps_title: Bool) -> Bool {
+  before = paragraph.at(mention.first - 1)
+  if paragraph.at(mention.last).text.ends_with(".") { return false }
+  if before.kind is not :word or paragraph.at(mention.first).position is :starts_sentence {
+    return true
+  }
+
+  is_titled = mention.title is not none
+  if is_titled and keeps_title { return true }
+  if english.determiners.has(before.text.lower_ascii()) { return false }
+  not is_titled or english.is_common_word(before.text) or english.speech_verbs.has(before.text)
 }

@@ -32,3 +32,81 @@ test "a surname isn't respelled, even at the start of a sentence" {
   expect introduced("Grey days. Jo Grey said hi.") == "[?]Grey days. Jo [?]Grey said hi."
   expect introduced("Jo Grey said hi.|Grey left.") == "Jo [?]Grey said hi.|[?]Grey left."
 }
+
+fn shortened(text: Str) -> Text { styled(titles + "later mention: surname", text) }
+
+test "a later mention is shortened to the surname" {
+  expect shortened("Professor Ann Ray teaches.|I spoke to Professor Ann Ray. Prof. Ray left.")
+    == "Prof. Ann Ray teaches.|I spoke to Ray. Ray left."
+  expect shortened(`Jo O'Neil won. "Yes," said Jo O'Neil. Jo O'Neil's cup shone.`)
+    == "Jo O’Neil won. “Yes,” said O’Neil. O’Neil’s cup shone."
+  expect shortened("Ana de la Cruz, 19, won. Ana de la Cruz left with Ana\nde la Cruz's cup.")
+    == "Ana de la Cruz, 19, won. De la Cruz left with de la Cruz’s cup."
+}
+
+test "the style can keep a title, or leave names as they're written" {
+  text = "Professor Ann Ray teaches. Ann Ray left. Prof. Ray came. Ray sat."
+  expect styled(titles + "later mention: title and surname", text)
+    == "Prof. Ann Ray teaches. Prof. Ray left. Prof. Ray came. [?]Ray sat."
+  expect styled("", text) == text
+}
+
+test "a name is shortened until someone else with its surname is introduced" {
+  expect shortened("Ann Ray said hi. Ann Ray left. Bo Ray said hi. Ann Ray left.|Bo Ray left.")
+    == "Ann Ray said hi. Ray left. Bo Ray said hi. [?]Ann Ray left.|[?]Bo Ray left."
+}
+
+test "anyone who may share a surname stops it from being used" {
+  other = each(
+    "Bo Ray came.",
+    "BO RAY WINS",
+    "Bo Ráy came.",
+    "Bo\nRay came.",
+    `"Bo Ray came."`,
+    "Bo de la Ray came.",
+    "Bo Ray Cruz came.",
+    "Ann T. Ray came.",
+    "Ann Ray Jr. came.",
+    "Mrs. Ann Ray came.",
+    "Mr. Ray came.",
+    "An Ray came.",
+    `Robert "Bo" Ray came.`,
+    "Bo and Ann Ray came.",
+    "Mr. and Dr. Ray came.",
+  )
+  expect shortened("Dr. Ann Ray said hi.|{other}|Ann Ray left.").ends_with("|[?]Ann Ray left.")
+}
+
+test "speech and headlines don't introduce anyone, and aren't shortened" {
+  expect shortened(`Dr. Ann Ray quits|"Ann Ray is gone."|Ann Ray said so.|"Ann Ray is."|By Ann Ray`)
+    == "Dr. Ann Ray quits|“Ann Ray is gone.”|Ann Ray said so.|“Ann Ray is.”|By Ann Ray"
+}
+
+test "what may not be a person isn't shortened, and is queried once" {
+  expect shortened("Red Rock won. Red Rock lost. Red Rock won.")
+    == "Red Rock won. [?]Red Rock lost. Red Rock won."
+
+  text = each(
+    "City Hall said no. City Hall said yes.",
+    "The Blue Jays said no. The Blue Jays said yes.",
+    "He said Los Altos is big. A man in Los Altos said so.",
+  )
+  expect shortened(text) == text
+}
+
+test "the sheet settles who is a person, and what their surname is" {
+  rules = "later mention: surname\nperson: Xi Jinping = Xi\nnot a person: Goldman Sachs"
+  expect styled(rules, "Xi Jinping came. Xi Jinping left. Bo Xi came. Xi Jinping left.")
+    == "Xi Jinping came. Xi left. Bo Xi came. [?]Xi Jinping left."
+  expect styled(rules, "Goldman Sachs said no. Goldman Sachs said yes.")
+    == "Goldman Sachs said no. Goldman Sachs said yes."
+}
+
+test "a short form that's unclear or wouldn't read well is queried" {
+  expect shortened("Ana Garcia Lopez said hi. Ana Garcia Lopez left.")
+    == "Ana Garcia Lopez said hi. [?]Ana Garcia Lopez left."
+  expect shortened("Dean Ann Ray came. I won the Ann Ray prize from former Dean Ann Ray.")
+    == "Dean Ann Ray came. I won the [?]Ann Ray prize from former [?]Dean Ann Ray."
+  expect shortened("Al Ray Jr. said hi. I like Al Ray Jr.")
+    == "Al Ray Jr. said hi. I like [?]Al Ray Jr."
+}

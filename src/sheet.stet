@@ -12,6 +12,7 @@ pub type Advice = keep | respell(Text) | query(Text)
 pub type Threshold = Int where 0 <= it <= 100
 
 pub type FirstMention = full_name | title_and_full_name
+pub type LaterMention = surname | title_and_surname
 
 pub data Sheet {
   spellings: Phrases<Advice> = Phrases<Advice>.new(),
@@ -23,6 +24,7 @@ pub data Sheet {
   people: Phrases<Text> = Phrases<Text>.new(),  // The surname for each full name.
   not_people: Phrases<Bool> = Phrases<Bool>.new(),
   first_mention: FirstMention? = none,
+  later_mention: LaterMention? = none,
 }
 
 pub data BadSheet { line_number: Int, problem: Text }
@@ -78,6 +80,11 @@ fn Sheet.add_line(edit self, line: Str) {
       "full name" => FirstMention.full_name
       "title and full name" => :title_and_full_name
       else => fail BadRule { problem: "expected full name, or title and full name" }
+    })
+    "later mention" => set_once(edit @later_mention, match value {
+      "surname" => LaterMention.surname
+      "title and surname" => :title_and_surname
+      else => fail BadRule { problem: "expected surname, or title and surname" }
     })
     else => fail BadRule { problem: "there's no rule called {name.trim()}" }
   }

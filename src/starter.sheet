@@ -21,3 +21,4 @@ title: Sen. = Senator
 title: Vice President = Vice-President
 not a person: New York, White House
 first mention: full name
+later mention: surname
