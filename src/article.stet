@@ -2,6 +2,7 @@
 import ./changes { Change }
 import ./numbers
 import ./people { People }
+import ./punctuation
 import ./quotes
 import ./sheet { Sheet }
 import ./spellings
@@ -28,6 +29,7 @@ pub fn Article.correct(edit self, submitted: Str, is_last: Bool) -> Corrected {
   @people.check(paragraph, is_spoken, @sheet, edit suggestions)
   spellings.check(paragraph, @sheet, @people, edit suggestions)
   numbers.check(paragraph, @sheet, edit suggestions)
+  punctuation.check(paragraph, @sheet, edit suggestions)
 
   // Where proposals overlap, the one that starts first is made, and then the longest.
   suggestions.proposals.sort_by(proposal => (proposal.start, -proposal.end))

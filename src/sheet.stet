@@ -13,6 +13,7 @@ pub type Threshold = Int where 0 <= it <= 100
 
 pub type FirstMention = full_name | title_and_full_name
 pub type LaterMention = surname | title_and_surname
+pub type Dashes = spaced | closed
 
 pub data Sheet {
   spellings: Phrases<Advice> = Phrases<Advice>.new(),
@@ -25,6 +26,10 @@ pub data Sheet {
   not_people: Phrases<Bool> = Phrases<Bool>.new(),
   first_mention: FirstMention? = none,
   later_mention: LaterMention? = none,
+  dashes: Dashes? = none,
+  single_spaces: Bool? = none,
+  serial_comma: Bool? = none,
+  commas_inside_quotes: Bool? = none,
 }
 
 pub data BadSheet { line_number: Int, problem: Text }
@@ -86,6 +91,11 @@ fn Sheet.add_line(edit self, line: Str) {
       "title and surname" => :title_and_surname
       else => fail BadRule { problem: "expected surname, or title and surname" }
     })
+    "dashes" => set_once(edit @dashes, Dashes.from_name(value)
+      else fail BadRule { problem: "expected spaced or closed" })
+    "single spaces" => set_once(edit @single_spaces, parse_yes_or_no(value))
+    "serial comma" => set_once(edit @serial_comma, parse_yes_or_no(value))
+    "commas inside quotes" => set_once(edit @commas_inside_quotes, parse_yes_or_no(value))
     else => fail BadRule { problem: "there's no rule called {name.trim()}" }
   }
 }
@@ -116,6 +126,14 @@ fn set_once<T>(edit setting: T?, take value: T) {
   }
 
   setting = value
+}
+
+fn parse_yes_or_no(value: Str) -> Bool {
+  match value {
+    "yes" => true
+    "no" => false
+    else => fail BadRule { problem: "expected yes or no" }
+  }
 }
 
 fn parse_threshold(value: Str) -> Threshold {

@@ -19,6 +19,10 @@ test problem {
   "figures after: room page"                 => "1: expected single words, with commas between them"
   "title: Dr. = Doctor\ntitle: Doctor"       => "2: another rule is already about Doctor"
   "person: Ann Ray = Ra"                     => "1: Ra isn't part of Ann Ray"
+  "first mention: surname"                   => "1: expected full name, or title and full name"
+  "later mention: nickname"                  => "1: expected surname, or title and surname"
+  "dashes: long"                             => "1: expected spaced or closed"
+  "serial comma: maybe"                      => "1: expected yes or no"
 }
 
 expect problem("spell: a = {"b".repeat(490)}") == "1: it's over 500 bytes"

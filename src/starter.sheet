@@ -22,3 +22,8 @@ title: Vice President = Vice-President
 not a person: New York, White House
 first mention: full name
 later mention: surname
+
+dashes: spaced
+single spaces: yes
+serial comma: no
+commas inside quotes: yes
