@@ -1,0 +1,155 @@
+// These tests build articles whose speech and people are known, and check the spec's three rules
+// without any of the code that finds them.
+import random
+import ./sheet
+
+const starter_sheet: Str = embed "starter.sheet"
+
+fn correct_all(paragraphs: [Text]) -> List<Corrected> {
+  var article = Article(sheet.parse(starter_sheet) catch _ { panic("the starter sheet is valid") })
+  var corrected = List<Corrected>()
+  for index, paragraph in paragraphs {
+    corrected.push(article.correct(paragraph, is_last: index == paragraphs.size - 1))
+  }
+
+  corrected
+}
+
+fn pick(edit rng: random.Rng, choices: [Str]) -> Text { choices[rng.below(choices.size)] }
+
+fn straightened(text: Str) -> Text {
+  text.replace("“", "\"").replace("”", "\"").replace("‘", "'").replace("’", "'")
+}
+
+// The style would change each of these outside a quotation.
+const off_style: [Str] = [
+  "saw 3 cats",
+  "saw twelve",
+  "my advisor",
+  "ask Professor Ann Ray",
+  "so--so",
+  "two  spaces",
+]
+
+// Each of these has a mark that could be mistaken for the start or the end of a quotation.
+const tricky: [Str] = [
+  "don't",
+  "the kids' toys",
+  "runnin' late",
+  "the '90s",
+  "rock 'n' roll",
+  "get 'em",
+  "a 12\" pie",
+  "a 6' pole",
+  "the U.S.'s",
+  "x.edu/a",
+]
+
+// Every phrase is different, so that looking for it can't find another.
+fn phrase(edit rng: random.Rng, edit count: Int) -> Text {
+  count += 1
+  var words = "tag{count}"
+  for _ in 0..=rng.below(3) {
+    if rng.below(3) == 0 { words.add(" {pick(edit rng, tricky)}") }
+    words.add("{pick(edit rng, [" ", "\n"])}{pick(edit rng, off_style)}")
+  }
+
+  words
+}
+
+test "speech comes back as it was spoken" (seed: u64) {
+  var rng = random.new(seed), article = "", speech = List<Text>(), count = 0
+  for _ in 0..=rng.below(5) {
+    if rng.below(2) == 0 {
+      article.add("{phrase(edit rng, edit count)}{pick(edit rng, [", ", ". ", ": ", "—"])}")
+    }
+
+    (open, close, inner) = [
+      ("\"", "\"", "'yes'"),
+      ("“", "”", "‘yes’"),
+      ("'", "'", "\"yes\""),
+      ("‘", "’", "“yes”"),
+      ("\"", "”", "\"yes\""),
+    ][rng.below(5)]
+    for part in 0..=rng.below(3) {
+      var words = phrase(edit rng, edit count)
+      if rng.below(4) == 0 { words.add(" {inner} {phrase(edit rng, edit count)}") }
+      article.add(if part == 0 { "{open}{words}" } else { ".\n\n{open}{words}" })
+      speech.push(words)
+    }
+
+    article.add("{pick(edit rng, ["", ",", ".", "?", "—", "..."])}{close}")
+    article.add(pick(edit rng, [" ", " Bo Kim said. ", ".\n\n"]))
+  }
+
+  paragraphs = article.split_text("\n\n").map(paragraph => Text(paragraph))
+  corrected = straightened(correct_all(paragraphs).map(paragraph => paragraph.text).join("\n\n"))
+  for words in speech { expect corrected.contains(straightened(words)) }
+}
+
+type Given = ann | bo
+type Family = ray | kim | lopez
+type Way = as_speaker | with_title | in_passing | in_speech
+
+data Appearance { given: Given, family: Family, way: Way, ends_paragraph: Bool }
+
+test "a name is shortened exactly when it's a known person's and nobody else shares the surname" (
+  appearances: List<Appearance>,
+) {
+  var paragraphs: List<Text> = [""], expected = ""
+  var seen = Set<(Text, Text)>(), introduced = Set<Text>(), known_people = Set<Text>()
+  for appearance in appearances {
+    given = tokens.capitalized(appearance.given.name)
+    surname = tokens.capitalized(appearance.family.name)
+    name = "{given} {surname}"
+    (before, written, after): (Text, Text, Text) = match appearance.way {
+      :as_speaker => ("Then ", name, " said no. ")
+      :with_title => ("I went with ", "Dr. {name}", ". ")
+      :in_passing => ("We saw ", name, " leave. ")
+      :in_speech => ("“We saw ", name, " leave.” ")
+    }
+
+    seen.add((given, surname))
+    if appearance.way is :as_speaker | :with_title { known_people.add(name) }
+    is_shortened = appearance.way is not :in_speech
+      and introduced.has(name)
+      and known_people.has(name)
+      and seen.count(other => other.1 == surname) == 1
+    if appearance.way is not :in_speech { introduced.add(name) }
+
+    paragraphs[paragraphs.size - 1].add("{before}{written}{after}")
+    if appearance.ends_paragraph { paragraphs.push("") }
+    expected.add("{before}{if is_shortened { surname } else { written }}{after}")
+  }
+
+  expect correct_all(paragraphs).map(paragraph => paragraph.text).join("") == expected
+}
+
+const scraps = "\"|'|“|”|‘|’|.|,|-|--|—|(|)|?|:|>|$|/|@|\n|\t|\r|\u{a0}|\u{301}|é|😀|x.edu|'s|n|"
+  + "Ann|Ray|Bo|T.|Jr.|de|Van|Dr.|Professor|Mrs.|Vice-President|Junior|Ann Ray said|May|"
+  + "and|the|said|3|12|2nd|twelve|percent|p.m.|advisor|Web site|alumni"
+
+test "any jumble is corrected, its changes undo it, and its queries are in it" (seed: u64) {
+  pieces = scraps.split('|').list()
+  var rng = random.new(seed), paragraphs = List<Text>()
+  for _ in 0..20 {
+    var text = ""
+    for _ in 0..rng.below(16) {
+      text.add(pick(edit rng, pieces) + pick(edit rng, ["", " ", " ", "  "]))
+    }
+
+    paragraphs.push(text)
+  }
+
+  for index, corrected in correct_all(paragraphs) {
+    var text = copy corrected.text
+    for change in reverse corrected.changes {
+      end = change.at + change.now.size
+      expect text[change.at..end] == change.now and change.now != change.was
+      text = "{text[..change.at]}{change.was}{text[end..]}"
+    }
+
+    expect text == paragraphs[index]
+    expect corrected.queries.all(query => corrected.text.is_boundary(query.at))
+  }
+}
