@@ -1,0 +1,143 @@
+#!/usr/bin/env python3
+"""Runs the built server on real sockets, with the largest inputs and many clients at once.
+
+It reads the replies as any client would, and undoes their changes by README.md's recipe.
+"""
+import itertools
+import json
+import os
+import socket
+import string
+import subprocess
+import time
+from concurrent.futures import ThreadPoolExecutor
+
+PORT = int(os.environ["PORT"])
+TOKEN = "0123456789abcdef0123"
+MAX_PARAGRAPH, MAX_ARTICLE, MAX_SHEET = 64 << 10, 1 << 20, 256 << 10
+
+
+def start():
+    server = subprocess.Popen(
+        [os.environ["PROGRAM"], "--listen", f"127.0.0.1:{PORT}"],
+        env={**os.environ, "EDITORS": f"ann:{TOKEN}"},
+        stdout=subprocess.PIPE,
+    )
+    assert server.stdout.readline().startswith(b"listening on ")
+    return server
+
+
+def talk(request):
+    """Sends the whole request before it reads anything, and returns the reply's lines."""
+    with socket.create_connection(("127.0.0.1", PORT), timeout=120) as connection:
+        connection.sendall(request.encode())
+        connection.shutdown(socket.SHUT_WR)
+        return connection.makefile("rb").read().decode().split("\n")[:-1]
+
+
+def correct(article):
+    """Returns the corrected article, after checking that its changes undo it."""
+    *lines, last = talk(f"COPY\n{article}-30-\n")
+    assert last.startswith("OK edition "), last
+    paragraphs = []
+    for line in lines:
+        word, rest = line.split(" ", 1)
+        if word == "TEXT":
+            paragraphs.append((json.loads(rest), []))
+        elif word == "CHANGE":
+            at, _, strings = rest.split(" ", 2)
+            was, end = json.JSONDecoder().raw_decode(strings)
+            paragraphs[-1][1].append((int(at), was.encode(), json.loads(strings[end:]).encode()))
+        else:
+            assert word == "QUERY", line
+
+    restored = []
+    for text, changes in paragraphs:
+        text = bytearray(text.encode())
+        for at, was, now in reversed(changes):
+            assert text[at : at + len(now)] == now
+            text[at : at + len(now)] = was
+        restored.append(text.decode())
+
+    assert "".join(restored) == article
+    return "".join(text for text, _ in paragraphs)
+
+
+def fill(pieces, size):
+    """Joins as many pieces as fit, and pads them to exactly that many bytes."""
+    taken = []
+    for piece in pieces:
+        if len(piece.encode()) > size:
+            return "".join(taken) + " " * size
+        taken.append(piece)
+        size -= len(piece.encode())
+
+
+def largest_article(pieces):
+    count = MAX_ARTICLE // MAX_PARAGRAPH
+    return "".join(fill(pieces, MAX_PARAGRAPH - 2) + "\n\n" for _ in range(count))
+
+
+def distinct_words():
+    return ("".join(letters) for letters in itertools.product(string.ascii_lowercase, repeat=4))
+
+
+def check_largest_articles():
+    articles = {
+        "prose": itertools.repeat('Professor Ann Ray saw 3 cats.\r\n"I saw 3," she said.  '),
+        "marks": itertools.repeat("\"'"),
+        "figures": itertools.repeat("1 "),
+        "one word": itertools.repeat("a'"),
+        "many people": (f"Dr. Al X{word} said. " for word in distinct_words()),
+        "one surname": (f"Dr. X{word} Ray, Dr. Ray. " for word in distinct_words()),
+        "one long name": itertools.chain(["Dr. "], (f"X{word} " for word in distinct_words())),
+        "short paragraphs": None,
+    }
+    for name, pieces in articles.items():
+        article = largest_article(pieces) if pieces else "It's 3 or so.\r\n\n" * (MAX_ARTICLE // 16)
+        assert len(article.encode()) == MAX_ARTICLE
+        began = time.monotonic()
+        correct(article)
+        print(f"{name}: {time.monotonic() - began:.1f} s")
+
+    assert talk(f"COPY\n{article}\n-30-\n")[-1] == "BYE that article is too long"
+
+
+def check_many_clients():
+    def submit(number):
+        # Everyone has their own Ray, which another client's article mustn't know about.
+        name = f"A{'n' * number} Ray"
+        assert correct(f"{name} said so.\n\n{name} left.\n") == f"{name} said so.\n\nRay left.\n"
+
+    with ThreadPoolExecutor(50) as pool:
+        list(pool.map(submit, range(2, 202)))
+
+
+def save_largest_sheet():
+    sheet = fill((f"spell: y{word} = x{word}\n" for word in distinct_words()), MAX_SHEET - 1) + "\n"
+    assert talk(f"EDITOR {TOKEN}\nREVISE 0\n{sheet}-30-\n")[-1] == "OK edition 1"
+    assert talk(f"EDITOR {TOKEN}\nREVISE 1\n{sheet}\n-30-\n")[-1] == "BYE that sheet is too long"
+    return sheet
+
+
+def main():
+    server = start()
+    try:
+        check_largest_articles()
+        check_many_clients()
+        sheet = save_largest_sheet()
+        server.kill()
+        server.wait()
+
+        server = start()
+        assert talk("SHEET\n")[:-1] == [f"| {line}" for line in sheet.splitlines()]
+        article = largest_article(itertools.repeat("xaaab "))
+        assert correct(article) == article.replace("x", "y")
+
+        server.terminate()
+        assert server.wait(10) == 0
+    finally:
+        server.kill()
+
+
+main()
