@@ -70,7 +70,8 @@ test "speech comes back as it was spoken" (seed: u64) {
       ("'", "'", "\"yes\""),
       ("‘", "’", "“yes”"),
       ("\"", "”", "\"yes\""),
-    ][rng.below(5)]
+      ("'", "'", "'go'"),
+    ][rng.below(6)]
     for part in 0..=rng.below(3) {
       var words = phrase(edit rng, edit count)
       if rng.below(4) == 0 { words.add(" {inner} {phrase(edit rng, edit count)}") }

@@ -79,7 +79,7 @@ pub fn scan(paragraph: Paragraph, edit open: Open, edit suggestions: Suggestions
     left = match token.text {
       "(" | "[" | "\{" => :gap
       "-" | "–" | "—" | ":" | "/" | "=" => :dash
-      "*" | "_" => left
+      "*" | "_" | "\u{feff}" | "\u{200b}" => left  // These are emphasis, or can't be seen.
       else => if has_opened { :gap } else { :text }
     }
   }
@@ -235,6 +235,14 @@ fn Scanner.read_single(
       opens = mark.text != "’" and not starts_elision(paragraph, index)
       curl(mark, if opens { "‘" } else { "’" }, edit suggestions)
       if @doubles == 0 {
+        if opens and @is_single_open and index > 0 {
+          @doubt(
+            mark,
+            "This opens a quotation inside another. Is a mark missing?",
+            edit suggestions,
+          )
+        }
+
         @may_have_opened = true
         @is_single_open = @is_single_open or opens
       }

@@ -50,6 +50,7 @@ test "text that might be speech is held, with a query" {
   expect speech(`"A "b" c" d`) == `"A "b" c"__?`
   expect speech(`A "b 12" c.|"D" e`) == `__"b 12" c.?|"D"__`
   expect speech(`A 'kids' b.|'C,' d`) == `__'kids' b.?|'C,'__`
+  expect speech(`'A 'go' b.|'C,' d`) == `'A 'go' b.?|'C,'__`
   expect speech(`'cause of it' b`) == `'cause of it' b?`
   expect speech(`A 12" b`) == `_______?`
 }
@@ -66,5 +67,6 @@ test curled {
   `rock 'n' roll, the '90s, the class of '27` => `rock ’n’ roll, the ’90s, the class of ’27`
   `'20 came,' the kids' aide said`            => `‘20 came,’ the kids’ aide said`
   `He is 6'2" and saw "Apollo 13".`           => `He is 6'2" and saw “Apollo 13”.`
+  "\u{feff}\"Hi\""                            => "\u{feff}“Hi”"
   `*"Hi"* ("...and")`                         => `*“Hi”* (“...and”)`
 }
