@@ -86,7 +86,10 @@ fn send(edit connection: Connection, reply: Str) {
 
 // Returns the next line with its line ending, or none if it's the end mark.
 fn read_text_line(edit connection: Connection, end_mark: Str) -> Text? {
-  bytes = connection.read_line(max_paragraph_size)
+  bytes = connection.read_line(max_paragraph_size) catch :closed {
+    fail Goodbye { reason: "the text stopped before a line with its end mark" }
+  }
+
   line = bytes.utf8() else fail Goodbye { reason: "that line isn't UTF-8" }
   if line == end_mark { return none }
   if connection.had_crlf { "{line}\r\n" } else { "{line}\n" }

@@ -125,6 +125,7 @@ def main():
     try:
         check_largest_articles()
         check_many_clients()
+        assert talk("COPY\nHi\n") == ["BYE the text stopped before a line with its end mark"]
         sheet = save_largest_sheet()
         server.kill()
         server.wait()
