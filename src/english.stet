@@ -39,6 +39,7 @@ const function_words = word_set("""
   all any both some many most several few other another only just even also nearly almost roughly
   now then today tonight yesterday tomorrow later earlier soon recently afterward still again
   however meanwhile instead finally first next last often sometimes never perhaps maybe
+  either neither whenever wherever therefore otherwise previously currently eventually
   ask asked tell told meet met see contact call email thank thanks
   """)
 

@@ -37,7 +37,8 @@ fn title_at(paragraph: Paragraph, index: Size, sheet: Sheet) -> Found<Text>? {
       return none
     }
 
-  if next_name_word(paragraph, found.last) is none { none } else { found }
+  next = try next_name_word(paragraph, found.last)
+  if english.name_suffixes.has(paragraph.at(next).text) { none } else { found }
 }
 
 // Returns the last token of the name that starts here, if one does.

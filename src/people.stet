@@ -59,16 +59,14 @@ pub fn People.check(
   edit suggestions: Suggestions,
 ) {
   has_rules = sheet.first_mention is not none or sheet.later_mention is not none
-  has_sentence = paragraph.tokens.any(token => token.text is "." | "?" | "!")
-    or paragraph.at(paragraph.tokens.size - 1).text.ends_with(".")
-    or paragraph.at(paragraph.tokens.size - 1).text is ":" | "," | "\"" | "”"
+  is_prose = not is_heading(paragraph)
   found = mentions.find(paragraph, sheet)
   for index, mention in found {
     name = mention.name(paragraph)
     if sheet.not_people.get(name) is not none { continue }
     respell_title(paragraph, mention, edit suggestions)
 
-    is_styled = has_rules and has_sentence and not is_spoken[paragraph.at(mention.first).start]
+    is_styled = has_rules and is_prose and not is_spoken[paragraph.at(mention.first).start]
     sighting = Sighting { paragraph, mention, name, is_styled }
     if mention.name_start < mention.last and not @surnames.has(unicode.lower(name)) {
       @see_full_name(sighting, sheet, edit suggestions)
@@ -78,7 +76,17 @@ pub fn People.check(
       @see_lone_name(sighting, sheet, edit suggestions)
       if found.get(index + 1) is some(next) { @see_couple(sighting, next) }
     }
+
+    if found.get(index + 1) is some(next) { @see_title_as_surname(sighting, next) }
   }
+}
+
+// A headline or a byline has no punctuation to end a sentence.
+fn is_heading(paragraph: Paragraph) -> Bool {
+  ending = paragraph.at(paragraph.tokens.size - 1).text
+  not ending.ends_with(".")
+    and ending is not ":" | "," | "\"" | "”"
+    and not paragraph.tokens.any(token => token.text is "." | "?" | "!")
 }
 
 // Whether a word is the surname of someone who is certainly a person.
@@ -136,15 +144,18 @@ fn People.record(edit self, id: PersonId, title: Text?, surnames: [Str]) {
 fn People.see_couple(edit self, sighting: Sighting, next: Mention) {
   (paragraph, last) = (sighting.paragraph, sighting.mention.last)
   is_pair = next.first == last + 2 and paragraph.at(last + 1).text is "and" | "&"
-  shares_surname = if next.title is none {
-    next.name_start < next.last
-  } else {
-    english.titles.has(sighting.name)
-  }
-
+  shares_surname = next.name_start < next.last or english.titles.has(sighting.name)
   if not is_pair or not shares_surname or @is_surname(sighting.name) { return }
   id = @identify("{sighting.name} {paragraph.at(next.last).text}", none)
   @record(id, none, next.possible_surnames(paragraph))
+}
+
+// What looks like a title may end the name before it, as in a list with Bo Dean above Al Kim.
+fn People.see_title_as_surname(edit self, sighting: Sighting, next: Mention) {
+  if next.title is none or next.first != sighting.mention.last + 1 { return }
+  word = sighting.paragraph.at(next.first).text
+  id = @identify("{sighting.name} {word}", none)
+  @roster.add(id, word)
 }
 
 // ## The rules
@@ -174,6 +185,8 @@ fn People.see_full_name(
     lacks_title = @all[id].is_certain and mention.title is none
     if lacks_title and sheet.first_mention is some(:title_and_full_name) {
       sighting.ask("The style is a title on first mention. What is theirs?", edit suggestions)
+    } else if @namesake_after_first_word(sighting) is some(known) {
+      sighting.ask("Is this {@all[known].label()} again, or someone else?", edit suggestions)
     }
 
     return
@@ -190,6 +203,13 @@ fn People.see_full_name(
     @all[id].was_queried = true
     sighting.ask("Is this a person? If so, the style is a surname here.", edit suggestions)
   }
+}
+
+// A sentence's first word can pass for part of the name after it, as in "Luckily Ann Ray won".
+fn People.namesake_after_first_word(self, sighting: Sighting) -> PersonId? {
+  if sighting.paragraph.at(sighting.mention.name_start).position is :inside_sentence { return none }
+  id = try @by_name.get(unicode.lower(try sighting.name.cut(' ').1))
+  if @all[id].is_certain { id } else { none }
 }
 
 fn People.see_titled_surname(

@@ -72,6 +72,7 @@ test "anyone who may share a surname stops it from being used" {
     "An Ray came.",
     `Robert "Bo" Ray came.`,
     "Bo and Ann Ray came.",
+    "Bo and Dr. Ann Ray came.",
     "Mr. and Dr. Ray came.",
   )
   expect shortened("Dr. Ann Ray said hi.|{other}|Ann Ray left.").ends_with("|[?]Ann Ray left.")
@@ -109,4 +110,14 @@ test "a short form that's unclear or wouldn't read well is queried" {
     == "Dean Ann Ray came. I won the [?]Ann Ray prize from former [?]Dean Ann Ray."
   expect shortened("Al Ray Jr. said hi. I like Al Ray Jr.")
     == "Al Ray Jr. said hi. I like [?]Al Ray Jr."
+}
+
+test "a surname that's also a title is still seen to be shared" {
+  other = each("Bo Dean came.", "Bo Dean Jr. came.", "Bo Dean\nAl Kim")
+  expect shortened("Ann Dean said hi.|{other}|Ann Dean left.").ends_with("|[?]Ann Dean left.")
+}
+
+test "a known name after a sentence's first word is shortened, or else queried" {
+  expect shortened("Ann Ray said hi. Neither Ann Ray nor I won. Luckily Ann Ray left.")
+    == "Ann Ray said hi. Neither Ray nor I won. [?]Luckily Ann Ray left."
 }
