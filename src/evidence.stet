@@ -33,8 +33,9 @@ fn is_described(paragraph: Paragraph, mention: Mention) -> Bool {
   if paragraph.at(mention.last + 1).text != "," { return false }
   (first, second) = (paragraph.at(mention.last + 2), paragraph.at(mention.last + 3))
   is_age = first.kind is :number and first.text.size <= 2 and second.text == ","
-  has_description = [second, paragraph.at(mention.last + 4)].any(
-    word => english.descriptions.has(word.text) and word.text != "major"
-  )
+
+  // "A chemistry major" is a person, and "a major employer" needn't be.
+  has_description = (english.descriptions.has(second.text) and second.text != "major")
+    or english.descriptions.has(paragraph.at(mention.last + 4).text)
   is_age or first.text == "who" or (first.text is "a" | "an" and has_description)
 }

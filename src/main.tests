@@ -188,3 +188,10 @@ test "whatever fails, a revision is saved whole or not at all, and a confirmed o
     expect was_saved or (was_dropped and reply != "OK edition 2\n")
   })
 }
+
+test "a server with no editors corrects copy, and lets nobody sign in" {
+  scenarios.run(main, settings: ["--listen", "127.0.0.1:8090"], () => {
+    expect send("a", "COPY\nHi\n-30-\n") == "TEXT \"Hi\\n\"\nOK edition 0\n"
+    expect send_last("a", "EDITOR ann-0123456789abcdef\n") == "BYE that isn't an editor's token\n"
+  })
+}

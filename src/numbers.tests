@@ -39,6 +39,7 @@ test "some numbers are always figures" {
 test "a number that may be a score, a range or part of something larger is queried" {
   expect numbered("We won 3 to 2.") == "We won [?]3 to [?]2."
   expect numbered("Apollo 8 passed 5 Main Street.") == "Apollo [?]8 passed [?]5 Main Street."
+  expect numbered("It took twelve and a half days.") == "It took [?]twelve and a half days."
   expect numbered("It took 3 1/2 days.") == "It took [?]3 1/2 days."
   expect numbered("a hundred and ten men, twenty thousand hens")
     == "a hundred and [?]ten men, [?]twenty thousand hens"

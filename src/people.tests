@@ -49,6 +49,10 @@ test "the style can keep a title, or leave names as they're written" {
   expect styled(titles + "later mention: title and surname", text)
     == "Prof. Ann Ray teaches. Prof. Ray left. Prof. Ray came. [?]Ray sat."
   expect styled("", text) == text
+  expect styled("first mention: full name", "Ann Ray said hi. Ann Ray left.")
+    == "Ann Ray said hi. Ann Ray left."
+  expect styled("later mention: title and surname", "Rev. Al Vo came. I saw the Rev. Al Vo.")
+    == "Rev. Al Vo came. I saw the Rev. Vo."
 }
 
 test "a name is shortened until someone else with its surname is introduced" {
@@ -120,4 +124,10 @@ test "a surname that's also a title is still seen to be shared" {
 test "a known name after a sentence's first word is shortened, or else queried" {
   expect shortened("Ann Ray said hi. Neither Ann Ray nor I won. Luckily Ann Ray left.")
     == "Ann Ray said hi. Neither Ray nor I won. [?]Luckily Ann Ray left."
+}
+
+test "a description after a name shows that it's a person's" {
+  description = each("a junior", "a chemistry major", "who sings")
+  expect shortened("Al Vo, {description}, won. Al Vo left.").ends_with("won. Vo left.")
+  expect shortened("Al Vo, a major employer, won. Al Vo left.").ends_with("[?]Al Vo left.")
 }

@@ -25,6 +25,7 @@ test "a sentence keeps its capital and its one period" {
     == "Gray skies. Website down. iPhone up."
   expect respelled("We met at 9 am. She left.") == "We met at 9 a.m. She left."
   expect respelled("The U.S. team left the U.S. It won.") == "The US team left the [?]U.S. It won."
+  expect respelled("We left the U.S.") == "We left the [?]U.S."
 }
 
 test "a word that may be a name is queried" {
