@@ -18,6 +18,8 @@ pub fn Article.new(take sheet: Sheet) -> Article { Article { sheet } }
 
 // The last paragraph may be empty.
 pub fn Article.correct(edit self, submitted: Str, is_last: Bool) -> Corrected {
+  claim changes.undo(result.text.bytes, result.changes) == submitted.bytes
+
   paragraph = tokens.read(submitted, @sheet.abbreviations)
   var suggestions = Suggestions {}
   is_spoken = quotes.scan(paragraph, edit @open, edit suggestions)

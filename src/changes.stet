@@ -13,7 +13,7 @@ pub data Change { from: Size, at: Size, was: Text, now: Text, rule: Rule }
 pub data Revision { text: Text, changes: List<Change> }
 
 // Returns the text with the changes undone from last to first, or none if one doesn't fit it.
-spec fn undo(text: [u8], changes: [Change]) -> [u8]? {
+pub spec fn undo(text: [u8], changes: [Change]) -> [u8]? {
   last = changes.last() else return text
   end = last.at + last.now.size
   if end > text.size or text[last.at..end] != last.now.bytes { return none }
