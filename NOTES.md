@@ -7,6 +7,8 @@
   token, and let anyone who can connect read the sheet and submit copy.
 - **What is a person?** Copy doesn't say which names are people's. We shorten a name only on evidence,
   but let anything that looks like a name stop another from being shortened.
+- **Do two mentions of the same full name mean one person?** We take it that they do, unless their titles
+  differ or one is Mrs.
 
 ## Rules that must always hold
 1. Nobody's quoted words are changed, even when the quotation runs across paragraphs.
@@ -15,3 +17,43 @@
 4. Where a rule is uncertain, my copy is left alone and I get a query.
 5. The style never changes by accident: only an editor revises the sheet, nobody overwrites a
    revision that they haven't seen, a confirmed revision is never lost, and one article gets one style.
+
+## Other rules
+### Quotations
+- Double marks, single marks and guillemets all make a quotation, and so does a line that starts with `>`,
+  to the end of its paragraph. Scare quotes and titles are protected like speech. Speech with no marks isn't.
+- A quotation that's open at the end of a paragraph runs on. If the next paragraph doesn't start with a
+  mark, it's still speech and gets a query. An opening double mark there is taken to start a new quotation.
+- A stray, backward or unclear mark gets a query, and its paragraph's words are left alone. After a
+  closing mark that may mean inches or be an apostrophe, the rest of the paragraph is left alone.
+- Marks for feet and inches stay straight, and so does any mark that could face either way.
+- Speech gets no queries, except about its marks.
+
+### Names
+- A name is a person's if it has a title, is on the sheet, is the subject of a verb such as "said", or is
+  followed by an age, "who" or a description such as "a junior". Another repeated name is queried once.
+- A company that "said" something can pass for a person, and a surname is taken to come last. The sheet's
+  `not a person` and `person` correct those.
+- Anything like a name can share a surname, even in speech or a headline, and whatever its case, accents
+  and particles. So can a middle name, the John in "John and Ann Ray", and a "Ms. Ray" when no Ray has had
+  that title.
+- Speech and headlines don't count as a first mention, and their names aren't shortened. A headline or a
+  byline is a paragraph with no punctuation to end a sentence.
+- A name is queried and not shortened if its surname is unclear ("Ana Garcia Lopez"), it ends in Jr. or
+  Sr., or the words before it wouldn't fit ("the", or "former" before a title).
+- A lone surname that two people share is queried.
+
+### Numbers and spellings
+- A figure below 100 that starts a sentence is spelled out. A year is left, and any other is queried.
+- Money, dates, times, decimals, ages after a name, list labels and compounds such as 9-year-old keep
+  their figures. Scores, ranges and numbers next to a proper noun are queried.
+- Small ordinals are spelled out. Only the words for 0 to 99 are turned into figures, and never with a capital.
+- A spelling matches whole words as they're on the sheet, or with a first capital. If that may be a
+  name, it's queried. A title matches only as it's on the sheet.
+- Web and mail addresses, #tags and @handles are never respelled.
+- Where two changes overlap, the one that starts first is made, and then the longer.
+
+### The sheet
+- A sheet with a mistake or with two rules about one phrase is refused whole, with the line's number.
+- Every edition is kept. To go back to one, an editor saves its text as a new edition.
+- Copy isn't saved or logged.
