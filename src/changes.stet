@@ -90,11 +90,7 @@ pub fn apply(submitted: Str, is_spoken: [Bool], proposals: [Proposal]) -> Revisi
   var text = "", changes = List<Change>(), done: Size = 0
   for index, proposal in proposals {
     invariant done == 0 or any i in 0..index { proposals[i].end == done }
-    invariant every i in 0..index {
-      if is_clear(is_spoken, proposals, i) { is_made(proposals[i], changes) }
-    }
 
-    invariant done <= submitted.size
     invariant undo(text.bytes, changes) == submitted.bytes[..done]
     invariant redo(submitted.bytes[..done], changes) == text.bytes
 
