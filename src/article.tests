@@ -1,6 +1,7 @@
 // These tests build articles whose speech and people are known, and check the spec's three rules
 // without any of the code that finds them.
 import random
+import ./helpers { styled }
 import ./sheet
 
 const starter_sheet: Str = embed "starter.sheet"
@@ -153,4 +154,27 @@ test "any jumble is corrected, its changes undo it, and its queries are in it" (
     expect text == paragraphs[index]
     expect corrected.queries.all(query => corrected.text.is_boundary(query.at))
   }
+}
+
+fn in_house_style(article: Str) -> Text { styled(starter_sheet, article) }
+
+test "a class year doesn't stop the corrections" {
+  expect in_house_style(`Karen Liu, '27, has 3 cats.|"Hi," she said.|The advisor left with 4 dogs.`)
+    == "Karen Liu, ’27, has three cats.|“Hi,” she said.|The adviser left with four dogs."
+  expect in_house_style(
+    "It ran from '08 to '12 and cost 3 jobs. Bo Kim ('29) played 4 games in the '26-'27 season."
+  )
+    == "It ran from ’08 to ’12 and cost three jobs. Bo Kim (’29) played four games in the ’26-’27 season."
+  expect in_house_style("Karen Liu, ‘27, has 3 cats.|The Class of '27 and '28 raised 4 flags.")
+    == "Karen Liu, ‘27, has three cats.|The Class of ’27 and ’28 raised four flags."
+}
+
+test "a year in speech gets an apostrophe" {
+  expect in_house_style(`"I was here from '08 to '12 and paid five per cent," the advisor said.`)
+    == "“I was here from ’08 to ’12 and paid five per cent,” the adviser said."
+}
+
+test "speech that starts with a number runs across paragraphs" {
+  expect in_house_style("He said, '20 people saw 3 cats.|'They saw 4 dogs.' The advisor left.")
+    == "He said, ‘20 people saw 3 cats.|‘They saw 4 dogs.’ The adviser left."
 }
