@@ -44,6 +44,8 @@ const tricky: [Str] = [
   "a 6' pole",
   "the U.S.'s",
   "x.edu/a",
+  "from '08 to '12",
+  "Al Day ('29)",
 ]
 
 // Every phrase is different, so that looking for it can't find another.
@@ -74,7 +76,7 @@ test "speech comes back as it was spoken" (seed: u64) {
       ("'", "'", "'go'"),
     ][rng.below(6)]
     for part in 0..=rng.below(3) {
-      var words = phrase(edit rng, edit count)
+      var words = pick(edit rng, ["", "", "20 ", "20 to 30 "]) + phrase(edit rng, edit count)
       if rng.below(4) == 0 { words.add(" {inner} {phrase(edit rng, edit count)}") }
       article.add(if part == 0 { "{open}{words}" } else { ".\n\n{open}{words}" })
       speech.push(words)
@@ -177,4 +179,54 @@ test "a year in speech gets an apostrophe" {
 test "speech that starts with a number runs across paragraphs" {
   expect in_house_style("He said, '20 people saw 3 cats.|'They saw 4 dogs.' The advisor left.")
     == "He said, ‘20 people saw 3 cats.|‘They saw 4 dogs.’ The adviser left."
+}
+
+// Each way of writing a year, and what the sentence says without it.
+const class_years: [(Str, Str)] = [(", '27,", ""), (" ('29)", "")]
+
+const seasons: [(Str, Str)] = [
+  ("from '08 to '12", "from then to now"),
+  ("the Class of '27 and '28", "the Class of old and new"),
+  ("the '26-'27 season", "the last season"),
+]
+
+// NAME stands for a name with a class year, and WHEN for one of the seasons.
+const sentences_with_years: [Str] = [
+  "NAME has 3 cats.",
+  "NAME said the advisor left.",
+  "NAME fed the kids' 3 cats, runnin' with a 6' pole.",
+  "We met NAME and Ann Ray on 3 days.",
+  "Then Ann Ray said no to Karen Liu and to Bo Kim.",
+  "We recall WHEN, 3 of us.",
+  "We won WHEN 3 times, with twelve aides.",
+  "\"I recall WHEN and 3 cats,\" the advisor said.",
+  "\"I recall WHEN\" was on 4 flags.",
+  "'I told NAME of 3 cats in WHEN' was on 4 flags.",
+  "He said, '20 people saw 3 cats.|'They recall WHEN.' The advisor left.",
+  "'20 came,' NAME told 4 aides.",
+]
+
+test "an article gets the same corrections and queries as it would without its years" (seed: u64) {
+  var rng = random.new(seed), dated = "", undated = ""
+  mark = pick(edit rng, ["'", "‘", "’"])
+  for _ in 0..=rng.below(6) {
+    sentence = pick(edit rng, sentences_with_years) + pick(edit rng, [" ", "\n", "|"])
+    name = pick(edit rng, ["Karen Liu", "Bo Kim", "Li He", "Omar al-Hassan", "Al Day Jr.", "John"])
+    (year, _) = class_years[rng.below(class_years.size)]
+    (season, timeless) = seasons[rng.below(seasons.size)]
+    dated.add(
+      sentence
+        .replace("NAME", name + year.replace("'", mark))
+        .replace("WHEN", season.replace("'", mark))
+    )
+    undated.add(sentence.replace("NAME", name).replace("WHEN", timeless))
+  }
+
+  // A straight mark comes back as an apostrophe, and a curly one as it was typed.
+  var corrected = in_house_style(dated)
+  for (year, without) in class_years + seasons {
+    corrected = corrected.replace(year.replace("'", if mark == "'" { "’" } else { mark }), without)
+  }
+
+  expect corrected == in_house_style(undated)
 }
