@@ -17,6 +17,8 @@
 4. Where a rule is uncertain, my copy is left alone and I get a query.
 5. The style never changes by accident: only an editor revises the sheet, nobody overwrites a
    revision that they haven't seen, a confirmed revision is never lost, and one article gets one style.
+6. A year written with an apostrophe, in the forms that README.md lists, never costs me a correction
+   elsewhere in the article.
 
 ## Other rules
 ### Quotations
@@ -32,6 +34,7 @@
 ### Names
 - A name is a person's if it has a title, is on the sheet, is the subject of a verb such as "said", or is
   followed by an age, "who" or a description such as "a junior". Another repeated name is queried once.
+- A class year after a name is passed over, so "Ann Ray, '27, said" counts as "Ann Ray said".
 - A company that "said" something can pass for a person, and a surname is taken to come last. The sheet's
   `not a person` and `person` correct those.
 - Anything like a name can share a surname, even in speech or a headline, and whatever its case, accents

@@ -2,6 +2,7 @@
 import ./english
 import ./mentions { Mention }
 import ./tokens { Paragraph }
+import ./years
 
 pub type Verdict = person | thing | unknown
 
@@ -23,19 +24,20 @@ pub fn judge(paragraph: Paragraph, mention: Mention) -> Verdict {
 
 // Whether it's `Ray said` or `," said Ray`, and not `he said New York is big`.
 fn is_speaker(paragraph: Paragraph, mention: Mention) -> Bool {
-  english.speech_verbs.has(paragraph.at(mention.last + 1).text)
+  english.speech_verbs.has(paragraph.at(years.after_class_year(paragraph, mention.last)).text)
     or (english.speech_verbs.has(paragraph.at(mention.first - 1).text)
       and paragraph.at(mention.first - 2).text is "\"" | "”" | "'" | "’")
 }
 
 // Whether it's followed by an age, by "who" or by something like "a junior".
 fn is_described(paragraph: Paragraph, mention: Mention) -> Bool {
-  if paragraph.at(mention.last + 1).text != "," { return false }
-  (first, second) = (paragraph.at(mention.last + 2), paragraph.at(mention.last + 3))
+  end = years.through_class_year(paragraph, mention.last)
+  if paragraph.at(end + 1).text != "," { return false }
+  (first, second) = (paragraph.at(end + 2), paragraph.at(end + 3))
   is_age = first.kind is :number and first.text.size <= 2 and second.text == ","
 
   // "A chemistry major" is a person, and "a major employer" needn't be.
   has_description = (english.descriptions.has(second.text) and second.text != "major")
-    or english.descriptions.has(paragraph.at(mention.last + 4).text)
+    or english.descriptions.has(paragraph.at(end + 4).text)
   is_age or first.text == "who" or (first.text is "a" | "an" and has_description)
 }

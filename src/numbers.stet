@@ -5,6 +5,7 @@ import ./number_words
 import ./sheet { Sheet }
 import ./suggestions { Suggestions }
 import ./tokens { Paragraph, Token }
+import ./years
 
 type Decision = keep | write(Text) | ask(Text)
 
@@ -14,7 +15,7 @@ pub fn check(paragraph: Paragraph, sheet: Sheet, edit suggestions: Suggestions) 
     decision = match token.kind {
       :number => decide_figure(paragraph, index, sheet, threshold)
       :word => decide_word(paragraph, index, sheet, threshold)
-      :address | :possessive | :symbol => continue
+      :year | :address | :possessive | :symbol => continue
     }
 
     match decision {
@@ -103,7 +104,7 @@ fn is_unit(paragraph: Paragraph, index: Int, sheet: Sheet) -> Bool {
 // Whether it's a date, an age as in "Ann Ray, 9," or next to one of the sheet's words for figures.
 fn takes_figures(paragraph: Paragraph, index: Int, sheet: Sheet) -> Bool {
   (before, after) = (paragraph.at(index - 1).text, paragraph.at(index + 1).text)
-  is_age = before == "," and after is "," | "." and paragraph.at(index - 2).is_capitalized()
+  is_age = before == "," and after is "," | "." and ends_name(paragraph, index - 2)
   starts_range = is_link(after) and is_numeric(paragraph.at(index + 2))
   is_age
     or english.months.has(before)
@@ -111,6 +112,14 @@ fn takes_figures(paragraph: Paragraph, index: Int, sheet: Sheet) -> Bool {
     or sheet.figures_after.has(unicode.lower(before))
     or is_unit(paragraph, index + 1, sheet)
     or (starts_range and is_unit(paragraph, index + 3, sheet))
+}
+
+// Whether a name ends at this token, alone or with a class year as in "Liu, '27" or "Kim ('29)".
+fn ends_name(paragraph: Paragraph, index: Int) -> Bool {
+  [index, index - 3, index - 4].any(
+    last => paragraph.at(last).is_capitalized()
+      and years.through_class_year(paragraph, last) == index
+  )
 }
 
 fn is_link(word: Str) -> Bool {

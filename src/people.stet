@@ -10,6 +10,7 @@ import ./roster { PersonId, Roster }
 import ./sheet { LaterMention, Sheet }
 import ./suggestions { Suggestions }
 import ./tokens { Paragraph }
+import ./years
 
 const max_name_in_query = 100
 
@@ -142,8 +143,9 @@ fn People.record(edit self, id: PersonId, title: Text?, surnames: [Str]) {
 
 // "John and Maria Lopez" introduces a John Lopez, and "Mr. and Mrs. Lopez" a Mr. Lopez.
 fn People.see_couple(edit self, sighting: Sighting, next: Mention) {
-  (paragraph, last) = (sighting.paragraph, sighting.mention.last)
-  is_pair = next.first == last + 2 and paragraph.at(last + 1).text is "and" | "&"
+  paragraph = sighting.paragraph
+  link = years.after_class_year(paragraph, sighting.mention.last)
+  is_pair = next.first == link + 1 and paragraph.at(link).text is "and" | "&"
   shares_surname = next.name_start < next.last or english.titles.has(sighting.name)
   if not is_pair or not shares_surname or @is_surname(sighting.name) { return }
   id = @identify("{sighting.name} {paragraph.at(next.last).text}", none)

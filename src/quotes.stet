@@ -42,6 +42,7 @@ type Scanner {
   doubles: Int,             // How many double quotations are open.
   is_single_open: Bool,     // Single marks inside double ones aren't counted.
   may_have_opened: Bool,    // An earlier single mark might be the start of a quotation.
+  has_year: Bool = false,   // An earlier single mark, outside double ones, was a year's.
   is_unmarked: Bool,        // A quotation was carried in, and no mark has confirmed it.
   held_from: Size? = none,  // The paragraph is held from this offset to its end.
 }
@@ -230,6 +231,12 @@ fn Scanner.read_single(
     return false
   }
 
+  if paragraph.at(index + 1).kind is :year {
+    curl(mark, "’", edit suggestions)
+    if @doubles == 0 { @has_year = true }
+    return false
+  }
+
   match facing {
     :opens => {
       opens = mark.text != "’" and not starts_elision(paragraph, index)
@@ -272,6 +279,9 @@ fn Scanner.close_single(
   edit suggestions: Suggestions,
 ) {
   (before, mark) = (paragraph.at(index - 1), paragraph.at(index))
+
+  // Speech can start just as a year does, and only a mark that's no apostrophe gives it away.
+  may_end_false_year = @has_year and not may_take_apostrophe(before)
   if @is_single_open {
     @is_single_open = false
     if may_take_apostrophe(before) and has_words_after(paragraph, index) {
@@ -281,7 +291,7 @@ fn Scanner.close_single(
         edit suggestions,
       )
     }
-  } else if @may_have_opened or not before.is_wordlike() {
+  } else if @may_have_opened or may_end_false_year or not before.is_wordlike() {
     @doubt(mark, "Does a quotation end here, and where does it start?", edit suggestions)
   }
 }
@@ -300,7 +310,8 @@ fn is_clipped_and(paragraph: Paragraph, index: Int) -> Bool {
     and paragraph.at(index + 1).text is "'" | "’"
 }
 
-// Whether the mark starts a word such as 'em or '90s, or a year as in "the class of '27".
+// Whether the mark probably starts a word such as 'em or '90s, or a year as in "since '08". Unlike
+// the forms in years.stet, any later closing mark in the paragraph casts doubt on these.
 fn starts_elision(paragraph: Paragraph, index: Int) -> Bool {
   (before, word) = (paragraph.at(index - 1), paragraph.at(index + 1).text)
   digits = word.trim_suffix("s")

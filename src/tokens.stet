@@ -1,10 +1,12 @@
 // Splits a paragraph into words, numbers and symbols, and works out where its sentences start.
 import unicode
 import ./english
+import ./years
 
 pub type Kind =
   | word        // It includes inner hyphens and apostrophes, and an abbreviation's period.
   | number      // It starts with a digit, as 5, 3.5, 2nd and 9-year-old do.
+  | year        // The digits of a year such as '27. Its apostrophe is the token before.
   | address     // A web or mail address, which no rule changes.
   | possessive  // The 's at the end of a word or a number.
   | symbol      // Any other character.
@@ -20,7 +22,7 @@ pub fn Token.end(self) -> Size { @start + @text.size }
 
 pub fn Token.is_capitalized(self) -> Bool { @kind is :word and starts_with_capital(@text) }
 
-pub fn Token.is_wordlike(self) -> Bool { @kind is :word | :number | :address }
+pub fn Token.is_wordlike(self) -> Bool { @kind is :word | :number | :year | :address }
 
 // Whether it's one or more initials, such as T. or J.K.
 pub fn Token.is_initial(self) -> Bool {
@@ -86,7 +88,9 @@ pub fn read(text: Str, titles: Set<Text> = Set()) -> Paragraph {
   }
 
   mark_sentences(edit tokens, titles)
-  Paragraph { text, tokens }
+  var paragraph = Paragraph { text, tokens }
+  years.mark(edit paragraph)
+  paragraph
 }
 
 // Returns a space at the end of the text.
