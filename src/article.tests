@@ -230,3 +230,19 @@ test "an article gets the same corrections and queries as it would without its y
 
   expect corrected == in_house_style(undated)
 }
+
+test "a number is a figure before a word that's respelled as one that takes figures" {
+  [fees, rents] = correct_all([
+    "Fees rose 5 per cent.",
+    "Rents rose five per cent. Pay rose 3 to 5 per cent.",
+  ])[..] else panic("there are two paragraphs")
+  expect fees.text == "Fees rose 5 percent." and fees.queries.is_empty()
+  expect listed(fees) == ["12 spelling per cent > percent"]
+  expect rents.text == "Rents rose 5 percent. Pay rose 3 to 5 percent." and rents.queries.is_empty()
+  expect listed(rents)
+    == ["11 numbers five > 5", "13 spelling per cent > percent", "38 spelling per cent > percent"]
+}
+
+fn listed(corrected: Corrected) -> List<Text> {
+  corrected.changes.map(change => "{change.at} {change.rule.name} {change.was} > {change.now}")
+}

@@ -49,3 +49,15 @@ test "numbers in speech are neither changed nor queried" {
   expect numbered(`"I had 3, then twelve, and won 3 to 2," said 1 fan.`)
     == "“I had 3, then twelve, and won 3 to 2,” said one fan."
 }
+
+test "the editors' own spellings count for figures" {
+  rules = """
+    spell out below: 10
+    spell: p.m. = pm
+    spell: page = pg
+    figures before: p.m.
+    figures after: page
+    """
+  expect styled(rules, "We met at 7 pm on pg 3 with 2 aides.")
+    == "We met at 7 p.m. on page 3 with two aides."
+}
