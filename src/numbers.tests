@@ -1,3 +1,4 @@
+import random
 import ./helpers { styled }
 
 fn numbered(text: Str) -> Text {
@@ -60,4 +61,47 @@ test "the editors' own spellings count for figures" {
     """
   expect styled(rules, "We met at 7 pm on pg 3 with 2 aides.")
     == "We met at 7 p.m. on page 3 with two aides."
+}
+
+// Each is the sheet's spelling, and one that it corrects. Among them are units, labels, a link in a
+// range, a month and a proper noun.
+const spelling_pairs: [(Str, Str)] = [
+  ("percent", "per cent"),
+  ("per mille", "permille"),
+  ("p.m.", "pm"),
+  ("km/h", "kph"),
+  ("o'clock", "oclock"),
+  ("page", "pg"),
+  ("Vol.", "volume"),
+  ("through", "thru"),
+  ("Sept.", "sept"),
+  ("website", "Web site"),
+]
+
+test "a number gets the same style, whichever way the words beside it were spelled" (seed: u64) {
+  var rng = random.new(seed), rules: List<Text> = ["spell out below: 10"]
+  for (preferred, variant) in spelling_pairs {
+    rules.push("spell: {preferred} = {variant}")
+    for list in ["figures before", "figures after"] {
+      word = [preferred, variant][rng.below(2)]
+      if rng.below(3) == 0 and not word.has(' ') { rules.push("{list}: {word}") }
+    }
+  }
+
+  rng.shuffle(edit rules)
+  sheet = rules.join("\n")
+  for _ in 0..20 {
+    var right = "We saw", wrong = "We saw"
+    for _ in 0..=rng.below(3) {
+      number = ["3", "5", "12", "2nd", "five", "twelve", "3 to 5", "cats"][rng.below(8)]
+      (preferred, variant) = spelling_pairs[rng.below(spelling_pairs.size)]
+
+      // After "p.m.", a figure may start a sentence, which is a rule of its own.
+      ending = if preferred == "p.m." or rng.below(3) == 0 { " there," } else { "" }
+      right.add(" {number} {preferred}{ending}")
+      wrong.add(" {number} {variant}{ending}")
+    }
+
+    expect styled(sheet, "{wrong} 4 times.") == styled(sheet, "{right} 4 times.")
+  }
 }
