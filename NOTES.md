@@ -19,6 +19,8 @@
    revision that they haven't seen, a confirmed revision is never lost, and one article gets one style.
 6. A year written with an apostrophe, in the forms that README.md lists, never costs me a correction
    elsewhere in the article.
+7. A number gets the same style whether I typed the word beside it in the sheet's spelling or in one that
+   the sheet corrects to it.
 
 ## Other rules
 ### Quotations
@@ -51,6 +53,10 @@
 - Money, dates, times, decimals, ages after a name, list labels and compounds such as 9-year-old keep
   their figures. Scores, ranges and numbers next to a proper noun are queried.
 - Small ordinals are spelled out. Only the words for 0 to 99 are turned into figures, and never with a capital.
+- A number's neighbors are read as the sheet spells them, even if that spelling is only queried. That
+  includes a range's link, a month and a capital. Where its sentence starts goes by what was typed, but
+  the period of a word on `figures after`, as in "Fig. 3", doesn't end one.
+- If a list for figures has a spelling that the sheet corrects, the preferred spelling counts too.
 - A spelling matches whole words as they're on the sheet, or with a first capital. If that may be a
   name, it's queried. A title matches only as it's on the sheet.
 - Web and mail addresses, #tags and @handles are never respelled.

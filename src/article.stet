@@ -29,8 +29,8 @@ pub fn Article.correct(edit self, submitted: Str, is_last: Bool) -> Corrected {
   }
 
   @people.check(paragraph, is_spoken, @sheet, edit suggestions)
-  spellings.check(paragraph, @sheet, @people, edit suggestions)
-  numbers.check(paragraph, @sheet, edit suggestions)
+  respellings = spellings.check(paragraph, @sheet, @people, edit suggestions)
+  numbers.check(paragraph, respellings, @sheet, edit suggestions)
   punctuation.check(paragraph, @sheet, edit suggestions)
 
   // Where proposals overlap, the one that starts first is made, and then the longest.

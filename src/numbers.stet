@@ -1,39 +1,89 @@
 // Spells out small numbers and those that start a sentence, and puts the others in figures.
-import unicode
+import ./changes { Proposal }
 import ./english
 import ./number_words
 import ./sheet { Sheet }
 import ./suggestions { Suggestions }
-import ./tokens { Paragraph, Token }
+import ./tokens { Paragraph, Position, Token }
 import ./years
 
 type Decision = keep | write(Text) | ask(Text)
 
-pub fn check(paragraph: Paragraph, sheet: Sheet, edit suggestions: Suggestions) {
+// One number. Its style goes by the words around it as the sheet spells them, so those are what
+// `paragraph` has. Where its sentence starts, and any symbol on it, are as the writer typed them.
+data Site { paragraph: read Paragraph, index: Int, position: Position, is_plain: Bool }
+
+pub fn check(
+  typed: Paragraph,
+  respellings: [Proposal],
+  sheet: Sheet,
+  edit suggestions: Suggestions,
+) {
   threshold = sheet.spell_out_below else return
-  for index, token in paragraph.tokens {
-    decision = match token.kind {
-      :number => decide_figure(paragraph, index, sheet, threshold)
-      :word => decide_word(paragraph, index, sheet, threshold)
-      :year | :address | :possessive | :symbol => continue
+  if not typed.tokens.any(token => is_number(token)) { return }
+
+  revision = changes.apply(typed.text, List.filled(typed.text.size, false), respellings)
+  respelled = if respellings.is_empty() {
+    none
+  } else {
+    tokens.read(revision.text, sheet.abbreviations)
+  }
+
+  for index, token in typed.tokens {
+    if not is_number(token) or (token.kind is :number and is_list_label(typed, index)) { continue }
+
+    // A number that's part of a respelled phrase may be gone, and is then judged as it was typed.
+    (position, is_plain) = (token.position, stands_alone(typed, index))
+    site = if respelled is some(paragraph)
+        and find(paragraph, token.text, revision.corrected_offset(token.start)) is some(found) {
+      Site { paragraph, index: found, position, is_plain }
+    } else {
+      Site { paragraph: typed, index, position, is_plain }
+    }
+
+    decision = if token.kind is :number {
+      decide_figure(site, sheet, threshold)
+    } else {
+      decide_word(site, sheet, threshold)
     }
 
     match decision {
       :keep => {}
-      :write(now) => suggestions.rewrite(paragraph, index, index, now, :numbers)
+      :write(now) => suggestions.rewrite(typed, index, index, now, :numbers)
       :ask(question) => suggestions.ask(token, :numbers, question)
     }
   }
 }
 
-fn decide_figure(paragraph: Paragraph, index: Int, sheet: Sheet, threshold: Int) -> Decision {
-  token = paragraph.at(index)
-  if is_list_label(paragraph, index) { return :keep }
+// A number with a capital starts a sentence or is in a name, so it isn't looked at.
+fn is_number(token: Token) -> Bool {
+  token.kind is :number or (token.kind is :word and number_words.value_of(token.text) is not none)
+}
 
+// Returns the index of the token with this text that starts at this offset.
+fn find(paragraph: Paragraph, text: Str, offset: Size) -> Size? {
+  index = paragraph.tokens.partition_point(token => token.start < offset)
+  if paragraph.at(index).start == offset and paragraph.at(index).text == text {
+    index
+  } else {
+    none
+  }
+}
+
+// The period of a word that takes a figure, as in "Fig. 3", doesn't end a sentence.
+fn Site.position_in_sentence(self, sheet: Sheet) -> Position {
+  is_labeled =
+    @position is not :inside_sentence and sheet.figures_after.is_before(@paragraph, @index)
+  if is_labeled { :inside_sentence } else { @position }
+}
+
+fn decide_figure(site: Site, sheet: Sheet, threshold: Int) -> Decision {
+  Site { paragraph, index, is_plain, .. } = site
+  token = paragraph.at(index)
+  position = site.position_in_sentence(sheet)
   spelled = number_words.spell_out(token.text)
-  is_plain = stands_alone(paragraph, index)
   is_doubtful = is_in_series(paragraph, index) or may_be_in_name(paragraph, index)
-  if token.position is :starts_sentence {
+  if position is :starts_sentence {
     if is_year(token.text) { return :keep }
     if spelled is some((_, words)) and is_plain and not is_doubtful {
       return :write(tokens.capitalized(words))
@@ -44,7 +94,7 @@ fn decide_figure(paragraph: Paragraph, index: Int, sheet: Sheet, threshold: Int)
 
   (value, words) = spelled else return :keep
   if value >= threshold or not is_plain or takes_figures(paragraph, index, sheet) { return :keep }
-  if token.position is :may_start_sentence {
+  if position is :may_start_sentence {
     :ask("Does a sentence start here? The style is “{words}”, with a capital if so.")
   } else if is_doubtful {
     :ask("Is this a score, a range or part of a name? If not, the style is “{words}”.")
@@ -53,12 +103,11 @@ fn decide_figure(paragraph: Paragraph, index: Int, sheet: Sheet, threshold: Int)
   }
 }
 
-// A number with a capital starts a sentence or is in a name, so it isn't looked at.
-fn decide_word(paragraph: Paragraph, index: Int, sheet: Sheet, threshold: Int) -> Decision {
-  token = paragraph.at(index)
-  value = number_words.value_of(token.text) else return :keep
-  has_unit = is_unit(paragraph, index + 1, sheet)
-  if token.position is not :inside_sentence or not stands_alone(paragraph, index) { return :keep }
+fn decide_word(site: Site, sheet: Sheet, threshold: Int) -> Decision {
+  Site { paragraph, index, is_plain, .. } = site
+  value = number_words.value_of(paragraph.at(index).text) else return :keep
+  has_unit = sheet.figures_before.is_after(paragraph, index)
+  if site.position_in_sentence(sheet) is not :inside_sentence or not is_plain { return :keep }
   if value < threshold and not has_unit { return :keep }
 
   if is_in_series(paragraph, index) {
@@ -97,10 +146,6 @@ fn stands_alone(paragraph: Paragraph, index: Int) -> Bool {
     and after.text != "%"
 }
 
-fn is_unit(paragraph: Paragraph, index: Int, sheet: Sheet) -> Bool {
-  sheet.figures_before.has(unicode.lower(paragraph.at(index).text).replace("’", "'"))
-}
-
 // Whether it's a date, an age as in "Ann Ray, 9," or next to one of the sheet's words for figures.
 fn takes_figures(paragraph: Paragraph, index: Int, sheet: Sheet) -> Bool {
   (before, after) = (paragraph.at(index - 1).text, paragraph.at(index + 1).text)
@@ -109,9 +154,9 @@ fn takes_figures(paragraph: Paragraph, index: Int, sheet: Sheet) -> Bool {
   is_age
     or english.months.has(before)
     or english.months.has(after)
-    or sheet.figures_after.has(unicode.lower(before))
-    or is_unit(paragraph, index + 1, sheet)
-    or (starts_range and is_unit(paragraph, index + 3, sheet))
+    or sheet.figures_after.is_before(paragraph, index)
+    or sheet.figures_before.is_after(paragraph, index)
+    or (starts_range and sheet.figures_before.is_after(paragraph, index + 2))
 }
 
 // Whether a name ends at this token, alone or with a class year as in "Liu, '27" or "Kim ('29)".

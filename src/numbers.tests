@@ -105,3 +105,42 @@ test "a number gets the same style, whichever way the words beside it were spell
     expect styled(sheet, "{wrong} 4 times.") == styled(sheet, "{right} 4 times.")
   }
 }
+
+fn respelled(text: Str) -> Text {
+  rules = """
+    spell out below: 10
+    figures before: percent, kph, permille, p.m., ft.
+    figures after: pg, No., Fig.
+    spell: % = percent
+    spell: km/h = kph
+    spell: per mille = permille
+    spell: p.m. = pm
+    spell: page = pg, pg., pg no
+    spell: No. = number
+    spell: through = thru
+    spell: Title IX = Title 9
+    """
+  styled(rules, text)
+}
+
+test "a listed word counts in either spelling, however many tokens it has" {
+  expect respelled("It rose five percent, five permille or 5 per mille, and 5 per day.")
+    == "It rose 5 %, 5 per mille or 5 per mille, and five per day."
+  expect respelled("Go at 3 thru 5 kph or five km/h, for 4 ft. or so.")
+    == "Go at 3 through 5 km/h or 5 km/h, for 4 ft. or so."
+  expect respelled("See pg 3, then page 4, then pg\nno 5 and Fig. 6 on it.")
+    == "See page 3, then page 4, then page 5 and Fig. 6 on it."
+}
+
+test "a word counts even if its spelling is only queried" {
+  expect respelled("See Pg 3 or pg. 4 on it.") == "See [?]Pg 3 or [?]pg. 4 on it."
+}
+
+test "a respelling doesn't move the start of a sentence" {
+  expect respelled("5 kph is slow. We left at 7 pm. 3 got a number. 2 stayed.")
+    == "Five km/h is slow. We left at 7 p.m. Three got a No. Two stayed."
+}
+
+test "a number inside a respelled phrase doesn't affect the others" {
+  expect respelled("The Title 9 office had 3 aides.") == "The [?]Title IX office had three aides."
+}

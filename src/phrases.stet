@@ -4,7 +4,7 @@ import unicode
 import ./tokens { Paragraph, Token }
 
 // `starts` has the first token of each phrase, its first two, and so on.
-pub type Phrases<T: Copy> { entries: Map<Text, T> = Map(), starts: Set<Text> = Set() }
+pub type Phrases<T: Copy> { pub readonly entries: Map<Text, T> = Map(), starts: Set<Text> = Set() }
 
 pub fn Phrases.new() -> Phrases<T> { Phrases<T> {} }
 

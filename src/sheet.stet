@@ -3,6 +3,7 @@ import unicode
 import ./phrases { Phrases }
 import ./quotes
 import ./tokens
+import ./word_lists { WordList }
 
 const max_line_size = 500
 
@@ -18,8 +19,9 @@ pub type Dashes = spaced | closed
 pub data Sheet {
   spellings: Phrases<Advice> = Phrases<Advice>.new(),
   spell_out_below: Threshold? = none,
-  figures_after: Set<Text> = Set(),  // These two are in lower case.
-  figures_before: Set<Text> = Set(),
+  // These two have the sheet's spelling of each word as well.
+  figures_after: WordList = WordList(),
+  figures_before: WordList = WordList(),
   titles: Phrases<Text> = Phrases<Text>.new(),  // The preferred form of each.
   abbreviations: Set<Text> = Set(),             // The words of those titles that end in a period.
   people: Phrases<Text> = Phrases<Text>.new(),  // The surname for each full name.
@@ -44,7 +46,19 @@ pub fn parse(text: Str) -> Sheet {
     }
   }
 
+  sheet.list_preferred_spellings()
   sheet
+}
+
+// A word that's listed for figures still counts once it has been respelled.
+fn Sheet.list_preferred_spellings(edit self) {
+  (after, before) = (copy @figures_after, copy @figures_before)
+  for variant, advice in @spellings.entries {
+    :respell(preferred) = advice else continue
+    words = tokens.read(variant)
+    if after.is_before(words, words.tokens.size) { @figures_after.add(preferred) }
+    if before.is_after(words, -1) { @figures_before.add(preferred) }
+  }
 }
 
 fn Sheet.add_line(edit self, line: Str) {
@@ -69,8 +83,8 @@ fn Sheet.add_line(edit self, line: Str) {
       define(edit @spellings, phrase, :query(question))
     }
     "spell out below" => set_once(edit @spell_out_below, parse_threshold(value))
-    "figures after" => @figures_after.extend(parse_words(value))
-    "figures before" => @figures_before.extend(parse_words(value))
+    "figures after" => for word in parse_words(value) { @figures_after.add(word) }
+    "figures before" => for word in parse_words(value) { @figures_before.add(word) }
     "title" => @add_title(value)
     "person" => {
       (full_name, surname) = parse_pair(value)
@@ -144,13 +158,13 @@ fn parse_threshold(value: Str) -> Threshold {
   fail BadRule { problem: "expected a number from 0 to 100" }
 }
 
-fn parse_words(value: Str) -> List<Text> {
+fn parse_words(value: Str) -> List<Str> {
   words = parse_list(value)
   if words.any(word => word.words().count() > 1) {
     fail BadRule { problem: "expected single words, with commas between them" }
   }
 
-  words.map(word => unicode.lower(word))
+  words
 }
 
 // Reads "PHRASE = ANYTHING".

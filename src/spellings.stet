@@ -1,13 +1,20 @@
 // Applies the preferred spellings, and raises the editors' own queries.
 import unicode
+import ./changes { Proposal }
 import ./people { People }
 import ./phrases { Found }
 import ./sheet { Advice, Sheet }
 import ./suggestions { Suggestions }
-import ./tokens { Paragraph }
+import ./tokens { Paragraph, Token }
 
-pub fn check(paragraph: Paragraph, sheet: Sheet, people: People, edit suggestions: Suggestions) {
-  var index: Size = 0
+// Returns how the sheet spells each phrase that differs from it, even one that's only queried.
+pub fn check(
+  paragraph: Paragraph,
+  sheet: Sheet,
+  people: People,
+  edit suggestions: Suggestions,
+) -> List<Proposal> {
+  var respellings = List<Proposal>(), index: Size = 0
   while index < paragraph.tokens.size {
     (Found { last, value: advice }, is_exact) = find(paragraph, sheet, index) else {
       index += 1
@@ -17,16 +24,26 @@ pub fn check(paragraph: Paragraph, sheet: Sheet, people: People, edit suggestion
     match advice {
       :keep => {}
       :query(question) => suggestions.ask_about(paragraph, index, last, :spelling, question)
-      :respell(preferred) => if may_be_name(paragraph, index, last, preferred, is_exact, people) {
-        question = "Is this part of a name? If not, the style is “{preferred}”."
-        suggestions.ask_about(paragraph, index, last, :spelling, question)
-      } else {
-        respell(paragraph, index, last, preferred, edit suggestions)
+      :respell(preferred) => {
+        token = paragraph.at(index)
+        is_name = may_be_name(paragraph, index, last, preferred, is_exact, people)
+        if is_name {
+          question = "Is this part of a name? If not, the style is “{preferred}”."
+          suggestions.ask_about(paragraph, index, last, :spelling, question)
+        } else {
+          respell(paragraph, index, last, preferred, edit suggestions)
+        }
+
+        now = if is_name { tokens.capitalized(preferred) } else { in_place_of(token, preferred) }
+        end = paragraph.at(last).end()
+        respellings.push(Proposal { start: token.start, end, now, rule: :spelling })
       }
     }
 
     index = last + 1
   }
+
+  respellings
 }
 
 // Also returns whether the phrase is capitalized as it is on the sheet.
@@ -80,16 +97,21 @@ fn respell(
     return suggestions.ask_about(paragraph, first, last, :spelling, question)
   }
 
-  first_word = preferred.cut(' ').0
-  needs_capital = token.is_capitalized()
-    and token.position is :starts_sentence
-    and first_word == unicode.lower(first_word)
-  now: Text = if needs_capital { tokens.capitalized(preferred) } else { preferred }
+  now = in_place_of(token, preferred)
 
   // An abbreviation's period does for the sentence's as well.
   shares_period =
     preferred.ends_with(".") and next.text == "." and paragraph.at(last + 2).text != "."
   suggestions.rewrite(paragraph, first, if shares_period { last + 1 } else { last }, now, :spelling)
+}
+
+// Returns the preferred spelling, with a capital if it takes over the start of a sentence.
+fn in_place_of(token: Token, preferred: Str) -> Text {
+  first_word = preferred.cut(' ').0
+  needs_capital = token.is_capitalized()
+    and token.position is :starts_sentence
+    and first_word == unicode.lower(first_word)
+  if needs_capital { tokens.capitalized(preferred) } else { preferred }
 }
 
 // The capital of a sentence's first word doesn't count.

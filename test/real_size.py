@@ -87,6 +87,8 @@ def check_largest_articles():
         "prose": itertools.repeat('Professor Ann Ray saw 3 cats.\r\n"I saw 3," she said.  '),
         "marks": itertools.repeat("\"'"),
         "figures": itertools.repeat("1 "),
+        "years": itertools.repeat("Al Ray, '27, won from '08 to '12. "),
+        "respelled units": itertools.repeat("a 5 per cent "),
         "one word": itertools.repeat("a'"),
         "many people": (f"Dr. Al X{word} said. " for word in distinct_words()),
         "one surname": (f"Dr. X{word} Ray, Dr. Ray. " for word in distinct_words()),
@@ -120,6 +122,14 @@ def save_largest_sheet():
     return sheet
 
 
+def check_longest_figure_words():
+    unit = "+" * 470
+    sheet = fill((f"figures before: x{word}{unit}\n" for word in distinct_words()), MAX_SHEET - 21)
+    request = f"EDITOR {TOKEN}\nREVISE 1\nspell out below: 10\n{sheet}\n-30-\n"
+    assert talk(request)[-1] == "OK edition 2"
+    assert correct(f"up 5 xaaab{unit} or 5 xaaab\n") == f"up 5 xaaab{unit} or five xaaab\n"
+
+
 def main():
     server = start()
     try:
@@ -134,6 +144,7 @@ def main():
         assert talk("SHEET\n")[:-1] == [f"| {line}" for line in sheet.splitlines()]
         article = largest_article(itertools.repeat("xaaab "))
         assert correct(article) == article.replace("x", "y")
+        check_longest_figure_words()
 
         server.terminate()
         assert server.wait(10) == 0
