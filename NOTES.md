@@ -1,14 +1,9 @@
 # Notes
 
 ## Open questions about the spec
-- **Is curling an apostrophe inside a quotation a change to a word?** We take it that it isn't, so
-  `"I don't"` comes back as `“I don’t”`. Nothing else inside a quotation is touched, not even a space.
-- **Who may change the style sheet?** The spec only says that editors write it. We ask editors for a
-  token, and let anyone who can connect read the sheet and submit copy.
-- **What is a person?** Copy doesn't say which names are people's. We shorten a name only on evidence,
-  but let anything that looks like a name stop another from being shortened.
-- **Do two mentions of the same full name mean one person?** We take it that they do, unless their titles
-  differ or one is Mrs.
+- **Does "the same style in either spelling" reach beyond the lists for figures?** We take it that it does.
+  So `3 okay films` gets the query about a proper noun that `3 OK films` gets, and `3 Web site pages` is
+  spelled out as `3 website pages` is.
 
 ## Rules that must always hold
 1. Nobody's quoted words are changed, even when the quotation runs across paragraphs.
@@ -24,6 +19,8 @@
 
 ## Other rules
 ### Quotations
+- Curling an apostrophe inside a quotation isn't a change to a word, so `"I don't"` comes back as
+  `“I don’t”`. Nothing else inside a quotation is touched, not even a space.
 - Double marks, single marks and guillemets all make a quotation, and so does a line that starts with `>`,
   to the end of its paragraph. Scare quotes and titles are protected like speech. Speech with no marks isn't.
 - A quotation that's open at the end of a paragraph runs on. If the next paragraph doesn't start with a
@@ -34,6 +31,9 @@
 - Speech gets no queries, except about its marks.
 
 ### Names
+- A name is shortened only on evidence that it's a person's, but anything that looks like a name stops
+  another from being shortened.
+- Two mentions of the same full name mean one person, unless their titles differ or one is Mrs.
 - A name is a person's if it has a title, is on the sheet, is the subject of a verb such as "said", or is
   followed by an age, "who" or a description such as "a junior". Another repeated name is queried once.
 - A class year after a name is passed over, so "Ann Ray, '27, said" counts as "Ann Ray said".
@@ -63,6 +63,7 @@
 - Where two changes overlap, the one that starts first is made, and then the longer.
 
 ### The sheet
+- An editor needs a token to change the sheet. Anyone who can connect may read it and submit copy.
 - A sheet with a mistake or with two rules about one phrase is refused whole, with the line's number.
 - Every edition is kept. To go back to one, an editor saves its text as a new edition.
 - Copy isn't saved or logged.
