@@ -6,7 +6,7 @@ import ./punctuation
 import ./quotes
 import ./sheet { Sheet }
 import ./spellings
-import ./suggestions { Query, Suggestions }
+import ./suggestions { Query }
 import ./tokens
 
 // The offsets of its queries, like those of its changes, are in the corrected text.
@@ -14,15 +14,30 @@ pub data Corrected { text: Text, changes: List<Change>, queries: List<Query> }
 
 pub type Article { sheet: Sheet, open: quotes.Open = quotes.Open {}, people: People = People() }
 
-pub fn Article.new(take sheet: Sheet) -> Article { Article { sheet } }
+pub fn Article.new(take sheet: Sheet) -> Article {
+  claim identical(result.sheet, sheet) and not result.open.is_any()
+
+  Article { sheet }
+}
 
 // The last paragraph may be empty.
 pub fn Article.correct(edit self, submitted: Str, is_last: Bool) -> Corrected {
   claim changes.undo(result.text.bytes, result.changes) == submitted.bytes
 
+  // The speech that's found, given what the last paragraph left open, is kept as it was spoken.
+  // What this paragraph leaves open is carried into the next.
+  spec found = quotes.scan(tokens.read(submitted, old @sheet.abbreviations), old @open)
+  claim changes.keeps_speech(submitted.bytes, found.is_spoken, result.text.bytes, result.changes)
+  claim @open == found.open
+
+  // One article gets one style.
+  claim identical(@sheet, old @sheet)
+
   paragraph = tokens.read(submitted, @sheet.abbreviations)
-  var suggestions = Suggestions {}
-  is_spoken = quotes.scan(paragraph, edit @open, edit suggestions)
+  speech = quotes.scan(paragraph, @open)
+  is_spoken = speech.is_spoken
+  var suggestions = take speech.suggestions
+  @open = speech.open
   if is_last and @open.is_any() {
     end = paragraph.at(paragraph.tokens.size)
     suggestions.ask(end, :quotes, "The article ends inside a quotation. Is a mark missing?")

@@ -37,6 +37,18 @@ spec fn spares_speech(is_spoken: [Bool], from: Int, was: [u8], now: [u8]) -> Boo
     }
 }
 
+// Whether only the listed changes were made, and inside a quotation they only curl a straight mark.
+pub spec fn keeps_speech(
+  submitted: [u8],
+  is_spoken: [Bool],
+  text: [u8],
+  changes: [Change],
+) -> Bool {
+  redo(submitted, changes) == text and every change in changes {
+    spares_speech(is_spoken, change.from, change.was.bytes, change.now.bytes)
+  }
+}
+
 spec fn is_clear(is_spoken: [Bool], proposals: [Proposal], index: Int) -> Bool {
   proposal = proposals.get(index) else return false
   every i in 0..is_spoken.size {
@@ -76,11 +88,7 @@ pub fn apply(submitted: Str, is_spoken: [Bool], proposals: [Proposal]) -> Revisi
   // Undoing the listed changes restores the submitted text exactly.
   claim undo(result.text.bytes, result.changes) == submitted.bytes
 
-  // Only the listed changes are made, and inside a quotation they only curl a straight mark.
-  claim redo(submitted.bytes, result.changes) == result.text.bytes
-  claim every change in result.changes {
-    spares_speech(is_spoken, change.from, change.was.bytes, change.now.bytes)
-  }
+  claim keeps_speech(submitted.bytes, is_spoken, result.text.bytes, result.changes)
 
   // A proposal is made if it's outside any quotation, and clear of the earlier proposals.
   claim every i in 0..proposals.size {

@@ -51,10 +51,14 @@ fn Scanner.is_open(self) -> Bool { @doubles > 0 or @is_single_open }
 
 fn Scanner.hold(edit self, from: Size) { @held_from = min(from, @held_from else from) }
 
-// Returns, for each byte, whether it's speech or is held. `open` is carried between paragraphs.
-pub fn scan(paragraph: Paragraph, edit open: Open, edit suggestions: Suggestions) -> List<Bool> {
-  var is_spoken = List.filled(paragraph.text.size, false)
-  if paragraph.tokens.is_empty() { return is_spoken }
+// `is_spoken` says, for each byte, whether it's speech or is held. `open` is for the next
+// paragraph.
+pub data Speech { is_spoken: List<Bool>, open: Open, suggestions: Suggestions }
+
+// `open` is what the paragraph before this one left open.
+pub fn scan(paragraph: Paragraph, open: Open) -> Speech {
+  var is_spoken = List.filled(paragraph.text.size, false), suggestions = Suggestions {}
+  if paragraph.tokens.is_empty() { return Speech { is_spoken, open, suggestions } }
 
   var scanner = resume(paragraph, open, edit suggestions), left = Left.gap
   for index, token in paragraph.tokens {
@@ -87,8 +91,8 @@ pub fn scan(paragraph: Paragraph, edit open: Open, edit suggestions: Suggestions
 
   for at in (scanner.held_from else is_spoken.size)..is_spoken.size { is_spoken[at] = true }
 
-  open = Open { double: scanner.doubles > 0, single: scanner.is_single_open }
-  is_spoken
+  left_open = Open { double: scanner.doubles > 0, single: scanner.is_single_open }
+  Speech { is_spoken, open: left_open, suggestions }
 }
 
 // A quotation that runs on should have an opening mark at the start of each paragraph.

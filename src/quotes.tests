@@ -5,8 +5,8 @@ import ./changes
 fn speech(article: Str) -> Text {
   var open = Open {}, shown = List<Text>()
   for text in article.split('|') {
-    var suggestions = Suggestions {}
-    is_spoken = scan(tokens.read(text), edit open, edit suggestions)
+    Speech { is_spoken, open: left_open, suggestions } = scan(tokens.read(text), open)
+    open = left_open
     bytes = List.filled_by(text.size, at => if is_spoken[at] { text.bytes[at] } else { '_' })
     shown.push(bytes.utf8_lossy() + "?".repeat(suggestions.queries.size))
   }
@@ -56,8 +56,7 @@ test "text that might be speech is held, with a query" {
 }
 
 fn curled(text: Str) -> Text {
-  var open = Open {}, suggestions = Suggestions {}
-  is_spoken = scan(tokens.read(text), edit open, edit suggestions)
+  Speech { is_spoken, suggestions, .. } = scan(tokens.read(text), Open {})
   changes.apply(text, is_spoken, suggestions.proposals).text
 }
 
