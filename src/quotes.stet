@@ -55,13 +55,100 @@ fn Scanner.hold(edit self, from: Size) { @held_from = min(from, @held_from else 
 // paragraph.
 pub data Speech { is_spoken: List<Bool>, open: Open, suggestions: Suggestions }
 
+// ## What's certain
+//
+// Whatever the scanner makes of unclear marks, it has to agree with these. They're worded without
+// its tables, so that a slip in those is caught.
+
+spec fn is_double_quote(text: Str) -> Bool {
+  text is "\"" | "“" | "”" | "„" | "«" | "»" | "「" | "」"
+}
+
+spec fn is_single_quote(text: Str) -> Bool { text is "'" | "‘" | "’" }
+
+// Whether it's a double mark with a space or the paragraph's start before it, and a word after.
+spec fn plainly_opens(paragraph: Paragraph, index: Int) -> Bool {
+  (mark, next) = (paragraph.at(index), paragraph.at(index + 1))
+  is_double_quote(mark.text)
+    and mark.gap is not :nothing
+    and next.gap is :nothing
+    and next.is_wordlike()
+    and next.text is not "," | ";" | ":" | "!" | "?" | ")" | "]" | "}" | "."
+}
+
+// Whether the last double mark in the first `count` tokens plainly opens a quotation, or there's
+// none and a double quotation was carried in.
+spec fn is_in_double(paragraph: Paragraph, open: Open, count: Int) -> Bool {
+  if not 0 < count <= paragraph.tokens.size {
+    return open.double and not open.single and not is_double_quote(paragraph.at(0).text)
+  }
+
+  if is_double_quote(paragraph.tokens[count - 1].text) {
+    return plainly_opens(paragraph, count - 1)
+  }
+
+  is_in_double(paragraph, open, count - 1)
+}
+
+// Whether a single quotation was carried in, and the first `count` tokens have no single mark apart
+// from one that starts the paragraph.
+spec fn is_in_single(paragraph: Paragraph, open: Open, count: Int) -> Bool {
+  if not 1 < count <= paragraph.tokens.size { return open.single }
+  not is_single_quote(paragraph.tokens[count - 1].text) and is_in_single(paragraph, open, count - 1)
+}
+
+spec fn is_in_quotation(paragraph: Paragraph, open: Open, count: Int) -> Bool {
+  is_in_double(paragraph, open, count) or is_in_single(paragraph, open, count)
+}
+
+spec fn has_no_marks(words: [Token]) -> Bool {
+  every word in words {
+    not is_double_quote(word.text) and not is_single_quote(word.text) and word.text != ">"
+  }
+}
+
+spec fn covers(is_spoken: [Bool], paragraph: Paragraph, index: Int) -> Bool {
+  every at in 0..is_spoken.size {
+    if paragraph.at(index - 1).end() <= at < paragraph.at(index).end() { is_spoken[at] }
+  }
+}
+
 // `open` is what the paragraph before this one left open.
 pub fn scan(paragraph: Paragraph, open: Open) -> Speech {
+  claim result.is_spoken.size == paragraph.text.size
+
+  // Where a quotation is certainly open, the next token is speech, and so is the space before it.
+  claim every index in 0..paragraph.tokens.size {
+    if is_in_quotation(paragraph, open, index) { covers(result.is_spoken, paragraph, index) }
+  }
+
+  // If one is certainly open at the end, it runs on into the next paragraph.
+  claim if is_in_double(paragraph, open, paragraph.tokens.size) { result.open.double }
+  claim if is_in_single(paragraph, open, paragraph.tokens.size) { result.open.single }
+
+  // Nothing is held in a paragraph that has no marks, unless a quotation was carried in.
+  claim if not open.is_any() and has_no_marks(paragraph.tokens) {
+    not result.is_spoken.has(true) and not result.open.is_any()
+  }
+
   var is_spoken = List.filled(paragraph.text.size, false), suggestions = Suggestions {}
   if paragraph.tokens.is_empty() { return Speech { is_spoken, open, suggestions } }
 
   var scanner = resume(paragraph, open, edit suggestions), left = Left.gap
   for index, token in paragraph.tokens {
+    invariant is_spoken.size == paragraph.text.size
+    invariant if index == 0 { left is :gap }
+    invariant if is_in_double(paragraph, open, index) { scanner.doubles > 0 }
+    invariant if is_in_single(paragraph, open, index) { scanner.is_single_open }
+    invariant scanner.doubles >= 0
+    invariant every done in 0..index {
+      if is_in_quotation(paragraph, open, done) { covers(is_spoken, paragraph, done) }
+    }
+
+    invariant if not open.is_any() and has_no_marks(paragraph.tokens) {
+      not is_spoken.has(true) and not scanner.is_open() and scanner.held_from is none
+    }
+
     if token.gap is not :nothing { left = :gap }
     was_open = scanner.is_open()
     facing = facing_between(left, right_of(paragraph, index))
