@@ -1,5 +1,6 @@
 // Corrects an article a paragraph at a time, and remembers what later paragraphs depend on.
 import ./changes { Change }
+import ./mentions
 import ./numbers
 import ./people { People }
 import ./punctuation
@@ -26,9 +27,14 @@ pub fn Article.correct(edit self, submitted: Str, is_last: Bool) -> Corrected {
 
   // The speech that's found, given what the last paragraph left open, is kept as it was spoken.
   // What this paragraph leaves open is carried into the next.
-  spec found = quotes.scan(tokens.read(submitted, old @sheet.abbreviations), old @open)
+  spec words = tokens.read(submitted, old @sheet.abbreviations)
+  spec found = quotes.scan(words, old @open)
   claim changes.keeps_speech(submitted.bytes, found.is_spoken, result.text.bytes, result.changes)
   claim @open == found.open
+
+  // Each name that's found gets on the roster, and nobody from an earlier paragraph is dropped.
+  claim @people.has_recorded_all(words, mentions.find(words, @sheet), @sheet)
+  claim @people.remembers(old @people)
 
   // One article gets one style.
   claim identical(@sheet, old @sheet)

@@ -6,7 +6,7 @@ import unicode
 import ./english
 import ./evidence
 import ./mentions { Mention }
-import ./roster { PersonId, Roster }
+import ./roster { Entry, PersonId, Roster }
 import ./sheet { LaterMention, Sheet }
 import ./suggestions { Suggestions }
 import ./tokens { Paragraph }
@@ -27,13 +27,31 @@ fn Person.label(self) -> Text {
   if @title is some(title) { "{title} {name}" } else { name }
 }
 
+// A name in lower case, and a title if that's all that tells its bearer from an earlier one.
+data Identity { name: Text, title: Text? }
+
 pub type People {
   all: List<Person> = [],
   roster: Roster = Roster(),
-  by_name: Map<Text, PersonId> = Map(),                 // The names are in lower case.
+  by_name: Map<Identity, PersonId> = Map(),
   by_title: Map<(Text, Text), List<PersonId>> = Map(),  // by a title and a surname's key
   surnames: Set<Text> = Set(),                          // in lower case, such as "van dyke"
 }
+  // Two different names are never taken for one person.
+  claim every identity, id in @by_name {
+    id < @all.size and every other, other_id in @by_name {
+      if id == other_id { identity == other }
+    }
+  }
+
+  // Whoever is listed under a title and a surname has both.
+  claim every (title, key), ids in @by_title {
+    every id in ids {
+      id < @all.size
+        and @all[id].title == some(title)
+        and @roster.entries.has(Entry { person: id, key })
+    }
+  }
 
 pub fn People.new() -> People { People {} }
 
@@ -52,6 +70,78 @@ fn Sighting.ask(self, question: Str, edit suggestions: Suggestions) {
   }
 }
 
+// ## What's on the roster
+
+// Whether the roster has this surname for someone with this name, which is in lower case.
+spec fn People.has_named(self, name: Text, key: Text) -> Bool {
+  any identity, person in @by_name {
+    identity.name == name and @roster.entries.has(Entry { person, key })
+  }
+}
+
+spec fn People.has_two_names(self, key: Text) -> Bool {
+  any one: Text {
+    any other: Text {
+      one != other and @has_named(one, key) and @has_named(other, key)
+    }
+  }
+}
+
+// Whether the roster has this surname for someone with this title.
+spec fn People.has_titled(self, title: Text, key: Text) -> Bool {
+  any entry in @roster.entries {
+    entry.key == key and entry.person < @all.size and @all[entry.person].title == some(title)
+  }
+}
+
+// Whether nobody who was recorded earlier has been forgotten.
+pub spec fn People.remembers(self, earlier: People) -> Bool {
+  every entry in earlier.roster.entries { @roster.entries.has(entry) }
+    and every identity, id in earlier.by_name { @by_name.get(identity) == some(id) }
+    and every surname in earlier.surnames { @surnames.has(surname) }
+    and earlier.all.size <= @all.size
+    and every id, person in earlier.all { person.title is none or @all[id].title == person.title }
+}
+
+// Whether a name that was found is on the roster, under each word that could be its surname. One
+// word, or a known surname such as "Van Dyke", has to be there only if it has a title.
+spec fn People.has_recorded(self, paragraph: Paragraph, mention: Mention, sheet: Sheet) -> Bool {
+  name = mention.name(paragraph)
+  if sheet.not_people.get(name) is not none { return true }
+  is_in_full = mention.name_start < mention.last
+  if is_in_full and every surname in mention.possible_surnames(paragraph) {
+    @has_named(unicode.lower(name), roster.key_of(surname))
+  } {
+    return true
+  }
+
+  (not is_in_full or @surnames.has(unicode.lower(name)))
+    and if mention.title is some(title) { @has_titled(title, roster.key_of(name)) }
+}
+
+pub spec fn People.has_recorded_all(
+  self,
+  paragraph: Paragraph,
+  found: [Mention],
+  sheet: Sheet,
+) -> Bool {
+  every mention in found { @has_recorded(paragraph, mention, sheet) }
+}
+
+// Names that are on the roster stay there for the rest of the article.
+pub proof fn stay_recorded(
+  earlier: People,
+  later: People,
+  paragraph: Paragraph,
+  found: [Mention],
+  sheet: Sheet,
+) {
+  require later.remembers(earlier), earlier.has_recorded_all(paragraph, found, sheet)
+  claim later.has_recorded_all(paragraph, found, sheet)
+}
+
+// ## Reading a paragraph
+
 pub fn People.check(
   edit self,
   paragraph: Paragraph,
@@ -59,27 +149,54 @@ pub fn People.check(
   sheet: Sheet,
   edit suggestions: Suggestions,
 ) {
+  claim @has_recorded_all(paragraph, mentions.find(paragraph, sheet), sheet)
+  claim @remembers(old self)
+
   has_rules = sheet.first_mention is not none or sheet.later_mention is not none
   is_prose = not is_heading(paragraph)
   found = mentions.find(paragraph, sheet)
   for index, mention in found {
-    name = mention.name(paragraph)
-    if sheet.not_people.get(name) is not none { continue }
-    respell_title(paragraph, mention, edit suggestions)
+    invariant @remembers(old self)
+    invariant @has_recorded_all(paragraph, found[..index], sheet)
 
+    spec before = self
     is_styled = has_rules and is_prose and not is_spoken[paragraph.at(mention.first).start]
-    sighting = Sighting { paragraph, mention, name, is_styled }
-    if mention.name_start < mention.last and not @surnames.has(unicode.lower(name)) {
-      @see_full_name(sighting, sheet, edit suggestions)
-    } else if mention.title is some(title) {
-      @see_titled_surname(sighting, title, sheet, edit suggestions)
-    } else {
-      @see_lone_name(sighting, sheet, edit suggestions)
-      if found.get(index + 1) is some(next) { @see_couple(sighting, next) }
-    }
-
-    if found.get(index + 1) is some(next) { @see_title_as_surname(sighting, next) }
+    @see(paragraph, found, index, is_styled, sheet, edit suggestions)
+    proof stay_recorded(before, self, paragraph, found[..index], sheet)
   }
+}
+
+fn People.see(
+  edit self,
+  paragraph: Paragraph,
+  found: [Mention],
+  index: Size,
+  is_styled: Bool,
+  sheet: Sheet,
+  edit suggestions: Suggestions,
+) {
+  require index < found.size
+
+  // A name isn't looked at, and so can't be shortened, until those before it are on the roster.
+  proved require @has_recorded_all(paragraph, found[..index], sheet)
+  claim @has_recorded(paragraph, found[index], sheet) and @remembers(old self)
+
+  mention = found[index]
+  name = mention.name(paragraph)
+  if sheet.not_people.get(name) is not none { return }
+  respell_title(paragraph, mention, edit suggestions)
+
+  sighting = Sighting { paragraph, mention, name, is_styled }
+  if mention.name_start < mention.last and not @surnames.has(unicode.lower(name)) {
+    @see_full_name(sighting, sheet, edit suggestions)
+  } else if mention.title is some(title) {
+    @see_titled_surname(sighting, title, sheet, edit suggestions)
+  } else {
+    @see_lone_name(sighting, sheet, edit suggestions)
+    if found.get(index + 1) is some(next) { @see_couple(sighting, next) }
+  }
+
+  if found.get(index + 1) is some(next) { @see_title_as_surname(sighting, next) }
 }
 
 // A headline or a byline has no punctuation to end a sentence.
@@ -109,17 +226,22 @@ fn capitalized_if_first(paragraph: Paragraph, mention: Mention, text: Str) -> Te
 
 // ## Who is who
 
-fn People.find_or_add(edit self, key: Str, name: Str) -> PersonId {
-  if @by_name.get(key) is some(id) { return id }
-  @by_name[key] = @all.size
+fn People.find_or_add(edit self, identity: Identity, name: Str) -> PersonId {
+  claim @remembers(old self) and @by_name.get(identity) == some(result)
+
+  if @by_name.get(identity) is some(id) { return id }
+  @by_name[identity] = @all.size
   @all.push(Person { name })
   @all.size - 1
 }
 
 // The same name with another title is someone else, as Mrs. John Ray is.
 fn People.identify(edit self, name: Str, title: Text?) -> PersonId {
-  key = unicode.lower(name)
-  id = @find_or_add(key, name)
+  claim @remembers(old self)
+  claim any identity, id in @by_name { identity.name == unicode.lower(name) and id == result }
+
+  identity = Identity { name: unicode.lower(name), title: none }
+  id = @find_or_add(identity, name)
   given = title else return id
   is_same = if @all[id].title is some(known) {
     known == given
@@ -127,15 +249,37 @@ fn People.identify(edit self, name: Str, title: Text?) -> PersonId {
     not given.starts_with("Mrs")
   }
 
-  if is_same { id } else { @find_or_add("{given}\n{key}", name) }
+  if is_same { id } else { @find_or_add(Identity { ..identity, title }, name) }
 }
 
 fn People.record(edit self, id: PersonId, title: Text?, surnames: [Str]) {
-  for surname in surnames { @roster.add(id, surname) }
+  claim @remembers(old self)
+  claim every surname in surnames {
+    @roster.entries.has(Entry { person: id, key: roster.key_of(surname) })
+  }
+
+  claim if title is not none and (old @all)[id].title is none { @all[id].title == title }
+
+  for index, surname in surnames {
+    invariant every entry in old @roster.entries { @roster.entries.has(entry) }
+    invariant every done in surnames[..index] {
+      @roster.entries.has(Entry { person: id, key: roster.key_of(done) })
+    }
+
+    @roster.add(id, surname)
+  }
 
   if title is some(given) and @all[id].title is none {
     @all[id].title = given
     for surname in surnames {
+      invariant every (held, key), ids in @by_title {
+        every holder in ids {
+          holder < @all.size
+            and @all[holder].title == some(held)
+            and @roster.entries.has(Entry { person: holder, key })
+        }
+      }
+
       @by_title.get_or_insert((given, roster.key_of(surname)), []).push(id)
     }
   }
@@ -143,6 +287,8 @@ fn People.record(edit self, id: PersonId, title: Text?, surnames: [Str]) {
 
 // "John and Maria Lopez" introduces a John Lopez, and "Mr. and Mrs. Lopez" a Mr. Lopez.
 fn People.see_couple(edit self, sighting: Sighting, next: Mention) {
+  claim @remembers(old self)
+
   paragraph = sighting.paragraph
   link = years.after_class_year(paragraph, sighting.mention.last)
   is_pair = next.first == link + 1 and paragraph.at(link).text is "and" | "&"
@@ -154,6 +300,8 @@ fn People.see_couple(edit self, sighting: Sighting, next: Mention) {
 
 // What looks like a title may end the name before it, as in a list with Bo Dean above Al Kim.
 fn People.see_title_as_surname(edit self, sighting: Sighting, next: Mention) {
+  claim @remembers(old self)
+
   if next.title is none or next.first != sighting.mention.last + 1 { return }
   word = sighting.paragraph.at(next.first).text
   id = @identify("{sighting.name} {word}", none)
@@ -168,6 +316,11 @@ fn People.see_full_name(
   sheet: Sheet,
   edit suggestions: Suggestions,
 ) {
+  claim @remembers(old self)
+  claim every surname in sighting.mention.possible_surnames(sighting.paragraph) {
+    @has_named(unicode.lower(sighting.name), roster.key_of(surname))
+  }
+
   (paragraph, mention) = (sighting.paragraph, sighting.mention)
   listed = sheet.people.get(sighting.name)
   surname = listed else mention.surname(paragraph)
@@ -210,7 +363,8 @@ fn People.see_full_name(
 // A sentence's first word can pass for part of the name after it, as in "Luckily Ann Ray won".
 fn People.namesake_after_first_word(self, sighting: Sighting) -> PersonId? {
   if sighting.paragraph.at(sighting.mention.name_start).position is :inside_sentence { return none }
-  id = try @by_name.get(unicode.lower(try sighting.name.cut(' ').1))
+  name = unicode.lower(try sighting.name.cut(' ').1)
+  id = try @by_name.get(Identity { name, title: none })
   if @all[id].is_certain { id } else { none }
 }
 
@@ -221,6 +375,8 @@ fn People.see_titled_surname(
   sheet: Sheet,
   edit suggestions: Suggestions,
 ) {
+  claim @remembers(old self) and @has_titled(Text(title), roster.key_of(sighting.name))
+
   surname = sighting.name
   holders =
     @by_title.get((Text(title), roster.key_of(surname)))?.first_items(2).map(id => id) else []
@@ -314,6 +470,9 @@ fn People.propose_surname(
 ) {
   // A name is shortened to a surname only if nobody else introduced so far shares it.
   proved require roster.nobody_else_bears(@roster.entries, id, roster.key_of(surname))
+
+  // So a reader never gets a surname that two different full names have had.
+  proved require not @has_two_names(roster.key_of(surname))
 
   (paragraph, mention) = (sighting.paragraph, sighting.mention)
   short: Text = if title is some(given) { "{given} {surname}" } else { surname }
