@@ -1,9 +1,19 @@
 // Writes the server's replies. README.md describes them.
 import json { quote }
 import ./article { Corrected }
+import ./changes { Change }
+import ./client { Edit, Line }
 import ./state { Refusal }
+import ./suggestions { Query }
 
-pub fn ok(edition: Int) -> Text { "OK edition {edition}\n" }
+part proofs/replies
+
+pub fn ok(edition: Int) -> Text {
+  claim client.restored(result.bytes) == some([])
+
+  proof other_line_reads("OK".bytes, "edition ".bytes + signed_decimal(edition))
+  "OK edition {edition}\n"
+}
 
 pub fn listing(lines: [Str], edition: Int) -> Text {
   lines.map(line => "| {line}\n").join("") + ok(edition)
@@ -17,14 +27,52 @@ pub fn refusal(reason: Refusal) -> Text {
 }
 
 pub fn paragraph(corrected: Corrected) -> Text {
-  var reply = "TEXT {quote(corrected.text)}\n"
-  for change in corrected.changes {
-    reply.add("CHANGE {change.at} {change.rule.name} {quote(change.was)} {quote(change.now)}\n")
+  // A client can read these lines, and undo the paragraph from them alone.
+  claim if changes.undo(corrected.text.bytes, corrected.changes) is some(submitted) {
+    client.restored(result.bytes) == some(submitted)
   }
 
+  var reply = text_line(corrected.text)
+  for index, change in corrected.changes {
+    invariant lists(reply.bytes, corrected.text.bytes, corrected.changes[..index])
+
+    line = change_line(change)
+    proof lists_next(reply.bytes, line.bytes, corrected.text.bytes, corrected.changes[..index + 1])
+    reply.add(line)
+  }
+
+  proof list_restores(reply.bytes, corrected.text.bytes, corrected.changes)
   for query in corrected.queries {
-    reply.add("QUERY {query.at} {query.rule.name} {quote(query.about)} {quote(query.question)}\n")
+    invariant if changes.undo(corrected.text.bytes, corrected.changes) is some(submitted) {
+      client.restored(reply.bytes) == some(submitted)
+    }
+
+    line = query_line(query)
+    proof client.replies_join(reply.bytes, line.bytes)
+    reply.add(line)
   }
 
   reply
+}
+
+fn text_line(text: Str) -> Text {
+  claim client.read_lines(result.bytes) == some([Line.text(text.bytes)])
+
+  proof text_line_reads(text.bytes)
+  "TEXT {quote(text)}\n"
+}
+
+fn change_line(change: Change) -> Text {
+  claim client.read_lines(result.bytes) == some([Line.change(edit_for(change))])
+
+  proof change_line_reads(change.at, change.rule.name.bytes, change.was.bytes, change.now.bytes)
+  "CHANGE {change.at} {change.rule.name} {quote(change.was)} {quote(change.now)}\n"
+}
+
+fn query_line(query: Query) -> Text {
+  claim client.restored(result.bytes) == some([])
+
+  fields = "{query.at} {query.rule.name} {quote(query.about)} {quote(query.question)}"
+  proof other_line_reads("QUERY".bytes, fields.bytes)
+  "QUERY {fields}\n"
 }
