@@ -7,6 +7,7 @@ import server/config
 import server/listener { Connection }
 import server/rules
 import ./article { Article }
+import ./client
 import ./replies
 import ./state { database, Edition, Refusal }
 
@@ -65,7 +66,7 @@ fn run_next_command(edit connection: Connection, edit editor: Text?, editors: co
   command = parse_command(line) else fail Goodbye { reason: "that isn't a command" }
   match command {
     :show_sheet(edition) => send(edit connection, show_sheet(edition))
-    :correct(end_mark) => correct_article(edit connection, end_mark)
+    :correct(end_mark) => _ = correct_article(edit connection, end_mark)
     :show_history => send(edit connection, show_history())
     :sign_in(token) => {
       editor = identify(connection.socket, token, editors)
@@ -81,11 +82,24 @@ fn run_next_command(edit connection: Connection, edit editor: Text?, editors: co
 
 // A client may send a whole article before it reads anything, so this reads on as it sends.
 fn send(edit connection: Connection, reply: Str) {
+  claim connection.consumed == old connection.consumed
+  claim connection.had_crlf == old connection.had_crlf
+
   connection.send_while_reading(reply, max_article_size + max_paragraph_size)
 }
 
 // Returns the next line with its line ending, or none if it's the end mark.
 fn read_text_line(edit connection: Connection, end_mark: Str) -> Text? {
+  claim if succeeds {
+    connection.consumed
+      == old connection.consumed
+        + if result is some(line) {
+          line.bytes
+        } else {
+          end_mark.bytes + listener.line_ending(connection.had_crlf)
+        }
+  }
+
   bytes = connection.read_line(max_paragraph_size) catch :closed {
     fail Goodbye { reason: "the text stopped before a line with its end mark" }
   }
@@ -146,11 +160,52 @@ fn revise(editor: Str, based_on: Int, text: Str) -> Text {
   replies.ok(number)
 }
 
+// All that has been sent in reply to one article, so that a claim can describe it.
+type Sent = ProofOnly<List<u8>>
+
+fn send_part(edit connection: Connection, part: Str, edit sent: Sent) {
+  claim if succeeds {
+    sent == old sent + part.bytes and Connection.send_while_reading.calls.size == 1
+  }
+
+  claim before Connection.send_while_reading(_, bytes, _) { bytes == part.bytes }
+  claim connection.consumed == old connection.consumed
+  claim connection.had_crlf == old connection.had_crlf
+
+  send(edit connection, part)
+  sent = proof_only(sent + part.bytes)
+}
+
 // Sends each paragraph back as soon as the blank line after it arrives.
-fn correct_article(edit connection: Connection, end_mark: Str) {
+fn correct_article(edit connection: Connection, end_mark: Str) -> Sent {
+  // Undoing the whole reply gives a client each byte that it sent before the end mark.
+  claim if succeeds {
+    client.restored(result) is some(submitted)
+      and connection.consumed
+        == old connection.consumed
+          + submitted
+          + end_mark.bytes
+          + listener.line_ending(connection.had_crlf)
+  }
+
+  claim never uses Connection.send_while_reading except [send_part]
+  claim never uses Connection.send except [send_part]
+
+  // Each paragraph in the reply comes from the one Article, which has one sheet, and remembers the
+  // open quotations and the people.
+  claim Article.new.calls.size <= 1
+  claim before replies.paragraph(listed) {
+    last Article.correct returned corrected and identical(corrected, listed)
+  }
+
   (edition, style) = database.state().sheet_in_force()
   var article = Article(style), paragraph = "", has_words = false, article_size = 0
-  while read_text_line(edit connection, end_mark) is some(line) {
+  var sent: Sent = proof_only([])
+  loop {
+    invariant client.restored(sent) is some(done)
+      and connection.consumed == old connection.consumed + done + paragraph.bytes
+
+    line = read_text_line(edit connection, end_mark) else break
     paragraph.add(line)
     article_size += line.size
     if paragraph.size > max_paragraph_size { fail Goodbye { reason: "that paragraph is too long" } }
@@ -159,7 +214,9 @@ fn correct_article(edit connection: Connection, end_mark: Str) {
     if not line.is_blank() {
       has_words = true
     } else if has_words {
-      send(edit connection, replies.paragraph(article.correct(paragraph, is_last: false)))
+      reply = replies.paragraph(article.correct(paragraph, is_last: false))
+      proof client.replies_join(sent, reply.bytes)
+      send_part(edit connection, reply, edit sent)
       connection.mark_idle()
       paragraph.clear()
       has_words = false
@@ -167,9 +224,14 @@ fn correct_article(edit connection: Connection, end_mark: Str) {
   }
 
   last = article.correct(paragraph, is_last: true)
-  is_empty = last.text.is_empty() and last.queries.is_empty()
+  is_empty = paragraph.is_empty() and last.queries.is_empty()
   reply = if is_empty { "" } else { replies.paragraph(last) }
-  send(edit connection, reply + replies.ok(edition))
+  prove client.restored(reply.bytes) == some(paragraph.bytes)
+  ok = replies.ok(edition)
+  proof client.replies_join(reply.bytes, ok.bytes)
+  proof client.replies_join(sent, reply.bytes + ok.bytes)
+  send_part(edit connection, reply + ok, edit sent)
+  sent
 }
 
 // The listener calls this whenever a connection ends, unless handle_connection returned normally.
