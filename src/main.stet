@@ -13,6 +13,10 @@ import server/saved_state
 import ./state { database }
 import ./talk
 
+// Nothing is saved except by a revision, and talk.handle_connection says who may make one.
+claim never uses saved_state.Database.change except [talk.revise]
+claim never uses talk.revise except [talk.handle_connection]
+
 data Options is cli.Cli {
   listen: net.Address,  // where clients connect
   data: cli.File?,      // the folder that holds the style sheet (data by default)

@@ -18,7 +18,8 @@ pub const database = saved_state.Database<State>.new()
 pub State is saved_state.Stored {
   fn rules(before: State, after: State, edit tx: saved_state.Tx) {
     editions_are_fixed = after.editions.all_old_rows(before.editions, _ => false)
-    tx.guard_rule("an edition is never changed or removed", editions_are_fixed)
+    kept = tx.keeps_rule("an edition is never changed or removed", editions_are_fixed)
+    proved require kept
   }
 }
 
@@ -42,6 +43,13 @@ pub type Refusal = out_of_date(latest: Size) | bad_sheet(BadSheet)
 pub fn State.revise(edit self, based_on: Int, take edition: Edition) -> Int fails Refusal {
   // Nobody overwrites a revision that they haven't seen.
   claim if succeeds { based_on == old @editions.size() and result == based_on + 1 }
+
+  // The new edition is then in force, as its editor wrote it, and its sheet has no mistakes.
+  claim if succeeds {
+    @editions.size() == result and @editions.get(result) == some(edition)
+  }
+
+  claim succeeds == (based_on == old @editions.size() and sheet.parse(edition.text) succeeds)
 
   if based_on != @latest() { fail Refusal.out_of_date(@latest()) }
   _ = sheet.parse(edition.text) catch e { fail Refusal.bad_sheet(e) }

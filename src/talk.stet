@@ -51,6 +51,13 @@ fn parse_command(line: [u8]) -> Command? {
 }
 
 pub fn handle_connection(edit connection: Connection, editors: config.Tokens) {
+  // Only an editor revises the sheet, and the revision has the name that goes with their token.
+  claim before revise(editor_name, _, _) {
+    any auth_throttle.verify_token_text returned outcome {
+      outcome is :valid(name) and name == editor_name
+    }
+  }
+
   var editor: Text? = none
   loop {
     connection.mark_idle()  // A shutdown doesn't wait for a connection that is between requests.
