@@ -1,6 +1,7 @@
 // These tests build articles whose speech and people are known, and check the spec's three rules
 // without any of the code that finds them.
 import random
+import ./drafts
 import ./helpers { styled }
 import ./sheet
 
@@ -89,6 +90,13 @@ test "speech comes back as it was spoken" (seed: u64) {
   paragraphs = article.split_text("\n\n").map(paragraph => Text(paragraph))
   corrected = straightened(correct_all(paragraphs).map(paragraph => paragraph.text).join("\n\n"))
   for words in speech { expect corrected.contains(straightened(words)) }
+}
+
+test "copy outside speech comes back as the sheet says, with just the queries that it calls for" (
+  seed: u64,
+) {
+  draft = drafts.draft(seed)
+  expect styled(draft.sheet, draft.typed.replace("\n\n", "|")) == draft.styled.replace("\n\n", "|")
 }
 
 type Given = ann | bo

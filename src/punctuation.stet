@@ -24,7 +24,7 @@ fn fix_space_before(paragraph: Paragraph, index: Int, edit suggestions: Suggesti
   if token.gap is not :space or not space.trim_chars(" ").is_empty() { return }
 
   // The periods of ".5" and ". . ." keep their spaces.
-  is_stray = before.is_wordlike()
+  is_stray = (before.is_wordlike() or before.kind is :possessive)
     and token.text is "," | ";" | "." | "?" | "!"
     and after.gap is not :nothing
     and after.text != "."
@@ -91,7 +91,7 @@ fn check_serial_comma(
 // Moving it would put something into a quotation, so that's left to the writer.
 fn check_closing_mark(paragraph: Paragraph, index: Int, edit suggestions: Suggestions) {
   (word, mark, token) = (paragraph.at(index - 2), paragraph.at(index - 1), paragraph.at(index))
-  if token.text is "," | "." and mark.text is "\"" | "”" and word.kind is :word {
+  if token.text is "," | "." and mark.text is "\"" | "”" and word.kind is :word | :possessive {
     suggestions.ask(token, :punctuation, "The style puts this inside the quotation marks. Move it?")
   }
 }

@@ -26,3 +26,8 @@ test "a list that may break the rule for serial commas is queried" {
 test "a comma or a period after a closing mark is queried" {
   expect styled("commas inside quotes: yes", `"Go", I said, "now."`) == "“Go”[?], I said, “now.”"
 }
+
+test "a possessive ends a word as a letter does" {
+  expect styled("single spaces: yes", "It's Jo's ; not Al's .") == "It’s Jo’s; not Al’s."
+  expect styled("commas inside quotes: yes", `"Jo's", I said.`) == "“Jo’s”[?], I said."
+}
