@@ -1,8 +1,10 @@
 // These tests run the real main on a simulated network, disk and clock.
+import json
 import tasks
 import server/scenarios {
   checkpoint, power_loss, send_sigterm, set_disk_fault, start, wait, write_bytes,
 }
+import ./drafts
 
 with scenarios
 
@@ -161,6 +163,74 @@ test "an article keeps the edition that it started with" {
     expect send("a", "COPY\ngrey\n\n") == "TEXT \"grey\\n\\n\"\n"
     expect revise("ann", 1, "spell: gray = grey") == "OK edition 2\n"
     expect send("a", "grey\n-30-\n") == "TEXT \"grey\\n\"\nOK edition 1\n"
+  })
+}
+
+fn two_strings(text: Str) -> (Text, Text) {
+  for at, byte in text.bytes {
+    if byte == ' '
+        and json.unquote(text[..at]) is some(first)
+        and json.unquote(text[at + 1..]) is some(second) {
+      return (first, second)
+    }
+  }
+
+  panic("expected two JSON strings")
+}
+
+// Returns the article in a reply, with [?] at each query, and then the article with its changes
+// undone.
+fn read_article(reply: Str) -> (Text, Text) {
+  var styled = "", undone = ""
+  for part in "\n{reply}".split_text("\nTEXT ").list()[1..] {
+    lines = part.lines()
+    text = json.unquote(lines[0]) else panic("it's a JSON string")
+    var marked = copy text, restored = copy text
+    for line in reverse lines[1..] {
+      [word, offset, rule, ..] = line.words().list() else panic("it has three fields")
+      if word == "OK" { continue }
+      at = offset.to_int() else panic("it has an offset")
+      if word == "QUERY" {
+        marked.insert(at, "[?]")
+        continue
+      }
+
+      (was, now) = two_strings(line["{word} {offset} {rule} ".size..])
+      expect restored[at..].starts_with(now)
+      restored = "{restored[..at]}{was}{restored[at + now.size..]}"
+    }
+
+    styled.add(marked)
+    undone.add(restored)
+  }
+
+  (styled, undone)
+}
+
+test "articles that arrive in pieces at the same time each get their own style, and can be undone" (
+  seeds: [u64; 3],
+) {
+  with_server(() => {
+    sign_in("ann")
+    articles = seeds.map(seed => drafts.draft(seed))
+    for index, draft in articles {
+      expect revise("ann", index, draft.sheet) == "OK edition {index + 1}\n"
+      expect send("writer {index}", "COPY\n") == ""
+    }
+
+    replies = tasks.map_index(articles.size, index => {
+      var reply = List<u8>()
+      for piece in "{articles[index].typed}-30-\n".bytes.chunks(40 + 17 * index) {
+        reply.extend(write_bytes("writer {index}", piece, 200ms).bytes())
+      }
+
+      reply.utf8_lossy()
+    })
+
+    for index, draft in articles {
+      expect replies[index].ends_with("\nOK edition {index + 1}\n")
+      expect read_article(replies[index]) == (draft.styled, draft.typed)
+    }
   })
 }
 
