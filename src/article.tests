@@ -61,11 +61,27 @@ fn phrase(edit rng: random.Rng, edit count: Int) -> Text {
   words
 }
 
-test "speech comes back as it was spoken" (seed: u64) {
-  var rng = random.new(seed), article = "", speech = List<Text>(), count = 0
+// Ann Ray is written as she is after a first mention. Two numbers side by side are only queried.
+fn in_style(words: Str) -> Text {
+  words
+    .replace("3 cats", "three cats")
+    .replace("twelve", "12")
+    .replace("saw 12 two", "saw twelve two")
+    .replace("saw 12\ntwo", "saw twelve\ntwo")
+    .replace("advisor", "adviser")
+    .replace("Professor Ann Ray", "Ray")
+    .replace("--", " — ")
+    .replace("  ", " ")
+}
+
+test "speech comes back as it was spoken, and the rest is corrected or has a query" (seed: u64) {
+  var rng = random.new(seed), article = "", count = 0
+  var speech = List<Text>(), narration = List<Text>()
   for _ in 0..=rng.below(5) {
     if rng.below(2) == 0 {
-      article.add("{phrase(edit rng, edit count)}{pick(edit rng, [", ", ". ", ": ", "—"])}")
+      words = phrase(edit rng, edit count)
+      article.add("{words}{pick(edit rng, [", ", ". ", ": ", "—"])}")
+      narration.push(words)
     }
 
     (open, close, inner) = [
@@ -88,8 +104,16 @@ test "speech comes back as it was spoken" (seed: u64) {
   }
 
   paragraphs = article.split_text("\n\n").map(paragraph => Text(paragraph))
-  corrected = straightened(correct_all(paragraphs).map(paragraph => paragraph.text).join("\n\n"))
+  results = correct_all(paragraphs)
+  corrected = straightened(results.map(paragraph => paragraph.text).join("\n\n"))
   for words in speech { expect corrected.contains(straightened(words)) }
+
+  for words in narration {
+    place = paragraphs.find_where(text => text.contains(words)) else panic("it's in a paragraph")
+    text = straightened(results[place].text).replace("Prof. Ann Ray", "Ray")
+    is_held = results[place].queries.any(query => query.rule is :quotes)
+    expect is_held or text.contains(in_style(words))
+  }
 }
 
 test "copy outside speech comes back as the sheet says, with just the queries that it calls for" (
