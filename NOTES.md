@@ -41,7 +41,8 @@
   `not a person` and `person` correct those.
 - Anything like a name can share a surname, even in speech or a headline, and whatever its case, accents
   and particles. So can a middle name, the John in "John and Ann Ray", and a "Ms. Ray" when no Ray has had
-  that title.
+  that title. An ending, as in "Bo Ray-led" or "Bo Ray'll", doesn't hide one, and the capitalized word
+  after a name may be one too. "Ray-Cruz" is a surname of its own, and doesn't share "Ray".
 - Speech and headlines don't count as a first mention, and their names aren't shortened. A headline or a
   byline is a paragraph with no punctuation to end a sentence.
 - A name is queried and not shortened if its surname is unclear ("Ana Garcia Lopez"), it ends in Jr. or

@@ -9,8 +9,10 @@ pub const leading_abbreviations = word_set("""
   Jan. Feb. Mar. Apr. Aug. Sep. Sept. Oct. Nov. Dec. Vol. vol. pp. vs. approx.
   """)
 
-// The period of one of these may also end a sentence.
-pub const trailing_abbreviations = word_set("Jr. Sr. Inc. Corp. Co. Ltd. Ave. Blvd. Rd. Dept. etc.")
+// The period of one of these may also end a sentence. In capitals, a title may be something else.
+pub const trailing_abbreviations = word_set("""
+  Jr. Sr. Inc. Corp. Co. Ltd. Ave. Blvd. Rd. Dept. etc. MR. MRS. MS. MX. DR. PROF.
+  """)
 
 // Words that start with an apostrophe, as 'em does.
 pub const elided_starts = word_set("em til till tis twas Tis Twas cause bout n")
@@ -64,10 +66,15 @@ pub const descriptions = word_set("""
 pub const particles =
   word_set("de del della di da dos du la le las los van von der den ter bin ibn al el st.")
 
+// Particles that are joined to the name, as in al-Hassan.
+pub const name_prefixes: [Str] = ["al-", "el-", "d'", "d’"]
+
 pub const name_suffixes = word_set("Jr. Sr. Jr Sr II III IV")
 
-// Common words that are also given names.
-pub const common_given_names = word_set("An He My Per So")
+// Whether it's one of the common words that are also names.
+pub fn is_common_name(word: Str) -> Bool {
+  word is "An" | "He" | "My" | "Per" | "So" | "AN" | "HE" | "MY" | "PER" | "SO"
+}
 
 pub const speech_verbs = word_set(
   "said says asked asks added adds told tells wrote writes explained recalled replied noted"

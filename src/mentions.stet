@@ -1,4 +1,5 @@
 // Finds whatever looks like a name in a paragraph, whether or not it's a person's.
+import unicode
 import ./english
 import ./phrases { Found }
 import ./sheet { Sheet }
@@ -78,7 +79,7 @@ fn first_name_word(paragraph: Paragraph, index: Size) -> Size? {
     return none
   }
 
-  is_given_name = english.common_given_names.has(token.text) and next is not none
+  is_given_name = english.is_common_name(token.text) and next is not none
   if is_given_name or is_name_word(paragraph, index) { index } else { none }
 }
 
@@ -125,9 +126,16 @@ fn is_first_person(word: Str) -> Bool {
 
 // Whether it's like al-Hassan or d'Angelo.
 fn has_prefix(word: Str) -> Bool {
-  ["al-", "el-", "d'", "d’"].any(
+  english.name_prefixes.any(
     prefix => word.strip_prefix(prefix) is some(rest) and tokens.starts_with_capital(rest)
   )
+}
+
+// Returns the Ray in Ray-led, Ray'll or RAY'S. Ray-Cruz and O'Neil have no such ending.
+pub fn stem_of(word: Str) -> Str? {
+  (front, ending) = unicode.split_suffix_where(word, char => unicode.is_letter(char))
+  stem = try (front.strip_suffix("-") else front.strip_suffix("'") else front.strip_suffix("’"))
+  if tokens.starts_with_capital(ending) and ending != unicode.upper(ending) { none } else { stem }
 }
 
 pub fn Mention.name(self, paragraph: Paragraph) -> Text {

@@ -196,7 +196,8 @@ fn People.see(
     if found.get(index + 1) is some(next) { @see_couple(sighting, next) }
   }
 
-  if found.get(index + 1) is some(next) { @see_title_as_surname(sighting, next) }
+  @see_stems(sighting)
+  @see_next_word(sighting)
 }
 
 // A headline or a byline has no punctuation to end a sentence.
@@ -290,7 +291,7 @@ fn People.see_couple(edit self, sighting: Sighting, next: Mention) {
   claim @remembers(old self)
 
   paragraph = sighting.paragraph
-  link = years.after_class_year(paragraph, sighting.mention.last)
+  link = years.after_any_year(paragraph, sighting.mention.last)
   is_pair = next.first == link + 1 and paragraph.at(link).text is "and" | "&"
   shares_surname = next.name_start < next.last or english.titles.has(sighting.name)
   if not is_pair or not shares_surname or @is_surname(sighting.name) { return }
@@ -298,14 +299,27 @@ fn People.see_couple(edit self, sighting: Sighting, next: Mention) {
   @record(id, none, next.possible_surnames(paragraph))
 }
 
-// What looks like a title may end the name before it, as in a list with Bo Dean above Al Kim.
-fn People.see_title_as_surname(edit self, sighting: Sighting, next: Mention) {
+// The word after a name may be its surname, though it was read as a title, a date or a sentence's
+// first word. That happens in a list with Bo Dean above Al Kim, or if a line breaks inside Li He.
+fn People.see_next_word(edit self, sighting: Sighting) {
   claim @remembers(old self)
 
-  if next.title is none or next.first != sighting.mention.last + 1 { return }
-  word = sighting.paragraph.at(next.first).text
-  id = @identify("{sighting.name} {word}", none)
-  @roster.add(id, word)
+  word = sighting.paragraph.at(sighting.mention.last + 1)
+  if not word.is_capitalized() { return }
+  id = @identify("{sighting.name} {word.text}", none)
+  @roster.add(id, word.text)
+}
+
+// "The Bo Ray-led team" and "BO RAY'S WIN" each have someone called Ray.
+fn People.see_stems(edit self, sighting: Sighting) {
+  claim @remembers(old self)
+
+  mention = sighting.mention
+  words = sighting.paragraph.tokens[mention.name_start + 1..mention.last + 1]
+  stems = words.filter_map(word => mentions.stem_of(word.text))
+  if stems.is_empty() { return }
+  id = @identify(mentions.stem_of(sighting.name) else sighting.name, none)
+  @record(id, none, stems)
 }
 
 // ## The rules

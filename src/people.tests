@@ -131,3 +131,67 @@ test "a description after a name shows that it's a person's" {
   expect shortened("Al Vo, {description}, won. Al Vo left.").ends_with("won. Vo left.")
   expect shortened("Al Vo, a major employer, won. Al Vo left.").ends_with("[?]Al Vo left.")
 }
+
+test "an ending on someone's own name, or a hyphenated surname, doesn't stop the shortening" {
+  other = each("The Ann Ray-led team won.", `"Ann Ray'll win."`, "ANN RAY'S", "Bo Ray-Cruz came.")
+  expect shortened("Ann Ray said hi.|{other}|Ann Ray left.").ends_with("|Ray left.")
+}
+
+// The spellings on each line count as one surname.
+const families: [[Str; 3]] = [
+  ["Ray", "Ray", "Ráy"],
+  ["Lopez", "López", "Lo\u{301}pez"],
+  ["Cruz", "de la Cruz", "De La Cruz"],
+  ["O'Neil", "O’Neil", "O'neil"],
+  ["Dyke", "Van Dyke", "van Dyke"],
+  ["Hassan", "al-Hassan", "al Hassan"],
+  ["Angelo", "d'Angelo", "D’Angelo"],
+  ["Sørensen", "Sorensen", "Sørensen"],
+  ["Dean", "Dean", "Dean"],
+  ["He", "He", "Hé"],
+]
+
+const given_names: [Str] = ["Bo", "José", "Mary-Jo", "J.K.", "An"]
+
+// Each brings in someone who has the surname LAST, and isn't Ann.
+const strangers: [Str] = [
+  "FIRST LAST came.",
+  "We saw FIRST T. LAST leave.",
+  "We saw FIRST Lee LAST leave.",
+  "We saw FIRST LAST Park leave.",
+  "We saw FIRST LAST, Jr., leave.",
+  "We saw FIRST \"Big Red\" LAST leave.",
+  "We saw FIRST\nLAST leave.",
+  "We saw FIRST LAST's cat.",
+  "We saw the FIRST LAST-led team.",
+  "\"I bet FIRST LAST'll win.\"",
+  "> We saw FIRST LAST leave.",
+  "We saw *FIRST LAST* (yes).",
+  "We saw FIRST LAST, '27, leave.",
+  "We saw FIRST LAST ('27) leave.",
+  "We saw FIRST LAST '27 leave.",
+  "We saw FIRST and Ann LAST leave.",
+  "We saw FIRST, '27, and Ann LAST leave.",
+  "We saw FIRST '27 and Ann LAST leave.",
+  "We saw Mr. LAST leave.",
+  "By FIRST LAST",
+  "FIRST LAST Wins Again",
+  "Fans Cheer FIRST LAST's Big Day",
+]
+
+test "a stranger stops a name from being shortened, exactly when they share its surname" {
+  (stranger, given, is_shouted) = (each(strangers), each(given_names), each(false, true))
+  for index, family in families {
+    for ours in family {
+      short = ours.replace("'", "’")
+      for theirs in family[..] + [families[(index + 1) % families.size][0]] {
+        var other = stranger.replace("FIRST", given).replace("LAST", theirs)
+        if is_shouted { other = unicode.upper(other) }
+
+        last = shortened("Dr. Ann {ours} said hi.|{other}|Then Ann {ours} left.").cut_last('|').1
+        expected = if family.has(theirs) { "[?]Ann {short}" } else { short }
+        expect "{other} {last else ""}" == "{other} Then {expected} left."
+      }
+    }
+  }
+}

@@ -408,7 +408,7 @@ fn starts_elision(paragraph: Paragraph, index: Int) -> Bool {
   digits = word.trim_suffix("s")
   is_year = digits.size == 2
     and digits.bytes.all(byte => byte.is_digit())
-    and (word.ends_with("s") or before.is_capitalized() or before.text is "of" | "in" | "since")
+    and (word.ends_with("s") or before.has_capital() or before.text is "of" | "in" | "since")
   is_year or english.elided_starts.has(word)
 }
 

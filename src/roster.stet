@@ -1,5 +1,6 @@
 // Records who bears each surname in an article, and says when a surname is enough to name someone.
 import text_search
+import ./english
 
 // Someone in the article. They're numbered as they appear.
 pub type PersonId = Size
@@ -27,11 +28,13 @@ pub type Roster {
 
 pub fn Roster.new() -> Roster { Roster {} }
 
-// Surnames that a reader could confuse have the same key, as López and Lopez or Cruz and de la Cruz
-// do.
+// Surnames that a reader could confuse have the same key, as López and Lopez, Cruz and de la Cruz,
+// or Hassan and al-Hassan do.
 pub fn key_of(surname: Str) -> Text {
   (whole, last_word) = surname.cut_last(' ')
-  text_search.fold(last_word else whole).replace("’", "'")
+  folded = text_search.fold(last_word else whole).replace("’", "'")
+  prefix = english.name_prefixes.first_where(start => folded.starts_with(start)) else return folded
+  folded[prefix.size..]
 }
 
 pub fn Roster.add(edit self, person: PersonId, surname: Str) {

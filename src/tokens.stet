@@ -22,6 +22,11 @@ pub fn Token.end(self) -> Size { @start + @text.size }
 
 pub fn Token.is_capitalized(self) -> Bool { @kind is :word and starts_with_capital(@text) }
 
+// Whether it's a word with a capital anywhere, as al-Hassan is.
+pub fn Token.has_capital(self) -> Bool {
+  @kind is :word and @text.chars.any(char => unicode.is_upper(char))
+}
+
 pub fn Token.is_wordlike(self) -> Bool { @kind is :word | :number | :year | :address }
 
 // Whether it's one or more initials, such as T. or J.K.

@@ -29,16 +29,19 @@ fn is_in_known_form(paragraph: Paragraph, index: Int) -> Bool {
   (earlier, before) = (paragraph.at(index - 3), paragraph.at(index - 2))
   is_class = before.text == "of" and earlier.text.lower_ascii() is "class" | "classes"
   is_in_parentheses = before.text == "(" and paragraph.at(index + 1).text == ")"
-  follows_name = before.text == "," and may_end_name(earlier) and ends_phrase(paragraph, index)
+  follows_name =
+    before.text == "," and may_end_name(paragraph, index - 3) and ends_phrase(paragraph, index)
   ends_pair = earlier.kind is :year and (is_dash(before) or is_joining_word(before))
   is_class or is_in_parentheses or follows_name or starts_pair(paragraph, index) or ends_pair
 }
 
 // Its capital needn't come first, as in al-Hassan, and "However" or "Monday" isn't a name.
-fn may_end_name(token: Token) -> Bool {
+fn may_end_name(paragraph: Paragraph, index: Int) -> Bool {
+  token = paragraph.at(index)
+  is_surname = english.is_common_name(token.text) and paragraph.at(index - 1).is_capitalized()
   token.text.chars.any(char => unicode.is_upper(char))
     and not english.weekdays.has(token.text)
-    and (token.position is :inside_sentence or not english.is_common_word(token.text))
+    and (token.position is :inside_sentence or is_surname or not english.is_common_word(token.text))
 }
 
 // Whether punctuation or the end of a byline comes next, and not more words or an ellipsis.
@@ -83,4 +86,9 @@ pub fn after_class_year(paragraph: Paragraph, last: Int) -> Int {
   } else {
     end + 1
   }
+}
+
+// The same, but it also passes over a year that has no comma, as in "Liu '27".
+pub fn after_any_year(paragraph: Paragraph, last: Int) -> Int {
+  if may_be_year(paragraph, last + 2) { last + 3 } else { after_class_year(paragraph, last) }
 }

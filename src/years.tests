@@ -40,6 +40,11 @@ test "speech that starts just like a year is held by a mark that can only be its
     == "He told Liu, ’20, not 3, came[?]’ today."
 }
 
+test "a year follows a surname that looks like a common word, or starts in lower case" {
+  name = each("J.K. He, '27,", "Li\nHe, '27,", "Omar al-Hassan '27")
+  expect corrected("{name} has 3.|We saw 4.") == "{name.replace("'", "’")} has three.|We saw four."
+}
+
 test "a year may start a sentence" {
   expect corrected("'26-'27 had 3 wins.") == "’26-’27 had three wins."
 }
