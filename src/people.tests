@@ -1,3 +1,4 @@
+import random
 import ./helpers { styled }
 
 const titles = "title: Prof. = Professor, professor\ntitle: Supt.\nspell: gray = grey\n"
@@ -194,4 +195,79 @@ test "a stranger stops a name from being shortened, exactly when they share its 
       }
     }
   }
+}
+
+// `family` is an index in `families`, and so is `middle_family` for a middle name that's a surname.
+data Figure { name: Text, surname: Text, family: Size, middle_family: Size?, can_be_short: Bool }
+
+// They're drawn from three families, so that they often share one.
+fn draw_figure(edit rng: random.Rng, first_family: Size) -> Figure {
+  family = (first_family + rng.below(3)) % families.size
+  (drawn, surname) = (given_names[rng.below(given_names.size)], families[family][rng.below(3)])
+
+  // "J.K. He" reads just as "D.C. He" does, so it's never shortened. The test above covers it.
+  given = if drawn == "J.K." and surname == "He" { "Li" } else { drawn }
+  plain = Figure {
+    name: "{given} {surname}",
+    surname,
+    family,
+    middle_family: none,
+    can_be_short: true,
+  }
+
+  match rng.below(6) {
+    0 => Figure { ..plain, name: "{given} T. {surname}" }
+    1 => Figure { ..plain, name: "{given} Lopez {surname}", middle_family: 1, can_be_short: false }
+    2 => Figure { ..plain, name: "{given} {surname} Jr.", can_be_short: false }
+    else => plain
+  }
+}
+
+// NAME stands for the name. A setting may show that it's a person's, and may be the writer's prose.
+table Setting | text: Str                             | is_evidence: Bool | is_prose: Bool {
+  speaker     | "Then NAME said no. "                 | true              | true
+  classmate   | "Then NAME, ’27, said no. "           | true              | true
+  described   | "We like NAME (’29), a junior, too. " | true              | true
+  passing     | "We saw NAME leave. "                 | false             | true
+  owner       | "We fed NAME’s cat. "                 | false             | true
+  quoted      | "“We saw NAME leave.” "               | false             | false
+  quoted_on   | "“We left.|“Then NAME said no.” "     | true              | false
+  headline    | "|A prize for NAME today|"            | false             | false
+  byline      | "|By NAME, ’27|"                      | false             | false
+}
+
+test "across an article, a later mention is shortened or else queried, as a plain model says" (
+  seed: u64,
+) {
+  var rng = random.new(seed), typed = "", expected = ""
+  first_family = rng.below(families.size)
+  cast = List.filled_by(4, _ => draw_figure(edit rng, first_family))
+
+  var bearers = Set<(Size, Text)>(), known = Set<Text>(), mentions = Map<Text, Int>()
+  for _ in 0..=rng.below(12) {
+    (figure, setting) = (cast[rng.below(cast.size)], Setting.all[rng.below(Setting.all.size)])
+    name = figure.name.replace("'", "’")
+    who = unicode.lower(name)
+    bearers.add((figure.family, who))
+    if figure.middle_family is some(family) { bearers.add((family, who)) }
+    if setting.is_evidence { known.add(who) }
+    if setting.is_prose { mentions.increment(who) }
+
+    count = if setting.is_prose { mentions.get(who) else 0 } else { 0 }
+    is_shared = bearers.any(((family, other)) => family == figure.family and other != who)
+    written: Text = if count <= 1 {
+      name
+    } else if not known.has(who) {
+      if count == 2 and figure.middle_family is none { "[?]{name}" } else { name }
+    } else if is_shared or not figure.can_be_short {
+      "[?]{name}"
+    } else {
+      figure.surname.replace("'", "’")
+    }
+
+    typed.add(setting.text.replace("NAME", figure.name))
+    expected.add(setting.text.replace("NAME", written))
+  }
+
+  expect shortened(typed) == expected
 }
