@@ -195,6 +195,8 @@ const marks: [([Str; 3], [Str; 3])] = [
   (["'", "'", "\"go\""], ["‘", "’", "“go”"]),
   (["‘", "’", "“go”"], ["‘", "’", "“go”"]),
   (["«", "»", "'go'"], ["«", "»", "‘go’"]),
+  (["«", "»", "‹go›"], ["«", "»", "‹go›"]),
+  (["‹", "›", "\"go\""], ["‹", "›", "“go”"]),
 ]
 
 // It may run across paragraphs, and the sentence goes on after it.

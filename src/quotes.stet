@@ -27,16 +27,15 @@ table facing_between(left: Left, right: Right) -> Facing {
   _     | _       => :closes
 }
 
+// U+FF02 is a full-width ", and U+201F is a reversed “.
 table double_shape(mark: Str) -> Facing? {
-  "\""                      => :unclear
-  "“" or "„" or "«" or "「" => :opens
-  "”" or "»" or "」"        => :closes
-  else                      => none
+  "\"" or "\u{ff02}"                      => :unclear
+  "“" or "„" or "\u{201f}" or "«" or "「" => :opens
+  "”" or "»" or "」"                      => :closes
+  else                                    => none
 }
 
-fn is_single_mark(text: Str) -> Bool { text is "'" | "‘" | "’" }
-
-pub fn is_mark(text: Str) -> Bool { double_shape(text) is not none or is_single_mark(text) }
+fn is_single_mark(text: Str) -> Bool { text is "'" | "‘" | "’" | "‚" | "‹" | "›" | "『" | "』" }
 
 type Scanner {
   doubles: Int,             // How many double quotations are open.
@@ -61,10 +60,12 @@ pub data Speech { is_spoken: List<Bool>, open: Open, suggestions: Suggestions }
 // its tables, so that a slip in those is caught.
 
 spec fn is_double_quote(text: Str) -> Bool {
-  text is "\"" | "“" | "”" | "„" | "«" | "»" | "「" | "」"
+  text is "\"" | "“" | "”" | "„" | "\u{201f}" | "\u{ff02}" | "«" | "»" | "「" | "」"
 }
 
-spec fn is_single_quote(text: Str) -> Bool { text is "'" | "‘" | "’" }
+spec fn is_single_quote(text: Str) -> Bool {
+  text is "'" | "‘" | "’" | "‚" | "‹" | "›" | "『" | "』"
+}
 
 // Whether it's a double mark with a space or the paragraph's start before it, and a word after.
 spec fn plainly_opens(paragraph: Paragraph, index: Int) -> Bool {
@@ -186,7 +187,7 @@ pub fn scan(paragraph: Paragraph, open: Open) -> Speech {
 fn resume(paragraph: Paragraph, open: Open, edit suggestions: Suggestions) -> Scanner {
   first = paragraph.at(0)
   has_mark = if open.single {
-    first.text is "'" | "‘"
+    is_single_mark(first.text) and first.text != "’"
   } else {
     double_shape(first.text) is not none
   }

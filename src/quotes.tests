@@ -23,6 +23,18 @@ test "quotations are found, whatever their marks" {
   expect speech("A\n> b c") == "__> b c"
 }
 
+test "less common marks make a quotation too, and it runs on" {
+  (open, close) = each(
+    ("‹", "›"),
+    ("›", "‹"),
+    ("『", "』"),
+    ("‚", "‘"),
+    ("\u{ff02}", "\u{ff02}"),
+    ("\u{201f}", "”"),
+  )
+  expect speech("A {open}b.|{open}C.{close} d|e") == "__{open}b.|{open}C.{close}__|_"
+}
+
 test "an apostrophe isn't a quotation" {
   expect speech(`kids' Jo's`) == `__________`
   expect speech(`the '90s, 'em`) == `_____________`

@@ -1,7 +1,6 @@
 // Reads a style sheet, in which each line is a rule, a comment or blank. README.md lists the rules.
 import unicode
 import ./phrases { Phrases }
-import ./quotes
 import ./tokens
 import ./word_lists { WordList }
 
@@ -181,9 +180,14 @@ fn parse_phrase(text: Str) -> Str {
   phrase = unicode.trim(text)
   words = tokens.read(phrase).tokens
   if words.is_empty() { fail BadRule { problem: "a phrase is empty" } }
-  if words.any(word => quotes.is_mark(word.text)) {
+  if words.any(word => is_common_mark(word.text)) {
     fail BadRule { problem: "a phrase can't have a quotation mark" }
   }
 
   phrase
+}
+
+// A saved sheet is parsed again for each article, so a mark that was ever allowed can't be added.
+fn is_common_mark(text: Str) -> Bool {
+  text is "\"" | "“" | "”" | "„" | "«" | "»" | "「" | "」" | "'" | "‘" | "’"
 }
