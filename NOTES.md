@@ -4,6 +4,8 @@
 - **Does "the same style in either spelling" reach beyond the lists for figures?** We take it that it does.
   So `3 okay films` gets the query about a proper noun that `3 OK films` gets, and `3 Web site pages` is
   spelled out as `3 website pages` is.
+- **Is a spelled-out number uncertain next to just one proper noun, as a figure is?** We take it that it
+  isn't. So `twelve Danes` becomes `12 Danes`, and the word in `Corrie ten Boom` is queried.
 
 ## Rules that must always hold
 1. Nobody's quoted words are changed, even when the quotation runs across paragraphs.
@@ -52,7 +54,8 @@
 ### Numbers and spellings
 - A figure below 100 that starts a sentence is spelled out. A year is left, and any other is queried.
 - Money, dates, times, decimals, ages after a name, list labels and compounds such as 9-year-old keep
-  their figures. Scores, ranges and numbers next to a proper noun are queried.
+  their figures. Scores, ranges, a figure next to a proper noun and a number's word between two are
+  queried.
 - Small ordinals are spelled out. Only the words for 0 to 99 are turned into figures, and never with a capital.
 - A number's neighbors are read as the sheet spells them, even if that spelling is only queried. That
   includes a range's link, a month and a capital. Where its sentence starts goes by what was typed, but

@@ -82,7 +82,7 @@ fn decide_figure(site: Site, sheet: Sheet, threshold: Int) -> Decision {
   token = paragraph.at(index)
   position = site.position_in_sentence(sheet)
   spelled = number_words.spell_out(token.text)
-  is_doubtful = is_in_series(paragraph, index) or may_be_in_name(paragraph, index)
+  is_doubtful = is_in_series(paragraph, index) or proper_neighbors(paragraph, index) > 0
   if position is :starts_sentence {
     if is_year(token.text) { return :keep }
     if spelled is some((_, words)) and is_plain and not is_doubtful {
@@ -112,6 +112,8 @@ fn decide_word(site: Site, sheet: Sheet, threshold: Int) -> Decision {
 
   if is_in_series(paragraph, index) {
     :ask("Is this part of a range or a larger number? If not, the style is “{value}”.")
+  } else if proper_neighbors(paragraph, index) == 2 and not has_unit {
+    :ask("Is this part of a name? If not, the style is “{value}”.")
   } else if value == 1 and not has_unit {
     :ask("Is this a number? If so, the style is “1”.")
   } else {
@@ -190,9 +192,9 @@ fn is_in_series(paragraph: Paragraph, index: Int) -> Bool {
   })
 }
 
-// Whether it's next to a proper noun, as in "Apollo 8" or "5 Main Street".
-fn may_be_in_name(paragraph: Paragraph, index: Int) -> Bool {
-  [paragraph.at(index - 1), paragraph.at(index + 1)].any(
+// Counts the proper nouns next to it, as in "Apollo 8", "5 Main Street" or "Corrie ten Boom".
+fn proper_neighbors(paragraph: Paragraph, index: Int) -> Size {
+  [paragraph.at(index - 1), paragraph.at(index + 1)].count(
     token => token.is_capitalized() and not english.is_common_word(token.text)
   )
 }

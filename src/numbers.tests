@@ -46,6 +46,11 @@ test "a number that may be a score, a range or part of something larger is queri
     == "a hundred and [?]ten men, [?]twenty thousand hens"
 }
 
+test "a number's word is queried between two proper nouns, where it may be part of a name" {
+  expect numbered("We met Corrie ten Boom and ten Danes.")
+    == "We met Corrie [?]ten Boom and 10 Danes."
+}
+
 test "numbers in speech are neither changed nor queried" {
   expect numbered(`"I had 3, then twelve, and won 3 to 2," said 1 fan.`)
     == "“I had 3, then twelve, and won 3 to 2,” said one fan."
