@@ -87,9 +87,7 @@ pub proof fn lines_join(first: [u8], second: [u8]) {
 
   (line, after) = first.cut('\n')
   if after is some(rest) {
-    cut_is(first, '\n')
     cut_join(line, '\n', rest + second)
-    prove first + second == line + ['\n'] + (rest + second)
     lines_join(rest, second)
   }
 }
@@ -102,7 +100,6 @@ proof fn paragraphs_join(earlier: [Line], lines: [Line], later: [Edit]) {
 
   if lines.last() is some(last) {
     rest = lines[..lines.size - 1]
-    prove (earlier + lines)[..earlier.size + rest.size] == earlier + rest
     paragraphs_join(earlier, rest, [])
     paragraphs_join(earlier, rest, later)
     if last is :change(change) { paragraphs_join(earlier, rest, [change] + later) }

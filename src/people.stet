@@ -157,6 +157,8 @@ pub fn People.check(
   found = mentions.find(paragraph, sheet)
   for index, mention in found {
     invariant @remembers(old self)
+
+    // Seeing a name records it, and forgets none of those before it.
     invariant @has_recorded_all(paragraph, found[..index], sheet)
 
     spec before = self
@@ -262,7 +264,6 @@ fn People.record(edit self, id: PersonId, title: Text?, surnames: [Str]) {
   claim if title is not none and (old @all)[id].title is none { @all[id].title == title }
 
   for index, surname in surnames {
-    invariant every entry in old @roster.entries { @roster.entries.has(entry) }
     invariant every done in surnames[..index] {
       @roster.entries.has(Entry { person: id, key: roster.key_of(done) })
     }
@@ -273,14 +274,6 @@ fn People.record(edit self, id: PersonId, title: Text?, surnames: [Str]) {
   if title is some(given) and @all[id].title is none {
     @all[id].title = given
     for surname in surnames {
-      invariant every (held, key), ids in @by_title {
-        every holder in ids {
-          holder < @all.size
-            and @all[holder].title == some(held)
-            and @roster.entries.has(Entry { person: holder, key })
-        }
-      }
-
       @by_title.get_or_insert((given, roster.key_of(surname)), []).push(id)
     }
   }

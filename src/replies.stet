@@ -11,7 +11,6 @@ part proofs/replies
 pub fn ok(edition: Int) -> Text {
   claim client.restored(result.bytes) == some([])
 
-  proof other_line_reads("OK".bytes, "edition ".bytes + signed_decimal(edition))
   "OK edition {edition}\n"
 }
 
@@ -37,16 +36,11 @@ pub fn paragraph(corrected: Corrected) -> Text {
     invariant lists(reply.bytes, corrected.text.bytes, corrected.changes[..index])
 
     line = change_line(change)
-    proof lists_next(reply.bytes, line.bytes, corrected.text.bytes, corrected.changes[..index + 1])
     reply.add(line)
   }
 
   proof list_restores(reply.bytes, corrected.text.bytes, corrected.changes)
   for query in corrected.queries {
-    invariant if changes.undo(corrected.text.bytes, corrected.changes) is some(submitted) {
-      client.restored(reply.bytes) == some(submitted)
-    }
-
     line = query_line(query)
     proof client.replies_join(reply.bytes, line.bytes)
     reply.add(line)

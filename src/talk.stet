@@ -233,7 +233,6 @@ fn correct_article(edit connection: Connection, end_mark: Str) -> Sent {
   last = article.correct(paragraph, is_last: true)
   is_empty = paragraph.is_empty() and last.queries.is_empty()
   reply = if is_empty { "" } else { replies.paragraph(last) }
-  prove client.restored(reply.bytes) == some(paragraph.bytes)
   ok = replies.ok(edition)
   proof client.replies_join(reply.bytes, ok.bytes)
   proof client.replies_join(sent, reply.bytes + ok.bytes)

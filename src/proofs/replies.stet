@@ -22,8 +22,6 @@ proof fn one_line_reads(line: [u8]) {
   claim if client.read_line(line) is some(meant) {
     client.read_lines(line + ['\n']) == some([meant])
   }
-
-  cut_join(line, '\n', [])
 }
 
 proof fn string_reads(string: [u8], rest: [u8]) {
@@ -35,17 +33,12 @@ proof fn string_reads(string: [u8], rest: [u8]) {
 proof fn other_line_reads(word: [u8], fields: [u8]) {
   require word == "QUERY".bytes or word == "OK".bytes, not fields.has('\n')
   claim client.restored(word + [' '] + fields + ['\n']) == some([])
-
-  cut_join(word, ' ', fields)
-  one_line_reads(word + [' '] + fields)
 }
 
 proof fn text_line_reads(text: [u8]) {
   claim client.read_lines("TEXT ".bytes + json.quoted(text) + ['\n']) == some([Line.text(text)])
 
   string_reads(text, [])
-  cut_join("TEXT".bytes, ' ', json.quoted(text))
-  one_line_reads("TEXT".bytes + [' '] + json.quoted(text))
 }
 
 spec fn edit_fields(at: Int, rule: [u8], was: [u8], now: [u8]) -> [u8] {
@@ -57,9 +50,7 @@ proof fn edit_reads(at: Int, rule: [u8], was: [u8], now: [u8]) {
   claim client.read_edit(edit_fields(at, rule, was, now)) == some(Edit { at, was, now })
 
   strings = json.quoted(was) + ([' '] + json.quoted(now))
-  int_reads_back(at, 0)
   cut_join(signed_decimal(at), ' ', rule + [' '] + strings)
-  cut_join(rule, ' ', strings)
   string_reads(was, [' '] + json.quoted(now))
   string_reads(now, [])
 }
@@ -71,7 +62,6 @@ proof fn change_line_reads(at: Int, rule: [u8], was: [u8], now: [u8]) {
 
   fields = edit_fields(at, rule, was, now)
   edit_reads(at, rule, was, now)
-  cut_join("CHANGE".bytes, ' ', fields)
   one_line_reads("CHANGE".bytes + [' '] + fields)
 }
 
@@ -101,14 +91,6 @@ proof fn undo_agrees(text: [u8], made: [Change], rest: [u8]) {
 spec fn lists(reply: [u8], text: [u8], made: [Change]) -> Bool {
   opaque
   client.read_lines(reply) == some(lines_for(text, made))
-}
-
-proof fn lists_next(reply: [u8], line: [u8], text: [u8], made: [Change]) {
-  require made.size > 0, lists(reply, text, made[..made.size - 1])
-  require client.read_lines(line) == some([Line.change(edit_for(made[made.size - 1]))])
-  claim lists(reply + line, text, made)
-
-  client.lines_join(reply, line)
 }
 
 proof fn list_restores(reply: [u8], text: [u8], made: [Change]) {
