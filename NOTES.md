@@ -49,6 +49,8 @@
   byline is a paragraph with no punctuation to end a sentence.
 - A name is queried and not shortened if its surname is unclear ("Ana Garcia Lopez"), it ends in Jr. or
   Sr., or the words before it wouldn't fit ("the", or "former" before a title).
+- After initials such as J.K., or a line break, "He" or "So" may start a sentence. It stops that surname
+  from being used, but isn't taken for part of the name.
 - A lone surname that two people share is queried.
 
 ### Numbers and spellings
