@@ -13,7 +13,7 @@ import server/saved_state
 import ./state { database }
 import ./talk
 
-// Nothing is saved except by a revision, and talk.handle_connection says who may make one.
+// Only a revision changes the store, and talk.handle_connection says who may make one.
 claim never uses saved_state.Database.change except [talk.revise]
 claim never uses talk.revise except [talk.handle_connection]
 
