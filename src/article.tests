@@ -192,6 +192,15 @@ test "any jumble is corrected, its changes undo it, and its queries are in it" (
 
 fn in_house_style(article: Str) -> Text { styled(starter_sheet, article) }
 
+test "speech in a wire service's marks, or after a file's byte order mark, is left alone" {
+  text = each(
+    "He said, ``My advisor saw 3 cats.",
+    "He said \u{275d}my advisor saw 3 cats\u{275e} today.",
+    "\u{feff}> My advisor saw 3 cats.",
+  )
+  expect in_house_style(text).contains("advisor saw 3 cats")
+}
+
 test "a class year doesn't stop the corrections" {
   expect in_house_style(`Karen Liu, '27, has 3 cats.|"Hi," she said.|The advisor left with 4 dogs.`)
     == "Karen Liu, ’27, has three cats.|“Hi,” she said.|The adviser left with four dogs."
