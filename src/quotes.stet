@@ -59,12 +59,17 @@ pub data Speech { is_spoken: List<Bool>, open: Open, suggestions: Suggestions }
 // Whatever the scanner makes of unclear marks, it has to agree with these. They're worded without
 // its tables, so that a slip in those is caught.
 
+// Between them, these two have each character that Unicode gives the property Quotation_Mark, its
+// ornamental marks, double angle brackets and the backtick.
 spec fn is_double_quote(text: Str) -> Bool {
   text is "\"" | "“" | "”" | "„" | "\u{201f}" | "\u{ff02}" | "«" | "»" | "「" | "」"
+    or text is "\u{2e42}" | "\u{301d}" | "\u{301e}" | "\u{301f}" | "\u{fe41}" | "\u{fe42}"
+    or text is "\u{ff62}" | "\u{ff63}" | "\u{275d}" | "\u{275e}" | "\u{300a}" | "\u{300b}"
 }
 
 spec fn is_single_quote(text: Str) -> Bool {
-  text is "'" | "‘" | "’" | "‚" | "‹" | "›" | "『" | "』"
+  text is "'" | "‘" | "’" | "‚" | "‹" | "›" | "『" | "』" | "`"
+    or text is "\u{201b}" | "\u{fe43}" | "\u{fe44}" | "\u{ff07}" | "\u{275b}" | "\u{275c}"
 }
 
 // Whether it's a double mark with a space or the paragraph's start before it, and a word after.

@@ -35,6 +35,42 @@ test "less common marks make a quotation too, and it runs on" {
   expect speech("A {open}b.|{open}C.{close} d|e") == "__{open}b.|{open}C.{close}__|_"
 }
 
+// These are the ranges with the property Quotation_Mark in Unicode's PropList.txt, and then the
+// ornamental marks, the double angle brackets and the backtick.
+const mark_ranges: [(u32, u32)] = [
+  (0x22, 0x22),
+  (0x27, 0x27),
+  (0xab, 0xab),
+  (0xbb, 0xbb),
+  (0x2018, 0x201f),
+  (0x2039, 0x203a),
+  (0x2e42, 0x2e42),
+  (0x300c, 0x300f),
+  (0x301d, 0x301f),
+  (0xfe41, 0xfe44),
+  (0xff02, 0xff02),
+  (0xff07, 0xff07),
+  (0xff62, 0xff63),
+  (0x275b, 0x275e),
+  (0x300a, 0x300b),
+  (0x60, 0x60),
+]
+
+test "words between any two of the same quotation mark are speech" {
+  (first, last) = each(mark_ranges)
+  start = each("", "He said, ", "See x.edu/a")
+  for code in first..=last {
+    mark = Char.of(code) else panic("it's a character")
+    expect speech("{start}{mark}We saw 3 cats,{mark} he said.").contains("We saw 3 cats,")
+  }
+}
+
+test "what can't be seen doesn't hide the start of a quotation" {
+  unseen = each("", "\u{feff}", "\u{200b}", "\u{200e}", "\u{200f}", "\u{2060}", " \u{200b}\u{200e}")
+  mark = each("> ", "\"", "'")
+  expect speech("{unseen}{mark}We saw 3.").ends_with("_".repeat(unseen.size) + "{mark}We saw 3.")
+}
+
 test "an apostrophe isn't a quotation" {
   expect speech(`kids' Jo's`) == `__________`
   expect speech(`the '90s, 'em`) == `_____________`
