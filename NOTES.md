@@ -23,8 +23,9 @@
 ### Quotations
 - Curling an apostrophe inside a quotation isn't a change to a word, so `"I don't"` comes back as
   `“I don’t”`. Nothing else inside a quotation is touched, not even a space.
-- Double marks, single marks and guillemets all make a quotation, and so does a line that starts with `>`,
-  to the end of its paragraph. Scare quotes and titles are protected like speech. Speech with no marks isn't.
+- Each of Unicode's quotation marks makes a quotation. So do ornamental marks, backticks, and a line that
+  starts with `>`, to the end of its paragraph. Scare quotes and titles are protected like speech. Speech
+  with no marks isn't, and a prime isn't a mark.
 - A quotation that's open at the end of a paragraph runs on. If the next paragraph doesn't start with a
   mark, it's still speech and gets a query. An opening double mark there is taken to start a new quotation.
 - A stray, backward or unclear mark gets a query, and its paragraph's words are left alone. After a

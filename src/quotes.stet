@@ -27,15 +27,21 @@ table facing_between(left: Left, right: Right) -> Facing {
   _     | _       => :closes
 }
 
-// U+FF02 is a full-width ", and U+201F is a reversed “.
+// The escapes are reversed, ornamental and East Asian marks. U+FF02 is a full-width ".
 table double_shape(mark: Str) -> Facing? {
-  "\"" or "\u{ff02}"                      => :unclear
-  "“" or "„" or "\u{201f}" or "«" or "「" => :opens
-  "”" or "»" or "」"                      => :closes
-  else                                    => none
+  "\"" or "\u{ff02}"               => :unclear
+  "“" or "„" or "«" or "「" or "\u{201f}" or "\u{2e42}" => :opens
+  "\u{275d}" or "\u{300a}" or "\u{301d}" or "\u{fe41}" or "\u{ff62}" => :opens
+  "”" or "»" or "」" or "\u{301f}" => :closes
+  "\u{275e}" or "\u{300b}" or "\u{301e}" or "\u{fe42}" or "\u{ff63}" => :closes
+  else                             => none
 }
 
-fn is_single_mark(text: Str) -> Bool { text is "'" | "‘" | "’" | "‚" | "‹" | "›" | "『" | "』" }
+// Wire services open a quotation with backticks.
+fn is_single_mark(text: Str) -> Bool {
+  text is "'" | "‘" | "’" | "‚" | "‹" | "›" | "『" | "』" | "`"
+    or text is "\u{201b}" | "\u{275b}" | "\u{275c}" | "\u{fe43}" | "\u{fe44}" | "\u{ff07}"
+}
 
 type Scanner {
   doubles: Int,             // How many double quotations are open.
@@ -163,7 +169,7 @@ pub fn scan(paragraph: Paragraph, open: Open) -> Speech {
       has_opened = scanner.read_double(paragraph, index, facing, shape, edit suggestions)
     } else if is_single_mark(token.text) {
       has_opened = scanner.read_single(paragraph, index, facing, edit suggestions)
-    } else if token.text == ">" and token.gap is :line_break {
+    } else if token.text == ">" and starts_line(paragraph, index) {
       scanner.hold(token.start)  // This is a block quotation.
     } else if token.kind is not :address {
       curl_apostrophes(token, edit suggestions)
@@ -177,8 +183,7 @@ pub fn scan(paragraph: Paragraph, open: Open) -> Speech {
     left = match token.text {
       "(" | "[" | "\{" => :gap
       "-" | "–" | "—" | ":" | "/" | "=" => :dash
-      "*" | "_" | "\u{feff}" | "\u{200b}" => left  // These are emphasis, or can't be seen.
-      else => if has_opened { :gap } else { :text }
+      else => if has_opened { :gap } else if token.is_markup() { left } else { :text }
     }
   }
 
@@ -208,6 +213,15 @@ fn resume(paragraph: Paragraph, open: Open, edit suggestions: Suggestions) -> Sc
     may_have_opened: open.single,
     is_unmarked,
   }
+}
+
+fn starts_line(paragraph: Paragraph, index: Int) -> Bool {
+  var first = index
+  while paragraph.at(first).gap is not :line_break and paragraph.at(first - 1).is_markup() {
+    first -= 1
+  }
+
+  paragraph.at(first).gap is :line_break
 }
 
 fn right_of(paragraph: Paragraph, index: Int) -> Right {

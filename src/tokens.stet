@@ -29,6 +29,11 @@ pub fn Token.has_capital(self) -> Bool {
 
 pub fn Token.is_wordlike(self) -> Bool { @kind is :word | :number | :year | :address }
 
+// Whether it's a sign for emphasis, or can't be seen.
+pub fn Token.is_markup(self) -> Bool {
+  @text is "*" | "_" | "\u{feff}" | "\u{200b}" | "\u{200e}" | "\u{200f}" | "\u{2060}"
+}
+
 // Whether it's one or more initials, such as T. or J.K.
 pub fn Token.is_initial(self) -> Bool {
   @is_capitalized()
@@ -166,7 +171,7 @@ fn word_size(rest: Str) -> Size {
 fn address_tail(rest: Str) -> Str {
   (tail, _) = unicode.split_prefix_where(
     rest,
-    char => is_word_char(char) or (char is '!'..='~' and char is not '"' | '\''),
+    char => is_word_char(char) or (char is '!'..='~' and char is not '"' | '\'' | '`'),
   )
   (kept, _) = unicode.split_suffix_where(tail, char => char is '.' | ',' | ';' | '!' | '?' | ')')
   kept
