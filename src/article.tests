@@ -201,6 +201,14 @@ test "speech in a wire service's marks, or after a file's byte order mark, is le
   expect in_house_style(text).contains("advisor saw 3 cats")
 }
 
+test "speech whose opening mark looks like something else is left alone, with a query" {
+  expect in_house_style("'Tis my advisor.|'I saw 3,' he said.")
+    == "[?]’Tis my advisor.|‘I saw 3,’ he said."
+  expect in_house_style("He said'I saw 3 cats' today.") == "He said[?]'I saw 3 cats[?]’ today."
+  expect in_house_style(`He said,"[It] saw 3.|We saw 4," and left.`)
+    == `He said,[?]"[It] saw 3.|[?]We saw 4,” and left.`
+}
+
 test "a class year doesn't stop the corrections" {
   expect in_house_style(`Karen Liu, '27, has 3 cats.|"Hi," she said.|The advisor left with 4 dogs.`)
     == "Karen Liu, ’27, has three cats.|“Hi,” she said.|The adviser left with four dogs."
