@@ -116,6 +116,19 @@ test "speech comes back as it was spoken, and the rest is corrected or has a que
   }
 }
 
+test "speech is kept however it's introduced, whatever it starts with and however far it runs" {
+  lead = each("", "It rained. ", "He said, ", "He said: ", "He said ", "He said,", "Al said", "Al:")
+  (open, close) = each(("\"", "\""), ("“", "”"), ("'", "'"), ("‘", "’"))
+  first = each("We", "Tis", "Twas", "90s", "20", "[It]", "(It)", "...We", "$5", "*We*")
+
+  // Nothing would show that a mark which may be an apostrophe runs on into an unmarked paragraph.
+  is_elision = first is "Tis" | "Twas" | "90s"
+  for rest in ["", ".|{open}They saw 4", if is_elision { "" } else { ".|They saw 4" }] {
+    typed = "{lead}{open}{first} saw 3 cats and my advisor{rest},{close} and left."
+    expect straightened(in_house_style(typed).replace("[?]", "")) == straightened(typed)
+  }
+}
+
 test "copy outside speech comes back as the sheet says, with just the queries that it calls for" (
   seed: u64,
 ) {
