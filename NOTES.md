@@ -6,6 +6,13 @@
   spelled out as `3 website pages` is.
 - **Is a spelled-out number uncertain next to just one proper noun, as a figure is?** We take it that it
   isn't. So `twelve Danes` becomes `12 Danes`, and the word in `Corrie ten Boom` is queried.
+- **Should more be left alone when a mark may be an apostrophe?** Speech can still be changed in the
+  three cases below. Each reads just like ordinary copy until a later paragraph, by when it has been sent
+  back. We correct them. The alternative is to leave such copy alone, or to hold back the whole reply.
+  - Speech starts as a class year does, and runs on: `He told Liu, '20, maybe 30, came.`
+  - A word in speech that runs on ends in an apostrophe that we don't expect: `'I sold po' boys.`
+  - Speech has a mark in doubt, as in `'The kids' toys`, `"A 12" pie` or `'Tis so`, and
+    runs on into a paragraph that doesn't start with a mark. Only the first paragraph is left alone.
 
 ## Rules that must always hold
 1. Nobody's quoted words are changed, even when the quotation runs across paragraphs.
@@ -30,6 +37,9 @@
   mark, it's still speech and gets a query. An opening double mark there is taken to start a new quotation.
 - A stray, backward or unclear mark gets a query, and its paragraph's words are left alone. After a
   closing mark that may mean inches or be an apostrophe, the rest of the paragraph is left alone.
+- The rest of a paragraph is left alone, with a query, if `'Tis`, `'90s` or the like is where speech could
+  start: at the start of a sentence, or after a comma, a colon or "said". Typing `’` avoids that.
+- An unclear mark in the middle of `said,'Go` or `said'I` starts a quotation, which can run on.
 - Marks for feet and inches stay straight, and so does any mark that could face either way.
 - Speech gets no queries, except about its marks.
 

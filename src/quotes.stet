@@ -12,19 +12,19 @@ pub data Open { double: Bool = false, single: Bool = false }
 pub fn Open.is_any(self) -> Bool { @double or @single }
 
 // What's on either side of a mark. An opening bracket counts as a gap on the left, and a comma or
-// the like as one on the right.
-type Left = gap | dash | text
+// the like as one on the right. An attribution is what leads up to speech, outside any quotation.
+type Left = gap | dash | attribution | text
 type Right = gap | word | symbol
 
 type Facing = opens | closes | unclear
 
 table facing_between(left: Left, right: Right) -> Facing {
-  :gap  | :gap    => :unclear
-  :gap  | _       => :opens
-  :dash | :word   => :opens
-  :dash | :symbol => :unclear
-  :text | :word   => :unclear
-  _     | _       => :closes
+  :gap                  | :gap    => :unclear
+  :gap                  | _       => :opens
+  :dash                 | :word   => :opens
+  :dash or :attribution | :symbol => :unclear
+  :text or :attribution | :word   => :unclear
+  _                     | _       => :closes
 }
 
 // The escapes are reversed, ornamental and East Asian marks. U+FF02 is a full-width ".
@@ -44,11 +44,12 @@ fn is_single_mark(text: Str) -> Bool {
 }
 
 type Scanner {
-  doubles: Int,             // How many double quotations are open.
-  is_single_open: Bool,     // Single marks inside double ones aren't counted.
-  may_have_opened: Bool,    // An earlier single mark might be the start of a quotation.
-  has_year: Bool = false,   // An earlier single mark, outside double ones, was a year's.
-  is_unmarked: Bool,        // A quotation was carried in, and no mark has confirmed it.
+  doubles: Int,  // How many double quotations are open.
+  is_single_open: Bool,  // Single marks inside double ones aren't counted.
+  may_have_opened: Bool,  // An earlier single mark might be the start of a quotation.
+  has_year: Bool = false,  // An earlier single mark, outside double ones, was a year's.
+  is_unmarked: Bool,  // A quotation was carried in, and no mark has confirmed it.
+  elision: Int? = none,  // The first mark that was taken for an apostrophe where speech may start.
   held_from: Size? = none,  // The paragraph is held from this offset to its end.
 }
 
@@ -158,11 +159,18 @@ pub fn scan(paragraph: Paragraph, open: Open) -> Speech {
     }
 
     invariant if not open.is_any() and has_no_marks(paragraph.tokens) {
-      not is_spoken.has(true) and not scanner.is_open() and scanner.held_from is none
+      not is_spoken.has(true)
+        and not scanner.is_open()
+        and scanner.held_from is none
+        and scanner.elision is none
     }
 
     if token.gap is not :nothing { left = :gap }
     was_open = scanner.is_open()
+    if left is :text and not was_open and follows_attribution(paragraph, index) {
+      left = :attribution
+    }
+
     facing = facing_between(left, right_of(paragraph, index))
     var has_opened = false
     if double_shape(token.text) is some(shape) {
@@ -185,6 +193,12 @@ pub fn scan(paragraph: Paragraph, open: Open) -> Speech {
       "-" | "–" | "—" | ":" | "/" | "=" => :dash
       else => if has_opened { :gap } else if token.is_markup() { left } else { :text }
     }
+  }
+
+  // Speech that runs on has no closing mark to give it away.
+  if scanner.elision is some(index) and scanner.held_from != some(0) {
+    question = "Does this mark open a quotation, or is it an apostrophe?"
+    scanner.doubt_end(paragraph.at(index), question, edit suggestions)
   }
 
   for at in (scanner.held_from else is_spoken.size)..is_spoken.size { is_spoken[at] = true }
@@ -213,6 +227,20 @@ fn resume(paragraph: Paragraph, open: Open, edit suggestions: Suggestions) -> Sc
     may_have_opened: open.single,
     is_unmarked,
   }
+}
+
+fn follows_attribution(paragraph: Paragraph, index: Int) -> Bool {
+  before = paragraph.at(index - 1).text
+  before is "," | ":" or english.speech_verbs.has(before)
+}
+
+// The comma in "the '80s, '90s and since" is a list's, and the period in "Jr. '27" a name's.
+fn may_start_speech(paragraph: Paragraph, index: Int) -> Bool {
+  (earlier, before) = (paragraph.at(index - 2), paragraph.at(index - 1))
+  follows_decade = earlier.kind is :number and earlier.text.ends_with("s") and before.text == ","
+  may_start_sentence =
+    paragraph.at(index + 1).position is not :inside_sentence and not before.has_capital()
+  may_start_sentence or (follows_attribution(paragraph, index) and not follows_decade)
 }
 
 fn starts_line(paragraph: Paragraph, index: Int) -> Bool {
@@ -350,7 +378,12 @@ fn Scanner.read_single(
 
   match facing {
     :opens => {
-      opens = mark.text != "’" and not starts_elision(paragraph, index)
+      is_elision = mark.text != "’" and starts_elision(paragraph, index)
+      opens = mark.text != "’" and not is_elision
+      if is_elision and not @is_open() and @elision is none and may_start_speech(paragraph, index) {
+        @elision = index
+      }
+
       curl(mark, if opens { "‘" } else { "’" }, edit suggestions)
       if @doubles == 0 {
         if opens and @is_single_open and index > 0 {
@@ -376,6 +409,11 @@ fn Scanner.read_single(
       is_height = follows_figure(paragraph, index) and paragraph.at(index + 1).kind is :number
       if @doubles == 0 and not is_height {
         @doubt(mark, "Does this mark open a quotation or close one?", edit suggestions)
+
+        // In "said,'Go", a space is missing before a quotation.
+        if follows_attribution(paragraph, index) and right_of(paragraph, index) is not :gap {
+          @is_single_open = true
+        }
       }
     }
   }

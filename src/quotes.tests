@@ -75,6 +75,9 @@ test "an apostrophe isn't a quotation" {
   expect speech(`kids' Jo's`) == `__________`
   expect speech(`the '90s, 'em`) == `_____________`
   expect speech(`a 'n' b U.S.'s 6'2`) == `__________________`
+
+  text = each("the '70s, '80s", "Al Jr. '27 won", "’Tis so", "d'Angelo, Ja'Marr")
+  expect speech(text) == "_".repeat(text.size)
 }
 
 test "a quotation runs across paragraphs" {

@@ -1,7 +1,7 @@
 // Reads a style sheet, in which each line is a rule, a comment or blank. README.md lists the rules.
 import unicode
 import ./phrases { Phrases }
-import ./tokens
+import ./tokens { Paragraph }
 import ./word_lists { WordList }
 
 const max_line_size = 500
@@ -178,13 +178,25 @@ fn parse_list(value: Str) -> List<Str> { value.split(',').list().map(item => par
 // A phrase can't have a quotation mark, so that putting it in the copy never makes a quotation.
 fn parse_phrase(text: Str) -> Str {
   phrase = unicode.trim(text)
-  words = tokens.read(phrase).tokens
-  if words.is_empty() { fail BadRule { problem: "a phrase is empty" } }
-  if words.any(word => is_common_mark(word.text)) {
-    fail BadRule { problem: "a phrase can't have a quotation mark" }
+  words = tokens.read(phrase)
+  if words.tokens.is_empty() { fail BadRule { problem: "a phrase is empty" } }
+  for index, word in words.tokens {
+    if is_common_mark(word.text) and not is_inside_word(words, index) {
+      fail BadRule { problem: "a phrase can't have a quotation mark" }
+    }
   }
 
   phrase
+}
+
+// The mark in "dell'Arte" is a token of its own, since in copy it might open a quotation.
+fn is_inside_word(words: Paragraph, index: Int) -> Bool {
+  (mark, next) = (words.at(index), words.at(index + 1))
+  mark.text is "'" | "’"
+    and words.at(index - 1).kind is :word
+    and mark.gap is :nothing
+    and next.gap is :nothing
+    and tokens.starts_with_capital(next.text)
 }
 
 // A saved sheet is parsed again for each article, so a mark that was ever allowed can't be added.

@@ -11,6 +11,7 @@ test problem {
   "query: a ="                               => "1: expected A = B"
   "spell: a = b,,c"                          => "1: a phrase is empty"
   "spell: \"a\" = b"                         => "1: a phrase can't have a quotation mark"
+  "spell: dell'arte = dell'Arte"             => "none"
   "spell: a › b = a > b"                     => "none"
   "spell: a = b\nspell: c = b"               => "2: another rule is already about b"
   "spell: a = b\nspell: b = c"               => "2: another rule is already about b"

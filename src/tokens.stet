@@ -153,7 +153,7 @@ fn word_size(rest: Str) -> Size {
     next = char_at(rest, size + char.utf8_size())
     is_inside = match char {
       '-' | '.' | '&' | '@' | '_' => is_word_char(next)
-      '\'' | '’' => unicode.is_letter(next)
+      '\'' | '’' => unicode.is_letter(next) and not may_open_speech(rest[..size], next)
       ',' | ':' | '/' => previous.is_digit() and next.is_digit()
       else => is_word_char(char)
     }
@@ -164,6 +164,11 @@ fn word_size(rest: Str) -> Size {
   }
 
   size
+}
+
+// Whether a mark between these is like the one in "said'I", and not in "d'Angelo" or "Ja'Marr".
+fn may_open_speech(word: Str, next: Char) -> Bool {
+  unicode.is_upper(next) and word.size > 2 and unicode.is_lower(char_at(word, 0))
 }
 
 // Returns the rest of an address, without the sentence's punctuation. It stops at any quotation
