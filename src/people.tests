@@ -83,6 +83,18 @@ test "anyone who may share a surname stops it from being used" {
   expect shortened("Dr. Ann Ray said hi.|{other}|Ann Ray left.").ends_with("|[?]Ann Ray left.")
 }
 
+test "a stranger whose name is broken up or run together stops a surname from being used" {
+  (ours, other) = each(
+    ("Cruz", "Bo dela Cruz came."),
+    ("Ray", `Bo "the Kid" Ray came.`),
+    ("Ray", `"I saw [Bo] Ray."`),
+    ("Ray", "Mary Jo and Ann Ray came."),
+    ("Ray", "We met Ann Ray, III."),
+    ("Sen", "We met Bo Sen."),
+  )
+  expect shortened("Ann {ours} said hi.|{other}|Ann {ours} left.").ends_with("|[?]Ann {ours} left.")
+}
+
 test "speech and headlines don't introduce anyone, and aren't shortened" {
   expect shortened(`Dr. Ann Ray quits|"Ann Ray is gone."|Ann Ray said so.|"Ann Ray is."|By Ann Ray`)
     == "Dr. Ann Ray quits|“Ann Ray is gone.”|Ann Ray said so.|“Ann Ray is.”|By Ann Ray"
