@@ -150,6 +150,22 @@ test "an ending on someone's own name, or a hyphenated surname, doesn't stop the
   expect shortened("Ann Ray said hi.|{other}|Ann Ray left.").ends_with("|Ray left.")
 }
 
+test "someone's own name, or a capital that's only near their surname, isn't a stranger" {
+  other = each(
+    `"I saw [Ann] Ray."`,
+    `Ann "the Hawk" Ray won.`,
+    "The pro-Ann Ray camp won.",
+    `"I saw Bo," Ray said.`,
+    `We told Bo "go," Ray said.`,
+    "We saw Bo. Ray left.",
+    "On Monday Ray left.",
+    "Then *Ray* left.",
+    "We saw Bo Kim and Ann Ray.",
+    "We saw then-President Ann Ray.",
+  )
+  expect shortened("Ann Ray said hi.|{other}|Ann Ray left.").ends_with("|Ray left.")
+}
+
 // The spellings on each line count as one surname.
 const families: [[Str; 3]] = [
   ["Ray", "Ray", "Ráy"],
@@ -162,6 +178,11 @@ const families: [[Str; 3]] = [
   ["Sørensen", "Sorensen", "Sørensen"],
   ["Dean", "Dean", "Dean"],
   ["He", "He", "Hé"],
+  ["Reyes", "dela Reyes", "delos Reyes"],
+  ["Boom", "ten Boom", "Ten Boom"],
+  ["DeVos", "deVos", "Devos"],
+  ["Vo-Li", "Vo\u{2010}Li", "Vo\u{2011}Li"],
+  ["Sen", "Sen", "Sén"],
 ]
 
 const given_names: [Str] = ["Bo", "José", "Mary-Jo", "J.K.", "An"]
@@ -186,14 +207,43 @@ const strangers: [Str] = [
   "We saw FIRST and Ann LAST leave.",
   "We saw FIRST, '27, and Ann LAST leave.",
   "We saw FIRST '27 and Ann LAST leave.",
+  "We saw FIRST or Ann LAST leave.",
+  "We saw FIRST's and Ann LAST's cats.",
+  "We saw FIRST T. and Ann LAST leave.",
+  "We saw FIRST Beth and Ann LAST leave.",
+  "We saw Ann LAST, III, leave.",
+  "We saw FIRST LAST.",
+  "We saw FIRST LAST. Cy Kim left.",
+  "We saw FIRST LAST.Then we left.",
+  "We saw FIRST LAST1 leave.",
+  "We saw the FIRST LAST-co-led team.",
+  "We saw the FIRST LAST-Cy Kim ticket.",
+  "We saw the anti-FIRST LAST camp.",
   "We saw Mr. LAST leave.",
   "By FIRST LAST",
   "FIRST LAST Wins Again",
   "Fans Cheer FIRST LAST's Big Day",
 ]
 
+// What may come between a given name and a surname, and after the surname.
+const interruptions: [(Str, Str)] = [
+  (" \"the Kid\" ", ""),
+  (" “Big Bad Wolf” ", ""),
+  (" 'the Kid' ", ""),
+  (" (née Park) ", ""),
+  (" [", "]"),
+  ("] ", ""),
+  (" *", "*"),
+  ("** **", "**"),
+  (" _", "_"),
+  (" \u{200b}", ""),
+  ("\u{200e} ", ""),
+]
+
 test "a stranger stops a name from being shortened, exactly when they share its surname" {
-  (stranger, given, is_shouted) = (each(strangers), each(given_names), each(false, true))
+  interrupted = interruptions.map(((between, after)) => "We saw FIRST{between}LAST{after} leave.")
+  stranger = each(strangers.map(text => Text(text)) + interrupted)
+  (given, is_shouted) = (each(given_names), each(false, true))
   for index, family in families {
     for ours in family {
       short = ours.replace("'", "’")
