@@ -13,6 +13,12 @@
   - A word in speech that runs on ends in an apostrophe that we don't expect: `'I sold po' boys.`
   - Speech has a mark in doubt, as in `'The kids' toys`, `"A 12" pie` or `'Tis so`, and
     runs on into a paragraph that doesn't start with a mark. Only the first paragraph is left alone.
+- **Should a surname count as shared on less evidence?** These don't stop Ann Ray from becoming Ray, since
+  each reads like an ordinary mention of her. The alternative is to shorten far fewer names.
+  - A given name that's abbreviated, comes last or has no capital: `Wm. Ray`, `B.Ray`, `Ray, Bo`, `bo Ray`.
+  - A given name that's a common word, at the start of a sentence: `Soon Ray came.`
+  - A particle or a double given name that src/english.stet doesn't list: `Bo ap Ray`, `Mary Pat and Ann Ray`.
+  - A relative whose surname isn't given, or a namesake: `her brother Bo`, `another Ann Ray`.
 
 ## Rules that must always hold
 1. Nobody's quoted words are changed, even when the quotation runs across paragraphs.
@@ -55,7 +61,8 @@
 - Anything like a name can share a surname, even in speech or a headline, and whatever its case, accents
   and particles. So can a middle name, the John in "John and Ann Ray", and a "Ms. Ray" when no Ray has had
   that title. An ending, as in "Bo Ray-led" or "Bo Ray'll", doesn't hide one, and the capitalized word
-  after a name may be one too. "Ray-Cruz" is a surname of its own, and doesn't share "Ray".
+  after a name may be one too. Nor does a nickname, an aside, a bracket or emphasis inside the name.
+  "Ray-Cruz" is a surname of its own, and doesn't share "Ray".
 - Speech and headlines don't count as a first mention, and their names aren't shortened. A headline or a
   byline is a paragraph with no punctuation to end a sentence.
 - A name is queried and not shortened if its surname is unclear ("Ana Garcia Lopez"), it ends in Jr. or

@@ -63,11 +63,19 @@ pub const descriptions = word_set("""
   teacher coach captain spokesman spokeswoman spokesperson director manager president editor
   """)
 
-pub const particles =
-  word_set("de del della di da dos du la le las los van von der den ter bin ibn al el st.")
+pub const particles = word_set("""
+  de del dela delas delos della dei degli des di da das do dos du la le las los y
+  van von vom zu af der den te ten ter bin bint binti ibn al el st.
+  """)
 
 // Particles that are joined to the name, as in al-Hassan.
 pub const name_prefixes: [Str] = ["al-", "el-", "d'", "d’"]
+
+// These are often the second half of a given name, as in Mary Jo.
+pub const second_given_names = word_set("""
+  ann anne beth claire ellen grace jane jean jo kate lou lynn mae marie sue
+  bob joe paul carlos josé luis maria maría
+  """)
 
 pub const name_suffixes = word_set("Jr. Sr. Jr Sr II III IV")
 

@@ -1,4 +1,5 @@
 // Finds whatever looks like a name in a paragraph, whether or not it's a person's.
+import text_search
 import unicode
 import ./english
 import ./phrases { Found }
@@ -6,6 +7,7 @@ import ./sheet { Sheet }
 import ./tokens { Paragraph, Token }
 
 const max_particles = 3
+const max_aside_size = 8  // in tokens
 
 // The indexes are of tokens. If there's a title, it's from `first` up to `name_start`, and `title`
 // is its preferred form.
@@ -79,8 +81,9 @@ fn first_name_word(paragraph: Paragraph, index: Size) -> Size? {
     return none
   }
 
-  is_given_name = english.is_common_name(token.text) and next is not none
-  if is_given_name or is_name_word(paragraph, index) { index } else { none }
+  is_part_of_name = english.is_common_name(token.text)
+    and (next is not none or detached_given_name(paragraph, index) is not none)
+  if is_part_of_name or is_name_word(paragraph, index) { index } else { none }
 }
 
 // Returns the word that continues a name after this token, passing over particles such as "de la".
@@ -105,7 +108,8 @@ fn after_nickname(paragraph: Paragraph, index: Int) -> Size? {
 }
 
 fn suffix_after_comma(paragraph: Paragraph, index: Size) -> Size? {
-  has_suffix = paragraph.at(index + 1).text == "," and paragraph.at(index + 2).text is "Jr." | "Sr."
+  has_suffix =
+    paragraph.at(index + 1).text == "," and english.name_suffixes.has(paragraph.at(index + 2).text)
   if has_suffix { index + 2 } else { none }
 }
 
@@ -124,18 +128,80 @@ fn is_first_person(word: Str) -> Bool {
   word == "I" or word.starts_with("I'") or word.starts_with("I’")
 }
 
-// Whether it's like al-Hassan or d'Angelo.
+// Whether it's like al-Hassan, d'Angelo or deVos.
 fn has_prefix(word: Str) -> Bool {
-  english.name_prefixes.any(
-    prefix => word.strip_prefix(prefix) is some(rest) and tokens.starts_with_capital(rest)
-  )
+  (prefix, name) = unicode.split_prefix_where(word, char => not unicode.is_upper(char))
+  not name.is_empty()
+    and (english.particles.has(prefix) or english.name_prefixes.has(text_search.fold(prefix)))
 }
 
-// Returns the Ray in Ray-led, Ray'll or RAY'S. Ray-Cruz and O'Neil have no such ending.
+// Returns the Ray in Ray-led, Ray'll, RAY'S, Ray.Then or Ray1. Ray-Cruz and O'Neil have no such
+// ending.
 pub fn stem_of(word: Str) -> Str? {
+  (name, footnote) = unicode.split_suffix_where(word, char => char.is_digit())
+  if not footnote.is_empty() { return name }
+
   (front, ending) = unicode.split_suffix_where(word, char => unicode.is_letter(char))
-  stem = try (front.strip_suffix("-") else front.strip_suffix("'") else front.strip_suffix("’"))
-  if tokens.starts_with_capital(ending) and ending != unicode.upper(ending) { none } else { stem }
+  if front.strip_suffix(".") is some(stem) { return stem }
+  (stem, link) = unicode.split_suffix_where(front, char => is_hyphen(char) or char is '\'' | '’')
+  is_second_name = tokens.starts_with_capital(ending) and ending != unicode.upper(ending)
+  if link.is_empty() or is_second_name { none } else { stem }
+}
+
+fn is_hyphen(char: Char) -> Bool { char is '-' | '\u{2010}' | '\u{2011}' }
+
+// Returns the surnames that may be hidden in its words, as Ray is in "Bo Ray-co-led" and in
+// "Bo Ray-Cy Kim".
+pub fn Mention.stems(self, paragraph: Paragraph) -> List<Str> {
+  var stems = List<Str>()
+  for index in @name_start + 1..=@last {
+    word = paragraph.at(index)
+    if not is_main_word(word) { continue }
+    if stem_of(word.text) is some(stem) {
+      stems.push(stem)
+      if stem_of(stem) is some(shorter) { stems.push(shorter) }
+    } else if index < @last and word.text.cut_last('-') is (front, some(_)) {
+      stems.push(front)
+    }
+  }
+
+  stems
+}
+
+// Returns the Bo in `Bo "the Kid" Ray`, `[Bo] Ray` or `anti-Bo Ray`, given the index of Ray.
+pub fn detached_given_name(paragraph: Paragraph, surname: Int) -> Str? {
+  is_adjacent = paragraph.at(surname - 1).is_capitalized()
+  if is_adjacent or paragraph.at(surname).position is :starts_sentence { return none }
+
+  var index = surname - 1
+  while is_filler(paragraph.at(index)) { index -= 1 }
+  if aside_start(paragraph, index) is some(start) { index = start - 1 }
+
+  word = paragraph.at(index)
+  if is_name_word(paragraph, index) or english.is_common_name(word.text) { return word.text }
+  if word.is_capitalized() or not word.has_capital() { return none }
+  word.text.cut_last('-').1 else word.text
+}
+
+fn is_filler(token: Token) -> Bool {
+  token.is_markup() or token.text is "[" | "]" or english.particles.has(token.text)
+}
+
+// Returns the first token of the short aside, in marks or parentheses, that ends at this one.
+fn aside_start(paragraph: Paragraph, end: Int) -> Int? {
+  is_closed = paragraph.at(end).text is "\"" | "”" | "'" | "’" | ")"
+  if not is_closed or not paragraph.at(end - 1).is_wordlike() { return none }
+  for start in reverse end - max_aside_size..end {
+    if paragraph.at(start).text is "\"" | "“" | "'" | "‘" | "(" { return start }
+  }
+
+  none
+}
+
+// Whether it's like "Mary Jo" or "Bo T.", which may have no surname in it.
+pub fn Mention.may_be_given_name(self, paragraph: Paragraph) -> Bool {
+  last = paragraph.at(@last)
+  last.is_initial() or english.second_given_names.has(unicode.lower(last.text))
 }
 
 pub fn Mention.name(self, paragraph: Paragraph) -> Text {

@@ -189,15 +189,19 @@ fn People.see(
   respell_title(paragraph, mention, edit suggestions)
 
   sighting = Sighting { paragraph, mention, name, is_styled }
+  var may_lack_surname = false
   if mention.name_start < mention.last and not @surnames.has(unicode.lower(name)) {
     @see_full_name(sighting, sheet, edit suggestions)
+    may_lack_surname = mention.may_be_given_name(paragraph)
   } else if mention.title is some(title) {
     @see_titled_surname(sighting, title, sheet, edit suggestions)
   } else {
     @see_lone_name(sighting, sheet, edit suggestions)
-    if found.get(index + 1) is some(next) { @see_couple(sighting, next) }
+    may_lack_surname = true
   }
 
+  if may_lack_surname and found.get(index + 1) is some(next) { @see_couple(sighting, next) }
+  @see_detached_name(sighting)
   @see_stems(sighting)
   @see_next_word(sighting)
 }
@@ -284,12 +288,19 @@ fn People.see_couple(edit self, sighting: Sighting, next: Mention) {
   claim @remembers(old self)
 
   paragraph = sighting.paragraph
-  link = years.after_any_year(paragraph, sighting.mention.last)
-  is_pair = next.first == link + 1 and paragraph.at(link).text is "and" | "&"
+  link = after_possessive(paragraph, years.after_any_year(paragraph, sighting.mention.last))
+  is_pair = next.first == link + 1 and paragraph.at(link).text is "and" | "&" | "or"
   shares_surname = next.name_start < next.last or english.titles.has(sighting.name)
   if not is_pair or not shares_surname or @is_surname(sighting.name) { return }
   id = @identify("{sighting.name} {paragraph.at(next.last).text}", none)
   @record(id, none, next.possible_surnames(paragraph))
+}
+
+// After a period, as in J.K.'s, a possessive is two tokens.
+fn after_possessive(paragraph: Paragraph, index: Int) -> Int {
+  if paragraph.at(index).kind is :possessive { return index + 1 }
+  is_split = paragraph.at(index).text is "'" | "’" and paragraph.at(index + 1).text == "s"
+  if is_split { index + 2 } else { index }
 }
 
 // The word after a name may be its surname, though it was read as a title, a date or a sentence's
@@ -299,17 +310,28 @@ fn People.see_next_word(edit self, sighting: Sighting) {
 
   word = sighting.paragraph.at(sighting.mention.last + 1)
   if not word.is_capitalized() { return }
-  id = @identify("{sighting.name} {word.text}", none)
-  @roster.add(id, word.text)
+  stem = mentions.stem_of(word.text) else word.text
+  id = @identify("{sighting.name} {stem}", none)
+  @record(id, none, [word.text, stem])
+}
+
+// A mention can start with a surname, if something came between that and the given name.
+fn People.see_detached_name(edit self, sighting: Sighting) {
+  claim @remembers(old self)
+
+  (paragraph, mention) = (sighting.paragraph, sighting.mention)
+  given = mentions.detached_given_name(paragraph, mention.first) else return
+  is_known = @surnames.has(unicode.lower(sighting.name))
+  surname: Str = if is_known { sighting.name } else { paragraph.at(mention.first).text }
+  id = @identify("{given} {surname}", none)
+  @roster.add(id, surname)
 }
 
 // "The Bo Ray-led team" and "BO RAY'S WIN" each have someone called Ray.
 fn People.see_stems(edit self, sighting: Sighting) {
   claim @remembers(old self)
 
-  mention = sighting.mention
-  words = sighting.paragraph.tokens[mention.name_start + 1..mention.last + 1]
-  stems = words.filter_map(word => mentions.stem_of(word.text))
+  stems = sighting.mention.stems(sighting.paragraph)
   if stems.is_empty() { return }
   id = @identify(mentions.stem_of(sighting.name) else sighting.name, none)
   @record(id, none, stems)

@@ -133,6 +133,7 @@ fn measure(rest: Str, titles: Set<Text>, follows_name: Bool) -> (Kind, Size) {
   if not after.starts_with(".") { return (:word, word.size) }
 
   dotted = rest[..word.size + 1]
+  letters = word.cut_last('-').1 else word  // the U.S in anti-U.S.
   is_abbreviation = match word {
     "I" => follows_name
     "No" | "no" | "p" => char_at(after[1..].trim_start(), 0).is_digit()
@@ -140,7 +141,7 @@ fn measure(rest: Str, titles: Set<Text>, follows_name: Bool) -> (Kind, Size) {
       or english.leading_abbreviations.has(dotted)
       or english.trailing_abbreviations.has(dotted)
       or (word.char_count() == 1 and unicode.is_upper(first))
-      or (word.has('.') and word.split('.').all(part => part.char_count() <= 2))
+      or (letters.has('.') and letters.split('.').all(part => part.char_count() <= 2))
   }
 
   (:word, if is_abbreviation { dotted.size } else { word.size })
@@ -152,7 +153,7 @@ fn word_size(rest: Str) -> Size {
     char = char_at(rest, size)
     next = char_at(rest, size + char.utf8_size())
     is_inside = match char {
-      '-' | '.' | '&' | '@' | '_' => is_word_char(next)
+      '-' | '\u{2010}' | '\u{2011}' | '.' | '&' | '@' | '_' => is_word_char(next)
       '\'' | '’' => unicode.is_letter(next) and not may_open_speech(rest[..size], next)
       ',' | ':' | '/' => previous.is_digit() and next.is_digit()
       else => is_word_char(char)
