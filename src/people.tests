@@ -129,6 +129,11 @@ test "a short form that's unclear or wouldn't read well is queried" {
     == "Al Ray Jr. said hi. I like [?]Al Ray Jr."
 }
 
+test "a name isn't shortened to a numeral, a letter or a degree" {
+  name = each("Henry VIII", "Malcolm X", "Dr. Ray MD")
+  expect shortened("{name} said hi. {name} left.") == "{name} said hi. [?]{name} left."
+}
+
 test "a surname that's also a title is still seen to be shared" {
   other = each("Bo Dean came.", "Bo Dean Jr. came.", "Bo Dean\nAl Kim")
   expect shortened("Ann Dean said hi.|{other}|Ann Dean left.").ends_with("|[?]Ann Dean left.")
