@@ -134,6 +134,14 @@ test "a name isn't shortened to a numeral, a letter or a degree" {
   expect shortened("{name} said hi. {name} left.") == "{name} said hi. [?]{name} left."
 }
 
+test "whatever letters follow a name, a later mention still has the name in it" {
+  letters = each("I II III IV V VI VIII IX X XIV XXIII B MD DDS RN CPA OBE PhD Esq".words().list())
+  name = each("Ray", "Dr. Ray", "Ann Ray", "Dr. Ann Ray", "Ann T. Ray", "Ana de la Ray")
+  mention = "{name}{each(" ", ", ")}{letters}"
+  later = shortened("{mention} said hi.|We saw {mention} leave.").cut('|').1 else ""
+  expect later.contains("Ray")
+}
+
 test "a surname that's also a title is still seen to be shared" {
   other = each("Bo Dean came.", "Bo Dean Jr. came.", "Bo Dean\nAl Kim")
   expect shortened("Ann Dean said hi.|{other}|Ann Dean left.").ends_with("|[?]Ann Dean left.")
