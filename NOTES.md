@@ -65,8 +65,8 @@
   "Ray-Cruz" is a surname of its own, and doesn't share "Ray".
 - Speech and headlines don't count as a first mention, and their names aren't shortened. A headline or a
   byline is a paragraph with no punctuation to end a sentence.
-- A name is queried and not shortened if its surname is unclear ("Ana Garcia Lopez"), it ends in Jr. or
-  Sr., or the words before it wouldn't fit ("the", or "former" before a title).
+- A name is queried and not shortened if its surname is unclear ("Ana Garcia Lopez", "Henry VIII"), it
+  ends in Jr. or Sr., or the words before it wouldn't fit ("the", or "former" before a title).
 - After initials such as J.K., or a line break, "He" or "So" may start a sentence. It stops that surname
   from being used, but isn't taken for part of the name.
 - A lone surname that two people share is queried.

@@ -230,8 +230,17 @@ pub fn Mention.surname(self, paragraph: Paragraph) -> Text? {
     words = words[..words.size - 1]
   }
 
-  if not is_main_word(try words.last()) { return none }
+  last = try words.last()
+  if not is_main_word(last) or may_be_letters(last.text, paragraph.at(@name_start).text) {
+    return none
+  }
+
   has_only_particles =
     words[..words.size - 1].all(word => english.particles.has(word.text.lower_ascii()))
   if has_only_particles { phrases.key_of(words) } else { none }
+}
+
+// Whether a name's last word is like VIII, X or MD. Its capitals mean nothing in "ANN RAY".
+fn may_be_letters(last: Str, first: Str) -> Bool {
+  last is "PhD" | "Esq" or (last == unicode.upper(last) and first != unicode.upper(first))
 }
