@@ -120,6 +120,21 @@ test "the sheet settles who is a person, and what their surname is" {
     == "Goldman Sachs said no. Goldman Sachs said yes."
 }
 
+test "the sheet's word on a name holds even if it starts with a title, or with its surname" {
+  rules = """
+    later mention: surname
+    title: Dr. = Dr
+    title: Rep. = Representative
+    person: Xi Jinping = Xi
+    not a person: Dr Pepper, Dean Witter Reynolds
+    """
+  text = "We drank Dr Pepper. Dean Witter Reynolds said no. Dean Witter Reynolds said yes."
+  expect styled(rules, text) == text
+  expect styled(rules, "Xi Jinping came. Xi Mingze came. Xi Jinping left.")
+    == "Xi Jinping came. Xi Mingze came. [?]Xi Jinping left."
+  expect styled(rules, "The Representative Assembly met.") == "The [?]Representative Assembly met."
+}
+
 test "a short form that's unclear or wouldn't read well is queried" {
   expect shortened("Ana Garcia Lopez said hi. Ana Garcia Lopez left.")
     == "Ana Garcia Lopez said hi. [?]Ana Garcia Lopez left."
