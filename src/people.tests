@@ -135,6 +135,37 @@ test "the sheet's word on a name holds even if it starts with a title, or with i
   expect styled(rules, "The Representative Assembly met.") == "The [?]Representative Assembly met."
 }
 
+const listed_names: [Str] = [
+  "Red Rock",
+  "Dean Rock",
+  "Professor Rock",
+  "Dr. Red Rock",
+  "Supt. Red de la Rock",
+  "Judge Dean Rock",
+  "Red Dean Rock",
+]
+
+test "what the sheet says isn't a person is never changed, and shares nobody's surname" {
+  name = each(listed_names)
+  rules = titles + "later mention: surname\nnot a person: {name}"
+  text = "{name} said no. We saw {name} there. Ann Rock said so."
+  expect styled(rules, "{text} Ann Rock left.") == "{text} Rock left."
+}
+
+test "a person on the sheet gets the surname that it gives, until anyone else may share it" {
+  name = each(listed_names)
+  words = name.words().list()
+  is_first = each(false, true) and words[0] == "Red"
+  surname = if is_first { words[0] } else { words[words.size - 1] }
+  stranger = if is_first { "{surname} Mingze" } else { "Bo {surname}" }
+  rules = titles + "later mention: surname\nperson: {name} = {surname}"
+  expect styled(
+    rules,
+    "We saw {name} go. We saw {name} go. We saw {stranger} go. So did {name} go.",
+  ).replace("[?]", "")
+    == "We saw {name} go. We saw {surname} go. We saw {stranger} go. So did {name} go."
+}
+
 test "a short form that's unclear or wouldn't read well is queried" {
   expect shortened("Ana Garcia Lopez said hi. Ana Garcia Lopez left.")
     == "Ana Garcia Lopez said hi. [?]Ana Garcia Lopez left."
