@@ -41,12 +41,18 @@ fn title_at(paragraph: Paragraph, index: Size, sheet: Sheet) -> Found<Text>? {
     }
 
   next = try next_name_word(paragraph, found.last)
-  if english.name_suffixes.has(paragraph.at(next).text) { none } else { found }
+  is_listed = listed_name_end(paragraph, index, sheet) is some(last) and last >= next
+  if is_listed or english.name_suffixes.has(paragraph.at(next).text) { none } else { found }
+}
+
+// A name that's on the sheet is taken whole, even if it has a title in it, as Dr Pepper does.
+fn listed_name_end(paragraph: Paragraph, start: Size, sheet: Sheet) -> Size? {
+  sheet.people.find(paragraph, start)?.last else sheet.not_people.find(paragraph, start)?.last
 }
 
 // Returns the last token of the name that starts here, if one does.
 fn name_end(paragraph: Paragraph, start: Size, is_titled: Bool, sheet: Sheet) -> Size? {
-  listed = sheet.people.find(paragraph, start)?.last
+  listed = listed_name_end(paragraph, start, sheet)
   first = if is_titled {
     next_name_word(paragraph, start - 1)
   } else {

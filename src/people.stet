@@ -223,7 +223,15 @@ pub fn People.is_surname(self, word: Str) -> Bool {
 fn respell_title(paragraph: Paragraph, mention: Mention, edit suggestions: Suggestions) {
   title = mention.title else return
   now = capitalized_if_first(paragraph, mention, title)
-  suggestions.rewrite(paragraph, mention.first, mention.name_start - 1, now, :titles)
+  last = mention.name_start - 1
+  if paragraph.span(mention.first, last) == now { return }
+
+  if evidence.judge(paragraph, mention) is :thing {
+    question = "Is this a person's title? If so, the style is “{now}”."
+    suggestions.ask_about(paragraph, mention.first, last, :titles, question)
+  } else {
+    suggestions.rewrite(paragraph, mention.first, last, now, :titles)
+  }
 }
 
 fn capitalized_if_first(paragraph: Paragraph, mention: Mention, text: Str) -> Text {
@@ -355,6 +363,10 @@ fn People.see_full_name(
   surname = listed else mention.surname(paragraph)
   id = @identify(sighting.name, mention.title)
   @record(id, mention.title, mention.possible_surnames(paragraph))
+
+  // If the sheet has Xi Jinping's surname as Xi, that may be Xi Mingze's too.
+  first_word = paragraph.at(mention.name_start).text
+  if sheet.leading_surnames.has(roster.key_of(first_word)) { @roster.add(id, first_word) }
 
   verdict = evidence.judge(paragraph, mention)
   if listed is not none or verdict is :person { @all[id].is_certain = true }

@@ -1,6 +1,7 @@
 // Reads a style sheet, in which each line is a rule, a comment or blank. README.md lists the rules.
 import unicode
 import ./phrases { Phrases }
+import ./roster
 import ./tokens { Paragraph }
 import ./word_lists { WordList }
 
@@ -24,6 +25,7 @@ pub data Sheet {
   titles: Phrases<Text> = Phrases<Text>.new(),  // The preferred form of each.
   abbreviations: Set<Text> = Set(),             // The words of those titles that end in a period.
   people: Phrases<Text> = Phrases<Text>.new(),  // The surname for each full name.
+  leading_surnames: Set<Text> = Set(),          // The keys of those that come first, as Xi does.
   not_people: Phrases<Bool> = Phrases<Bool>.new(),
   first_mention: FirstMention? = none,
   later_mention: LaterMention? = none,
@@ -92,6 +94,7 @@ fn Sheet.add_line(edit self, line: Str) {
       }
 
       define(edit @people, full_name, Text(surname))
+      if full_name.starts_with("{surname} ") { @leading_surnames.add(roster.key_of(surname)) }
     }
     "not a person" => for phrase in parse_list(value) { @not_people.put(phrase, true) }
     "first mention" => set_once(edit @first_mention, match value {
