@@ -32,6 +32,7 @@ test "a surname that could mean two people is queried" {
 test "a surname isn't respelled, even at the start of a sentence" {
   expect introduced("Grey days. Jo Grey said hi.") == "[?]Grey days. Jo [?]Grey said hi."
   expect introduced("Jo Grey said hi.|Grey left.") == "Jo [?]Grey said hi.|[?]Grey left."
+  expect introduced("Jo Grey won.|Grey left.") == "Jo [?]Grey won.|[?]Grey left."
 }
 
 fn shortened(text: Str) -> Text { styled(titles + "later mention: surname", text) }
