@@ -393,3 +393,14 @@ test "across an article, a later mention is shortened or else queried, as a plai
 
   expect shortened(typed) == expected
 }
+
+test "a surname that has come up in any way is never respelled" {
+  first = each(
+    Setting.all.map(setting => setting.text.replace("NAME", "FIRST LAST"))
+      + strangers.map(text => Text(text))
+  )
+  later =
+    each("Grey left.", "Grey's cat left.", "We saw Grey.", "Why? Grey left.", "Grey, 19, left.")
+  article = "{first.replace("FIRST", "Jo").replace("LAST", "Grey")}|{later}"
+  expect not introduced(article).contains("Gray")
+}
