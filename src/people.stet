@@ -214,8 +214,10 @@ fn is_heading(paragraph: Paragraph) -> Bool {
     and not paragraph.tokens.any(token => token.text is "." | "?" | "!")
 }
 
+pub fn People.may_be_surname(self, word: Str) -> Bool { @roster.bearers_of(word) is not none }
+
 // Whether a word is the surname of someone who is certainly a person.
-pub fn People.is_surname(self, word: Str) -> Bool {
+fn People.is_surname(self, word: Str) -> Bool {
   bearers = @roster.bearers_of(word) else return false
   @all[bearers.first].is_certain or (bearers.second is some(other) and @all[other].is_certain)
 }

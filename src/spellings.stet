@@ -80,7 +80,7 @@ fn may_be_name(
   token.is_capitalized()
     and (is_capital_unexplained
       or has_capitalized_neighbor(paragraph, first, last)
-      or people.is_surname(paragraph.at(last).text))
+      or people.may_be_surname(paragraph.at(last).text))
 }
 
 fn respell(
