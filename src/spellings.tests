@@ -38,3 +38,8 @@ test "speech, addresses and tags are left alone, and the editors' queries are ra
     == "“My advisor is very unique,” a [?]very unique adviser said."
   expect respelled("@advisor #grey x.edu/advisor") == "@advisor #grey x.edu/advisor"
 }
+
+test "an address is left alone if it starts with a digit, or has a port, a query or a plus" {
+  address = each("4chan.org/advisor", "x.edu:80/advisor", "x.edu?q=advisor", "advisor+3@x.edu")
+  expect respelled("See {address} now.") == "See {address} now."
+}
