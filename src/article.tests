@@ -222,6 +222,27 @@ test "speech whose opening mark looks like something else is left alone, with a 
     == `He said,[?]"[It] saw 3.|[?]We saw 4,” and left.`
 }
 
+test "no rule changes an address, whatever its parts, and the copy around it is corrected" {
+  host = each("x.edu", "www.x.edu", "3m.com", "e-mail.x.co.uk", "10.0.0.1")
+  var addresses = List<Text>()
+  for scheme in ["", "https://"] {
+    for port in ["", ":8080"] {
+      for rest in ["/advisor", "/3/a--b", "?q=advisor&n=(3)x", "#a=advisor", "/~okay/e-mail.html"] {
+        addresses.push("{scheme}{host}{port}{rest}")
+      }
+    }
+  }
+
+  for user in ["advisor", "advisor+3", "3+okay+x", "a.b+advisor", "mailto:okay+e-mail"] {
+    addresses.push("{user}@{host}")
+  }
+
+  for address in addresses {
+    expect in_house_style("My advisor (see {address}) has {address}, okay?")
+      == "My adviser (see {address}) has {address}, OK?"
+  }
+}
+
 test "a class year doesn't stop the corrections" {
   expect in_house_style(`Karen Liu, '27, has 3 cats.|"Hi," she said.|The advisor left with 4 dogs.`)
     == "Karen Liu, ’27, has three cats.|“Hi,” she said.|The adviser left with four dogs."
