@@ -192,14 +192,15 @@ fn parse_phrase(text: Str) -> Str {
   phrase
 }
 
-// The mark in "dell'Arte" is a token of its own, since in copy it might open a quotation.
+// The mark in "dell'Arte" or "x.edu?q=o'neil" is a token of its own, since in copy it might open a
+// quotation.
 fn is_inside_word(words: Paragraph, index: Int) -> Bool {
   (mark, next) = (words.at(index), words.at(index + 1))
   mark.text is "'" | "’"
-    and words.at(index - 1).kind is :word
+    and words.at(index - 1).is_wordlike()
     and mark.gap is :nothing
     and next.gap is :nothing
-    and tokens.starts_with_capital(next.text)
+    and next.kind is :word | :address
 }
 
 // A saved sheet is parsed again for each article, so a mark that was ever allowed can't be added.

@@ -12,6 +12,7 @@ test problem {
   "spell: a = b,,c"                          => "1: a phrase is empty"
   "spell: \"a\" = b"                         => "1: a phrase can't have a quotation mark"
   "spell: dell'arte = dell'Arte"             => "none"
+  "spell: a = x.edu?q=o'neil"                => "none"
   "spell: a › b = a > b"                     => "none"
   "spell: a = b\nspell: c = b"               => "2: another rule is already about b"
   "spell: a = b\nspell: b = c"               => "2: another rule is already about b"

@@ -3,6 +3,8 @@ import unicode
 import ./english
 import ./years
 
+const max_mail_user_size = 64  // RFC 5321's limit on what comes before the @
+
 pub type Kind =
   | word        // It includes inner hyphens and apostrophes, and an abbreviation's period.
   | number      // It starts with a digit, as 5, 3.5, 2nd and 9-year-old do.
@@ -124,11 +126,7 @@ fn measure(rest: Str, titles: Set<Text>, follows_name: Bool) -> (Kind, Size) {
 
   word = rest[..word_size(rest)]
   after = rest[word.size..]
-  is_site = word.has('.') and not first.is_digit() and after.starts_with("/")
-  if is_site or word.has('@') or word.starts_with("www.") or after.starts_with("://") {
-    return (:address, word.size + address_tail(after).size)
-  }
-
+  if starts_address(word, after) { return (:address, word.size + address_tail(after).size) }
   if first.is_digit() { return (:number, word.size) }
   if not after.starts_with(".") { return (:word, word.size) }
 
@@ -170,6 +168,28 @@ fn word_size(rest: Str) -> Size {
 // Whether a mark between these is like the one in "said'I", and not in "d'Angelo" or "Ja'Marr".
 fn may_open_speech(word: Str, next: Char) -> Bool {
   unicode.is_upper(next) and word.size > 2 and unicode.is_lower(char_at(word, 0))
+}
+
+fn starts_address(word: Str, after: Str) -> Bool {
+  if word.has('@') or word.starts_with("www.") or after.starts_with("://") { return true }
+  match char_at(after, 0) {
+    '/' => is_host(word)
+    '?' | '#' | ':' => is_host(word) and is_word_char(char_at(after, 1))
+    '+' => {
+      (_, rest) = unicode.split_prefix_where(
+        after.first_bytes(max_mail_user_size),
+        char => is_word_char(char) or char is '+' | '-' | '.' | '_',
+      )
+      rest.starts_with("@")
+    }
+    else => false
+  }
+}
+
+// Whether it's like x.edu, 3m.com or 10.0.0.1, and not like 3.5km.
+fn is_host(word: Str) -> Bool {
+  ending = word.cut_last('.').1 else return false
+  not char_at(word, 0).is_digit() or not char_at(ending, 0).is_digit() or word.count(".") == 3
 }
 
 // Returns the rest of an address, without the sentence's punctuation. It stops at any quotation
