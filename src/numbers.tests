@@ -37,6 +37,12 @@ test "some numbers are always figures" {
   expect numbered(text) == text
 }
 
+test "a figure isn't spelled out after an abbreviation or a brand, or beside a currency" {
+  expect numbered("We met on Jul. 4 in Rm. 12 there.") == "We met on Jul. [?]4 in Rm. 12 there."
+  expect numbered("Her iPhone 6 cost 5 € at a rate of .5 then.")
+    == "Her iPhone [?]6 cost 5 € at a rate of .5 then."
+}
+
 test "a number that may be a score, a range or part of something larger is queried" {
   expect numbered("We won 3 to 2.") == "We won [?]3 to [?]2."
   expect numbered("Apollo 8 passed 5 Main Street.") == "Apollo [?]8 passed [?]5 Main Street."
