@@ -43,6 +43,22 @@ test "a figure isn't spelled out after an abbreviation or a brand, or beside a c
     == "Her iPhone [?]6 cost 5 € at a rate of .5 then."
 }
 
+test "a figure in a date, a price, a reference or a name is never rewritten" {
+  months = "Jan. Feb. Mar. Apr. May Jun. Jul. Aug. Sep. Sept. Oct. Nov. Dec."
+  labels = "Fig. fig. Ch. Sec. Art. Apt. Rm. Ste. Rte. Hwy. Bldg. Nos. Prop. Ep. ext. est. ca. pg."
+  names = "Apollo iPhone iOS eBay macOS"
+  signs = "$ £ € ¥ ¢ ₹ ₩ ₽ ₪ ₱"
+
+  var phrases = "{months} {labels} {names} {signs}".words().map(word => Text("{word} N"))
+  phrases.append("{names} {signs}".words().map(word => Text("N {word}")))
+  for figure in ["1", "4", "9", "12", "31"] {
+    for phrase in phrases {
+      text = "We saw {phrase.replace("N ", "{figure} ").replace(" N", " {figure}")} there."
+      expect numbered(text).replace("[?]", "") == text
+    }
+  }
+}
+
 test "a number that may be a score, a range or part of something larger is queried" {
   expect numbered("We won 3 to 2.") == "We won [?]3 to [?]2."
   expect numbered("Apollo 8 passed 5 Main Street.") == "Apollo [?]8 passed [?]5 Main Street."
