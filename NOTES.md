@@ -78,6 +78,8 @@
 - Money, dates, times, decimals, ages after a name, list labels and compounds such as 9-year-old keep
   their figures. Scores, ranges, a figure next to a proper noun and a number's word between two are
   queried.
+- After a common abbreviation such as "Rm." or "Jul.", a figure isn't taken to start a sentence. A small
+  one is queried, unless the word is on `figures after`. Any other period before a figure ends a sentence.
 - Small ordinals are spelled out. Only the words for 0 to 99 are turned into figures, and never with a capital.
 - A number's neighbors are read as the sheet spells them, even if that spelling is only queried. That
   includes a range's link, a month and a capital. Where its sentence starts goes by what was typed, but

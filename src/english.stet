@@ -14,6 +14,12 @@ pub const trailing_abbreviations = word_set("""
   Jr. Sr. Inc. Corp. Co. Ltd. Ave. Blvd. Rd. Dept. etc. MR. MRS. MS. MX. DR. PROF.
   """)
 
+// A period after one of these is more often an abbreviation's than a sentence's, if a figure
+// follows.
+pub const figure_labels = word_set("""
+  apt art bldg ca ch ep est ext fig figs hwy jul jun nos pg prop rm rte sec ste tel
+  """)
+
 // Words that start with an apostrophe, as 'em does.
 pub const elided_starts = word_set("em til till tis twas Tis Twas cause bout n")
 

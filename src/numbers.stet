@@ -74,7 +74,13 @@ fn find(paragraph: Paragraph, text: Str, offset: Size) -> Size? {
 fn Site.position_in_sentence(self, sheet: Sheet) -> Position {
   is_labeled =
     @position is not :inside_sentence and sheet.figures_after.is_before(@paragraph, @index)
-  if is_labeled { :inside_sentence } else { @position }
+  if is_labeled { return :inside_sentence }
+
+  (word, period) = (@paragraph.at(@index - 2), @paragraph.at(@index - 1))
+  if period.text != "." { return @position }
+  is_decimal_point = period.gap is :space and @paragraph.at(@index).gap is :nothing
+  if is_decimal_point { return :inside_sentence }
+  if english.figure_labels.has(word.text.lower_ascii()) { :may_start_sentence } else { @position }
 }
 
 fn decide_figure(site: Site, sheet: Sheet, threshold: Int) -> Decision {
@@ -142,10 +148,18 @@ fn stands_alone(paragraph: Paragraph, index: Int) -> Bool {
   is_free_after = after.gap is not :nothing
     or after.text is "," | "." | ";" | ":" | "!" | "?" | ")" | "]" | "—"
     or (after.text == "-" and paragraph.at(index + 2).text == "-")
+
+  // The sign in "3 $5 bills" is the next number's.
+  is_price = is_currency(after) and paragraph.at(index + 2).kind is not :number
   is_free_before
     and is_free_after
-    and before.text is not "$" | "£" | "€" | "#"
-    and after.text != "%"
+    and not (before.text == "#" or is_currency(before))
+    and not (after.text == "%" or is_price)
+}
+
+fn is_currency(token: Token) -> Bool {
+  token.kind is :symbol
+    and token.text.chars.any(char => char is '$' | '¢' | '£' | '¥' | '\u{20a0}'..='\u{20c0}')
 }
 
 // Whether it's a date, an age as in "Ann Ray, 9," or next to one of the sheet's words for figures.
@@ -192,9 +206,9 @@ fn is_in_series(paragraph: Paragraph, index: Int) -> Bool {
   })
 }
 
-// Counts the proper nouns next to it, as in "Apollo 8", "5 Main Street" or "Corrie ten Boom".
+// Counts the proper nouns next to it, as in "iPhone 6", "5 Main Street" or "Corrie ten Boom".
 fn proper_neighbors(paragraph: Paragraph, index: Int) -> Size {
   [paragraph.at(index - 1), paragraph.at(index + 1)].count(
-    token => token.is_capitalized() and not english.is_common_word(token.text)
+    token => token.has_capital() and not english.is_common_word(token.text)
   )
 }

@@ -41,6 +41,7 @@ test "a figure isn't spelled out after an abbreviation or a brand, or beside a c
   expect numbered("We met on Jul. 4 in Rm. 12 there.") == "We met on Jul. [?]4 in Rm. 12 there."
   expect numbered("Her iPhone 6 cost 5 € at a rate of .5 then.")
     == "Her iPhone [?]6 cost 5 € at a rate of .5 then."
+  expect numbered("She had 3 $5 bills.") == "She had three $5 bills."
 }
 
 test "a figure in a date, a price, a reference or a name is never rewritten" {
