@@ -189,18 +189,30 @@ fn People.see(
   respell_title(paragraph, mention, edit suggestions)
 
   sighting = Sighting { paragraph, mention, name, is_styled }
-  var may_lack_surname = false
-  if mention.name_start < mention.last and not @surnames.has(unicode.lower(name)) {
+  is_in_full = mention.name_start < mention.last and not @surnames.has(unicode.lower(name))
+  if is_in_full {
     @see_full_name(sighting, sheet, edit suggestions)
-    may_lack_surname = mention.may_be_given_name(paragraph)
   } else if mention.title is some(title) {
     @see_titled_surname(sighting, title, sheet, edit suggestions)
   } else {
     @see_lone_name(sighting, sheet, edit suggestions)
-    may_lack_surname = true
   }
 
-  if may_lack_surname and found.get(index + 1) is some(next) { @see_couple(sighting, next) }
+  @see_implied_people(sighting, is_in_full, found.get(index + 1))
+}
+
+// Records whoever else the words in and around a mention may stand for.
+fn People.see_implied_people(edit self, sighting: Sighting, is_in_full: Bool, next: Mention?) {
+  claim @remembers(old self)
+
+  mention = sighting.mention
+  may_lack_surname = if is_in_full {
+    mention.may_be_given_name(sighting.paragraph)
+  } else {
+    mention.title is none
+  }
+
+  if may_lack_surname and next is some(partner) { @see_couple(sighting, partner) }
   @see_detached_name(sighting)
   @see_stems(sighting)
   @see_next_word(sighting)
