@@ -28,13 +28,14 @@ spec fn redo(text: [u8], changes: [Change]) -> [u8]? {
   (try redo(text[..last.from], changes[..changes.size - 1])) + last.now.bytes + text[end..]
 }
 
-// Whether replacing `was` at `from` by `now` leaves the speaker's words alone.
+// Whether replacing `was` at `from` by `now` leaves the speaker's words alone. It has to replace
+// something, or it could put a word between two of theirs.
 spec fn spares_speech(is_spoken: [Bool], from: Int, was: [u8], now: [u8]) -> Bool {
   (was == "\"".bytes and (now == "“".bytes or now == "”".bytes))
     or (was == "'".bytes and (now == "‘".bytes or now == "’".bytes))
-    or every i in 0..is_spoken.size {
+    or (was.size > 0 and every i in 0..is_spoken.size {
       if from <= i < from + was.size { not is_spoken[i] }
-    }
+    })
 }
 
 // Whether only the listed changes were made, and inside a quotation they only curl a straight mark.
