@@ -6,10 +6,11 @@ import server/auth_throttle
 import server/config
 import server/listener { Connection }
 import server/rules
+import server/saved_state
 import ./article { Article }
 import ./client
 import ./replies
-import ./state { database, Edition, Refusal }
+import ./state { database, Edition, Refusal, State }
 
 const max_command_size = 1_024
 const max_paragraph_size = 64 << 10
@@ -149,6 +150,13 @@ fn read_sheet(edit connection: Connection) -> Text {
 
 // Replies once the new edition is on disk.
 fn revise(editor: Str, based_on: Int, text: Str) -> Text {
+  // The state is asked about just this revision, and an OK means that the store took it.
+  claim before State.revise(_, named, edition) {
+    named == based_on and edition.text == text and edition.editor == editor
+  }
+
+  claim before replies.ok(_) { saved_state.Database.change returned _ }
+
   number = database.change(rules.no_caller(), (state, tx) => state.revise(based_on, Edition {
     editor,
     saved_at: tx.now,
