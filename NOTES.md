@@ -19,6 +19,10 @@
   - A given name that's a common word, at the start of a sentence: `Soon Ray came.`
   - A particle or a double given name that src/english.stet doesn't list: `Bo ap Ray`, `Mary Pat and Ann Ray`.
   - A relative whose surname isn't given, or a namesake: `her brother Bo`, `another Ann Ray`.
+- **Should one client's share of the server be limited?** It isn't, as README.md says to use a trusted
+  network. A 64 KiB paragraph of nothing but marks holds about 20 MB until its reply is read, though the
+  listener is told 2 MB. A hundred at once took 2 GB, and kept another writer waiting for 9 seconds. The
+  alternatives are to admit fewer connections, or to cap a paragraph's queries.
 
 ## Rules that must always hold
 1. Nobody's quoted words are changed, even when the quotation runs across paragraphs.
@@ -61,10 +65,10 @@
   isn't restyled. If its surname comes first, any name that starts with that word shares it.
 - A title before a word such as Assembly or Church is queried and not restyled.
 - Anything like a name can share a surname, even in speech or a headline, and whatever its case, accents
-  and particles. So can a middle name, the John in "John and Ann Ray", and a "Ms. Ray" when no Ray has had
-  that title. An ending, as in "Bo Ray-led" or "Bo Ray'll", doesn't hide one, and the capitalized word
-  after a name may be one too. Nor does a nickname, an aside, a bracket or emphasis inside the name.
-  "Ray-Cruz" is a surname of its own, and doesn't share "Ray".
+  and particles. So can a middle name, the John in "John and Ann Ray", and a "Ms. Ray" when no Ray has
+  had that title. An ending, as in "Bo Ray-led" or "Bo Ray'll", doesn't hide one, and the capitalized
+  word after a name may be one too. Nor does a nickname, an aside, a bracket or emphasis inside the
+  name. "Ray-Cruz" is a surname of its own, and doesn't share "Ray".
 - Speech and headlines don't count as a first mention, and their names aren't shortened. A headline or a
   byline is a paragraph with no punctuation to end a sentence.
 - A name is queried and not shortened if its surname is unclear ("Ana Garcia Lopez", "Henry VIII"), it
@@ -86,7 +90,7 @@
   the period of a word on `figures after`, as in "Fig. 3", doesn't end one.
 - If a list for figures has a spelling that the sheet corrects, the preferred spelling counts too.
 - A spelling matches whole words as they're on the sheet, or with a first capital. If that may be a
-  name, it's queried. A title matches only as it's on the sheet.
+  name, or has come up as a surname, it's queried. A title matches only as it's on the sheet.
 - Web and mail addresses, #tags and @handles are never respelled.
 - Where two changes overlap, the one that starts first is made, and then the longer.
 

@@ -93,6 +93,9 @@ def check_largest_articles():
         "many people": (f"Dr. Al X{word} said. " for word in distinct_words()),
         "one surname": (f"Dr. X{word} Ray, Dr. Ray. " for word in distinct_words()),
         "one long name": itertools.chain(["Dr. "], (f"X{word} " for word in distinct_words())),
+        "asides": itertools.repeat('A "b" [C] *d* de '),
+        "emphasis": itertools.repeat("*" * 999 + "> A "),
+        "almost addresses": itertools.repeat("a+"),
         "short paragraphs": None,
     }
     for name, pieces in articles.items():
