@@ -66,9 +66,9 @@
 - A title before a word such as Assembly or Church is queried and not restyled.
 - Anything like a name can share a surname, even in speech or a headline, and whatever its case, accents
   and particles. So can a middle name, the John in "John and Ann Ray", and a "Ms. Ray" when no Ray has
-  had that title. An ending, as in "Bo Ray-led" or "Bo Ray'll", doesn't hide one, and the capitalized
-  word after a name may be one too. Nor does a nickname, an aside, a bracket or emphasis inside the
-  name. "Ray-Cruz" is a surname of its own, and doesn't share "Ray".
+  had that title. An ending, as in "Bo Ray-led" or "Bo Ray'll", doesn't hide one, and nor does a
+  nickname, an aside, a bracket or emphasis inside the name. The capitalized word after a name may be
+  one too. "Ray-Cruz" is a surname of its own, and doesn't share "Ray".
 - Speech and headlines don't count as a first mention, and their names aren't shortened. A headline or a
   byline is a paragraph with no punctuation to end a sentence.
 - A name is queried and not shortened if its surname is unclear ("Ana Garcia Lopez", "Henry VIII"), it
@@ -83,7 +83,8 @@
   their figures. Scores, ranges, a figure next to a proper noun and a number's word between two are
   queried.
 - After a common abbreviation such as "Rm." or "Jul.", a figure isn't taken to start a sentence. A small
-  one is queried, unless the word is on `figures after`. Any other period before a figure ends a sentence.
+  one is queried, unless the word is on `figures after`. The period of an abbreviation that we don't
+  know does end a sentence.
 - Small ordinals are spelled out. Only the words for 0 to 99 are turned into figures, and never with a capital.
 - A number's neighbors are read as the sheet spells them, even if that spelling is only queried. That
   includes a range's link, a month and a capital. Where its sentence starts goes by what was typed, but

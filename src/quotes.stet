@@ -29,12 +29,14 @@ table facing_between(left: Left, right: Right) -> Facing {
 
 // The escapes are reversed, ornamental and East Asian marks. U+FF02 is a full-width ".
 table double_shape(mark: Str) -> Facing? {
-  "\"" or "\u{ff02}"               => :unclear
-  "“" or "„" or "«" or "「" or "\u{201f}" or "\u{2e42}" => :opens
-  "\u{275d}" or "\u{300a}" or "\u{301d}" or "\u{fe41}" or "\u{ff62}" => :opens
-  "”" or "»" or "」" or "\u{301f}" => :closes
-  "\u{275e}" or "\u{300b}" or "\u{301e}" or "\u{fe42}" or "\u{ff63}" => :closes
-  else                             => none
+  "\"" or "\u{ff02}"                      => :unclear
+  "“" or "„" or "«" or "「" or "\u{201f}" => :opens
+  "\u{2e42}" or "\u{275d}" or "\u{300a}"  => :opens
+  "\u{301d}" or "\u{fe41}" or "\u{ff62}"  => :opens
+  "”" or "»" or "」" or "\u{275e}"        => :closes
+  "\u{300b}" or "\u{301e}" or "\u{301f}"  => :closes
+  "\u{fe42}" or "\u{ff63}"                => :closes
+  else                                    => none
 }
 
 // Wire services open a quotation with backticks.
@@ -44,12 +46,12 @@ fn is_single_mark(text: Str) -> Bool {
 }
 
 type Scanner {
-  doubles: Int,  // How many double quotations are open.
-  is_single_open: Bool,  // Single marks inside double ones aren't counted.
-  may_have_opened: Bool,  // An earlier single mark might be the start of a quotation.
-  has_year: Bool = false,  // An earlier single mark, outside double ones, was a year's.
-  is_unmarked: Bool,  // A quotation was carried in, and no mark has confirmed it.
-  elision: Int? = none,  // The first mark that was taken for an apostrophe where speech may start.
+  doubles: Int,             // How many double quotations are open.
+  is_single_open: Bool,     // Single marks inside double ones aren't counted.
+  may_have_opened: Bool,    // An earlier single mark might be the start of a quotation.
+  has_year: Bool = false,   // An earlier single mark, outside double ones, was a year's.
+  is_unmarked: Bool,        // A quotation was carried in, and no mark has confirmed it.
+  elision: Int? = none,     // The first mark like the one in 'Tis, where speech may start.
   held_from: Size? = none,  // The paragraph is held from this offset to its end.
 }
 
