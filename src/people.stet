@@ -156,6 +156,7 @@ pub fn People.check(
   is_prose = not is_heading(paragraph)
   found = mentions.find(paragraph, sheet)
   for index, mention in found {
+    // Nobody from an earlier paragraph is forgotten.
     invariant @remembers(old self)
 
     // Seeing a name records it, and forgets none of those before it.

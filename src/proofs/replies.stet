@@ -49,8 +49,6 @@ proof fn edit_reads(at: Int, rule: [u8], was: [u8], now: [u8]) {
   require not rule.has(' ')
   claim client.read_edit(edit_fields(at, rule, was, now)) == some(Edit { at, was, now })
 
-  strings = json.quoted(was) + ([' '] + json.quoted(now))
-  cut_join(signed_decimal(at), ' ', rule + [' '] + strings)
   string_reads(was, [' '] + json.quoted(now))
   string_reads(now, [])
 }
