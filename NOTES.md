@@ -1,28 +1,7 @@
 # Notes
 
 ## Open questions about the spec
-- **Does "the same style in either spelling" reach beyond the lists for figures?** We take it that it does.
-  So `3 okay films` gets the query about a proper noun that `3 OK films` gets, and `3 Web site pages` is
-  spelled out as `3 website pages` is.
-- **Is a spelled-out number uncertain next to just one proper noun, as a figure is?** We take it that it
-  isn't. So `twelve Danes` becomes `12 Danes`, and the word in `Corrie ten Boom` is queried.
-- **Should more be left alone when a mark may be an apostrophe?** Speech can still be changed in the
-  three cases below. Each reads just like ordinary copy until a later paragraph, by when it has been sent
-  back. We correct them. The alternative is to leave such copy alone, or to hold back the whole reply.
-  - Speech starts as a class year does, and runs on: `He told Liu, '20, maybe 30, came.`
-  - A word in speech that runs on ends in an apostrophe that we don't expect: `'I sold po' boys.`
-  - Speech has a mark in doubt, as in `'The kids' toys`, `"A 12" pie` or `'Tis so`, and
-    runs on into a paragraph that doesn't start with a mark. Only the first paragraph is left alone.
-- **Should a surname count as shared on less evidence?** These don't stop Ann Ray from becoming Ray, since
-  each reads like an ordinary mention of her. The alternative is to shorten far fewer names.
-  - A given name that's abbreviated, comes last or has no capital: `Wm. Ray`, `B.Ray`, `Ray, Bo`, `bo Ray`.
-  - A given name that's a common word, at the start of a sentence: `Soon Ray came.`
-  - A particle or a double given name that src/english.stet doesn't list: `Bo ap Ray`, `Mary Pat and Ann Ray`.
-  - A relative whose surname isn't given, or a namesake: `her brother Bo`, `another Ann Ray`.
-- **Should one client's share of the server be limited?** It isn't, as README.md says to use a trusted
-  network. A 64 KiB paragraph of nothing but marks holds about 20 MB until its reply is read, though the
-  listener is told 2 MB. A hundred at once took 2 GB, and kept another writer waiting for 9 seconds. The
-  alternatives are to admit fewer connections, or to cap a paragraph's queries.
+None.
 
 ## Rules that must always hold
 1. Nobody's quoted words are changed, even when the quotation runs across paragraphs.
@@ -81,14 +60,15 @@
 - A figure below 100 that starts a sentence is spelled out. A year is left, and any other is queried.
 - Money, dates, times, decimals, ages after a name, list labels and compounds such as 9-year-old keep
   their figures. Scores, ranges, a figure next to a proper noun and a number's word between two are
-  queried.
+  queried. So `Corrie ten Boom` is queried, and `twelve Danes` becomes `12 Danes`.
 - After a common abbreviation such as "Rm." or "Jul.", a figure isn't taken to start a sentence. A small
   one is queried, unless the word is on `figures after`. The period of an abbreviation that we don't
   know does end a sentence.
 - Small ordinals are spelled out. Only the words for 0 to 99 are turned into figures, and never with a capital.
 - A number's neighbors are read as the sheet spells them, even if that spelling is only queried. That
-  includes a range's link, a month and a capital. Where its sentence starts goes by what was typed, but
-  the period of a word on `figures after`, as in "Fig. 3", doesn't end one.
+  includes a range's link, a month and a capital, so `3 okay films` is queried as `3 OK films` is, and
+  `3 Web site pages` is spelled out. Where its sentence starts goes by what was typed, but the period of
+  a word on `figures after`, as in "Fig. 3", doesn't end one.
 - If a list for figures has a spelling that the sheet corrects, the preferred spelling counts too.
 - A spelling matches whole words as they're on the sheet, or with a first capital. If that may be a
   name, or has come up as a surname, it's queried. A title matches only as it's on the sheet.
