@@ -329,3 +329,8 @@ test "a number is a figure before a word that's respelled as one that takes figu
 fn listed(corrected: Corrected) -> List<Text> {
   corrected.changes.map(change => "{change.at} {change.rule.name} {change.was} > {change.now}")
 }
+
+test "a number's word before “am I” is left alone, with a query" {
+  expect styled(starter_sheet, "Which one am I? At 5 am I woke. He left at five am.")
+    == "Which [?]one am I? At 5 am I woke. He left at 5 am."
+}
