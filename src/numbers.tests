@@ -74,6 +74,28 @@ test "a number's word is queried between two proper nouns, where it may be part 
     == "We met Corrie [?]ten Boom and 10 Danes."
 }
 
+test "any number is kept as it was typed before “am I”, and is a figure in a plain time" {
+  threshold = each(0, 10, 100)
+  rules = "spell out below: {threshold}\nfigures before: am, a.m., pm"
+  for value in 0..=99 {
+    word = number_words.cardinal(value)
+    for rest in ["am I?", "am I.", "am I, then?", "am\nI to pick?", "am I woke.", "am i?"] {
+      expect styled(rules, "At {word} {rest}") == "At [?]{word} {rest}"
+      expect styled(rules, "At {value} {rest}") == "At {value} {rest}"
+      expect styled(rules, "{value} {rest}") == "[?]{value} {rest}"
+    }
+
+    for rest in ["am.", "am, I woke.", "am. I woke.", "am I’m up.", "am Ivy woke.", "pm I woke."] {
+      expect styled(rules, "At {word} {rest}") == "At {value} {rest}"
+    }
+  }
+}
+
+test "“am” is read as the sheet spells it, so that both spellings get one style" {
+  rules = "spell out below: 10\nfigures before: a.m.\nspell: a.m. = am"
+  expect styled(rules, "At five {each("am", "a.m.")} I woke.") == "At 5 a.m. I woke."
+}
+
 test "numbers in speech are neither changed nor queried" {
   expect numbered(`"I had 3, then twelve, and won 3 to 2," said 1 fan.`)
     == "“I had 3, then twelve, and won 3 to 2,” said one fan."
