@@ -91,7 +91,9 @@ fn decide_figure(site: Site, sheet: Sheet, threshold: Int) -> Decision {
   is_doubtful = is_in_series(paragraph, index) or proper_neighbors(paragraph, index) > 0
   if position is :starts_sentence {
     if is_year(token.text) { return :keep }
-    if spelled is some((_, words)) and is_plain and not is_doubtful {
+    may_be_time =
+      precedes_am_i(paragraph, index) and sheet.figures_before.is_after(paragraph, index)
+    if spelled is some((_, words)) and is_plain and not is_doubtful and not may_be_time {
       return :write(tokens.capitalized(words))
     }
 
@@ -118,6 +120,8 @@ fn decide_word(site: Site, sheet: Sheet, threshold: Int) -> Decision {
 
   if is_in_series(paragraph, index) {
     :ask("Is this part of a range or a larger number? If not, the style is “{value}”.")
+  } else if precedes_am_i(paragraph, index) {
+    :ask("Is this a time? If so, the style is “{value}”.")
   } else if proper_neighbors(paragraph, index) == 2 and not has_unit {
     :ask("Is this part of a name? If not, the style is “{value}”.")
   } else if value == 1 and not has_unit {
@@ -125,6 +129,11 @@ fn decide_word(site: Site, sheet: Sheet, threshold: Int) -> Decision {
   } else {
     :write("{value}")
   }
+}
+
+// The "am" is a verb in "Which one am I?", and a unit in "At five am I woke".
+fn precedes_am_i(paragraph: Paragraph, index: Int) -> Bool {
+  paragraph.at(index + 1).text == "am" and paragraph.at(index + 2).text is "I" | "i"
 }
 
 fn is_year(text: Str) -> Bool {
