@@ -334,3 +334,10 @@ test "a number's word before “am I” is left alone, with a query" {
   expect styled(starter_sheet, "Which one am I? At 5 am I woke. He left at five am.")
     == "Which [?]one am I? At 5 am I woke. He left at 5 am."
 }
+
+test "a mention whose title is queried stays as typed, until the sheet says that it's a person" {
+  text = "Professor Ann Church said hi. Professor Church left."
+  expect styled(starter_sheet, text) == "[?]Professor Ann Church said hi. [?]Professor Church left."
+  expect styled("{starter_sheet}person: Ann Church = Church", text)
+    == "Prof. Ann Church said hi. Church left."
+}
