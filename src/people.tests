@@ -1,5 +1,8 @@
 import random
+import ./article { Article }
+import ./english
 import ./helpers { styled }
+import ./sheet
 
 const titles = "title: Prof. = Professor, professor\ntitle: Supt.\nspell: gray = grey\n"
 
@@ -165,6 +168,48 @@ test "a person on the sheet gets the surname that it gives, until anyone else ma
     "We saw {name} go. We saw {name} go. We saw {stranger} go. So did {name} go.",
   ).replace("[?]", "")
     == "We saw {name} go. We saw {surname} go. We saw {stranger} go. So did {name} go."
+}
+
+test "the rules for titles and names never change a queried title, or remove queried words" {
+  doubt = each("", "query: professor = Why?", "query: Coach = Why?", "query: Ann = Why?")
+  rules = "{titles}later mention: {each("surname", "title and surname")}\n{doubt}"
+  title = each("Professor", "professor", "Prof.", "Coach")
+  name = each("Ann Ray", "Ann Church", "Grey Ray", "Ann Grey")
+  surname = name.cut(' ').1 else name
+  var article = Article(sheet.parse(rules) catch _ { panic("the sheet is valid") })
+  for mention in ["{title} {name}", "{title} {surname}", "{title} {name}", "{name}"] {
+    corrected = article.correct("Then {mention} said hi.", is_last: false)
+    for query in corrected.queries {
+      if query.rule is not :names { expect corrected.text.contains(query.about) }
+      if query.about == title { expect corrected.text == "Then {mention} said hi." }
+    }
+  }
+}
+
+test "a query about a surname doesn't stop the name from being shortened" {
+  expect shortened("Jo Grey said hi. Jo Grey left.") == "Jo [?]Grey said hi. [?]Grey left."
+}
+
+test "a person on the sheet is treated like any other, whatever their surname" {
+  style = each("surname", "title and surname")
+  rules = "{titles}first mention: full name\nlater mention: {style}\nperson: Ann LAST = LAST"
+  text = each(
+    "Professor Ann LAST came. Professor LAST left. We saw professor Ann LAST. Ann LAST sat.",
+    "Professor LAST came. Ann LAST left. Ann LAST sat.",
+    "Ann LAST came.|We saw Professor LAST.",
+  )
+  for word in english.institution_words {
+    // The period of Inc. may end a sentence, and Officer is a title.
+    if word.ends_with(".") or english.titles.has(word) { continue }
+    expect styled(rules.replace("LAST", word), text.replace("LAST", word))
+      == styled(rules.replace("LAST", "Ray"), text.replace("LAST", "Ray")).replace("Ray", word)
+  }
+}
+
+test "the sheet's word on one person doesn't settle another name" {
+  rules = "{titles}person: Ann Church = Church"
+  name = each("Bo Church", "Ann Church Library", "Assembly")
+  expect styled(rules, "Professor {name} came.") == "[?]Professor {name} came."
 }
 
 test "a short form that's unclear or wouldn't read well is queried" {
