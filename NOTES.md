@@ -43,7 +43,10 @@
 - A company that "said" something can pass for a person, and a surname is taken to come last. The sheet's
   `not a person` and `person` correct those. A name that's listed there is taken whole, so a title in it
   isn't restyled. If its surname comes first, any name that starts with that word shares it.
-- A title before a word such as Assembly or Church is queried and not restyled.
+- A title before a word such as Assembly or Church is queried and not restyled, unless a `person` rule has
+  that full name or surname.
+- A mention whose title is queried, by any rule, stays as typed. A name isn't shortened if that would
+  remove a word that's queried for its spelling or by a `query` rule.
 - Anything like a name can share a surname, even in speech or a headline, and whatever its case, accents
   and particles. So can a middle name, the John in "John and Ann Ray", and a "Ms. Ray" when no Ray has
   had that title. An ending, as in "Bo Ray-led" or "Bo Ray'll", doesn't hide one, and nor does a

@@ -54,13 +54,14 @@ pub fn Article.correct(edit self, submitted: Str, is_last: Bool) -> Corrected {
   numbers.check(paragraph, respellings, @sheet, edit suggestions)
   punctuation.check(paragraph, @sheet, edit suggestions)
 
-  // Where proposals overlap, the one that starts first is made, and then the longest.
-  suggestions.proposals.sort_by(proposal => (proposal.start, -proposal.end))
-  revision = changes.apply(submitted, is_spoken, suggestions.proposals)
-
   // The style doesn't apply to speech, so only its marks are worth asking about.
   suggestions.queries.retain(query => query.rule is :quotes or not is_spoken[query.at])
   suggestions.queries.sort_by(query => query.at)
+  suggestions.spare_queried_words()
+
+  // Where proposals overlap, the one that starts first is made, and then the longest.
+  suggestions.proposals.sort_by(proposal => (proposal.start, -proposal.end))
+  revision = changes.apply(submitted, is_spoken, suggestions.proposals)
   queries =
     suggestions.queries.map(query => Query { ..query, at: revision.corrected_offset(query.at) })
   Corrected { text: revision.text, changes: revision.changes, queries }

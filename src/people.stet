@@ -187,7 +187,7 @@ fn People.see(
   mention = found[index]
   name = mention.name(paragraph)
   if sheet.not_people.get(name) is not none { return }
-  respell_title(paragraph, mention, edit suggestions)
+  respell_title(paragraph, mention, sheet, edit suggestions)
 
   sighting = Sighting { paragraph, mention, name, is_styled }
   is_in_full = mention.name_start < mention.last and not @surnames.has(unicode.lower(name))
@@ -235,13 +235,19 @@ fn People.is_surname(self, word: Str) -> Bool {
   @all[bearers.first].is_certain or (bearers.second is some(other) and @all[other].is_certain)
 }
 
-fn respell_title(paragraph: Paragraph, mention: Mention, edit suggestions: Suggestions) {
+fn respell_title(
+  paragraph: Paragraph,
+  mention: Mention,
+  sheet: Sheet,
+  edit suggestions: Suggestions,
+) {
   title = mention.title else return
   now = capitalized_if_first(paragraph, mention, title)
   last = mention.name_start - 1
   if paragraph.span(mention.first, last) == now { return }
 
-  if evidence.judge(paragraph, mention) is :thing {
+  if evidence.judge(paragraph, mention) is :thing
+      and not sheet.has_person(mention.name(paragraph)) {
     question = "Is this a person's title? If so, the style is “{now}”."
     suggestions.ask_about(paragraph, mention.first, last, :titles, question)
   } else {

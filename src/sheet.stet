@@ -22,10 +22,11 @@ pub data Sheet {
   // These two have the sheet's spelling of each word as well.
   figures_after: WordList = WordList(),
   figures_before: WordList = WordList(),
-  titles: Phrases<Text> = Phrases<Text>.new(),  // The preferred form of each.
-  abbreviations: Set<Text> = Set(),             // The words of those titles that end in a period.
-  people: Phrases<Text> = Phrases<Text>.new(),  // The surname for each full name.
-  leading_surnames: Set<Text> = Set(),          // The keys of those that come first, as Xi does.
+  titles: Phrases<Text> = Phrases<Text>.new(),    // The preferred form of each.
+  abbreviations: Set<Text> = Set(),               // The words of those titles that end in a period.
+  people: Phrases<Text> = Phrases<Text>.new(),    // The surname for each full name.
+  surnames: Phrases<Bool> = Phrases<Bool>.new(),  // Those surnames by themselves.
+  leading_surnames: Set<Text> = Set(),            // The keys of those that come first, as Xi does.
   not_people: Phrases<Bool> = Phrases<Bool>.new(),
   first_mention: FirstMention? = none,
   later_mention: LaterMention? = none,
@@ -33,6 +34,11 @@ pub data Sheet {
   single_spaces: Bool? = none,
   serial_comma: Bool? = none,
   commas_inside_quotes: Bool? = none,
+}
+
+// Whether a `person` rule has this as its full name or its surname.
+pub fn Sheet.has_person(self, name: Str) -> Bool {
+  @people.get(name) is not none or @surnames.get(name) is not none
 }
 
 pub data BadSheet { line_number: Int, problem: Text }
@@ -94,6 +100,7 @@ fn Sheet.add_line(edit self, line: Str) {
       }
 
       define(edit @people, full_name, Text(surname))
+      @surnames.put(surname, true)
       if full_name.starts_with("{surname} ") { @leading_surnames.add(roster.key_of(surname)) }
     }
     "not a person" => for phrase in parse_list(value) { @not_people.put(phrase, true) }

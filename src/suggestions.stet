@@ -41,3 +41,20 @@ pub fn Suggestions.ask_about(
   about = paragraph.span(first, last)
   @queries.push(Query { at: paragraph.at(first).start, rule, about, question })
 }
+
+// Withdraws each proposal for a title or a name that would disturb what another rule has queried.
+// The queries have to be in order.
+pub fn Suggestions.spare_queried_words(edit self) {
+  queries = @queries
+  @proposals.retain(proposal => {
+    if proposal.rule is not :titles | :names { return true }
+    rest = queries[queries.partition_point(query => query.at < proposal.start)..]
+    inside = rest[..rest.partition_point(query => query.at < proposal.end)]
+    inside.all(query => query.rule is :names or outlasts(query, proposal))
+  })
+}
+
+// Whether a query is about words that the proposal keeps, and not about its title.
+fn outlasts(query: Query, proposal: Proposal) -> Bool {
+  query.at > proposal.start and proposal.now.contains(query.about.replace("'", "’"))
+}
