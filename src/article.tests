@@ -341,3 +341,8 @@ test "a mention whose title is queried stays as typed, until the sheet says that
   expect styled("{starter_sheet}person: Ann Church = Church", text)
     == "Prof. Ann Church said hi. Church left."
 }
+
+test "a namesake is left whole, and shares the surname" {
+  text = "Ann Ray said hi. The list has another Ann Ray, a junior."
+  expect styled(starter_sheet, "{text} Ann Ray left.") == "{text} [?]Ann Ray left."
+}
