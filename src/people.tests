@@ -439,6 +439,41 @@ test "across an article, a later mention is shortened or else queried, as a plai
   expect shortened(typed) == expected
 }
 
+// Each is evidence of a person, after their name.
+const namesake_evidence: [Str] = [
+  " said no.",
+  ", ’27, said no.",
+  ", 19, won.",
+  ", who sings, won.",
+  ", a junior, won.",
+  " (’29), a chemistry major, won.",
+]
+
+test "a namesake is left whole and stops the surname, however the name first came up" {
+  name = each("Ann Ray", "Dr. Ann Ray", "Ana de la Ray")
+  first = each(Setting.all).text.replace("NAME", name)
+  (lead, close) = each(("Another ", ""), ("We met another\n", ""), ("“Then another ", "”"))
+  for words in namesake_evidence {
+    namesake = "{lead}{name}{words}{close}"
+    article = shortened("{first}|{namesake}|{namesake}|{name} said hi.|{name} left. Ray left.")
+    expect article.starts_with("{first}|{namesake}|{namesake}|")
+    expect article.ends_with("{name} said hi.|[?]{name} left. [?]Ray left.")
+  }
+}
+
+test "“another” makes no namesake without evidence after the name, or of a new name" {
+  title = each("", "Dr. ")
+  expect shortened("{title}Ann Ray said hi. We saw another {title}Ann Ray goal. Ann Ray left.")
+    .ends_with(if title.is_empty() { "another Ray goal. Ray left." } else { "goal. Ray left." })
+  expect shortened("We met another {title}Ann Ray, a junior. Ann Ray left.")
+    == "We met another {title}Ann Ray, a junior. Ray left."
+}
+
+test "a namesake's title is their own" {
+  text = "Ann Ray said hi. We met another Dr. Ann Ray, a junior. Dr. Ray left."
+  expect shortened(text) == text
+}
+
 test "a surname that has come up in any way is never respelled" {
   first = each(
     Setting.all.map(setting => setting.text.replace("NAME", "FIRST LAST"))
