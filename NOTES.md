@@ -15,6 +15,8 @@
    elsewhere in the article.
 7. A number gets the same style whether I typed the word beside it in the sheet's spelling or in one that
    the sheet corrects to it.
+8. A namesake, in the form that README.md gives, stops a name from being shortened to a surname that they
+   may share.
 
 ## Other rules
 ### Quotations
@@ -36,7 +38,8 @@
 ### Names
 - A name is shortened only on evidence that it's a person's, but anything that looks like a name stops
   another from being shortened.
-- Two mentions of the same full name mean one person, unless their titles differ or one is Mrs.
+- Two mentions of the same full name mean one person, unless their titles differ, one is Mrs. or one is a
+  namesake, as README.md describes.
 - A name is a person's if it has a title, is on the sheet, is the subject of a verb such as "said", or is
   followed by an age, "who" or a description such as "a junior". Another repeated name is queried once.
 - A class year after a name is passed over, so "Ann Ray, '27, said" counts as "Ann Ray said".

@@ -345,4 +345,5 @@ test "a mention whose title is queried stays as typed, until the sheet says that
 test "a namesake is left whole, and shares the surname" {
   text = "Ann Ray said hi. The list has another Ann Ray, a junior."
   expect styled(starter_sheet, "{text} Ann Ray left.") == "{text} [?]Ann Ray left."
+  expect correct_all(["{text} Ann Ray left."])[0].queries[0].question.contains("another Ann Ray")
 }

@@ -15,18 +15,23 @@ pub fn judge(paragraph: Paragraph, mention: Mention) -> Verdict {
   // In "the mayor of New York said", it isn't New York that speaks.
   if english.determiners.has(before) or before is "in" | "at" | "on" | "near" { return :thing }
   if before is "of" | "from" | "for" | "with" { return :unknown }
-  if is_speaker(paragraph, mention) or is_described(paragraph, mention) {
+  if follows(paragraph, mention) or ends_attribution(paragraph, mention) {
     :person
   } else {
     :unknown
   }
 }
 
-// Whether it's `Ray said` or `," said Ray`, and not `he said New York is big`.
-fn is_speaker(paragraph: Paragraph, mention: Mention) -> Bool {
+// Whether the words after a name show that it's a person's, as in `Ray said` or `Ray, a junior`.
+pub fn follows(paragraph: Paragraph, mention: Mention) -> Bool {
   english.speech_verbs.has(paragraph.at(years.after_class_year(paragraph, mention.last)).text)
-    or (english.speech_verbs.has(paragraph.at(mention.first - 1).text)
-      and paragraph.at(mention.first - 2).text is "\"" | "”" | "'" | "’")
+    or is_described(paragraph, mention)
+}
+
+// Whether it's `," said Ray`, and not `he said New York is big`.
+fn ends_attribution(paragraph: Paragraph, mention: Mention) -> Bool {
+  english.speech_verbs.has(paragraph.at(mention.first - 1).text)
+    and paragraph.at(mention.first - 2).text is "\"" | "”" | "'" | "’"
 }
 
 // Whether it's followed by an age, by "who" or by something like "a junior".

@@ -20,15 +20,18 @@ type Person {
   is_certain: Bool = false,     // There's evidence that this is a person.
   is_introduced: Bool = false,  // A sentence of the writer's own has given their full name.
   was_queried: Bool = false,    // We've asked whether this is a person.
+  is_namesake: Bool = false,    // Someone earlier has the same full name.
 }
 
 fn Person.label(self) -> Text {
   name = @name.first_bytes(max_name_in_query)
-  if @title is some(title) { "{title} {name}" } else { name }
+  titled: Text = if @title is some(title) { "{title} {name}" } else { name }
+  if @is_namesake { "another {titled}" } else { titled }
 }
 
-// A name in lower case, and a title if that's all that tells its bearer from an earlier one.
-data Identity { name: Text, title: Text? }
+// A name in lower case, and a title or an "another" if that's all that tells its bearer from an
+// earlier one.
+data Identity { name: Text, title: Text?, is_namesake: Bool = false }
 
 pub type People {
   all: List<Person> = [],
@@ -267,7 +270,7 @@ fn People.find_or_add(edit self, identity: Identity, name: Str) -> PersonId {
 
   if @by_name.get(identity) is some(id) { return id }
   @by_name[identity] = @all.size
-  @all.push(Person { name })
+  @all.push(Person { name, is_namesake: identity.is_namesake })
   @all.size - 1
 }
 
@@ -286,6 +289,16 @@ fn People.identify(edit self, name: Str, title: Text?) -> PersonId {
   }
 
   if is_same { id } else { @find_or_add(Identity { ..identity, title }, name) }
+}
+
+// Returns the identity of the second person in "another Ann Ray, a junior", if an Ann Ray has come
+// up.
+fn People.namesake(self, sighting: Sighting) -> Identity? {
+  (paragraph, mention) = (sighting.paragraph, sighting.mention)
+  if paragraph.at(mention.first - 1).text is not "another" | "Another" { return none }
+  earlier = Identity { name: unicode.lower(sighting.name), title: none }
+  if not @by_name.has(earlier) or not evidence.follows(paragraph, mention) { return none }
+  Identity { ..earlier, title: mention.title, is_namesake: true }
 }
 
 fn People.record(edit self, id: PersonId, title: Text?, surnames: [Str]) {
@@ -382,7 +395,12 @@ fn People.see_full_name(
   (paragraph, mention) = (sighting.paragraph, sighting.mention)
   listed = sheet.people.get(sighting.name)
   surname = listed else mention.surname(paragraph)
-  id = @identify(sighting.name, mention.title)
+  id = if @namesake(sighting) is some(identity) {
+    @find_or_add(identity, sighting.name)
+  } else {
+    @identify(sighting.name, mention.title)
+  }
+
   @record(id, mention.title, mention.possible_surnames(paragraph))
 
   // If the sheet has Xi Jinping's surname as Xi, that may be Xi Mingze's too.
@@ -402,12 +420,15 @@ fn People.see_full_name(
     lacks_title = @all[id].is_certain and mention.title is none
     if lacks_title and sheet.first_mention is some(:title_and_full_name) {
       sighting.ask("The style is a title on first mention. What is theirs?", edit suggestions)
-    } else if @namesake_after_first_word(sighting) is some(known) {
+    } else if @known_name_after_first_word(sighting) is some(known) {
       sighting.ask("Is this {@all[known].label()} again, or someone else?", edit suggestions)
     }
 
     return
   }
+
+  // Each "another" may be someone new, so it's never a later mention.
+  if @all[id].is_namesake { return }
 
   style = sheet.later_mention else return
   if @all[id].is_certain {
@@ -423,7 +444,7 @@ fn People.see_full_name(
 }
 
 // A sentence's first word can pass for part of the name after it, as in "Luckily Ann Ray won".
-fn People.namesake_after_first_word(self, sighting: Sighting) -> PersonId? {
+fn People.known_name_after_first_word(self, sighting: Sighting) -> PersonId? {
   if sighting.paragraph.at(sighting.mention.name_start).position is :inside_sentence { return none }
   name = unicode.lower(try sighting.name.cut(' ').1)
   id = try @by_name.get(Identity { name, title: none })
