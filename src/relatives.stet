@@ -1,0 +1,1 @@
+// Keeps track of the surnames that a relative may share.
