@@ -3,6 +3,8 @@
 ## Open questions about the spec
 - **Should "one am I" be kept under a sheet that respells `am`?** With `spell: a.m. = am`, rule 7 gives
   `five am I` the style of `five a.m. I`. We keep that rule, so `Which one am I?` is still changed there.
+- **Is someone "named" in a relative's paragraph if it has only their given name?** We take it that they
+  aren't, since a given name alone isn't matched to anyone. README.md gives that as a limit.
 
 ## Rules that must always hold
 1. Nobody's quoted words are changed, even when the quotation runs across paragraphs.
@@ -15,8 +17,8 @@
    elsewhere in the article.
 7. A number gets the same style whether I typed the word beside it in the sheet's spelling or in one that
    the sheet corrects to it.
-8. A namesake, in the form that README.md gives, stops a name from being shortened to a surname that they
-   may share.
+8. A relative or a namesake, in the forms that README.md gives, stops a name from being shortened to a
+   surname that they may share.
 
 ## Other rules
 ### Quotations
@@ -62,6 +64,10 @@
 - After initials such as J.K., or a line break, "He" or "So" may start a sentence. It stops that surname
   from being used, but isn't taken for part of the name.
 - A lone surname that two people share is queried.
+- A word for a relative may have a capital where a sentence or speech starts, as in "Cousin Bo cooks".
+- A relative may share a surname that's given alone, in speech or in a headline, even before its bearer's
+  full name has come up. If several relatives may share it, the query names one.
+- A word that has only been a middle name can still be a relative. What the sheet says isn't a person can't.
 
 ### Numbers and spellings
 - A figure below 100 that starts a sentence is spelled out. A year is left, and any other is queried.

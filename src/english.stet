@@ -69,6 +69,12 @@ pub const descriptions = word_set("""
   teacher coach captain spokesman spokeswoman spokesperson director manager president editor
   """)
 
+// The words that introduce a relative.
+pub const kin = word_set("""
+  brother sister twin husband wife mother father son daughter cousin
+  brothers sisters twins husbands wives mothers fathers sons daughters cousins
+  """)
+
 pub const particles = word_set("""
   de del dela delas delos della dei degli des di da das do dos du la le las los y
   van von vom zu af der den te ten ter bin bint binti ibn al el st.

@@ -6,6 +6,7 @@ import unicode
 import ./english
 import ./evidence
 import ./mentions { Mention }
+import ./relatives { Relatives }
 import ./roster { Entry, PersonId, Roster }
 import ./sheet { LaterMention, Sheet }
 import ./suggestions { Suggestions }
@@ -17,6 +18,7 @@ const max_name_in_query = 100
 type Person {
   name: Text,
   title: Text? = none,
+  surname: Text? = none,        // It's none unless a full name has made it clear.
   is_certain: Bool = false,     // There's evidence that this is a person.
   is_introduced: Bool = false,  // A sentence of the writer's own has given their full name.
   was_queried: Bool = false,    // We've asked whether this is a person.
@@ -29,6 +31,14 @@ fn Person.label(self) -> Text {
   if @is_namesake { "another {titled}" } else { titled }
 }
 
+// Whether it's their surname, or else the last word of their name. "Cousin Bo" has no surname.
+fn Person.has_surname(self, word: Str) -> Bool {
+  roster.key_of(@surname else @name) == roster.key_of(word)
+    and not (@name.cut(' ') is (first, some(rest))
+      and rest == word
+      and english.kin.has(first.lower_ascii()))
+}
+
 // A name in lower case, and a title or an "another" if that's all that tells its bearer from an
 // earlier one.
 data Identity { name: Text, title: Text?, is_namesake: Bool = false }
@@ -39,6 +49,7 @@ pub type People {
   by_name: Map<Identity, PersonId> = Map(),
   by_title: Map<(Text, Text), List<PersonId>> = Map(),  // by a title and a surname's key
   surnames: Set<Text> = Set(),                          // in lower case, such as "van dyke"
+  relatives: Relatives = Relatives(),
 }
   // Two different names are never taken for one person.
   claim every identity, id in @by_name {
@@ -102,6 +113,7 @@ pub spec fn People.remembers(self, earlier: People) -> Bool {
   every entry in earlier.roster.entries { @roster.entries.has(entry) }
     and every identity, id in earlier.by_name { @by_name.get(identity) == some(id) }
     and every surname in earlier.surnames { @surnames.has(surname) }
+    and @relatives.remembers(earlier.relatives)
     and earlier.all.size <= @all.size
     and every id, person in earlier.all { person.title is none or @all[id].title == person.title }
 }
@@ -158,6 +170,7 @@ pub fn People.check(
   has_rules = sheet.first_mention is not none or sheet.later_mention is not none
   is_prose = not is_heading(paragraph)
   found = mentions.find(paragraph, sheet)
+  @relatives.start_paragraph()
   for index, mention in found {
     // Nobody from an earlier paragraph is forgotten.
     invariant @remembers(old self)
@@ -193,6 +206,7 @@ fn People.see(
   respell_title(paragraph, mention, sheet, edit suggestions)
 
   sighting = Sighting { paragraph, mention, name, is_styled }
+  @see_family(sighting, sheet)
   is_in_full = mention.name_start < mention.last and not @surnames.has(unicode.lower(name))
   if is_in_full {
     @see_full_name(sighting, sheet, edit suggestions)
@@ -203,6 +217,35 @@ fn People.see(
   }
 
   @see_implied_people(sighting, is_in_full, found.get(index + 1))
+}
+
+// A mention may be a relative, or someone whose surname a relative may share.
+fn People.see_family(edit self, sighting: Sighting, sheet: Sheet) {
+  claim @remembers(old self)
+
+  (paragraph, mention) = (sighting.paragraph, sighting.mention)
+  listed = sheet.people.get(sighting.name)
+  is_one_word = mention.first == mention.last
+  if relatives.name_after_kin(paragraph, mention) is some(name)
+      and (is_one_word or listed is none)
+      and not @has_surname(name) {
+    @relatives.add(name.first_bytes(max_name_in_query))
+    if is_one_word { return }
+  }
+
+  var surnames = mention.possible_surnames(paragraph)
+  if listed is some(surname) { surnames.push(surname) }
+
+  // The next word may be the surname, for the reasons that see_next_word gives.
+  next = paragraph.at(mention.last + 1)
+  if next.is_capitalized() { surnames.push(next.text) }
+
+  for surname in surnames {
+    invariant @remembers(old self)
+
+    @relatives.add_surname(surname)
+    if mentions.stem_of(surname) is some(stem) { @relatives.add_surname(stem) }
+  }
 }
 
 // Records whoever else the words in and around a mention may stand for.
@@ -231,6 +274,13 @@ fn is_heading(paragraph: Paragraph) -> Bool {
 }
 
 pub fn People.may_be_surname(self, word: Str) -> Bool { @roster.bearers_of(word) is not none }
+
+// Whether a word has come up as a surname, and not just as a middle name or inside a headline.
+fn People.has_surname(self, word: Str) -> Bool {
+  bearers = @roster.bearers_of(word) else return false
+  @all[bearers.first].has_surname(word)
+    or (bearers.second is some(other) and @all[other].has_surname(word))
+}
 
 // Whether a word is the surname of someone who is certainly a person.
 fn People.is_surname(self, word: Str) -> Bool {
@@ -411,6 +461,7 @@ fn People.see_full_name(
   if listed is not none or verdict is :person { @all[id].is_certain = true }
   if surname is some(known) {
     @roster.add(id, known)
+    @all[id].surname = known
     if @all[id].is_certain { @surnames.add(unicode.lower(known)) }
   }
 
@@ -538,6 +589,11 @@ fn People.shorten(
     return sighting.ask(question, edit suggestions)
   }
 
+  if @relatives.sharer_of(surname) is some(relative) {
+    question = "This wasn't shortened, since a relative, {relative}, may share the name. Do they?"
+    return sighting.ask(question, edit suggestions)
+  }
+
   title = if style is :title_and_surname { @all[id].title } else { none }
   @propose_surname(id, surname, title, sighting, edit suggestions)
 }
@@ -556,6 +612,9 @@ fn People.propose_surname(
 
   // So a reader never gets a surname that two different full names have had.
   proved require not @has_two_names(roster.key_of(surname))
+
+  // Nor one that a relative may share.
+  proved require @relatives.sharer_of(surname) is none
 
   (paragraph, mention) = (sighting.paragraph, sighting.mention)
   short: Text = if title is some(given) { "{given} {surname}" } else { surname }

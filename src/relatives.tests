@@ -82,6 +82,11 @@ test "someone counts as named beside a relative, however their surname is writte
     .ends_with("[?]Ann Ray left.")
 }
 
+test "a surname counts even if a line break makes it look like a sentence's first word" {
+  expect styled(rules, "Li He said hi.|It rained.|We saw Li\nHe with his son Bo.|Li He left.")
+    .ends_with("|[?]Li He left.")
+}
+
 test "a relative's own name isn't a surname that they may share" {
   expect styled(rules, "We saw her son Lee. Al Lee said hi.|Al Lee left.")
     .ends_with("[?]Al Lee left.")
@@ -157,8 +162,8 @@ test "across an article, a relative stops just the names that a plain model says
         }
       }
 
-      typed.add("We saw {words} go. ")
-      expected.add("We saw {written} go. ")
+      typed.add("We spoke to {words} there. ")
+      expected.add("We spoke to {written} there. ")
     }
 
     corrected = article.correct(typed, is_last: false)
