@@ -133,6 +133,19 @@ test "a revision applies to later copy, and outlasts a power failure along with 
   })
 }
 
+test "a saved sheet with marks in a phrase still corrects copy after a restart" {
+  with_server(() => {
+    sign_in("ann")
+    expect revise("ann", 0, "spell: 《Ming Pao》 = Mingpao\nspell out below: 10")
+      == "OK edition 1\n"
+
+    send_sigterm()
+    start([])
+    expect send("a", "COPY\nHe has 3 cats.\n-30-\n")
+      == "TEXT \"He has three cats.\\n\"\nCHANGE 7 numbers \"3\" \"three\"\nOK edition 1\n"
+  })
+}
+
 test "only an editor can revise the sheet" {
   with_server(() => {
     sign_in("ann")
