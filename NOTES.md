@@ -19,6 +19,7 @@
    the sheet corrects to it.
 8. A relative or a namesake, in the forms that README.md gives, stops a name from being shortened to a
    surname that they may share.
+9. A sheet that was once saved still corrects my copy after the server is upgraded.
 
 ## Other rules
 ### Quotations

@@ -1,4 +1,7 @@
 // Reads a style sheet, in which each line is a rule, a comment or blank. README.md lists the rules.
+//
+// The saved edition is parsed again for each article, so nothing that was ever accepted here can be
+// refused later. old_sheets.tests checks that.
 import unicode
 import ./phrases { Phrases }
 import ./roster
@@ -210,7 +213,7 @@ fn is_inside_word(words: Paragraph, index: Int) -> Bool {
     and next.kind is :word | :address
 }
 
-// A saved sheet is parsed again for each article, so a mark that was ever allowed can't be added.
+// No mark can be added, since a saved sheet may have it.
 fn is_common_mark(text: Str) -> Bool {
   text is "\"" | "“" | "”" | "„" | "«" | "»" | "「" | "」" | "'" | "‘" | "’"
 }
