@@ -83,6 +83,7 @@ def distinct_words():
 
 
 def check_largest_articles():
+    some_words = list(itertools.islice(distinct_words(), 5_000))
     articles = {
         "prose": itertools.repeat('Professor Ann Ray saw 3 cats.\r\n"I saw 3," she said.  '),
         "marks": itertools.repeat("\"'"),
@@ -93,6 +94,14 @@ def check_largest_articles():
         "many people": (f"Dr. Al X{word} said. " for word in distinct_words()),
         "one surname": (f"Dr. X{word} Ray, Dr. Ray. " for word in distinct_words()),
         "one long name": itertools.chain(["Dr. "], (f"X{word} " for word in distinct_words())),
+        "relatives": (f"Al X{word} said his son Y{word} won. " * 2 for word in distinct_words()),
+        "long relative": (
+            piece
+            for _ in itertools.count()
+            for piece in ["my son B" + "o" * 30_000, *[f", X{word}" for word in some_words]]
+        ),
+        "namesakes": itertools.repeat("Ann Ray said another Ann Ray, 19, won. "),
+        "queried titles": itertools.repeat("Professor Ann Church said Professor Church left. "),
         "asides": itertools.repeat('A "b" [C] *d* de '),
         "emphasis": itertools.repeat("*" * 999 + "> A "),
         "almost addresses": itertools.repeat("a+"),
