@@ -188,6 +188,9 @@ test "the rules for titles and names never change a queried title, or remove que
 
 test "a query about a surname doesn't stop the name from being shortened" {
   expect shortened("Jo Grey said hi. Jo Grey left.") == "Jo [?]Grey said hi. [?]Grey left."
+  rules = "later mention: surname\nspell out below: 10"
+  expect styled(rules, "Corrie ten Boom said hi. Corrie ten Boom left.")
+    == "Corrie [?]ten Boom said hi. [?]Ten Boom left."
 }
 
 test "a person on the sheet is treated like any other, whatever their surname" {

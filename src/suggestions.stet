@@ -1,4 +1,5 @@
 // What the style rules would like done to one paragraph.
+import unicode
 import ./changes { Proposal, Rule }
 import ./tokens { Paragraph, Token }
 
@@ -56,5 +57,6 @@ pub fn Suggestions.spare_queried_words(edit self) {
 
 // Whether a query is about words that the proposal keeps, and not about its title.
 fn outlasts(query: Query, proposal: Proposal) -> Bool {
-  query.at > proposal.start and proposal.now.contains(query.about.replace("'", "’"))
+  about = unicode.lower(query.about).replace("'", "’")
+  query.at > proposal.start and unicode.lower(proposal.now).contains(about)
 }
