@@ -18,7 +18,6 @@ const max_name_in_query = 100
 type Person {
   name: Text,
   title: Text? = none,
-  surname: Text? = none,        // It's none unless a full name has made it clear.
   is_certain: Bool = false,     // There's evidence that this is a person.
   is_introduced: Bool = false,  // A sentence of the writer's own has given their full name.
   was_queried: Bool = false,    // We've asked whether this is a person.
@@ -29,14 +28,6 @@ fn Person.label(self) -> Text {
   name = @name.first_bytes(max_name_in_query)
   titled: Text = if @title is some(title) { "{title} {name}" } else { name }
   if @is_namesake { "another {titled}" } else { titled }
-}
-
-// Whether it's their surname, or else the last word of their name. "Cousin Bo" has no surname.
-fn Person.has_surname(self, word: Str) -> Bool {
-  roster.key_of(@surname else @name) == roster.key_of(word)
-    and not (@name.cut(' ') is (first, some(rest))
-      and rest == word
-      and english.kin.has(first.lower_ascii()))
 }
 
 // A name in lower case, and a title or an "another" if that's all that tells its bearer from an
@@ -50,6 +41,10 @@ pub type People {
   by_title: Map<(Text, Text), List<PersonId>> = Map(),  // by a title and a surname's key
   surnames: Set<Text> = Set(),                          // in lower case, such as "van dyke"
   relatives: Relatives = Relatives(),
+
+  // The key of each person's likeliest surname. The roster also has middle names, and most of the
+  // words of a headline.
+  last_names: Set<Text> = Set(),
 }
   // Two different names are never taken for one person.
   claim every identity, id in @by_name {
@@ -224,11 +219,11 @@ fn People.see_family(edit self, sighting: Sighting, sheet: Sheet) {
   claim @remembers(old self)
 
   (paragraph, mention) = (sighting.paragraph, sighting.mention)
-  listed = sheet.people.get(sighting.name)
+  listed = sheet.people.entries.get(sighting.name)
   is_one_word = mention.first == mention.last
   if relatives.name_after_kin(paragraph, mention) is some(name)
       and (is_one_word or listed is none)
-      and not @has_surname(name) {
+      and not @last_names.has(roster.key_of(name)) {
     @relatives.add(name.first_bytes(max_name_in_query))
     if is_one_word { return }
   }
@@ -275,13 +270,6 @@ fn is_heading(paragraph: Paragraph) -> Bool {
 
 pub fn People.may_be_surname(self, word: Str) -> Bool { @roster.bearers_of(word) is not none }
 
-// Whether a word has come up as a surname, and not just as a middle name or inside a headline.
-fn People.has_surname(self, word: Str) -> Bool {
-  bearers = @roster.bearers_of(word) else return false
-  @all[bearers.first].has_surname(word)
-    or (bearers.second is some(other) and @all[other].has_surname(word))
-}
-
 // Whether a word is the surname of someone who is certainly a person.
 fn People.is_surname(self, word: Str) -> Bool {
   bearers = @roster.bearers_of(word) else return false
@@ -319,6 +307,7 @@ fn People.find_or_add(edit self, identity: Identity, name: Str) -> PersonId {
   claim @remembers(old self) and @by_name.get(identity) == some(result)
 
   if @by_name.get(identity) is some(id) { return id }
+  if not relatives.is_kin_and_name(name) { @last_names.add(roster.key_of(name)) }
   @by_name[identity] = @all.size
   @all.push(Person { name, is_namesake: identity.is_namesake })
   @all.size - 1
@@ -461,8 +450,10 @@ fn People.see_full_name(
   if listed is not none or verdict is :person { @all[id].is_certain = true }
   if surname is some(known) {
     @roster.add(id, known)
-    @all[id].surname = known
     if @all[id].is_certain { @surnames.add(unicode.lower(known)) }
+
+    // A name's last word is listed already, but isn't the surname in Al Ray Jr. or Xi Jinping.
+    if not sighting.name.ends_with(known) { @last_names.add(roster.key_of(known)) }
   }
 
   if not sighting.is_styled { return }
@@ -523,6 +514,7 @@ fn People.see_titled_surname(
         sighting.ask(needs_full_name, edit suggestions)
       }
 
+      @last_names.add(roster.key_of(surname))
       @all.push(Person { name: surname, is_certain: true })
       @record(@all.size - 1, title, [surname])
     }

@@ -66,6 +66,11 @@ pub fn name_after_kin(paragraph: Paragraph, mention: Mention) -> Str? {
   if is_kin(paragraph, kin) { paragraph.at(mention.last).text } else { none }
 }
 
+// Whether a name is like "Cousin Bo", and so has no surname in it.
+pub fn is_kin_and_name(name: Str) -> Bool {
+  name.words().list() is [word, _] and english.kin.has(word.lower_ascii())
+}
+
 // A capital that starts neither a sentence nor speech is a name's, as in "the Twin Cities".
 fn is_kin(paragraph: Paragraph, index: Int) -> Bool {
   word = paragraph.at(index)

@@ -100,6 +100,7 @@ def check_largest_articles():
             for _ in itertools.count()
             for piece in ["my son B" + "o" * 30_000, *[f", X{word}" for word in some_words]]
         ),
+        "long surname": itertools.chain(["Al Bo X" + "o" * 60_000], itertools.repeat(", son Bo")),
         "namesakes": itertools.repeat("Ann Ray said another Ann Ray, 19, won. "),
         "queried titles": itertools.repeat("Professor Ann Church said Professor Church left. "),
         "asides": itertools.repeat('A "b" [C] *d* de '),
