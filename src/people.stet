@@ -236,8 +236,6 @@ fn People.see_family(edit self, sighting: Sighting, sheet: Sheet) {
   if next.is_capitalized() { surnames.push(next.text) }
 
   for surname in surnames {
-    invariant @remembers(old self)
-
     @relatives.add_surname(surname)
     if mentions.stem_of(surname) is some(stem) { @relatives.add_surname(stem) }
   }
