@@ -79,8 +79,8 @@
   one is queried, unless the word is on `figures after`. The period of an abbreviation that we don't
   know does end a sentence.
 - Small ordinals are spelled out. Only the words for 0 to 99 are turned into figures, and never with a capital.
-- A number's word before "am I" is queried, and never made a figure. If the sheet lists `am` for figures,
-  a figure there stays one, and is queried if it starts a sentence.
+- A number's word that would become a figure is queried instead before "am I". If the sheet lists `am`
+  for figures, a figure there stays one, and is queried if it starts a sentence.
 - A number's neighbors are read as the sheet spells them, even if that spelling is only queried. That
   includes a range's link, a month and a capital, so `3 okay films` is queried as `3 OK films` is, and
   `3 Web site pages` is spelled out. Where its sentence starts goes by what was typed, but the period of
