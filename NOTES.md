@@ -1,10 +1,9 @@
 # Notes
 
 ## Open questions about the spec
-- **Should "one am I" be kept under a sheet that respells `am`?** With `spell: a.m. = am`, rule 7 gives
-  `five am I` the style of `five a.m. I`. We keep that rule, so `Which one am I?` is still changed there.
-- **Is someone "named" in a relative's paragraph if it has only their given name?** We take it that they
-  aren't, since a given name alone isn't matched to anyone. README.md gives that as a limit.
+- **Should `stet: Doctor X` cover `I met Doctor X.`?** Answers are matched as the sheet's names are, and
+  the period after an initial or an abbreviation is part of its word. So it doesn't, and the writer has
+  to answer `stet: Doctor X.` as well.
 
 ## Rules that must always hold
 1. Nobody's quoted words are changed, even when the quotation runs across paragraphs.
@@ -18,8 +17,11 @@
 7. A number gets the same style whether I typed the word beside it in the sheet's spelling or in one that
    the sheet corrects to it.
 8. A relative or a namesake, in the forms that README.md gives, stops a name from being shortened to a
-   surname that they may share.
+   surname that they may share. Once I've given a relative's surname, that's the only one that they may.
 9. A sheet that was once saved still corrects my copy after the server is upgraded.
+10. My answers affect my next article alone: never a later one, anyone else's, or the sheet.
+11. A phrase that I marked `stet` comes back as I typed it, apart from curled marks.
+12. Whatever I answer, quoted words are never changed, and undoing the listed changes gives back what I sent.
 
 ## Other rules
 ### Quotations
@@ -96,3 +98,19 @@
 - A sheet with a mistake or with two rules about one phrase is refused whole, with the line's number.
 - Every edition is kept. To go back to one, an editor saves its text as a new edition.
 - Copy isn't saved or logged.
+
+### Answers
+- Other commands between `ANSWERS` and `COPY` leave the answers waiting. An empty `ANSWERS` withdraws them.
+- Answers that are over a sheet's size close the connection, as such a sheet does.
+- Phrases and surnames that differ only in their spacing or their apostrophes are the same.
+- A `person` and a `relative` answer disagree if they give one name two surnames. Answers can disagree
+  even if the sheet outranks them both.
+- The sheet lists each form of a title, and a person's full name but not their surname alone.
+- A phrase is `UNUSED` if one answer about it was ignored, even if a `stet` for it was followed. One that
+  appears isn't, even if it changed nothing, as when a `relative` answer's name is never a relative.
+- Speech is found by the edition alone, so the period of an answered title can't hide an opening mark.
+- An answered relative shares their surname even if their full name is listed under `not a person`. A
+  relative who has no answer may share it too. The given name alone gets any query that it would have got.
+- A number beside a `stet` phrase is styled as usual, so `five per cent` becomes `5 per cent` under
+  `stet: per cent`.
+- A name that's queried only once gets that query at the first such mention that's clear of `stet`.
