@@ -23,7 +23,9 @@ pub fn key_of(words: [Token]) -> Text {
   key
 }
 
-pub fn Phrases.get(self, phrase: Str) -> T? { @entries.get(key_of(tokens.read(phrase).tokens)) }
+pub fn key_for(phrase: Str) -> Text { key_of(tokens.read(phrase).tokens) }
+
+pub fn Phrases.get(self, phrase: Str) -> T? { @entries.get(key_for(phrase)) }
 
 pub fn Phrases.put(edit self, phrase: Str, take value: T) {
   var key = ""

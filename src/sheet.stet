@@ -46,18 +46,36 @@ pub fn Sheet.has_person(self, name: Str) -> Bool {
 
 pub data BadSheet { line_number: Int, problem: Text }
 
-data BadRule { problem: Text }
+pub data BadRule { problem: Text }
 
 pub fn parse(text: Str) -> Sheet {
   var sheet = Sheet {}
+  for_each_rule(text, (name, value) => sheet.add_rule(name, value))
+  sheet.list_preferred_spellings()
+  sheet
+}
+
+// Gives `add` what's before and after the colon, for each line that isn't blank or a comment.
+pub fn for_each_rule(text: Str, add: fn(Str, Str) fails BadRule) {
   for index, line in text.lines() {
-    sheet.add_line(line.trim()) catch e {
+    {
+      if split_rule(line.trim()) is some((name, value)) { add(name, value) }
+    } catch e {
       fail BadSheet { line_number: index + 1, problem: e.problem }
     }
   }
+}
 
-  sheet.list_preferred_spellings()
-  sheet
+fn split_rule(line: Str) -> (Str, Str)? {
+  if line.is_empty() or line.starts_with("#") { return none }
+  if line.size > max_line_size { fail BadRule { problem: "it's over {max_line_size} bytes" } }
+  if line.replace("\t", " ").has_controls() {
+    fail BadRule { problem: "it has a control character" }
+  }
+
+  (name, rest) = line.cut(':')
+  value = rest else fail BadRule { problem: "expected a rule's name and a colon" }
+  (name.trim(), value.trim())
 }
 
 // A word that's listed for figures still counts once it has been respelled.
@@ -71,16 +89,8 @@ fn Sheet.list_preferred_spellings(edit self) {
   }
 }
 
-fn Sheet.add_line(edit self, line: Str) {
-  if line.is_empty() or line.starts_with("#") { return }
-  if line.size > max_line_size { fail BadRule { problem: "it's over {max_line_size} bytes" } }
-  if line.replace("\t", " ").has_controls() {
-    fail BadRule { problem: "it has a control character" }
-  }
-
-  (name, rest) = line.cut(':')
-  value = rest?.trim() else fail BadRule { problem: "expected a rule's name and a colon" }
-  match name.trim() {
+fn Sheet.add_rule(edit self, name: Str, value: Str) {
+  match name {
     "spell" => {
       (preferred, variants) = parse_pair(value)
       define(edit @spellings, preferred, :keep)
@@ -97,14 +107,8 @@ fn Sheet.add_line(edit self, line: Str) {
     "figures before" => for word in parse_words(value) { @figures_before.add(word) }
     "title" => @add_title(value)
     "person" => {
-      (full_name, surname) = parse_pair(value)
-      if not " {full_name} ".contains(" {surname} ") {
-        fail BadRule { problem: "{surname} isn't part of {full_name}" }
-      }
-
-      define(edit @people, full_name, Text(surname))
-      @surnames.put(surname, true)
-      if full_name.starts_with("{surname} ") { @leading_surnames.add(roster.key_of(surname)) }
+      (full_name, surname) = parse_person(value)
+      @add_person(full_name, surname)
     }
     "not a person" => for phrase in parse_list(value) { @not_people.put(phrase, true) }
     "first mention" => set_once(edit @first_mention, match value {
@@ -122,11 +126,17 @@ fn Sheet.add_line(edit self, line: Str) {
     "single spaces" => set_once(edit @single_spaces, parse_yes_or_no(value))
     "serial comma" => set_once(edit @serial_comma, parse_yes_or_no(value))
     "commas inside quotes" => set_once(edit @commas_inside_quotes, parse_yes_or_no(value))
-    else => fail BadRule { problem: "there's no rule called {name.trim()}" }
+    else => fail BadRule { problem: "there's no rule called {name}" }
   }
 }
 
-fn Sheet.add_title(edit self, value: Str) {
+pub fn Sheet.add_person(edit self, full_name: Str, surname: Str) {
+  define(edit @people, full_name, Text(surname))
+  @surnames.put(surname, true)
+  if full_name.starts_with("{surname} ") { @leading_surnames.add(roster.key_of(surname)) }
+}
+
+pub fn Sheet.add_title(edit self, value: Str) {
   (first, variants) = value.cut('=')
   preferred = parse_phrase(first)
   forms: List<Str> = if variants is some(list) { parse_list(list) } else { [] }
@@ -179,17 +189,29 @@ fn parse_words(value: Str) -> List<Str> {
   words
 }
 
+// Reads "FULL NAME = SURNAME".
+pub fn parse_person(value: Str) -> (Str, Str) {
+  (full_name, surname) = parse_pair(value)
+  if not " {full_name} ".contains(" {surname} ") {
+    fail BadRule { problem: "{surname} isn't part of {full_name}" }
+  }
+
+  (full_name, surname)
+}
+
 // Reads "PHRASE = ANYTHING".
-fn parse_pair(value: Str) -> (Str, Str) {
+pub fn parse_pair(value: Str) -> (Str, Str) {
   (left, right) = value.cut('=')
   if right is some(rest) and not rest.is_blank() { return (parse_phrase(left), rest.trim()) }
   fail BadRule { problem: "expected A = B" }
 }
 
-fn parse_list(value: Str) -> List<Str> { value.split(',').list().map(item => parse_phrase(item)) }
+pub fn parse_list(value: Str) -> List<Str> {
+  value.split(',').list().map(item => parse_phrase(item))
+}
 
 // A phrase can't have a quotation mark, so that putting it in the copy never makes a quotation.
-fn parse_phrase(text: Str) -> Str {
+pub fn parse_phrase(text: Str) -> Str {
   phrase = unicode.trim(text)
   words = tokens.read(phrase)
   if words.tokens.is_empty() { fail BadRule { problem: "a phrase is empty" } }
