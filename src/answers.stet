@@ -59,3 +59,21 @@ fn Answers.add(edit self, answer: Answer) {
 fn differ<T: Equal>(one: T?, other: T?) -> Bool {
   one is not none and other is not none and one != other
 }
+
+// Returns the rules for one article: the edition's, and the answers that it doesn't outrank.
+pub fn Answers.added_to(self, take edition: Sheet) -> Sheet {
+  var rules = edition
+  for phrase, answer in @by_phrase.entries {
+    listing = answer.listing else continue
+    if rules.lists(phrase) { continue }
+    match listing {
+      :person => rules.add_person(phrase, answer.surname else panic("a person has a surname"))
+      :not_a_person => rules.not_people.put(phrase, true)
+      :title => rules.add_title(phrase)
+    } catch _ {
+      panic("no other rule is about this phrase, and it has been read already")
+    }
+  }
+
+  rules
+}

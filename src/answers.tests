@@ -1,3 +1,11 @@
+import ./helpers { styled }
+
+const starter_sheet: Str = embed "starter.sheet"
+
+fn answered(answers: Str, submitted: Str) -> Text { styled(starter_sheet, submitted, answers) }
+
+// ## Reading answers
+
 fn problem(text: Str) -> Text {
   _ = parse(text) catch e { return "{e.line_number}: {e.problem}" }
   "none"
@@ -26,4 +34,58 @@ test "two answers about one phrase have to agree, however it's spaced or its apo
   (earlier, later) = (first.replace("AL", "Al O'Day"), second.replace("AL", "Al  O'Day"))
   expect problem("{earlier}\n\n{later.replace("'", "’")}")
     == if first == second { "none" } else { "3: an earlier answer disagrees about Al  O’Day" }
+}
+
+// ## People and titles
+
+test "answers make titles and people known, and say what isn't a person" {
+  answers = """
+    title: Quarterback
+    title: Dean of Students
+    person: Ana Garcia Lopez = Garcia Lopez
+    not a person: Texas Tech
+    """
+  start = "Quarterback Marcus Webb scored. Dean of Students Karen Liu said so. "
+    + "Ana Garcia Lopez left. Texas Tech said no."
+  expect answered(
+    answers,
+    "{start} Marcus Webb met Karen Liu. Ana Garcia Lopez knows that Texas Tech won.",
+  ) == "{start} Webb met Liu. Garcia Lopez knows that Texas Tech won."
+}
+
+// Each of these changes how `names` is corrected.
+const listings: [Str] = [
+  "person: Wen Jiabao = Wen",
+  "person: Ann Church = Church",
+  "person: Al O'Day = O'Day",
+  "not a person: Texas Tech, Doctor Who",
+  "title: Supt.",
+  "title: Quarterback",
+]
+
+const names =
+  "Wen Jiabao said hi to Professor Ann Church and Al O’Day.|Texas Tech said Doctor Who won. "
+    + "We met Supt. Bo Kim and Quarterback Cy Vo.|Wen\nJiabao met Ann Church, Al O'Day, Bo Kim, Cy Vo, Texas Tech."
+
+test "an answer means what it does on the sheet" {
+  lines = "{each(listings)}\n{each(listings)}"
+  expect answered(lines, names) == styled(starter_sheet + lines, names)
+  expect answered(lines, names) != styled(starter_sheet, names)
+}
+
+test "the sheet outranks an answer about a phrase that it lists in any way" {
+  rules = starter_sheet + each(
+    "person: Oak Ridge = Oak",
+    "not a person: Elm, Oak Ridge",
+    "title: Oak Ridge",
+    "title: Gen. Mgr. = Oak Ridge",
+  )
+  answer = each("person: Oak Ridge = Ridge", "not a person: Oak  Ridge", "title: Oak Ridge")
+  text = "Oak Ridge said hi. Oak Ridge left. We met Oak Ridge Al Vo. Al Vo left."
+  expect styled(rules, text, answer) == styled(rules, text)
+}
+
+test "a title's spacing in an answer sets no style" {
+  text = "We met Dean of Students Karen Liu."
+  expect answered("title: Dean  of\tStudents", text) == text
 }

@@ -1,4 +1,5 @@
 // Corrects an article a paragraph at a time, and remembers what later paragraphs depend on.
+import ./answers { Answers }
 import ./changes { Change }
 import ./mentions
 import ./numbers
@@ -15,10 +16,10 @@ pub data Corrected { text: Text, changes: List<Change>, queries: List<Query> }
 
 pub type Article { sheet: Sheet, open: quotes.Open = quotes.Open {}, people: People = People() }
 
-pub fn Article.new(take sheet: Sheet) -> Article {
-  claim identical(result.sheet, sheet) and not result.open.is_any()
+pub fn Article.new(take edition: Sheet, take answers: Answers = Answers()) -> Article {
+  claim identical(result.sheet, answers.added_to(edition)) and not result.open.is_any()
 
-  Article { sheet }
+  Article { sheet: answers.added_to(edition) }
 }
 
 // The last paragraph may be empty.

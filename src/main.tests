@@ -247,6 +247,86 @@ test "articles that arrive in pieces at the same time each get their own style, 
   })
 }
 
+fn answer(connection: Str, lines: Str) -> Text { send(connection, "ANSWERS\n{lines}\n-30-\n") }
+
+// Returns the corrected article, with [?] at each query.
+fn submit(connection: Str, article: Str) -> Text {
+  (styled, undone) = read_article(send(connection, "COPY\n{article}\n-30-\n"))
+  expect undone == "{article}\n"
+  styled.trim_end()
+}
+
+const tech = "Texas Tech said no. Texas Tech won."
+const tech_shortened = "Texas Tech said no. Tech won."
+
+test "answers affect one article on one connection, and not the sheet" {
+  with_server(() => {
+    starter = send("a", "SHEET\n")
+    expect answer("a", "not a person: Texas Tech") == "OK edition 0\n"
+    expect submit("b", tech) == tech_shortened
+    expect send("a", "SHEET\n") == starter
+    expect submit("a", tech) == tech
+    expect submit("a", tech) == tech_shortened
+    expect send("a", "HISTORY\n") == "OK edition 0\n"
+  })
+}
+
+test "later answers replace earlier ones, even if they're empty or refused" {
+  (later, reply) = each(
+    ("title: Supt.", "OK edition 0\n"),
+    ("", "OK edition 0\n"),
+    ("title: Supt. = Superintendent", "ERR line 1: only the sheet can set a title's style\n"),
+    ("not a person: Texas Tech\nspell: a = b", "ERR line 2: there's no answer called spell\n"),
+    (
+      "person: Oak Ridge = Ridge\nnot a person: Oak Ridge",
+      "ERR line 2: an earlier answer disagrees about Oak Ridge\n",
+    ),
+  )
+  with_server(() => {
+    expect answer("a", "not a person: Texas Tech") == "OK edition 0\n"
+    expect answer("a", later) == reply
+    expect submit("a", tech) == tech_shortened
+  })
+}
+
+test "the edition that outranks an answer is the one in force when the article starts" {
+  with_server(() => {
+    sign_in("ann")
+    expect answer("a", "not a person: Texas Tech") == "OK edition 0\n"
+    expect revise("ann", 0, "later mention: surname\nperson: Texas Tech = Tech") == "OK edition 1\n"
+    expect submit("a", tech) == tech_shortened
+
+    expect answer("a", "not a person: Texas Tech") == "OK edition 1\n"
+    expect revise("ann", 1, "later mention: surname") == "OK edition 2\n"
+    expect submit("a", tech) == tech
+  })
+}
+
+test "writers who answer differently at the same time each get their own answers" {
+  writers: [(Str, Str)] = [
+    ("not a person: Texas Tech", tech),
+    ("person: Texas Tech = Texas", "Texas Tech said no. Texas won."),
+    ("# Nothing", tech_shortened),
+  ]
+  with_server(() => {
+    results = simulate(only: [], () => tasks.map(writers, ((lines, _)) => {
+      expect answer(lines, lines) == "OK edition 0\n"
+      (submit(lines, tech), submit(lines, tech))
+    }))
+
+    for index, (_, styled) in writers {
+      expect results[index].0 == styled and results[index].1 == tech_shortened
+    }
+  })
+}
+
+test "answers that are too long close the connection, as a sheet does" {
+  with_server(() => {
+    expect send_last("a", "ANSWERS\n{"{"#".repeat(1_023)}\n".repeat(256)}\n")
+      == "BYE that list of answers is too long\n"
+  })
+}
+
 test "when two editors revise the same edition at once, only one succeeds" {
   with_server(() => {
     editors = ["ann", "bo"]

@@ -3,6 +3,7 @@ import json { quote }
 import ./article { Corrected }
 import ./changes { Change }
 import ./client { Edit, Line }
+import ./sheet { BadSheet }
 import ./state { Refusal }
 import ./suggestions { Query }
 
@@ -21,9 +22,11 @@ pub fn listing(lines: [Str], edition: Int) -> Text {
 pub fn refusal(reason: Refusal) -> Text {
   match reason {
     :out_of_date(latest) => "ERR the edition in force is {latest}\n"
-    :bad_sheet(bad) => "ERR line {bad.line_number}: {bad.problem}\n"
+    :bad_sheet(bad) => mistake(bad)
   }
 }
+
+pub fn mistake(bad: BadSheet) -> Text { "ERR line {bad.line_number}: {bad.problem}\n" }
 
 pub fn paragraph(corrected: Corrected) -> Text {
   // A client can read these lines, and undo the paragraph from them alone.

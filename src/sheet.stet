@@ -44,6 +44,13 @@ pub fn Sheet.has_person(self, name: Str) -> Bool {
   @people.get(name) is not none or @surnames.get(name) is not none
 }
 
+// Whether a `person`, `not a person` or `title` rule is about this phrase.
+pub fn Sheet.lists(self, phrase: Str) -> Bool {
+  @people.get(phrase) is not none
+    or @not_people.get(phrase) is not none
+    or @titles.get(phrase) is not none
+}
+
 pub data BadSheet { line_number: Int, problem: Text }
 
 pub data BadRule { problem: Text }

@@ -7,6 +7,7 @@ import server/config
 import server/listener { Connection }
 import server/rules
 import server/saved_state
+import ./answers { Answers }
 import ./article { Article }
 import ./client
 import ./replies
@@ -25,11 +26,12 @@ pub const options: listener.Options = listener.Options {
   limits: tasks.Limits { cpu: :per_slice(10s), memory: 128 << 20 },
 }
 
-// The line that ends a sheet, and an article unless the client chooses another.
+// The line that ends a sheet or answers, and an article unless the client chooses another.
 const usual_end_mark = "-30-"
 
 type Command =
   | correct(end_mark: Text)
+  | answer
   | show_sheet(edition: Int?)
   | show_history
   | sign_in(token: Text)
@@ -44,6 +46,7 @@ fn parse_command(line: [u8]) -> Command? {
     ["SHEET", edition] => :show_sheet(try edition.parse_digits(10))
     ["COPY"] => :correct(usual_end_mark)
     ["COPY", end_mark] => :correct(end_mark)
+    ["ANSWERS"] => :answer
     ["HISTORY"] => :show_history
     ["EDITOR", token] => :sign_in(token)
     ["REVISE", based_on] => :revise(try based_on.parse_digits(10))
@@ -59,22 +62,35 @@ pub fn handle_connection(edit connection: Connection, editors: config.Tokens) {
     }
   }
 
-  var editor: Text? = none
+  var editor: Text? = none, pending = Answers()
   loop {
     connection.mark_idle()  // A shutdown doesn't wait for a connection that is between requests.
-    run_next_command(edit connection, edit editor, editors) catch Goodbye(goodbye) {
+    run_next_command(edit connection, edit editor, edit pending, editors) catch Goodbye(goodbye) {
       return send(edit connection, "BYE {goodbye.reason}\n")
     }
   }
 }
 
-// `editor` is who has signed in on this connection.
-fn run_next_command(edit connection: Connection, edit editor: Text?, editors: config.Tokens) {
+// `editor` is who has signed in on this connection, and `pending` has the answers for its next
+// article.
+fn run_next_command(
+  edit connection: Connection,
+  edit editor: Text?,
+  edit pending: Answers,
+  editors: config.Tokens,
+) {
   line = connection.read_line(max_command_size)
   command = parse_command(line) else fail Goodbye { reason: "that isn't a command" }
   match command {
     :show_sheet(edition) => send(edit connection, show_sheet(edition))
-    :correct(end_mark) => _ = correct_article(edit connection, end_mark)
+    :correct(end_mark) =>
+      _ = correct_article(edit connection, end_mark, replace(edit pending, Answers()))
+    :answer => {
+      pending = Answers()
+      text = read_rules(edit connection, "that list of answers")
+      pending = answers.parse(text) catch bad { return send(edit connection, replies.mistake(bad)) }
+      send(edit connection, replies.ok(database.state().latest()))
+    }
     :show_history => send(edit connection, show_history())
     :sign_in(token) => {
       editor = identify(connection.socket, token, editors)
@@ -82,7 +98,7 @@ fn run_next_command(edit connection: Connection, edit editor: Text?, editors: co
     }
     :revise(based_on) => {
       name = editor else fail Goodbye { reason: "only an editor can revise the sheet" }
-      text = read_sheet(edit connection)
+      text = read_rules(edit connection, "that sheet")
       send(edit connection, revise(name, based_on, text))
     }
   }
@@ -138,11 +154,12 @@ fn identify(socket: net.Conn, token: Str, editors: config.Tokens) -> Text {
   }
 }
 
-fn read_sheet(edit connection: Connection) -> Text {
+// Reads a sheet or answers. `subject` is what to call them if they're too long.
+fn read_rules(edit connection: Connection, subject: Str) -> Text {
   var text = ""
   while read_text_line(edit connection, usual_end_mark) is some(line) {
     text.add(line)
-    if text.size > max_sheet_size { fail Goodbye { reason: "that sheet is too long" } }
+    if text.size > max_sheet_size { fail Goodbye { reason: "{subject} is too long" } }
   }
 
   text
@@ -192,7 +209,7 @@ fn send_part(edit connection: Connection, part: Str, edit sent: Sent) {
 }
 
 // Sends each paragraph back as soon as the blank line after it arrives.
-fn correct_article(edit connection: Connection, end_mark: Str) -> Sent {
+fn correct_article(edit connection: Connection, end_mark: Str, take given: Answers) -> Sent {
   // Undoing the whole reply gives a client each byte that it sent before the end mark.
   claim if succeeds {
     client.restored(result) is some(submitted)
@@ -214,7 +231,7 @@ fn correct_article(edit connection: Connection, end_mark: Str) -> Sent {
   }
 
   (edition, style) = database.state().sheet_in_force()
-  var article = Article(style), paragraph = "", has_words = false, article_size = 0
+  var article = Article(style, given), paragraph = "", has_words = false, article_size = 0
   var sent: Sent = proof_only([])
   loop {
     invariant client.restored(sent) is some(done)
