@@ -1,6 +1,7 @@
 // What a writer knows about one article. It's written as a sheet is, and README.md lists the kinds.
 import ./phrases { Phrases }
 import ./sheet { BadRule, Sheet }
+import ./tokens { Paragraph }
 
 // A phrase can be only one of these.
 type Listing = person | not_a_person | title
@@ -10,10 +11,18 @@ data Answer {
   written: Text,  // the phrase as it was first written
   listing: Listing? = none,
   surname: Text? = none,
+  was_ignored: Bool = false,
+  has_appeared: Bool = false,  // in the article so far
 }
 
-// The phrases are in the order that they were first written.
-pub type Answers { by_phrase: Phrases<Answer> = Phrases<Answer>.new() }
+fn Answer.is_outranked(self, edition: Sheet) -> Bool {
+  @listing is not none and edition.lists(@written)
+}
+
+pub type Answers {
+  all: List<Answer> = [],  // in the order that their phrases were first written
+  places: Phrases<Size> = Phrases<Size>.new(),  // each phrase's index in `all`
+}
 
 pub fn Answers.new() -> Answers { Answers {} }
 
@@ -44,16 +53,18 @@ fn Answers.add_line(edit self, kind: Str, value: Str) {
 }
 
 fn Answers.add(edit self, answer: Answer) {
-  earlier = @by_phrase.get(answer.written) else answer
+  place = @places.get(answer.written) else {
+    @places.put(answer.written, @all.size)
+    return @all.push(answer)
+  }
+
+  edit earlier = @all[place]
   if differ(earlier.listing, answer.listing) or differ(earlier.surname, answer.surname) {
     fail BadRule { problem: "an earlier answer disagrees about {answer.written}" }
   }
 
-  @by_phrase.put(answer.written, Answer {
-    written: earlier.written,
-    listing: earlier.listing else answer.listing,
-    surname: earlier.surname else answer.surname,
-  })
+  earlier.listing = earlier.listing else answer.listing
+  earlier.surname = earlier.surname else answer.surname
 }
 
 fn differ<T: Equal>(one: T?, other: T?) -> Bool {
@@ -63,9 +74,10 @@ fn differ<T: Equal>(one: T?, other: T?) -> Bool {
 // Returns the rules for one article: the edition's, and the answers that it doesn't outrank.
 pub fn Answers.added_to(self, take edition: Sheet) -> Sheet {
   var rules = edition
-  for phrase, answer in @by_phrase.entries {
+  for phrase, place in @places.entries {
+    answer = @all[place]
     listing = answer.listing else continue
-    if rules.lists(phrase) { continue }
+    if answer.is_outranked(rules) { continue }
     match listing {
       :person => rules.add_person(phrase, answer.surname else panic("a person has a surname"))
       :not_a_person => rules.not_people.put(phrase, true)
@@ -76,4 +88,20 @@ pub fn Answers.added_to(self, take edition: Sheet) -> Sheet {
   }
 
   rules
+}
+
+pub fn Answers.note_ignored(edit self, edition: Sheet) {
+  for edit answer in @all { answer.was_ignored = answer.is_outranked(edition) }
+}
+
+pub fn Answers.note_appearances(edit self, paragraph: Paragraph) {
+  if @all.is_empty() { return }
+  for first in 0..paragraph.tokens.size {
+    for found in @places.find_all(paragraph, first) { @all[found.value].has_appeared = true }
+  }
+}
+
+// Returns each phrase that was ignored or hasn't appeared.
+pub fn Answers.unused(self) -> List<Text> {
+  @all.filter(answer => answer.was_ignored or not answer.has_appeared).map(answer => answer.written)
 }

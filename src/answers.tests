@@ -1,4 +1,4 @@
-import ./helpers { styled }
+import ./helpers { new_article, styled }
 
 const starter_sheet: Str = embed "starter.sheet"
 
@@ -88,4 +88,49 @@ test "the sheet outranks an answer about a phrase that it lists in any way" {
 test "a title's spacing in an answer sets no style" {
   text = "We met Dean of Students Karen Liu."
   expect answered("title: Dean  of\tStudents", text) == text
+}
+
+// ## Unused phrases
+
+fn unused(answers: Str, submitted: Str) -> Text {
+  var article = new_article(starter_sheet, answers)
+  for paragraph in submitted.split('|') { _ = article.correct(paragraph, is_last: false) }
+  article.unused_phrases().join("|")
+}
+
+// An answer of each kind about Al O'Day.
+const about_al: [Str] = ["person: Al O'Day = O'Day", "not a person: Al O'Day", "title: Al O'Day"]
+
+test "a phrase appears if its whole words are anywhere in one paragraph" {
+  answer = each(about_al)
+  for text in [
+    "Al O'Day won",
+    "“Hi, Al O’Day.”",
+    "Hi.|> Al\r\n O'Day's cat.|Bye.",
+    "Dr. Cy Al O'Day Jr.",
+  ] {
+    expect unused(answer, text) == ""
+  }
+
+  for text in ["", "Al O'Days", "Hal O'Day", "AL O'DAY", "Al|O'Day", "Al, O'Day", "Al O'Day-Vo"] {
+    expect unused(answer, text) == "Al O'Day"
+  }
+}
+
+test "phrases that overlap all appear" {
+  expect unused(
+    "not a person: Elm Oak Ridge, Elm, Elm Oak, Oak Ridge Park, Oak",
+    "Elm Oak Ridge Park",
+  ) == ""
+}
+
+test "an ignored phrase is unused even if it appears, but a title that only English knows isn't ignored" {
+  answers = "title: Professor\ntitle: Coach\nnot a person: White House\nperson: New York = York"
+  expect unused(answers, "Professor Al Vo met Coach Kim at the White House in New York.")
+    == "Professor|White House|New York"
+}
+
+test "each unused phrase is given once, as it was first written, in the answers' order" {
+  expect unused("not a person: Zed  O’Day, Elm\ntitle: Amir\nnot a person: Zed O'Day", "Elm")
+    == "Zed  O’Day|Amir"
 }

@@ -14,13 +14,21 @@ import ./tokens
 // The offsets of its queries, like those of its changes, are in the corrected text.
 pub data Corrected { text: Text, changes: List<Change>, queries: List<Query> }
 
-pub type Article { sheet: Sheet, open: quotes.Open = quotes.Open {}, people: People = People() }
+pub type Article {
+  sheet: Sheet,  // the edition, with the writer's answers added
+  answers: Answers,
+  open: quotes.Open = quotes.Open {},
+  people: People = People(),
+}
 
 pub fn Article.new(take edition: Sheet, take answers: Answers = Answers()) -> Article {
-  claim identical(result.sheet, answers.added_to(edition)) and not result.open.is_any()
+  claim identical(result.sheet, result.answers.added_to(edition)) and not result.open.is_any()
 
-  Article { sheet: answers.added_to(edition) }
+  answers.note_ignored(edition)
+  Article { sheet: answers.added_to(edition), answers }
 }
+
+pub fn Article.unused_phrases(self) -> List<Text> { @answers.unused() }
 
 // The last paragraph may be empty.
 pub fn Article.correct(edit self, submitted: Str, is_last: Bool) -> Corrected {
@@ -50,6 +58,7 @@ pub fn Article.correct(edit self, submitted: Str, is_last: Bool) -> Corrected {
     suggestions.ask(end, :quotes, "The article ends inside a quotation. Is a mark missing?")
   }
 
+  @answers.note_appearances(paragraph)
   @people.check(paragraph, is_spoken, @sheet, edit suggestions)
   respellings = spellings.check(paragraph, @sheet, @people, edit suggestions)
   numbers.check(paragraph, respellings, @sheet, edit suggestions)

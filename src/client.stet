@@ -5,7 +5,7 @@ import json/grammar
 
 pub spec data Edit { at: Int, was: [u8], now: [u8] }
 
-// Undoing has no use for a query, or for the OK at the end.
+// Undoing has no use for a query, an unused phrase, or the OK at the end.
 pub spec type Line = text([u8]) | change(Edit) | other
 
 // Reads a JSON string from the front, and also returns what follows it.
@@ -27,7 +27,7 @@ pub spec fn read_edit(fields: [u8]) -> Edit? {
 
 pub spec fn read_line(line: [u8]) -> Line? {
   (word, fields) = line.cut(' ')
-  if word == "QUERY".bytes or word == "OK".bytes { return Line.other }
+  if word == "QUERY".bytes or word == "UNUSED".bytes or word == "OK".bytes { return Line.other }
   if word == "CHANGE".bytes { return Line.change(try read_edit(try fields)) }
   (text, rest) = try read_string(try fields)
   if word == "TEXT".bytes and rest.size == 0 { Line.text(text) } else { none }

@@ -200,8 +200,8 @@ fn read_article(reply: Str) -> (Text, Text) {
     text = json.unquote(lines[0]) else panic("it's a JSON string")
     var marked = copy text, restored = copy text
     for line in reverse lines[1..] {
+      if line.cut(' ').0 is "UNUSED" | "OK" { continue }
       [word, offset, rule, ..] = line.words().list() else panic("it has three fields")
-      if word == "OK" { continue }
       at = offset.to_int() else panic("it has an offset")
       if word == "QUERY" {
         marked.insert(at, "[?]")
@@ -317,6 +317,15 @@ test "writers who answer differently at the same time each get their own answers
     for index, (_, styled) in writers {
       expect results[index].0 == styled and results[index].1 == tech_shortened
     }
+  })
+}
+
+test "unused phrases come just before the OK, even if there's no last paragraph" {
+  with_server(() => {
+    expect answer("a", "not a person: Elm\tSt., Oak Ridge, New York") == "OK edition 0\n"
+    expect send("a", "COPY\nOak Ridge, New York\n\n") == "TEXT \"Oak Ridge, New York\\n\\n\"\n"
+    expect send("a", "-30-\n") == "UNUSED \"Elm\\tSt.\"\nUNUSED \"New York\"\nOK edition 0\n"
+    expect send("a", "COPY\n-30-\n") == "OK edition 0\n"
   })
 }
 

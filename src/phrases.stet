@@ -39,21 +39,26 @@ pub fn Phrases.put(edit self, phrase: Str, take value: T) {
 
 // Finds the longest phrase that starts at a token.
 pub fn Phrases.find(self, paragraph: Paragraph, first: Size) -> Found<T>? {
-  @find_from(paragraph, first, paragraph.at(first).text)
+  @find_all(paragraph, first).last()
 }
 
 // The same, but as if that token had no capital.
 pub fn Phrases.find_uncapitalized(self, paragraph: Paragraph, first: Size) -> Found<T>? {
   word = paragraph.at(first).text
   letter = word.first_chars(1)
-  @find_from(paragraph, first, unicode.lower(letter) + word[letter.size..])
+  @find_from(paragraph, first, unicode.lower(letter) + word[letter.size..]).last()
 }
 
-fn Phrases.find_from(self, paragraph: Paragraph, first: Size, first_word: Str) -> Found<T>? {
-  var key = first_word.replace("’", "'"), found: Found<T>? = none
+// Finds each phrase that starts at a token, from the shortest to the longest.
+pub fn Phrases.find_all(self, paragraph: Paragraph, first: Size) -> List<Found<T>> {
+  @find_from(paragraph, first, paragraph.at(first).text)
+}
+
+fn Phrases.find_from(self, paragraph: Paragraph, first: Size, first_word: Str) -> List<Found<T>> {
+  var key = first_word.replace("’", "'"), found = List<Found<T>>()
   for last in first..paragraph.tokens.size {
     if last > first { extend_key(edit key, paragraph.at(last)) }
-    if @entries.get(key) is some(value) { found = Found { last, value } }
+    if @entries.get(key) is some(value) { found.push(Found { last, value }) }
     if not @starts.has(key) { break }
   }
 

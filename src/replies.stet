@@ -15,6 +15,24 @@ pub fn ok(edition: Int) -> Text {
   "OK edition {edition}\n"
 }
 
+// Ends the reply to an article.
+pub fn ending(unused_phrases: [Text], edition: Int) -> Text {
+  claim client.restored(result.bytes) == some([])
+
+  var reply = ""
+  for phrase in unused_phrases {
+    invariant client.restored(reply.bytes) == some([])
+
+    line = unused_line(phrase)
+    proof client.replies_join(reply.bytes, line.bytes)
+    reply.add(line)
+  }
+
+  last = ok(edition)
+  proof client.replies_join(reply.bytes, last.bytes)
+  reply + last
+}
+
 pub fn listing(lines: [Str], edition: Int) -> Text {
   lines.map(line => "| {line}\n").join("") + ok(edition)
 }
@@ -72,4 +90,12 @@ fn query_line(query: Query) -> Text {
   fields = "{query.at} {query.rule.name} {quote(query.about)} {quote(query.question)}"
   proof other_line_reads("QUERY".bytes, fields.bytes)
   "QUERY {fields}\n"
+}
+
+fn unused_line(phrase: Str) -> Text {
+  claim client.restored(result.bytes) == some([])
+
+  fields = quote(phrase)
+  proof other_line_reads("UNUSED".bytes, fields.bytes)
+  "UNUSED {fields}\n"
 }

@@ -258,10 +258,10 @@ fn correct_article(edit connection: Connection, end_mark: Str, take given: Answe
   last = article.correct(paragraph, is_last: true)
   is_empty = paragraph.is_empty() and last.queries.is_empty()
   reply = if is_empty { "" } else { replies.paragraph(last) }
-  ok = replies.ok(edition)
-  proof client.replies_join(reply.bytes, ok.bytes)
-  proof client.replies_join(sent, reply.bytes + ok.bytes)
-  send_part(edit connection, reply + ok, edit sent)
+  ending = replies.ending(article.unused_phrases(), edition)
+  proof client.replies_join(reply.bytes, ending.bytes)
+  proof client.replies_join(sent, reply.bytes + ending.bytes)
+  send_part(edit connection, reply + ending, edit sent)
   sent
 }
 
