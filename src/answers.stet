@@ -26,6 +26,8 @@ pub type Answers {
 
 pub fn Answers.new() -> Answers { Answers {} }
 
+pub fn Answers.is_empty(self) -> Bool { @places.entries.is_empty() }
+
 pub fn parse(text: Str) -> Answers {
   var answers = Answers()
   sheet.for_each_rule(text, (kind, value) => answers.add_line(kind, value))
@@ -95,7 +97,7 @@ pub fn Answers.note_ignored(edit self, edition: Sheet) {
 }
 
 pub fn Answers.note_appearances(edit self, paragraph: Paragraph) {
-  if @all.is_empty() { return }
+  if @is_empty() { return }
   for first in 0..paragraph.tokens.size {
     for found in @places.find_all(paragraph, first) { @all[found.value].has_appeared = true }
   }

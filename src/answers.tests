@@ -134,3 +134,12 @@ test "each unused phrase is given once, as it was first written, in the answers'
   expect unused("not a person: Zed  O’Day, Elm\ntitle: Amir\nnot a person: Zed O'Day", "Elm")
     == "Zed  O’Day|Amir"
 }
+
+// ## Speech
+
+test "the period of an answered title doesn't hide the mark that starts speech" {
+  first = each("20", "Tis", "90s", "We")
+  text = "I asked the Supt. '{first} saw 3 cats.|'They saw 4 dogs.' I left."
+  expect answered("title: Supt.", text) == styled(starter_sheet, text)
+  expect answered("title: Supt.", text).contains("saw 3 cats")
+}

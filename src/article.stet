@@ -16,16 +16,25 @@ pub data Corrected { text: Text, changes: List<Change>, queries: List<Query> }
 
 pub type Article {
   sheet: Sheet,  // the edition, with the writer's answers added
+  // The edition's own, unless there are no answers to add to them. A word's period bears on the
+  // mark after it, so these are what speech is found with.
+  abbreviations: Set<Text>?,
   answers: Answers,
   open: quotes.Open = quotes.Open {},
   people: People = People(),
 }
 
+spec fn Article.edition_abbreviations(self) -> Set<Text> {
+  @abbreviations else @sheet.abbreviations
+}
+
 pub fn Article.new(take edition: Sheet, take answers: Answers = Answers()) -> Article {
   claim identical(result.sheet, result.answers.added_to(edition)) and not result.open.is_any()
+  claim identical(result.edition_abbreviations(), edition.abbreviations)
 
   answers.note_ignored(edition)
-  Article { sheet: answers.added_to(edition), answers }
+  abbreviations = if answers.is_empty() { none } else { edition.abbreviations }
+  Article { sheet: answers.added_to(edition), abbreviations, answers }
 }
 
 pub fn Article.unused_phrases(self) -> List<Text> { @answers.unused() }
@@ -37,7 +46,7 @@ pub fn Article.correct(edit self, submitted: Str, is_last: Bool) -> Corrected {
   // The speech that's found, given what the last paragraph left open, is kept as it was spoken.
   // What this paragraph leaves open is carried into the next.
   spec words = tokens.read(submitted, old @sheet.abbreviations)
-  spec found = quotes.scan(words, old @open)
+  spec found = quotes.scan(tokens.read(submitted, (old self).edition_abbreviations()), old @open)
   claim changes.keeps_speech(submitted.bytes, found.is_spoken, result.text.bytes, result.changes)
   claim @open == found.open
 
@@ -46,10 +55,15 @@ pub fn Article.correct(edit self, submitted: Str, is_last: Bool) -> Corrected {
   claim @people.remembers(old @people)
 
   // One article gets one style.
-  claim identical(@sheet, old @sheet)
+  claim identical(@sheet, old @sheet) and identical(@abbreviations, old @abbreviations)
 
   paragraph = tokens.read(submitted, @sheet.abbreviations)
-  speech = quotes.scan(paragraph, @open)
+  speech = if @abbreviations is some(own) {
+    quotes.scan(tokens.read(submitted, own), @open)
+  } else {
+    quotes.scan(paragraph, @open)
+  }
+
   is_spoken = speech.is_spoken
   var suggestions = take speech.suggestions
   @open = speech.open
