@@ -11,6 +11,7 @@ data Answer {
   written: Text,  // the phrase as it was first written
   listing: Listing? = none,
   surname: Text? = none,
+  is_stet: Bool = false,
   was_ignored: Bool = false,
   has_appeared: Bool = false,  // in the article so far
 }
@@ -50,6 +51,7 @@ fn Answers.add_line(edit self, kind: Str, value: Str) {
 
       @add(Answer { written: sheet.parse_phrase(value), listing: :title })
     }
+    "stet" => @add(Answer { written: sheet.parse_phrase(value), is_stet: true })
     else => fail BadRule { problem: "there's no answer called {kind}" }
   }
 }
@@ -67,6 +69,7 @@ fn Answers.add(edit self, answer: Answer) {
 
   earlier.listing = earlier.listing else answer.listing
   earlier.surname = earlier.surname else answer.surname
+  earlier.is_stet = earlier.is_stet or answer.is_stet
 }
 
 fn differ<T: Equal>(one: T?, other: T?) -> Bool {
@@ -90,6 +93,21 @@ pub fn Answers.added_to(self, take edition: Sheet) -> Sheet {
   }
 
   rules
+}
+
+// Returns, for each byte of the paragraph, whether it's in a phrase that's marked stet.
+pub fn Answers.find_stet(self, paragraph: Paragraph) -> List<Bool> {
+  claim result.size == paragraph.text.size
+
+  var is_stet = List.filled(paragraph.text.size, false)
+  if @is_empty() { return is_stet }
+  for first, token in paragraph.tokens {
+    found = @places.find_all(paragraph, first)
+    longest = found.last_where(phrase => @all[phrase.value].is_stet) else continue
+    for at in token.start..paragraph.at(longest.last).end() { is_stet[at] = true }
+  }
+
+  is_stet
 }
 
 pub fn Answers.note_ignored(edit self, edition: Sheet) {

@@ -21,6 +21,9 @@ test problem {
   "title: Dean\u{1b}"                           => "1: it has a control character"
   "person: Ann Ray"                             => "1: expected A = B"
   "person: Ann Ray = Ra"                        => "1: Ra isn't part of Ann Ray"
+  "stet: 1, 2, = 3: go\nstet: 1, 2, = 3: go\ntitle: Go\nstet: Go" => "none"
+  "stet:"                                       => "1: a phrase is empty"
+  "stet: the kids' toys"                        => "1: a phrase can't have a quotation mark"
   "not a person: Oak Ridge,,Elm"                => "1: a phrase is empty"
   "not a person: \"Oak Ridge\""                 => "1: a phrase can't have a quotation mark"
 }
@@ -99,7 +102,12 @@ fn unused(answers: Str, submitted: Str) -> Text {
 }
 
 // An answer of each kind about Al O'Day.
-const about_al: [Str] = ["person: Al O'Day = O'Day", "not a person: Al O'Day", "title: Al O'Day"]
+const about_al: [Str] = [
+  "person: Al O'Day = O'Day",
+  "not a person: Al O'Day",
+  "title: Al O'Day",
+  "stet: Al O'Day",
+]
 
 test "a phrase appears if its whole words are anywhere in one paragraph" {
   answer = each(about_al)
@@ -142,4 +150,58 @@ test "the period of an answered title doesn't hide the mark that starts speech" 
   text = "I asked the Supt. '{first} saw 3 cats.|'They saw 4 dogs.' I left."
   expect answered("title: Supt.", text) == styled(starter_sheet, text)
   expect answered("title: Supt.", text).contains("saw 3 cats")
+}
+
+// ## Stet
+
+test "a stet phrase is left as typed, and the copy around it is corrected" {
+  expect answered(
+    "stet: Doctor Who\nstet: alumni\nstet: Photo by Ann Ray",
+    "Ann Ray said she saw Doctor Who 3 times with alumni. Ann Ray left. Photo by Ann Ray.",
+  ) == "Ann Ray said she saw Doctor Who three times with alumni. Ray left. Photo by Ann Ray."
+}
+
+test "a stet phrase is still curled, and its names still share surnames" {
+  expect answered(
+    "stet: Bo Ray's 3 cats",
+    "Ann Ray said hi. We fed Bo Ray's 3 cats and saw 2 dogs. Ann Ray left.",
+  ) == "Ann Ray said hi. We fed Bo Ray’s 3 cats and saw two dogs. [?]Ann Ray left."
+}
+
+test "a change that overlaps a stet phrase isn't made, but a smaller one that's clear of it is" {
+  expect answered(
+    "stet: {each("Ann Ray", "Ann", "Ray")}",
+    "Professor Ann Ray said hi. Professor Ann Ray has 3 labs.",
+  ) == "Prof. Ann Ray said hi. Prof. Ann Ray has three labs."
+  expect answered("stet: so --", "It's so --  so.") == "It’s so -- so."
+  expect answered("stet: so", "It's so--so  , Al.") == "It’s so — so, Al."
+}
+
+test "a query is dropped if any of it overlaps a stet phrase, unless it's about a quotation mark" {
+  text = "Ann Ray said hi to Bo Ray. Ann Ray left."
+  expect answered("stet: {each("Ray left", ". Ann")}", text) == text
+  expect answered("stet: left", text) == "Ann Ray said hi to Bo Ray. [?]Ann Ray left."
+  expect answered("stet: Hi alumni", "\"Go.|Hi alumni.\"") == "“Go.|[?]Hi alumni.”"
+}
+
+test "a stet phrase is kept wherever it appears, however it's spaced, and even if it overlaps another" {
+  expect answered(
+    "stet: 3 cats, 2 dogs",
+    "We saw 3  cats,\n2 dogs.|We fed 3 cats, 2 dogs and  3 cats.",
+  ) == "We saw 3  cats,\n2 dogs.|We fed 3 cats, 2 dogs and three cats."
+  expect answered("stet: okay okay", "It's okay okay okay, okay.") == "It’s okay okay okay, OK."
+  expect answered("stet: my advisor\nstet: my\nperson: my advisor Al = Al", "See my advisor Al.")
+    == "See my advisor Al."
+}
+
+test "a number beside a stet phrase is styled as usual" {
+  expect answered("stet: per cent", "Up five per cent, or up 5 per cent.")
+    == "Up 5 per cent, or up 5 per cent."
+}
+
+test "a phrase is unused once, whichever of its answers was ignored or missing" {
+  expect unused(
+    "stet: New  York\nstet: Elm\nstet: Oak\nperson: New York = York\ntitle: Elm",
+    "New York, Oak",
+  ) == "New  York|Elm"
 }

@@ -50,6 +50,10 @@ pub fn Article.correct(edit self, submitted: Str, is_last: Bool) -> Corrected {
   claim changes.keeps_speech(submitted.bytes, found.is_spoken, result.text.bytes, result.changes)
   claim @open == found.open
 
+  // Each stet phrase that's found is kept as speech is, so only its straight marks are changed.
+  spec stet = (old @answers).find_stet(words)
+  claim changes.keeps_speech(submitted.bytes, stet, result.text.bytes, result.changes)
+
   // Each name that's found gets on the roster, and nobody from an earlier paragraph is dropped.
   claim @people.has_recorded_all(words, mentions.find(words, @sheet), @sheet)
   claim @people.remembers(old @people)
@@ -72,6 +76,7 @@ pub fn Article.correct(edit self, submitted: Str, is_last: Bool) -> Corrected {
     suggestions.ask(end, :quotes, "The article ends inside a quotation. Is a mark missing?")
   }
 
+  is_stet = @answers.find_stet(paragraph)
   @answers.note_appearances(paragraph)
   @people.check(paragraph, is_spoken, @sheet, edit suggestions)
   respellings = spellings.check(paragraph, @sheet, @people, edit suggestions)
@@ -83,9 +88,15 @@ pub fn Article.correct(edit self, submitted: Str, is_last: Bool) -> Corrected {
   suggestions.queries.sort_by(query => query.at)
   suggestions.spare_queried_words()
 
+  // Nor does it apply to a stet phrase, or to anything that overlaps one.
+  suggestions.queries.retain(
+    query => query.rule is :quotes or not is_stet[query.at..query.at + query.about.size].has(true)
+  )
+  is_kept = List.filled_by(submitted.size, at => is_spoken[at] or is_stet[at])
+
   // Where proposals overlap, the one that starts first is made, and then the longest.
   suggestions.proposals.sort_by(proposal => (proposal.start, -proposal.end))
-  revision = changes.apply(submitted, is_spoken, suggestions.proposals)
+  revision = changes.apply(submitted, is_kept, suggestions.proposals)
   queries =
     suggestions.queries.map(query => Query { ..query, at: revision.corrected_offset(query.at) })
   Corrected { text: revision.text, changes: revision.changes, queries }

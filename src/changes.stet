@@ -81,7 +81,7 @@ fn is_allowed(submitted: Str, is_spoken: [Bool], proposal: Proposal) -> Bool {
 }
 
 // Makes each proposed change that spares speech, unless it overlaps an earlier one that was made.
-// `is_spoken` says, for each byte, whether it's part of a quotation.
+// `is_spoken` says, for each byte, whether it's part of a quotation or has to be kept like one.
 pub fn apply(submitted: Str, is_spoken: [Bool], proposals: [Proposal]) -> Revision {
   require is_spoken.size == submitted.size
   require proposals.all(proposal => proposal.end <= submitted.size)

@@ -329,6 +329,24 @@ test "unused phrases come just before the OK, even if there's no last paragraph"
   })
 }
 
+test "a mistake in new answers leaves the connection with none" {
+  with_server(() => {
+    expect answer("a", "stet: 3 cats") == "OK edition 0\n"
+    expect answer("a", "stet: 2 dogs\nspell out below: 2").starts_with("ERR line 2: ")
+    expect submit("a", "He has 3 cats and saw 2 dogs.") == "He has three cats and saw two dogs."
+  })
+}
+
+test "a misspelled answer and an ignored one are each reported once" {
+  with_server(() => {
+    lines = "person: Marcus Web = Web\nperson: New York = York\nstet: 3 labs\nstet: Marcus Web"
+    article = "New York said no. Marcus Webb scored. New York won. She has 3 labs."
+    expect answer("a", lines) == "OK edition 0\n"
+    expect send("a", "COPY\n{article}\n-30-\n")
+      == "TEXT \"{article}\\n\"\nUNUSED \"Marcus Web\"\nUNUSED \"New York\"\nOK edition 0\n"
+  })
+}
+
 test "answers that are too long close the connection, as a sheet does" {
   with_server(() => {
     expect send_last("a", "ANSWERS\n{"{"#".repeat(1_023)}\n".repeat(256)}\n")
