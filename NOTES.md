@@ -91,7 +91,8 @@
 - A spelling matches whole words as they're on the sheet, or with a first capital. If that may be a
   name, or has come up as a surname, it's queried. A title matches only as it's on the sheet.
 - Web and mail addresses, #tags and @handles are never respelled.
-- Where two changes overlap, the one that starts first is made, and then the longer.
+- Where two changes overlap, the one that starts first is made, and then the longer. One that overlaps a
+  `stet` phrase doesn't count.
 
 ### The sheet
 - An editor needs a token to change the sheet. Anyone who can connect may read it and submit copy.

@@ -177,6 +177,20 @@ test "a change that overlaps a stet phrase isn't made, but a smaller one that's 
   expect answered("stet: so", "It's so--so  , Al.") == "It’s so — so, Al."
 }
 
+test "a respelling that overlaps a stet phrase gives way to a shorter one" {
+  rules = "spell: homepage = web home page\nspell: Web = web\nspell: leaf = page"
+  text = "See the web home page now."
+  expect styled(rules, text, "stet: now") == "See the homepage now."
+  expect styled(rules, text, "stet: home") == "See the Web home leaf now."
+  expect styled(rules, text, "stet: the web") == "See the web home leaf now."
+  expect styled(rules, text, "stet: page now") == "See the Web home page now."
+}
+
+test "a name's one query isn't spent on a stet phrase" {
+  expect answered("stet: by Al Vo", "We saw Al Vo. Photo by Al Vo. We met Al Vo. We fed Al Vo.")
+    == "We saw Al Vo. Photo by Al Vo. We met [?]Al Vo. We fed Al Vo."
+}
+
 test "a query is dropped if any of it overlaps a stet phrase, unless it's about a quotation mark" {
   text = "Ann Ray said hi to Bo Ray. Ann Ray left."
   expect answered("stet: {each("Ray left", ". Ann")}", text) == text

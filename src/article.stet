@@ -78,8 +78,8 @@ pub fn Article.correct(edit self, submitted: Str, is_last: Bool) -> Corrected {
 
   is_stet = @answers.find_stet(paragraph)
   @answers.note_appearances(paragraph)
-  @people.check(paragraph, is_spoken, @sheet, edit suggestions)
-  respellings = spellings.check(paragraph, @sheet, @people, edit suggestions)
+  @people.check(paragraph, is_spoken, is_stet, @sheet, edit suggestions)
+  respellings = spellings.check(paragraph, is_stet, @sheet, @people, edit suggestions)
   numbers.check(paragraph, respellings, @sheet, edit suggestions)
   punctuation.check(paragraph, @sheet, edit suggestions)
 

@@ -71,6 +71,7 @@ data Sighting {
   name: Text,
   // The sheet has rules for mentions, and this isn't in speech, a headline or a byline.
   is_styled: Bool,
+  is_stet: Bool = false,  // It overlaps a stet phrase, so a query about it will be dropped.
 }
 
 fn Sighting.ask(self, question: Str, edit suggestions: Suggestions) {
@@ -156,6 +157,7 @@ pub fn People.check(
   edit self,
   paragraph: Paragraph,
   is_spoken: [Bool],
+  is_stet: [Bool],
   sheet: Sheet,
   edit suggestions: Suggestions,
 ) {
@@ -175,7 +177,7 @@ pub fn People.check(
 
     spec before = self
     is_styled = has_rules and is_prose and not is_spoken[paragraph.at(mention.first).start]
-    @see(paragraph, found, index, is_styled, sheet, edit suggestions)
+    @see(paragraph, found, index, is_styled, is_stet, sheet, edit suggestions)
     proof stay_recorded(before, self, paragraph, found[..index], sheet)
   }
 }
@@ -186,6 +188,7 @@ fn People.see(
   found: [Mention],
   index: Size,
   is_styled: Bool,
+  is_stet: [Bool],
   sheet: Sheet,
   edit suggestions: Suggestions,
 ) {
@@ -200,7 +203,14 @@ fn People.see(
   if sheet.not_people.get(name) is not none { return }
   respell_title(paragraph, mention, sheet, edit suggestions)
 
-  sighting = Sighting { paragraph, mention, name, is_styled }
+  sighting = Sighting {
+    paragraph,
+    mention,
+    name,
+    is_styled,
+    is_stet: paragraph.overlaps(mention.first, mention.last, is_stet),
+  }
+
   @see_family(sighting, sheet)
   is_in_full = mention.name_start < mention.last and not @surnames.has(unicode.lower(name))
   if is_in_full {
@@ -478,7 +488,7 @@ fn People.see_full_name(
 
     sighting.ask("The style is a surname here. Which part of this name is it?", edit suggestions)
   } else if verdict is :unknown and surname is not none and not @all[id].was_queried {
-    @all[id].was_queried = true
+    @all[id].was_queried = not sighting.is_stet
     sighting.ask("Is this a person? If so, the style is a surname here.", edit suggestions)
   }
 }

@@ -42,16 +42,16 @@ pub fn Phrases.find(self, paragraph: Paragraph, first: Size) -> Found<T>? {
   @find_all(paragraph, first).last()
 }
 
-// The same, but as if that token had no capital.
-pub fn Phrases.find_uncapitalized(self, paragraph: Paragraph, first: Size) -> Found<T>? {
-  word = paragraph.at(first).text
-  letter = word.first_chars(1)
-  @find_from(paragraph, first, unicode.lower(letter) + word[letter.size..]).last()
-}
-
 // Finds each phrase that starts at a token, from the shortest to the longest.
 pub fn Phrases.find_all(self, paragraph: Paragraph, first: Size) -> List<Found<T>> {
   @find_from(paragraph, first, paragraph.at(first).text)
+}
+
+// The same, but as if that token had no capital.
+pub fn Phrases.find_all_uncapitalized(self, paragraph: Paragraph, first: Size) -> List<Found<T>> {
+  word = paragraph.at(first).text
+  letter = word.first_chars(1)
+  @find_from(paragraph, first, unicode.lower(letter) + word[letter.size..])
 }
 
 fn Phrases.find_from(self, paragraph: Paragraph, first: Size, first_word: Str) -> List<Found<T>> {

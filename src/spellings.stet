@@ -10,13 +10,16 @@ import ./tokens { Paragraph, Token }
 // Returns how the sheet spells each phrase that differs from it, even one that's only queried.
 pub fn check(
   paragraph: Paragraph,
+  is_stet: [Bool],
   sheet: Sheet,
   people: People,
   edit suggestions: Suggestions,
 ) -> List<Proposal> {
-  var respellings = List<Proposal>(), index: Size = 0
+  var respellings = List<Proposal>(), index: Size = 0, limit = paragraph.tokens.size
   while index < paragraph.tokens.size {
-    (Found { last, value: advice }, is_exact) = find(paragraph, sheet, index) else {
+    longest = find(paragraph, sheet, index, limit)
+    limit = paragraph.tokens.size
+    (Found { last, value: advice }, is_exact) = longest else {
       index += 1
       continue
     }
@@ -37,6 +40,12 @@ pub fn check(
         now = if is_name { tokens.capitalized(preferred) } else { in_place_of(token, preferred) }
         end = paragraph.at(last).end()
         respellings.push(Proposal { start: token.start, end, now, rule: :spelling })
+
+        // A change that overlaps a stet phrase won't be made, so a shorter one gets its turn.
+        if not is_name and paragraph.overlaps(index, last, is_stet) {
+          limit = last
+          continue
+        }
       }
     }
 
@@ -46,20 +55,26 @@ pub fn check(
   respellings
 }
 
-// Also returns whether the phrase is capitalized as it is on the sheet.
-fn find(paragraph: Paragraph, sheet: Sheet, index: Size) -> (Found<Advice>, Bool)? {
+// Returns the longest phrase at `index` that ends before the token at `limit`, and whether it's
+// capitalized as it is on the sheet.
+fn find(paragraph: Paragraph, sheet: Sheet, index: Size, limit: Size) -> (Found<Advice>, Bool)? {
   token = paragraph.at(index)
   is_tag = token.gap is :nothing and paragraph.at(index - 1).text is "#" | "@"
   if is_tag or token.kind is :address { return none }
 
-  exact = sheet.spellings.find(paragraph, index)
+  exact = longest_before(limit, sheet.spellings.find_all(paragraph, index))
   if token.is_capitalized()
-      and sheet.spellings.find_uncapitalized(paragraph, index) is some(loose)
+      and longest_before(limit, sheet.spellings.find_all_uncapitalized(paragraph, index))
+        is some(loose)
       and loose.last > (exact?.last else -1) {
     return (loose, false)
   }
 
   (try exact, true)
+}
+
+fn longest_before(limit: Size, found: [Found<Advice>]) -> Found<Advice>? {
+  found.last_where(phrase => phrase.last < limit)
 }
 
 fn may_be_name(

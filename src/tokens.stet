@@ -69,6 +69,12 @@ pub fn Paragraph.span(self, first: Int, last: Int) -> Str {
   @text[@at(first).start..@at(last).end()]
 }
 
+// Whether any byte from one token through another is marked. There's a mark for each byte of the
+// text.
+pub fn Paragraph.overlaps(self, first: Int, last: Int, is_marked: [Bool]) -> Bool {
+  is_marked[@at(first).start..@at(last).end()].has(true)
+}
+
 // `titles` has the style sheet's own titles, some of which are abbreviations.
 pub fn read(text: Str, titles: Set<Text> = Set()) -> Paragraph {
   var tokens = List<Token>(), at: Size = 0, gap = Gap.line_break
