@@ -4,6 +4,8 @@
 - **Should `stet: Doctor X` cover `I met Doctor X.`?** Answers are matched as the sheet's names are, and
   the period after an initial or an abbreviation is part of its word. So it doesn't, and the writer has
   to answer `stet: Doctor X.` as well.
+- **Should `relative: Ken = Ito` stop the query on `her son Ken said`?** The copy still lacks a full name on
+  first mention, so we still ask. `stet: Ken` stops it.
 
 ## Rules that must always hold
 1. Nobody's quoted words are changed, even when the quotation runs across paragraphs.
@@ -111,7 +113,7 @@
   appears isn't, even if it changed nothing, as when a `relative` answer's name is never a relative.
 - Speech is found by the edition alone, so the period of an answered title can't hide an opening mark.
 - An answered relative shares their surname even if their full name is listed under `not a person`. A
-  relative who has no answer may share it too. The given name alone gets any query that it would have got.
+  relative who has no answer may share it too.
 - A number beside a `stet` phrase is styled as usual, so `five per cent` becomes `5 per cent` under
   `stet: per cent`.
 - A name that's queried only once gets that query at the first such mention that's clear of `stet`.

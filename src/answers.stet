@@ -1,6 +1,6 @@
 // What a writer knows about one article. It's written as a sheet is, and README.md lists the kinds.
 import ./phrases { Phrases }
-import ./sheet { BadRule, Sheet }
+import ./sheet { BadRule, Relative, Sheet }
 import ./tokens { Paragraph }
 
 // A phrase can be only one of these.
@@ -11,6 +11,7 @@ data Answer {
   written: Text,  // the phrase as it was first written
   listing: Listing? = none,
   surname: Text? = none,
+  is_relative: Bool = false,
   is_stet: Bool = false,
   was_ignored: Bool = false,
   has_appeared: Bool = false,  // in the article so far
@@ -51,6 +52,14 @@ fn Answers.add_line(edit self, kind: Str, value: Str) {
 
       @add(Answer { written: sheet.parse_phrase(value), listing: :title })
     }
+    "relative" => {
+      (written, surname) = sheet.parse_pair(value)
+      @add(Answer {
+        written,
+        is_relative: true,
+        surname: phrases.key_for(sheet.parse_phrase(surname)),
+      })
+    }
     "stet" => @add(Answer { written: sheet.parse_phrase(value), is_stet: true })
     else => fail BadRule { problem: "there's no answer called {kind}" }
   }
@@ -69,6 +78,7 @@ fn Answers.add(edit self, answer: Answer) {
 
   earlier.listing = earlier.listing else answer.listing
   earlier.surname = earlier.surname else answer.surname
+  earlier.is_relative = earlier.is_relative or answer.is_relative
   earlier.is_stet = earlier.is_stet or answer.is_stet
 }
 
@@ -81,6 +91,11 @@ pub fn Answers.added_to(self, take edition: Sheet) -> Sheet {
   var rules = edition
   for phrase, place in @places.entries {
     answer = @all[place]
+    if answer.is_relative {
+      surname = answer.surname else panic("a relative has a surname")
+      rules.relatives.put(phrase, Relative { full_name: "{phrase} {surname}", surname })
+    }
+
     listing = answer.listing else continue
     if answer.is_outranked(rules) { continue }
     match listing {

@@ -22,6 +22,12 @@ test problem {
   "person: Ann Ray"                             => "1: expected A = B"
   "person: Ann Ray = Ra"                        => "1: Ra isn't part of Ann Ray"
   "stet: 1, 2, = 3: go\nstet: 1, 2, = 3: go\ntitle: Go\nstet: Go" => "none"
+  "relative: Ken"                               => "1: expected A = B"
+  "relative: = Ito"                             => "1: a phrase is empty"
+  "relative: Ken = “Ito”"                       => "1: a phrase can't have a quotation mark"
+  "relative: Ken = de la Cruz\nrelative: Ken = de  la Cruz\ntitle: Ken" => "none"
+  "relative: Ken = Ito\nrelative: Ken = Vo"     => "2: an earlier answer disagrees about Ken"
+  "relative: Ken = Ito\nperson: Ken = Ken"      => "2: an earlier answer disagrees about Ken"
   "stet:"                                       => "1: a phrase is empty"
   "stet: the kids' toys"                        => "1: a phrase can't have a quotation mark"
   "not a person: Oak Ridge,,Elm"                => "1: a phrase is empty"
@@ -107,6 +113,7 @@ const about_al: [Str] = [
   "not a person: Al O'Day",
   "title: Al O'Day",
   "stet: Al O'Day",
+  "relative: Al O'Day = Ito",
 ]
 
 test "a phrase appears if its whole words are anywhere in one paragraph" {
@@ -218,4 +225,99 @@ test "a phrase is unused once, whichever of its answers was ignored or missing" 
     "stet: New  York\nstet: Elm\nstet: Oak\nperson: New York = York\ntitle: Elm",
     "New York, Oak",
   ) == "New  York|Elm"
+}
+
+// ## Relatives
+
+fn questions(answers: Str, submitted: Str) -> List<Text> {
+  var article = new_article(starter_sheet, answers)
+  article.correct(submitted, is_last: true).queries.map(query => query.question)
+}
+
+test "an answered relative shares just the surname that was given" {
+  start = "Mei Tanaka said she works with her husband, Ken."
+  text = "{start} Mei Tanaka left. Tanaka drove."
+  expect answered("relative: Ken = Ito", text) == "{start} Tanaka left. Tanaka drove."
+  expect answered("relative: Ken = Tanaka", text) == "{start} [?]Mei Tanaka left. [?]Tanaka drove."
+  expect questions("relative: Ken = Tanaka", text).all(question => question.contains("Ken Tanaka"))
+}
+
+test "another relative still counts" {
+  start = "Mei Tanaka said she works with her husband Ken and her sister Jo."
+  expect answered("relative: Ken = Ito", "{start} Mei Tanaka left.")
+    == "{start} [?]Mei Tanaka left."
+  expect questions("relative: Ken = Ito", "{start} Mei Tanaka left.")[0].contains("Jo")
+}
+
+// KEN is the relative, and nothing here is changed.
+const relative_sentences: [Str] = [
+  "She met her son KEN.",
+  "“I met her sons, KEN and Al Vo.”",
+  "She met her son KEN and her son Bo.",
+  "She met her son, KEN, who won.",
+  "“My son KEN’s here,” she said.",
+  "A prize for her son\nKEN",
+  "Cousin KEN said hi. Cousin KEN left.",
+]
+
+test "an answered relative has the effect on later names that their full name has in speech" {
+  surname = each("Ito", "Tanaka", "de la Cruz", "Garcia Lopez", "Vo")
+  start = "Mei Tanaka said hi."
+  for sentence in relative_sentences {
+    // An answer adds nothing to the copy, so a given name that's plainly a person's is queried.
+    shown = sentence.replace("KEN, who", "[?]KEN, who").replace("KEN", "Lee")
+    for later in [
+      "Mei Tanaka",
+      "Al Vo",
+      "Cy Ito",
+      "Cy Garcia",
+      "Cy Cruz",
+      "Cy Lee",
+      "Lee {surname}",
+    ] {
+      rest = "|It rained.|Mr. {surname} came. {later} said hi. {later} left. We saw {surname}."
+      typed = sentence.replace("KEN", "Lee")
+      spoken = "> {sentence.replace("Cousin", "My cousin").replace("KEN", "Lee {surname}")}"
+      expected = styled(starter_sheet, "{start}|{spoken}{rest}").split('|').list()[3]
+      expect answered("relative: Lee = {surname}", "{start}|{typed}{rest}")
+        == "{start}|{shown}|It rained.|{expected}"
+    }
+  }
+}
+
+test "an answered relative is known to be a person by the words around their given name" {
+  end = "We saw Ken Ito. We met Ken Ito."
+  expect answered("relative: Ken = Ito", "“My son Ken said so.” {end}").ends_with("We met Ito.")
+  expect answered("relative: Ken = Ito", "“I saw my son Ken.” {end}")
+    .ends_with("We met [?]Ken Ito.")
+}
+
+test "an answer does nothing where its name isn't a relative" {
+  start = each(
+    "We met Ken.",
+    "We met her uncle Ken.",
+    "We met her son Ken Vo.",
+    "Al Ken met his son, Ken.",
+  )
+  expect answered("relative: Ken = Ito", "{start} Cy Ito said hi. Cy Ito left.")
+    == "{start} Cy Ito said hi. Ito left."
+}
+
+test "an answered relative shares their surname even if that full name is listed as no person's" {
+  text = "Bo Taylor said he met his sister Ann."
+  expect styled(
+    "{starter_sheet}not a person: Ann Taylor",
+    "{text} Bo Taylor left.",
+    "relative: Ann = Taylor",
+  ) == "{text} [?]Bo Taylor left."
+}
+
+test "a word that may be the rest of an answered relative's name is still shared" {
+  expect answered("relative: Ken = Ito", "Li He said she saw her son Ken\nHe there. Li He left.")
+    .ends_with("[?]Li He left.")
+}
+
+test "an answered relative's given name is still queried as a first mention" {
+  expect answered("relative: Ken = Ito", "Then her son Ken said hi.")
+    == "Then her son [?]Ken said hi."
 }

@@ -8,7 +8,7 @@ import ./evidence
 import ./mentions { Mention }
 import ./relatives { Relatives }
 import ./roster { Entry, PersonId, Roster }
-import ./sheet { LaterMention, Sheet }
+import ./sheet { LaterMention, Relative, Sheet }
 import ./suggestions { Suggestions }
 import ./tokens { Paragraph }
 import ./years
@@ -119,6 +119,14 @@ pub spec fn People.remembers(self, earlier: People) -> Bool {
 spec fn People.has_recorded(self, paragraph: Paragraph, mention: Mention, sheet: Sheet) -> Bool {
   name = mention.name(paragraph)
   if sheet.not_people.get(name) is not none { return true }
+
+  // "Cousin Ken" is recorded as Ken Ito, if that's what the writer has answered.
+  if relatives.name_after_kin(paragraph, mention) is some(given)
+      and sheet.relatives.get(given) is some(relative)
+      and @has_named(unicode.lower(relative.full_name), roster.key_of(relative.surname)) {
+    return true
+  }
+
   is_in_full = mention.name_start < mention.last
   if is_in_full and every surname in mention.possible_surnames(paragraph) {
     @has_named(unicode.lower(name), roster.key_of(surname))
@@ -211,7 +219,17 @@ fn People.see(
     is_stet: paragraph.overlaps(mention.first, mention.last, is_stet),
   }
 
-  @see_family(sighting, sheet)
+  if @relative_in(sighting, sheet) is some(given) {
+    if sheet.relatives.get(given) is some(relative) {
+      return @see_answered_relative(sighting, relative, sheet, edit suggestions)
+    }
+
+    @relatives.add(given.first_bytes(max_name_in_query))
+    if mention.first < mention.last { @see_surnames(sighting, sheet) }
+  } else {
+    @see_surnames(sighting, sheet)
+  }
+
   is_in_full = mention.name_start < mention.last and not @surnames.has(unicode.lower(name))
   if is_in_full {
     @see_full_name(sighting, sheet, edit suggestions)
@@ -224,22 +242,51 @@ fn People.see(
   @see_implied_people(sighting, is_in_full, found.get(index + 1))
 }
 
-// A mention may be a relative, or someone whose surname a relative may share.
-fn People.see_family(edit self, sighting: Sighting, sheet: Sheet) {
+// Returns the relative's given name, if this mention is a relative.
+fn People.relative_in(self, sighting: Sighting, sheet: Sheet) -> Text? {
+  mention = sighting.mention
+  name = try relatives.name_after_kin(sighting.paragraph, mention)
+  is_listed = mention.first < mention.last and sheet.people.entries.has(sighting.name)
+  if is_listed or @last_names.has(roster.key_of(name)) { none } else { name }
+}
+
+// The relative comes up as they would if speech gave their full name here.
+fn People.see_answered_relative(
+  edit self,
+  sighting: Sighting,
+  relative: Relative,
+  sheet: Sheet,
+  edit suggestions: Suggestions,
+) {
+  claim @remembers(old self)
+  claim @has_named(unicode.lower(relative.full_name), roster.key_of(relative.surname))
+
+  id = @identify(relative.full_name, none)
+  @roster.add(id, relative.surname)
+  if evidence.judge(sighting.paragraph, sighting.mention) is :person { @all[id].is_certain = true }
+
+  words = tokens.read(relative.full_name)
+  mention = Mention { first: 0, name_start: 0, last: words.tokens.size - 1, title: none }
+  spoken = Sighting { paragraph: words, mention, name: relative.full_name, is_styled: false }
+  @see_surnames(spoken, sheet)
+  @see_full_name(spoken, sheet, edit suggestions)
+  @see_stems(spoken)
+
+  // The copy still has just the given name.
+  if sighting.mention.first == sighting.mention.last {
+    @see_lone_name(sighting, sheet, edit suggestions)
+  }
+
+  @see_next_word(sighting)
+}
+
+// Notes the surnames in a mention, which a relative nearby may share.
+fn People.see_surnames(edit self, sighting: Sighting, sheet: Sheet) {
   claim @remembers(old self)
 
   (paragraph, mention) = (sighting.paragraph, sighting.mention)
-  listed = sheet.people.entries.get(sighting.name)
-  is_one_word = mention.first == mention.last
-  if relatives.name_after_kin(paragraph, mention) is some(name)
-      and (is_one_word or listed is none)
-      and not @last_names.has(roster.key_of(name)) {
-    @relatives.add(name.first_bytes(max_name_in_query))
-    if is_one_word { return }
-  }
-
   var surnames = mention.possible_surnames(paragraph)
-  if listed is some(surname) { surnames.push(surname) }
+  if sheet.people.entries.get(sighting.name) is some(surname) { surnames.push(surname) }
 
   // The next word may be the surname, for the reasons that see_next_word gives.
   next = paragraph.at(mention.last + 1)

@@ -19,6 +19,9 @@ pub type FirstMention = full_name | title_and_full_name
 pub type LaterMention = surname | title_and_surname
 pub type Dashes = spaced | closed
 
+// A relative whose surname the writer has given.
+pub data Relative { full_name: Text, surname: Text }
+
 pub data Sheet {
   spellings: Phrases<Advice> = Phrases<Advice>.new(),
   spell_out_below: Threshold? = none,
@@ -31,6 +34,7 @@ pub data Sheet {
   surnames: Phrases<Bool> = Phrases<Bool>.new(),  // Those surnames by themselves.
   leading_surnames: Set<Text> = Set(),            // The keys of those that come first, as Xi does.
   not_people: Phrases<Bool> = Phrases<Bool>.new(),
+  relatives: Phrases<Relative> = Phrases<Relative>.new(),  // By given name, and only from answers.
   first_mention: FirstMention? = none,
   later_mention: LaterMention? = none,
   dashes: Dashes? = none,
