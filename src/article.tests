@@ -1,14 +1,14 @@
 // These tests build articles whose speech and people are known, and check the spec's three rules
 // without any of the code that finds them.
 import random
+import ./answers
 import ./drafts
-import ./helpers { styled }
-import ./sheet
+import ./helpers { new_article, styled }
 
 const starter_sheet: Str = embed "starter.sheet"
 
-fn correct_all(paragraphs: [Text]) -> List<Corrected> {
-  var article = Article(sheet.parse(starter_sheet) catch _ { panic("the starter sheet is valid") })
+fn correct_all(paragraphs: [Text], answered: Str = "") -> List<Corrected> {
+  var article = new_article(starter_sheet, answered)
   var corrected = List<Corrected>()
   for index, paragraph in paragraphs {
     corrected.push(article.correct(paragraph, is_last: index == paragraphs.size - 1))
@@ -178,9 +178,8 @@ const scraps = "\"|'|“|”|‘|’|.|,|-|--|—|(|)|?|:|>|$|/|@|\n|\t|\r|\u{a0
   + "Ann|Ray|Bo|T.|Jr.|de|Van|Dr.|Professor|Mrs.|Vice-President|Junior|Ann Ray said|May|"
   + "and|the|said|3|12|2nd|twelve|percent|p.m.|advisor|Web site|alumni"
 
-test "any jumble is corrected, its changes undo it, and its queries are in it" (seed: u64) {
-  pieces = scraps.split('|').list()
-  var rng = random.new(seed), paragraphs = List<Text>()
+fn jumble(edit rng: random.Rng, pieces: [Str]) -> List<Text> {
+  var paragraphs = List<Text>()
   for _ in 0..20 {
     var text = ""
     for _ in 0..rng.below(16) {
@@ -190,7 +189,11 @@ test "any jumble is corrected, its changes undo it, and its queries are in it" (
     paragraphs.push(text)
   }
 
-  for index, corrected in correct_all(paragraphs) {
+  paragraphs
+}
+
+fn expect_undone(paragraphs: [Text], results: [Corrected]) {
+  for index, corrected in results {
     var text = copy corrected.text
     for change in reverse corrected.changes {
       end = change.at + change.now.size
@@ -201,6 +204,109 @@ test "any jumble is corrected, its changes undo it, and its queries are in it" (
     expect text == paragraphs[index]
     expect corrected.queries.all(query => corrected.text.is_boundary(query.at))
   }
+}
+
+test "any jumble is corrected, its changes undo it, and its queries are in it" (seed: u64) {
+  var rng = random.new(seed)
+  paragraphs = jumble(edit rng, scraps.split('|').list())
+  expect_undone(paragraphs, correct_all(paragraphs))
+}
+
+// Returns a few words in a row, as they'd be written in an answer.
+fn pick_phrase(edit rng: random.Rng, paragraphs: [Text]) -> Text {
+  words = paragraphs[rng.below(paragraphs.size)].words().list()
+  words[rng.below(words.size + 1)..].first_items(1 + rng.below(3)).join(" ")
+}
+
+// Returns the bytes of each place where a phrase's words are, with space around each of them.
+fn places_of(phrase: Str, text: Str) -> List<(Size, Size)> {
+  var spans = List<(Size, Size)>(), end: Size = 0
+  for word in text.words() {
+    start = end + (text[end..].find_bytes(word) else panic("it's in the text"))
+    end = start + word.size
+    spans.push((start, end))
+  }
+
+  var places = List<(Size, Size)>()
+  for first, (start, _) in spans {
+    words = spans[first..].first_items(phrase.words().count())
+    if words.map(((from, to)) => text[from..to]).join(" ") == phrase {
+      places.push((start, words[words.size - 1].1))
+    }
+  }
+
+  places
+}
+
+test "whatever is answered about a jumble, its stet phrases are kept and its changes undo it" (
+  seed: u64,
+) {
+  var rng = random.new(seed), lines = "", stet = List<Text>()
+  paragraphs = jumble(edit rng, "{scraps}|her son Bo|Cousin Ann|Bo Ray|Ann Ray".split('|').list())
+  for _ in 0..30 {
+    (words, other) = (pick_phrase(edit rng, paragraphs), pick_phrase(edit rng, paragraphs))
+    line = match rng.below(6) {
+      0 => "person: {words} = {words.cut_last(' ').1 else words}\n"
+      1 => "not a person: {words}\n"
+      2 => "title: {words}\n"
+      3 => "relative: {pick(edit rng, ["Bo", "Ann", words])} = {other}\n"
+      else => "stet: {words}\n"
+    }
+
+    _ = answers.parse(lines + line) catch _ { continue }
+    lines.add(line)
+    if line.starts_with("stet") { stet.push(words) }
+  }
+
+  results = correct_all(paragraphs, lines)
+  expect_undone(paragraphs, results)
+  for index, corrected in results {
+    for (start, end) in stet.flat_map(words => places_of(words, paragraphs[index])) {
+      for change in corrected.changes {
+        if change.from < end and start < change.from + change.was.size {
+          expect straightened(change.now) == change.was
+        }
+      }
+    }
+  }
+
+  // No answer bears on the marks.
+  for index, plain in correct_all(paragraphs) {
+    expect about_marks(results[index]) == about_marks(plain)
+  }
+}
+
+fn about_marks(corrected: Corrected) -> List<Text> {
+  corrected.queries.filter(query => query.rule is :quotes).map(query => query.question)
+}
+
+test "stet withdraws just the changes and queries that overlap it" (seed: u64) {
+  draft = drafts.draft(seed)
+  var rng = random.new(seed)
+
+  // A tag that appears just once pins the phrase to one place.
+  places = places_of("said there were", draft.typed)
+  start = places[rng.below(places.size)].1 + 1
+  (before, rest) = (draft.typed[..start], draft.typed[start..])
+  marked = "tag {rest.words().list().first_items(1 + rng.below(6)).join(" ")}"
+  _ = answers.parse("stet: {marked}") catch _ { return }  // It has a quotation mark.
+  typed = "{before}tag {rest}"
+  [(from, to)] = places_of(marked, typed)[..] else panic("the tag appears once")
+
+  var plain = new_article(draft.sheet, ""), answered = new_article(draft.sheet, "stet: {marked}")
+  (usual, kept) = (plain.correct(typed, is_last: true), answered.correct(typed, is_last: true))
+  clear = usual.changes.filter(
+    change => change.rule is :quotes or change.from >= to or change.from + change.was.size <= from
+  )
+  expect kept.changes.map(change => (change.from, change.now))
+    == clear.map(change => (change.from, change.now))
+
+  revision = changes.Revision { text: usual.text, changes: usual.changes }
+  asked = usual.queries.filter(
+    query => query.rule is :quotes
+      or not revision.corrected_offset(from) <= query.at < revision.corrected_offset(to)
+  )
+  expect kept.queries.map(query => query.question) == asked.map(query => query.question)
 }
 
 fn in_house_style(article: Str) -> Text { styled(starter_sheet, article) }
