@@ -3,8 +3,19 @@
 import unicode
 import ./tokens { Paragraph, Token }
 
-// `starts` has the first token of each phrase, its first two, and so on.
-pub type Phrases<T: Copy> { pub readonly entries: Map<Text, T> = Map(), starts: Set<Text> = Set() }
+// Any writer's answers can have long phrases, so a search takes one small step for each character.
+// `steps` is a trie of the keys, in which a node goes by the position of the step that leads to it.
+pub type Phrases<T: Copy> {
+  pub readonly entries: Map<Text, T> = Map(),
+  steps: Map<Step, Node> = Map(),
+}
+
+data Step { from: i32, char: Char }
+
+// `entry` is the position in `entries` of the key that ends here.
+data Node { ends_token: Bool = false, entry: Size? = none }
+
+const root: i32 = -1
 
 pub fn Phrases.new() -> Phrases<T> { Phrases<T> {} }
 
@@ -27,19 +38,29 @@ pub fn key_for(phrase: Str) -> Text { key_of(tokens.read(phrase).tokens) }
 
 pub fn Phrases.get(self, phrase: Str) -> T? { @entries.get(key_for(phrase)) }
 
+// The phrase can't be blank.
 pub fn Phrases.put(edit self, phrase: Str, take value: T) {
-  var key = ""
+  var key = "", node = root
   for token in tokens.read(phrase).tokens {
+    done = key.size
     extend_key(edit key, token)
-    @starts.add(key)
+    for char in key[done..].chars {
+      node = i32(@steps.position_or_insert(Step { from: node, char }, Node {}))
+    }
+
+    @steps.value_at(node).ends_token = true
   }
 
   @entries[key] = value
+  @steps.value_at(node).entry = @entries.position(key)
 }
 
 // Finds the longest phrase that starts at a token.
 pub fn Phrases.find(self, paragraph: Paragraph, first: Size) -> Found<T>? {
-  @find_all(paragraph, first).last()
+  var longest: (Size, Size)? = none
+  @search(paragraph, first, paragraph.at(first).text, (last, entry) => { longest = (last, entry) })
+  (last, entry) = try longest
+  Found { last, value: @entries.value_at(entry) }
 }
 
 // Finds each phrase that starts at a token, from the shortest to the longest.
@@ -55,12 +76,32 @@ pub fn Phrases.find_all_uncapitalized(self, paragraph: Paragraph, first: Size) -
 }
 
 fn Phrases.find_from(self, paragraph: Paragraph, first: Size, first_word: Str) -> List<Found<T>> {
-  var key = first_word.replace("’", "'"), found = List<Found<T>>()
-  for last in first..paragraph.tokens.size {
-    if last > first { extend_key(edit key, paragraph.at(last)) }
-    if @entries.get(key) is some(value) { found.push(Found { last, value }) }
-    if not @starts.has(key) { break }
-  }
+  var found = List<Found<T>>()
+  @search(paragraph, first, first_word, (last, entry) => found.push(Found {
+    last,
+    value: @entries.value_at(entry),
+  }))
 
   found
+}
+
+// Gives `visit` the last token of each phrase that's found, and its position in `entries`.
+fn Phrases.search(self, paragraph: Paragraph, first: Size, first_word: Str, visit: fn(Size, Size)) {
+  var node = root
+  for last in first..paragraph.tokens.size {
+    token = paragraph.tokens[last]
+    if last > first and token.gap is not :nothing { node = @step(node, ' ') else return }
+    word = if last == first { first_word } else { token.text }
+    for char in word.chars {
+      node = @step(node, if char == '’' { '\'' } else { char }) else return
+    }
+
+    reached = @steps.value_at(node)
+    if not reached.ends_token { return }
+    if reached.entry is some(entry) { visit(last, entry) }
+  }
+}
+
+fn Phrases.step(self, from: i32, char: Char) -> i32? {
+  i32(try @steps.position(Step { from, char }))
 }

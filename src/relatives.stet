@@ -7,8 +7,8 @@ import ./tokens { Paragraph }
 
 pub type Relatives {
   // The surnames in the paragraph before, and so far in this one.
-  pub readonly previous: List<Text> = [],
-  pub readonly current: List<Text> = [],
+  pub readonly previous: Set<Text> = Set(),
+  pub readonly current: Set<Text> = Set(),
   pub readonly in_paragraph: Text? = none,  // this paragraph's first relative
   by_surname: Map<Text, Text> = Map(),      // a relative for each surname's key
 }
@@ -29,15 +29,19 @@ pub fn Relatives.start_paragraph(edit self) {
   claim @previous == old @current and @current.is_empty() and @in_paragraph is none
   claim @remembers(old self)
 
-  @previous = replace(edit @current, [])
+  @previous = replace(edit @current, Set())
   @in_paragraph = none
 }
 
 pub fn Relatives.add_surname(edit self, surname: Str) {
-  claim @current == old @current + [Text(surname)] and @previous == old @previous
+  claim every other: Text {
+    @current.has(other) == (other == surname or (old @current).has(other))
+  }
+
+  claim @previous == old @previous
   claim @in_paragraph == old @in_paragraph and @remembers(old self)
 
-  @current.push(surname)
+  @current.add(surname)
   if @in_paragraph is some(relative) { @by_surname[roster.key_of(surname)] = relative }
 }
 

@@ -4,6 +4,7 @@ fn problem(text: Str) -> Text {
 }
 
 test problem {
+  "person: Al \u{a0} Vo = \u{a0}"            => "1: expected A = B"
   "# A comment\r\n\n spell :\ta = b, c d\nspell: a = e" => "none"
   "\nspell a = b"                            => "2: expected a rule's name and a colon"
   "spel: a = b"                              => "1: there's no rule called spel"

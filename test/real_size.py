@@ -35,9 +35,17 @@ def talk(request):
         return connection.makefile("rb").read().decode().split("\n")[:-1]
 
 
-def correct(article):
+def correct(article, answers=None):
     """Returns the corrected article, after checking that its changes undo it."""
-    *lines, last = talk(f"COPY\n{article}-30-\n")
+    request = f"COPY\n{article}-30-\n"
+    if answers is None:
+        *lines, last = talk(request)
+    else:
+        first, *lines, last = talk(f"ANSWERS\n{answers}-30-\n{request}")
+        assert first.startswith("OK edition "), first
+        while lines[-1].startswith("UNUSED "):
+            lines.pop()
+
     assert last.startswith("OK edition "), last
     paragraphs = []
     for line in lines:
@@ -118,11 +126,47 @@ def check_largest_articles():
     assert talk(f"COPY\n{article}\n-30-\n")[-1] == "BYE that article is too long"
 
 
+def check_largest_answers():
+    def largest(lines):
+        return fill(itertools.chain(lines, itertools.repeat("#\n")), MAX_SHEET - 1) + "\n"
+
+    words = list(itertools.islice(distinct_words(), 10_000))
+    article = largest_article(itertools.cycle(f"x{word} 3 " for word in words))
+    answers = largest(f"stet: x{word} 3 \n" for word in distinct_words())
+    assert correct(article, answers) == article
+    assert talk(f"ANSWERS\n{answers}\n-30-\n") == ["BYE that list of answers is too long"]
+
+    prose = largest_article(f"Al X{word} said his son Y{word} won. " * 2 for word in distinct_words())
+    cases = {
+        "people": (prose, (f"person: Al X{word} = Al\n" for word in distinct_words())),
+        "relatives": (prose, (f"relative: Y{word} = Z{word}\n" for word in distinct_words())),
+        "long phrases": (prose, (f"not a person: x{word}{'+' * 480}\n" for word in distinct_words())),
+        # The last three are the slowest that we know of, so they get just the largest paragraph.
+        "near misses": (
+            "+" * (MAX_PARAGRAPH - 1) + "\n",
+            (f"{kind}: {'+' * 480}{kind[0]}\n" for kind in ["stet", "title", "not a person"]),
+        ),
+        "nested phrases": (
+            "+" * (MAX_PARAGRAPH - 1) + "\n",
+            (f"stet: {'+' * size}\n" for size in range(1, 495)),
+        ),
+        "long surname": ("son Bo " * (MAX_PARAGRAPH // 7) + "\n", ["relative: Bo =" + " Xy" * 160 + "\n"]),
+    }
+    for name, (article, lines) in cases.items():
+        began = time.monotonic()
+        correct(article, largest(lines))
+        print(f"answered {name}: {time.monotonic() - began:.1f} s")
+
+
 def check_many_clients():
     def submit(number):
         # Everyone has their own Ray, which another client's article mustn't know about.
         name = f"A{'n' * number} Ray"
         assert correct(f"{name} said so.\n\n{name} left.\n") == f"{name} said so.\n\nRay left.\n"
+
+        # Nor must it get their answers.
+        assert correct("Al has 3 cats.\n", "stet: 3 cats\n") == "Al has 3 cats.\n"
+        assert correct("Al has 3 cats.\n") == "Al has three cats.\n"
 
     with ThreadPoolExecutor(50) as pool:
         list(pool.map(submit, range(2, 202)))
@@ -147,6 +191,7 @@ def main():
     server = start()
     try:
         check_largest_articles()
+        check_largest_answers()
         check_many_clients()
         assert talk("COPY\nHi\n") == ["BYE the text stopped before a line with its end mark"]
         sheet = save_largest_sheet()
