@@ -29,12 +29,14 @@ spec fn Article.edition_abbreviations(self) -> Set<Text> {
 }
 
 pub fn Article.new(take edition: Sheet, take answers: Answers = Answers()) -> Article {
-  claim identical(result.sheet, result.answers.added_to(edition)) and not result.open.is_any()
+  claim identical(result.sheet, (old answers).added_to(edition)) and not result.open.is_any()
+  claim if (old answers).is_empty() { identical(result.sheet, edition) }
   claim identical(result.edition_abbreviations(), edition.abbreviations)
 
+  rules = answers.added_to(edition)
   answers.note_ignored(edition)
   abbreviations = if answers.is_empty() { none } else { edition.abbreviations }
-  Article { sheet: answers.added_to(edition), abbreviations, answers }
+  Article { sheet: rules, abbreviations, answers }
 }
 
 pub fn Article.unused_phrases(self) -> List<Text> { @answers.unused() }

@@ -79,6 +79,15 @@ fn run_next_command(
   edit pending: Answers,
   editors: config.Tokens,
 ) {
+  // An article gets the answers that were waiting on its connection, and they're then gone.
+  claim before correct_article(_, _, given) { identical(given, old pending) }
+  claim if correct_article called { pending.is_empty() }
+
+  // The only answers that can be left waiting are those that this connection has just sent.
+  claim pending.is_empty()
+    or identical(pending, old pending)
+    or any answers.parse returned parsed { identical(pending, parsed) }
+
   line = connection.read_line(max_command_size)
   command = parse_command(line) else fail Goodbye { reason: "that isn't a command" }
   match command {
@@ -226,6 +235,7 @@ fn correct_article(edit connection: Connection, end_mark: Str, take given: Answe
   // Each paragraph in the reply comes from the one Article, which has one sheet, and remembers the
   // open quotations and the people.
   claim Article.new.calls.size <= 1
+  claim before Article.new(_, answered) { identical(answered, old given) }
   claim before replies.paragraph(listed) {
     last Article.correct returned corrected and identical(corrected, listed)
   }
