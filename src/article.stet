@@ -28,15 +28,15 @@ spec fn Article.edition_abbreviations(self) -> Set<Text> {
   @abbreviations else @sheet.abbreviations
 }
 
-pub fn Article.new(take edition: Sheet, take answers: Answers = Answers()) -> Article {
-  claim identical(result.sheet, (old answers).added_to(edition)) and not result.open.is_any()
-  claim if (old answers).is_empty() { identical(result.sheet, edition) }
+pub fn Article.new(take edition: Sheet, answers: Answers = Answers()) -> Article {
+  claim identical(result.sheet, answers.added_to(edition)) and not result.open.is_any()
+  claim if answers.is_empty() { identical(result.sheet, edition) }
   claim identical(result.edition_abbreviations(), edition.abbreviations)
 
-  rules = answers.added_to(edition)
-  answers.note_ignored(edition)
+  var noted = copy answers
+  noted.note_ignored(edition)
   abbreviations = if answers.is_empty() { none } else { edition.abbreviations }
-  Article { sheet: rules, abbreviations, answers }
+  Article { sheet: answers.added_to(edition), abbreviations, answers: noted }
 }
 
 pub fn Article.unused_phrases(self) -> List<Text> { @answers.unused() }

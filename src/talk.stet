@@ -218,7 +218,7 @@ fn send_part(edit connection: Connection, part: Str, edit sent: Sent) {
 }
 
 // Sends each paragraph back as soon as the blank line after it arrives.
-fn correct_article(edit connection: Connection, end_mark: Str, take given: Answers) -> Sent {
+fn correct_article(edit connection: Connection, end_mark: Str, given: Answers) -> Sent {
   // Undoing the whole reply gives a client each byte that it sent before the end mark.
   claim if succeeds {
     client.restored(result) is some(submitted)
@@ -235,7 +235,7 @@ fn correct_article(edit connection: Connection, end_mark: Str, take given: Answe
   // Each paragraph in the reply comes from the one Article, which has one sheet, and remembers the
   // open quotations and the people.
   claim Article.new.calls.size <= 1
-  claim before Article.new(_, answered) { identical(answered, old given) }
+  claim before Article.new(_, answered) { identical(answered, given) }
   claim before replies.paragraph(listed) {
     last Article.correct returned corrected and identical(corrected, listed)
   }
