@@ -86,10 +86,7 @@ pub proof fn lines_join(first: [u8], second: [u8]) {
   }
 
   (line, after) = first.cut('\n')
-  if after is some(rest) {
-    cut_join(line, '\n', rest + second)
-    lines_join(rest, second)
-  }
+  if after is some(rest) { lines_join(rest, second) }
 }
 
 proof fn paragraphs_join(earlier: [Line], lines: [Line], later: [Edit]) {

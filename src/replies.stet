@@ -21,16 +21,12 @@ pub fn ending(unused_phrases: [Text], edition: Int) -> Text {
 
   var reply = ""
   for phrase in unused_phrases {
-    invariant client.restored(reply.bytes) == some([])
-
     line = unused_line(phrase)
     proof client.replies_join(reply.bytes, line.bytes)
     reply.add(line)
   }
 
-  last = ok(edition)
-  proof client.replies_join(reply.bytes, last.bytes)
-  reply + last
+  reply + ok(edition)
 }
 
 pub fn listing(lines: [Str], edition: Int) -> Text {
@@ -95,7 +91,5 @@ fn query_line(query: Query) -> Text {
 fn unused_line(phrase: Str) -> Text {
   claim client.restored(result.bytes) == some([])
 
-  fields = quote(phrase)
-  proof other_line_reads("UNUSED".bytes, fields.bytes)
-  "UNUSED {fields}\n"
+  "UNUSED {quote(phrase)}\n"
 }

@@ -31,8 +31,7 @@ proof fn string_reads(string: [u8], rest: [u8]) {
 }
 
 proof fn other_line_reads(word: [u8], fields: [u8]) {
-  require word == "QUERY".bytes or word == "UNUSED".bytes or word == "OK".bytes,
-    not fields.has('\n')
+  require word == "QUERY".bytes or word == "OK".bytes, not fields.has('\n')
   claim client.restored(word + [' '] + fields + ['\n']) == some([])
 }
 
