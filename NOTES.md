@@ -1,11 +1,11 @@
 # Notes
 
 ## Open questions about the spec
-- **Should `stet: Doctor X` cover `I met Doctor X.`?** Answers are matched as the sheet's names are, and
-  the period after an initial or an abbreviation is part of its word. So it doesn't, and the writer has
-  to answer `stet: Doctor X.` as well.
-- **Should `relative: Ken = Ito` stop the query on `her son Ken said`?** The copy still lacks a full name on
-  first mention, so we still ask. `stet: Ken` stops it.
+- **Is "Mrs." before a `surname only` name that person?** It is in `Mrs. Margaret Thatcher`, and isn't in
+  `Mrs. Albert Einstein`, where dropping it would name her husband. So by rule 4 her first mention in full is
+  left alone, with a query. `Mrs. Einstein` isn't queried for a full name, but counts as someone else.
+- **Should `Physicist Albert Einstein said so.` be queried under `surname only`?** A sentence's first word
+  can pass for part of a longer name, and those stay as they were. So it's queried only if he has come up.
 
 ## Rules that must always hold
 1. Nobody's quoted words are changed, even when the quotation runs across paragraphs.
@@ -22,8 +22,10 @@
    surname that they may share. Once I've given a relative's surname, that's the only one that they may.
 9. A sheet that was once saved still corrects my copy after the server is upgraded.
 10. My answers affect my next article alone: never a later one, anyone else's, or the sheet.
-11. A phrase that I marked `stet` comes back as I typed it, apart from curled marks.
+11. A phrase that I marked `stet` comes back as I typed it, apart from curled marks. It's kept at the end
+    of a sentence, as it is in the middle.
 12. Whatever I answer, quoted words are never changed, and undoing the listed changes gives back what I sent.
+13. A sheet that lists nobody under `surname only` styles names as it did before there was such a rule.
 
 ## Other rules
 ### Quotations
@@ -74,6 +76,16 @@
   full name has come up. If several relatives may share it, the query names one.
 - A word that has only been a middle name can still be a relative. What the sheet says isn't a person can't.
 
+### Surname only
+- Whatever stops a later mention from being shortened stops a listed name too, such as a shared surname, a
+  relative, a Jr. or "the" before it. It gets that query even if the sheet has no rules for mentions.
+- Under `later mention: title and surname`, a listed name gets the title that it has had in the article.
+- The surname alone stands for the listed person, whatever its case and accents, unless it's a relative's
+  given name or someone else who has come up goes by it. They then share it, even if it was in speech or a
+  headline. If the sheet lists two people by it, it stands for someone who may be neither.
+- Once they've been introduced, a title that they haven't had may be someone else's, and is queried.
+- A longer name that's under `not a person` is taken whole, even if it starts with a listed name.
+
 ### Numbers and spellings
 - A figure below 100 that starts a sentence is spelled out. A year is left, and any other is queried.
 - Money, dates, times, decimals, ages after a name, list labels and compounds such as 9-year-old keep
@@ -114,6 +126,10 @@
 - Speech is found by the edition alone, so the period of an answered title can't hide an opening mark.
 - An answered relative shares their surname even if their full name is listed under `not a person`. A
   relative who has no answer may share it too.
+- A `relative` answer doesn't stop the first-mention query on `her son Ken said`, since the copy still has
+  no full name. `stet: Ken` does.
+- A `stet` phrase also appears where the period of an initial or an abbreviation follows its last word. It
+  then isn't `UNUSED`, though another answer about that phrase doesn't apply there.
 - A number beside a `stet` phrase is styled as usual, so `five per cent` becomes `5 per cent` under
   `stet: per cent`.
 - A name that's queried only once gets that query at the first such mention that's clear of `stet`.
