@@ -215,6 +215,48 @@ test "a stet phrase is kept wherever it appears, however it's spaced, and even i
     == "See my advisor Al."
 }
 
+test "a stet phrase covers an initial that ends a sentence" {
+  text = "We took 3 friends to see Doctor X."
+  expect answered("stet: Doctor X", text) == "We took three friends to see Doctor X."
+  expect unused("stet: Doctor X", text) == ""
+}
+
+test "a stet phrase is kept at the end of a sentence as in the middle, whatever its last word" {
+  word = each("Who X É I J.K X’s Jr Inc St Supt U.S anti-U.S Ph.D No".words().list())
+  rules = "{starter_sheet}title: Supt."
+  for ending in [" there.", ".", ". He left.", ".\nHe left.", "...", ".)", ".’s cat.", "?"] {
+    text = "I met Doctor Al {word}{ending}"
+    expect styled(rules, text) != text
+    expect styled(rules, text, "stet: Doctor Al {word}") == text
+    expect unused("stet: Doctor Al {word}", text) == ""
+  }
+}
+
+test "only one period, after a stet phrase's last word, is passed over" {
+  (phrase, text) = each(
+    ("Doctor X", "I met Doctor X.Y."),
+    ("Doctor X", "I met Doctor Xu."),
+    ("Doctor X Ray", "I met Doctor X. Ray."),
+    ("Doctor X.", "I met Doctor X there."),
+  )
+  expect answered("stet: {phrase}", text) == styled(starter_sheet, text)
+  expect unused("stet: {phrase}", text) == phrase
+}
+
+test "no other answer passes over the period of an initial" {
+  answer = each(
+    "person: Doctor X = X",
+    "not a person: Doctor X",
+    "title: Doctor X",
+    "relative: Doctor X = Ito",
+  )
+  text = "I met Doctor X."
+  expect answered(answer, text) == "I met [?]Dr. X."
+  expect unused(answer, text) == "Doctor X"
+  expect unused("{answer}\nstet: Doctor X.", text) == "Doctor X"
+  expect unused("{answer}\nstet: Doctor X.\nstet: Doctor X", text) == ""
+}
+
 test "a number beside a stet phrase is styled as usual" {
   expect answered("stet: per cent", "Up five per cent, or up 5 per cent.")
     == "Up 5 per cent, or up 5 per cent."

@@ -58,26 +58,44 @@ pub fn Phrases.put(edit self, phrase: Str, take value: T) {
 // Finds the longest phrase that starts at a token.
 pub fn Phrases.find(self, paragraph: Paragraph, first: Size) -> Found<T>? {
   var longest: (Size, Size)? = none
-  @search(paragraph, first, paragraph.at(first).text, (last, entry) => { longest = (last, entry) })
+  word = paragraph.at(first).text
+  @search(paragraph, first, word, _ => false, (last, entry) => { longest = (last, entry) })
   (last, entry) = try longest
   Found { last, value: @entries.value_at(entry) }
 }
 
 // Finds each phrase that starts at a token, from the shortest to the longest.
 pub fn Phrases.find_all(self, paragraph: Paragraph, first: Size) -> List<Found<T>> {
-  @find_from(paragraph, first, paragraph.at(first).text)
+  @find_from(paragraph, first, paragraph.at(first).text, _ => false)
 }
 
 // The same, but as if that token had no capital.
 pub fn Phrases.find_all_uncapitalized(self, paragraph: Paragraph, first: Size) -> List<Found<T>> {
   word = paragraph.at(first).text
   letter = word.first_chars(1)
-  @find_from(paragraph, first, unicode.lower(letter) + word[letter.size..])
+  @find_from(paragraph, first, unicode.lower(letter) + word[letter.size..], _ => false)
 }
 
-fn Phrases.find_from(self, paragraph: Paragraph, first: Size, first_word: Str) -> List<Found<T>> {
+// The period of an initial or an abbreviation is part of its token, so find_all doesn't find
+// "Doctor X" in "Doctor X." This does, for the phrases that `may_omit_period` accepts.
+pub fn Phrases.find_all_loosely(
+  self,
+  paragraph: Paragraph,
+  first: Size,
+  may_omit_period: fn(T) -> Bool,
+) -> List<Found<T>> {
+  @find_from(paragraph, first, paragraph.at(first).text, may_omit_period)
+}
+
+fn Phrases.find_from(
+  self,
+  paragraph: Paragraph,
+  first: Size,
+  first_word: Str,
+  may_omit_period: fn(T) -> Bool,
+) -> List<Found<T>> {
   var found = List<Found<T>>()
-  @search(paragraph, first, first_word, (last, entry) => found.push(Found {
+  @search(paragraph, first, first_word, may_omit_period, (last, entry) => found.push(Found {
     last,
     value: @entries.value_at(entry),
   }))
@@ -86,13 +104,27 @@ fn Phrases.find_from(self, paragraph: Paragraph, first: Size, first_word: Str) -
 }
 
 // Gives `visit` the last token of each phrase that's found, and its position in `entries`.
-fn Phrases.search(self, paragraph: Paragraph, first: Size, first_word: Str, visit: fn(Size, Size)) {
+fn Phrases.search(
+  self,
+  paragraph: Paragraph,
+  first: Size,
+  first_word: Str,
+  may_omit_period: fn(T) -> Bool,
+  visit: fn(Size, Size),
+) {
   var node = root
   for last in first..paragraph.tokens.size {
     token = paragraph.tokens[last]
     if last > first and token.gap is not :nothing { node = @step(node, ' ') else return }
-    word = if last == first { first_word } else { token.text }
-    for char in word.chars {
+    var rest = if last == first { first_word } else { token.text }
+    while rest.next_char() is some(char) {
+      is_final_period = char == '.' and rest.is_empty() and token.kind is :word
+      if is_final_period
+          and @steps.value_at(node).entry is some(entry)
+          and may_omit_period(@entries.value_at(entry)) {
+        visit(last, entry)
+      }
+
       node = @step(node, if char == '’' { '\'' } else { char }) else return
     }
 
