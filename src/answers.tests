@@ -15,6 +15,7 @@ test problem {
   "# A comment\r\n\n title :\tDean of Students" => "none"
   "\ntitle Quarterback"                         => "2: expected a rule's name and a colon"
   "spell out below: 2"                          => "1: there's no answer called spell out below"
+  "surname only: Ann Ray = Ray"                 => "1: there's no answer called surname only"
   "title: Supt. = Superintendent"               => "1: only the sheet can set a title's style"
   "title: Supt. ="                              => "1: only the sheet can set a title's style"
   "title:"                                      => "1: a phrase is empty"
@@ -85,6 +86,7 @@ test "an answer means what it does on the sheet" {
 test "the sheet outranks an answer about a phrase that it lists in any way" {
   rules = starter_sheet + each(
     "person: Oak Ridge = Oak",
+    "surname only: Oak Ridge = Oak",
     "not a person: Elm, Oak Ridge",
     "title: Oak Ridge",
     "title: Gen. Mgr. = Oak Ridge",

@@ -22,6 +22,8 @@ const places: [Str] = [
   "title: Zz = Yy, PHRASE",
   "person: PHRASE = PHRASE",
   "person: Zz PHRASE = Zz",
+  "surname only: PHRASE = PHRASE",
+  "surname only: Zz PHRASE = Zz",
   "not a person: Zz, PHRASE",
 ]
 
@@ -113,6 +115,7 @@ test "a sheet can be laid out loosely, and can repeat or overlap itself" {
       "person: Ray, Jr. = Ray,",
       "person: Ana de la Cruz = de la",
       "person: bell hooks = hooks",
+      "surname only: Ana de la Cruz = de la",
 
       // The same rule can come twice.
       "spell: a = b, b\nspell: a = b\nspell: a = c",
@@ -120,6 +123,7 @@ test "a sheet can be laid out loosely, and can repeat or overlap itself" {
       "query: a = Why?\nquery: a = Why?",
       "title: A = A, B\ntitle: A\ntitle: A = B",
       "person: A B = B\nperson: A B = B",
+      "surname only: A B = B\nperson: A B = B\nsurname only: A B = B",
       "not a person: A, A\nnot a person: A",
       "figures after: a, a, A\nfigures after: a\nfigures before: a, a\nfigures before: a",
 
@@ -132,6 +136,7 @@ test "a sheet can be laid out loosely, and can repeat or overlap itself" {
       "spell: a = a a, a b\nspell: a b c = b\nquery: b c = Why?",
       "spell: A = B\ntitle: B = A\nperson: A = A\nnot a person: A, B\nfigures after: A, B",
       "query: A B = Why?\ntitle: A\nperson: A B = B\nperson: C B = B\nperson: A B C = C",
+      "surname only: A B = B\nsurname only: C B = B\ntitle: A B\nnot a person: B, A B C",
     )
   )
 }
@@ -152,6 +157,7 @@ test "a sheet can have 256 KiB of any rule that can be repeated" {
     "query: aN = b",
     "title: AN.",
     "person: AN B = B",
+    "surname only: AN B = B",
     "not a person: AN",
     "figures after: aN",
     "figures before: aN",
@@ -190,6 +196,7 @@ const choices: [[Str]] = [
   ["title: Dr.", "title: Dr. = Doctor"],
   ["person: Ann Ray = Ray", "person: Ann Ray = Ann"],
   ["not a person: Ann Ray"],
+  ["surname only: Bo Kim = Kim"],
 ]
 
 test "any rules can be left out, and the rest can be in any order" (seed: u64) {

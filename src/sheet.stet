@@ -33,6 +33,7 @@ pub data Sheet {
   people: Phrases<Text> = Phrases<Text>.new(),    // The surname for each full name.
   surnames: Phrases<Bool> = Phrases<Bool>.new(),  // Those surnames by themselves.
   leading_surnames: Set<Text> = Set(),            // The keys of those that come first, as Xi does.
+  surname_only: Set<Text> = Set(),                // The keys of the full names under that rule.
   not_people: Phrases<Bool> = Phrases<Bool>.new(),
   relatives: Phrases<Relative> = Phrases<Relative>.new(),  // By given name, and only from answers.
   first_mention: FirstMention? = none,
@@ -121,7 +122,14 @@ fn Sheet.add_rule(edit self, name: Str, value: Str) {
       (full_name, surname) = parse_person(value)
       @add_person(full_name, surname)
     }
-    "not a person" => for phrase in parse_list(value) { @not_people.put(phrase, true) }
+    "surname only" => {
+      (full_name, surname) = parse_person(value)
+      @add_surname_only(full_name, surname)
+    }
+    "not a person" => for phrase in parse_list(value) {
+      if @surname_only.has(phrases.key_for(phrase)) { fail clash(phrase) }
+      @not_people.put(phrase, true)
+    }
     "first mention" => set_once(edit @first_mention, match value {
       "full name" => FirstMention.full_name
       "title and full name" => :title_and_full_name
@@ -147,6 +155,12 @@ pub fn Sheet.add_person(edit self, full_name: Str, surname: Str) {
   if full_name.starts_with("{surname} ") { @leading_surnames.add(roster.key_of(surname)) }
 }
 
+fn Sheet.add_surname_only(edit self, full_name: Str, surname: Str) {
+  if @not_people.get(full_name) is not none { fail clash(full_name) }
+  @add_person(full_name, surname)
+  @surname_only.add(phrases.key_for(full_name))
+}
+
 pub fn Sheet.add_title(edit self, value: Str) {
   (first, variants) = value.cut('=')
   preferred = parse_phrase(first)
@@ -160,11 +174,12 @@ pub fn Sheet.add_title(edit self, value: Str) {
 }
 
 fn define<T: Copy + Equal>(edit known: Phrases<T>, phrase: Str, take meaning: T) {
-  if known.get(phrase) is some(earlier) and earlier != meaning {
-    fail BadRule { problem: "another rule is already about {phrase}" }
-  }
-
+  if known.get(phrase) is some(earlier) and earlier != meaning { fail clash(phrase) }
   known.put(phrase, meaning)
+}
+
+fn clash(phrase: Str) -> BadRule {
+  BadRule { problem: "another rule is already about {phrase}" }
 }
 
 fn set_once<T>(edit setting: T?, take value: T) {

@@ -23,6 +23,8 @@ test problem {
   "figures after: room page"                 => "1: expected single words, with commas between them"
   "title: Dr. = Doctor\ntitle: Doctor"       => "2: another rule is already about Doctor"
   "person: Ann Ray = Ra"                     => "1: Ra isn't part of Ann Ray"
+  "surname only: Albert Einstein = Bohr"     => "1: Bohr isn't part of Albert Einstein"
+  "surname only: Albert Einstein"            => "1: expected A = B"
   "first mention: surname"                   => "1: expected full name, or title and full name"
   "later mention: nickname"                  => "1: expected surname, or title and surname"
   "dashes: long"                             => "1: expected spaced or closed"
@@ -30,3 +32,17 @@ test problem {
 }
 
 expect problem("spell: a = {"b".repeat(490)}") == "1: it's over 500 bytes"
+
+test "a surname only rule can be repeated but not contradicted, whichever line comes first" {
+  (other, agrees) = each(
+    ("surname only: AL = Al", true),
+    ("person: AL = Al", true),
+    ("not a person: AL Hall, Al", true),
+    ("surname only: AL = Vo", false),
+    ("person: AL = Vo", false),
+    ("not a person: Elm, AL", false),
+  )
+  (first, second) = each(("surname only: AL = Al", other), (other, "surname only: AL = Al"))
+  expect problem("{first.replace("AL", "Al O'Day Vo")}\n\n{second.replace("AL", "Al  O’Day Vo")}")
+    == if agrees { "none" } else { "3: another rule is already about Al  O’Day Vo" }
+}
