@@ -347,6 +347,51 @@ test "a misspelled answer and an ignored one are each reported once" {
   })
 }
 
+test "a surname only rule needs no other, and outlasts a restart" {
+  rule = "surname only: Albert Einstein = Einstein"
+  repeated = each("", "\nperson: Albert Einstein = Einstein")
+  article = "Ann Ray said that Albert Einstein was right. Ann Ray quoted Albert Einstein."
+  styled = "Ann Ray said that Einstein was right. Ann Ray quoted Einstein."
+  with_server(() => {
+    sign_in("ann")
+    expect revise("ann", 0, "surname only: Albert Einstein = Bohr").starts_with("ERR line 1: ")
+    for other in ["not a person: Albert Einstein", "person: Albert Einstein = Albert"] {
+      expect revise("ann", 0, "{rule}\n{other}").starts_with("ERR line 2: ")
+    }
+
+    expect revise("ann", 0, rule + repeated) == "OK edition 1\n"
+    expect submit("a", article) == styled
+
+    send_sigterm()
+    start([])
+    expect submit("b", article) == styled
+  })
+}
+
+test "surname only makes one change to a name, outranks an answer, and can't be one" {
+  rules = """
+    spell out below: 10
+    surname only: William Shakespeare = Shakespeare
+    surname only: Albert Einstein = Einstein
+    """
+  with_server(() => {
+    sign_in("ann")
+    expect revise("ann", 0, rules) == "OK edition 1\n"
+    expect send("a", "COPY\nThe club read 3 plays by William Shakespeare.\n-30-\n").lines()[2]
+      == `CHANGE 29 names "William Shakespeare" "Shakespeare"`
+
+    expect answer("a", "surname only: Ann Ray = Ray").starts_with("ERR line 1: ")
+    expect answer("a", "not a person: Albert Einstein") == "OK edition 1\n"
+    expect send("a", "COPY\nWe quoted Albert Einstein.\n-30-\n") == """
+      TEXT "We quoted Einstein.\\n"
+      CHANGE 10 names "Albert Einstein" "Einstein"
+      UNUSED "Albert Einstein"
+      OK edition 1
+
+      """
+  })
+}
+
 test "answers that are too long close the connection, as a sheet does" {
   with_server(() => {
     expect send_last("a", "ANSWERS\n{"{"#".repeat(1_023)}\n".repeat(256)}\n")

@@ -47,7 +47,16 @@ fn title_at(paragraph: Paragraph, index: Size, sheet: Sheet) -> Found<Text>? {
 
 // A name that's on the sheet is taken whole, even if it has a title in it, as Dr Pepper does.
 fn listed_name_end(paragraph: Paragraph, start: Size, sheet: Sheet) -> Size? {
-  sheet.people.find(paragraph, start)?.last else sheet.not_people.find(paragraph, start)?.last
+  thing = sheet.not_people.find(paragraph, start)?.last
+  person = sheet.people.find(paragraph, start)?.last else return thing
+
+  // A `surname only` rule doesn't cut into Albert Einstein College of Medicine.
+  if thing is some(last)
+      and sheet.surname_only.has(phrases.key_of(paragraph.tokens[start..=person])) {
+    max(last, person)
+  } else {
+    person
+  }
 }
 
 // Returns the last token of the name that starts here, if one does.

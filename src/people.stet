@@ -69,7 +69,7 @@ data Sighting {
   paragraph: read Paragraph,
   mention: Mention,
   name: Text,
-  // The sheet has rules for mentions, and this isn't in speech, a headline or a byline.
+  // The sheet has a rule for this mention, and it isn't in speech, a headline or a byline.
   is_styled: Bool,
   is_stet: Bool = false,  // It overlaps a stet phrase, so a query about it will be dropped.
 }
@@ -172,7 +172,6 @@ pub fn People.check(
   claim @has_recorded_all(paragraph, mentions.find(paragraph, sheet), sheet)
   claim @remembers(old self)
 
-  has_rules = sheet.first_mention is not none or sheet.later_mention is not none
   is_prose = not is_heading(paragraph)
   found = mentions.find(paragraph, sheet)
   @relatives.start_paragraph()
@@ -184,8 +183,8 @@ pub fn People.check(
     invariant @has_recorded_all(paragraph, found[..index], sheet)
 
     spec before = self
-    is_styled = has_rules and is_prose and not is_spoken[paragraph.at(mention.first).start]
-    @see(paragraph, found, index, is_styled, is_stet, sheet, edit suggestions)
+    is_narration = is_prose and not is_spoken[paragraph.at(mention.first).start]
+    @see(paragraph, found, index, is_narration, is_stet, sheet, edit suggestions)
     proof stay_recorded(before, self, paragraph, found[..index], sheet)
   }
 }
@@ -195,7 +194,7 @@ fn People.see(
   paragraph: Paragraph,
   found: [Mention],
   index: Size,
-  is_styled: Bool,
+  is_narration: Bool,
   is_stet: [Bool],
   sheet: Sheet,
   edit suggestions: Suggestions,
@@ -211,11 +210,14 @@ fn People.see(
   if sheet.not_people.get(name) is not none { return }
   respell_title(paragraph, mention, sheet, edit suggestions)
 
+  has_rule = sheet.first_mention is not none
+    or sheet.later_mention is not none
+    or sheet.surname_only.has(name)
   sighting = Sighting {
     paragraph,
     mention,
     name,
-    is_styled,
+    is_styled: is_narration and has_rule,
     is_stet: paragraph.overlaps(mention.first, mention.last, is_stet),
   }
 
@@ -376,14 +378,12 @@ fn People.identify(edit self, name: Str, title: Text?) -> PersonId {
   identity = Identity { name: unicode.lower(name), title: none }
   id = @find_or_add(identity, name)
   given = title else return id
-  is_same = if @all[id].title is some(known) {
-    known == given
-  } else {
-    not given.starts_with("Mrs")
-  }
+  is_same = if @all[id].title is some(known) { known == given } else { not is_mrs(title) }
 
   if is_same { id } else { @find_or_add(Identity { ..identity, title }, name) }
 }
+
+fn is_mrs(title: Text?) -> Bool { title is some(given) and given.starts_with("Mrs") }
 
 // Returns the identity of the second person in "another Ann Ray, a junior", if an Ann Ray has come
 // up.
@@ -512,11 +512,21 @@ fn People.see_full_name(
   }
 
   if not sighting.is_styled { return }
+  is_surname_only = sheet.surname_only.has(sighting.name) and not @all[id].is_namesake
+  if is_surname_only and not is_mrs(mention.title) {
+    @all[id].is_introduced = true
+    known = listed else panic("a surname only rule is a person rule too")
+    return @shorten(id, known, sighting, sheet.later_mention else :surname, edit suggestions)
+  }
+
   if not @all[id].is_introduced {
     @all[id].is_introduced = true
     lacks_title = @all[id].is_certain and mention.title is none
     if lacks_title and sheet.first_mention is some(:title_and_full_name) {
       sighting.ask("The style is a title on first mention. What is theirs?", edit suggestions)
+    } else if is_surname_only {
+      question = "Is this {sighting.name}, and not a spouse? If so, the style is a surname here."
+      sighting.ask(question, edit suggestions)
     } else if @known_name_after_first_word(sighting) is some(known) {
       sighting.ask("Is this {@all[known].label()} again, or someone else?", edit suggestions)
     }

@@ -1,0 +1,102 @@
+// Tests of the `surname only` rule.
+import ./helpers { styled }
+
+const starter_sheet: Str = embed "starter.sheet"
+
+const famous = """
+  surname only: William Shakespeare = Shakespeare
+  surname only: Albert Einstein = Einstein
+  surname only: Ludwig van Beethoven = Beethoven
+  surname only: Mao Zedong = Mao
+  """
+
+fn in_style(text: Str, answers: Str = "") -> Text { styled(starter_sheet + famous, text, answers) }
+
+// Tries each way to set the rules for mentions, or to leave them out.
+fn each_sheet() -> Text {
+  first = each("", "first mention: full name", "first mention: title and full name")
+  later = each("", "later mention: surname", "later mention: title and surname")
+  "{first}\n{later}\n{famous}"
+}
+
+// ## The full name
+
+test "the full name becomes the surname from the first mention on" {
+  expect in_style(
+    "The club read 3 plays by William Shakespeare. William Shakespeare's sonnets come next."
+  ) == "The club read three plays by Shakespeare. Shakespeare’s sonnets come next."
+  expect in_style(
+    "Professor Albert Einstein admired Ludwig van Beethoven. Mao Zedong wrote poems. "
+      + "Ann Ray said so. Ann Ray left."
+  ) == "Einstein admired Beethoven. Mao wrote poems. Ann Ray said so. Ray left."
+  expect styled(each_sheet(), "Albert Einstein said so. Albert\nEinstein left.")
+    == "Einstein said so. Einstein left."
+}
+
+test "a title is kept only under “title and surname”" {
+  rules = """
+    title: Prof. = Professor
+    first mention: title and full name
+    later mention: title and surname
+    surname only: Albert Einstein = Einstein
+    """
+  expect styled(rules, "Professor Ann Ray said that Albert Einstein was right. Ann Ray left.")
+    == "Prof. Ann Ray said that Einstein was right. Prof. Ray left."
+  expect styled(rules, "We quoted Professor Albert Einstein.") == "We quoted Prof. Einstein."
+  expect styled(rules, "Professor Albert Einstein came. Albert Einstein left.")
+    == "Prof. Einstein came. Prof. Einstein left."
+  expect styled(famous, "We wrote to Professor Albert Einstein.") == "We wrote to Einstein."
+}
+
+test "headlines, bylines and speech keep the full name" {
+  first = each(
+    "William Shakespeare returns to campus",
+    "By William Shakespeare",
+    "“William Shakespeare is back.”",
+  )
+  expect in_style("{first}|The club will stage William Shakespeare in May.")
+    == "{first}|The club will stage Shakespeare in May."
+}
+
+test "a longer name is left as it is" {
+  text = each("We met at the William Shakespeare Theater.", "We saw Hans Albert Einstein go.")
+  expect in_style(text) == text
+
+  name = each("Albert Einstein College of Medicine", "Albert Einstein’s Bagels")
+  expect in_style("We saw {name}. Albert Einstein left.", "not a person: {name}")
+    == "We saw {name}. Einstein left."
+  expect in_style("Albert Einstein left.", "not a person: Albert") == "Einstein left."
+}
+
+test "a name whose surname may be shared is left whole with a query, under any sheet" {
+  start = each(
+    "We saw Bob Einstein. ",
+    "We saw Elsa and ",
+    "“Mrs. Einstein came.” ",
+    "By Bob Einstein|",
+    "We saw her son Hans with ",
+    "“Albert Einstein met another Albert Einstein, a junior.” ",
+  )
+  expect styled(each_sheet(), "{start}Albert Einstein too.") == "{start}[?]Albert Einstein too."
+}
+
+test "a namesake is left whole" {
+  expect in_style("Albert Einstein met another Albert Einstein, a junior. Albert Einstein left.")
+    == "Einstein met another Albert Einstein, a junior. [?]Albert Einstein left."
+}
+
+test "a short form that wouldn't read well, or may name a husband for his wife, is queried" {
+  text = each("We won the [?]Albert Einstein prize.", "We met [?]Mrs. Albert Einstein.")
+  expect styled(each_sheet(), text.replace("[?]", "")) == text
+}
+
+test "a title isn't dropped after a word that may describe it, as on anyone's later mention" {
+  start = each("We met former", "We met famed", "We quoted")
+  expect in_style("{start} Dean Albert Einstein.") == "{start} [?]Dean Albert Einstein."
+  expect in_style("Dean Al Vo came. {start} Dean Al Vo.").ends_with("{start} [?]Dean Al Vo.")
+}
+
+test "stet keeps the full name" {
+  expect in_style("We read Albert Einstein. Albert Einstein left.", "stet: read Albert")
+    == "We read Albert Einstein. Einstein left."
+}
