@@ -8,7 +8,7 @@ import ./evidence
 import ./mentions { Mention }
 import ./relatives { Relatives }
 import ./roster { Entry, PersonId, Roster }
-import ./sheet { LaterMention, Relative, Sheet }
+import ./sheet { Famous, LaterMention, Relative, Sheet }
 import ./suggestions { Suggestions }
 import ./tokens { Paragraph }
 import ./years
@@ -213,7 +213,7 @@ fn People.see(
   has_rule = sheet.first_mention is not none
     or sheet.later_mention is not none
     or sheet.surname_only.has(name)
-  sighting = Sighting {
+  var sighting = Sighting {
     paragraph,
     mention,
     name,
@@ -230,9 +230,13 @@ fn People.see(
     if mention.first < mention.last { @see_surnames(sighting, sheet) }
   } else {
     @see_surnames(sighting, sheet)
+    if @famous_newcomer_in(sighting, sheet) is some(famous) {
+      @introduce_by_surname(sighting, famous)
+      sighting.is_styled = false  // The style asks no more of this first mention.
+    }
   }
 
-  is_in_full = mention.name_start < mention.last and not @surnames.has(unicode.lower(name))
+  is_in_full = @is_in_full(sighting)
   if is_in_full {
     @see_full_name(sighting, sheet, edit suggestions)
   } else if mention.title is some(title) {
@@ -280,6 +284,49 @@ fn People.see_answered_relative(
   }
 
   @see_next_word(sighting)
+}
+
+// Returns who this is, if it's the surname of someone under `surname only` who's yet to be
+// introduced, and doesn't mean anyone else who has come up.
+fn People.famous_newcomer_in(self, sighting: Sighting, sheet: Sheet) -> Famous? {
+  (paragraph, mention) = (sighting.paragraph, sighting.mention)
+  famous = try sheet.famous_as(sighting.name)
+  if mentions.detached_given_name(paragraph, mention.name_start) is not none { return none }
+
+  // Garcia Marquez isn't a Bo Marquez who has come up, but may be a full name on the sheet.
+  if @is_in_full(sighting) {
+    return if sheet.people.entries.has(sighting.name) { none } else { famous }
+  }
+
+  if not @may_be_surname(sighting.name) { return famous }
+
+  // They may have come up in speech or a headline.
+  id = try @by_name.get(Identity { name: unicode.lower(famous.name), title: none })
+  known = @all[id]
+  has_other_title =
+    mention.title is not none and known.title is not none and mention.title != known.title
+  is_alone = @roster.is_sole_bearer(id, sighting.name)
+  if is_alone and not known.is_introduced and not has_other_title { famous } else { none }
+}
+
+fn People.introduce_by_surname(edit self, sighting: Sighting, famous: Famous) {
+  claim @remembers(old self)
+  claim @has_named(unicode.lower(famous.name), roster.key_of(sighting.name))
+
+  title = sighting.mention.title
+  id = @identify(famous.name, title)
+  @record(id, title, [sighting.name])
+  @last_names.add(roster.key_of(sighting.name))
+  @surnames.add(unicode.lower(sighting.name))
+  @surnames.add(unicode.lower(famous.surname))
+  @all[id].is_certain = true
+  if sighting.is_styled and not is_mrs(title) { @all[id].is_introduced = true }
+}
+
+// Whether it has several words, and isn't a known surname such as Van Dyke.
+fn People.is_in_full(self, sighting: Sighting) -> Bool {
+  sighting.mention.name_start < sighting.mention.last
+    and not @surnames.has(unicode.lower(sighting.name))
 }
 
 // Notes the surnames in a mention, which a relative nearby may share.

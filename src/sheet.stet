@@ -2,7 +2,9 @@
 //
 // The saved edition is parsed again for each article, so nothing that was ever accepted here can be
 // refused later. old_sheets.tests checks that.
+import text_search
 import unicode
+import ./english
 import ./phrases { Phrases }
 import ./roster
 import ./tokens { Paragraph }
@@ -22,6 +24,9 @@ pub type Dashes = spaced | closed
 // A relative whose surname the writer has given.
 pub data Relative { full_name: Text, surname: Text }
 
+// Someone who's under `surname only`. If several have the surname, `name` is just that.
+pub data Famous { name: Text, surname: Text }
+
 pub data Sheet {
   spellings: Phrases<Advice> = Phrases<Advice>.new(),
   spell_out_below: Threshold? = none,
@@ -34,6 +39,7 @@ pub data Sheet {
   surnames: Phrases<Bool> = Phrases<Bool>.new(),  // Those surnames by themselves.
   leading_surnames: Set<Text> = Set(),            // The keys of those that come first, as Xi does.
   surname_only: Set<Text> = Set(),                // The keys of the full names under that rule.
+  famous: Map<Text, Famous> = Map(),              // The same people, by famous_key.
   not_people: Phrases<Bool> = Phrases<Bool>.new(),
   relatives: Phrases<Relative> = Phrases<Relative>.new(),  // By given name, and only from answers.
   first_mention: FirstMention? = none,
@@ -54,6 +60,19 @@ pub fn Sheet.lists(self, phrase: Str) -> Bool {
   @people.get(phrase) is not none
     or @not_people.get(phrase) is not none
     or @titles.get(phrase) is not none
+}
+
+// Returns whoever goes by this surname under `surname only`.
+pub fn Sheet.famous_as(self, surname: Str) -> Famous? {
+  if @famous.is_empty() { none } else { @famous.get(famous_key(surname)) }
+}
+
+// The name that's found in "by van Gogh" is just Gogh, so a particle is left out. With a capital it
+// stays, since it may be a given name, as in Van Morrison.
+fn famous_key(surname: Str) -> Text {
+  var name = surname
+  while name.cut(' ') is (word, some(rest)) and english.particles.has(word) { name = rest }
+  text_search.fold(name)
 }
 
 pub data BadSheet { line_number: Int, problem: Text }
@@ -158,7 +177,13 @@ pub fn Sheet.add_person(edit self, full_name: Str, surname: Str) {
 fn Sheet.add_surname_only(edit self, full_name: Str, surname: Str) {
   if @not_people.get(full_name) is not none { fail clash(full_name) }
   @add_person(full_name, surname)
-  @surname_only.add(phrases.key_for(full_name))
+
+  person = Famous { name: phrases.key_for(full_name), surname: phrases.key_for(surname) }
+  @surname_only.add(person.name)
+  for form in [unicode.lower(person.surname), tokens.capitalized(person.surname)] {
+    edit known = @famous.get_or_insert(famous_key(form), person)
+    if known.name != person.name { known.name = known.surname }
+  }
 }
 
 pub fn Sheet.add_title(edit self, value: Str) {

@@ -1,5 +1,6 @@
 // Tests of the `surname only` rule.
 import ./helpers { styled }
+import ./tokens
 
 const starter_sheet: Str = embed "starter.sheet"
 
@@ -99,4 +100,92 @@ test "a title isn't dropped after a word that may describe it, as on anyone's la
 test "stet keeps the full name" {
   expect in_style("We read Albert Einstein. Albert Einstein left.", "stet: read Albert")
     == "We read Albert Einstein. Einstein left."
+}
+
+// ## The surname alone
+
+test "the surname is enough for a first mention, with or without a title" {
+  expect in_style("Professor Einstein said so.") == "Prof. Einstein said so."
+
+  rules = each_sheet()
+  for earlier in [
+    "",
+    "Albert Einstein wins|",
+    "Dr. Albert Einstein wins|",
+    "“Dr. Einstein won.” ",
+    "Einstein wins|",
+  ] {
+    for first in ["Einstein said so.", "Then Einstein said so.", "Dr. Einstein said so."] {
+      expect styled(rules, earlier + first) == earlier + first
+    }
+  }
+}
+
+test "after the surname, the next mention is a later one" {
+  expect in_style("Dr. Einstein said so. Dr. Einstein left. Albert Einstein sat.")
+    == "Dr. Einstein said so. Einstein left. Einstein sat."
+  expect in_style("Dr. Mao wins|Dr. Mao said so. Dr. Mao left. Mao Zedong sat.")
+    == "Dr. Mao wins|Dr. Mao said so. Mao left. Mao sat."
+  expect styled("later mention: title and surname\n{famous}", "Dr. Mao came. Mao left.")
+    == "Dr. Mao came. [?]Mao left."
+}
+
+test "someone who has come up by their surname shares it" {
+  start =
+    each("Einstein was right.", "Dr. Einstein was right.", "“Einstein was right.”", "Einstein wins")
+  expect in_style("{start}|Bob Einstein said so. Bob Einstein left. Einstein sat.")
+    == "{start}|Bob Einstein said so. [?]Bob Einstein left. [?]Einstein sat."
+}
+
+test "a listed person who hasn't come up shares nobody's surname" {
+  start =
+    each("Bob Einstein said so. Einstein sat.", "Bob “the Kid” Einstein sat. Bob Einstein said so.")
+  expect in_style("{start} Bob Einstein left.") == "{start} Einstein left."
+}
+
+test "a titled surname that may be someone else's is queried" {
+  start = each("Bob Einstein said so.", "Einstein said so.", "Dean Einstein wins")
+  expect in_style("{start}|Dr. Einstein left.") == "{start}|[?]Dr. Einstein left."
+}
+
+test "a Mrs. needs no full name, but isn't taken for the listed person" {
+  expect in_style("Mrs. Einstein said so. Mrs. Einstein sat. Albert Einstein left.")
+    == "Mrs. Einstein said so. Mrs. Einstein sat. [?]Albert Einstein left."
+}
+
+test "a relative with a famous surname for a given name is still a relative" {
+  start = "We saw her son Mao.|It rained.|Ann Ray said she saw her son Mao."
+  expect in_style("{start} Ann Ray left.") == "{start} [?]Ann Ray left."
+  expect in_style("Mao won. It pleased his mother, Mao said. Mao Zedong left.")
+    .ends_with("said. Mao left.")
+}
+
+test "a surname that two listed people have isn't taken for either" {
+  rules = "{starter_sheet}surname only: Marie Curie = Curie\nsurname only: Pierre Curie = Curie"
+  name = each("Marie Curie", "Pierre Curie")
+  expect styled(rules, "Then Curie said so. {name} left.") == "Then Curie said so. [?]{name} left."
+  expect styled(rules, "{name} said so. Curie sat. {name} left.")
+    == "Curie said so. Curie sat. Curie left."
+  expect styled(rules, "Marie Curie met Pierre Curie.") == "Curie met [?]Pierre Curie."
+}
+
+test "a surname of any shape is enough, at the start of a sentence or inside one" {
+  surname =
+    each("van Gogh", "Van Dyke", "de la Cruz", "García Márquez", "O’Neill", "al-Hassan", "Church")
+  rules = "{starter_sheet}surname only: Bo {surname} = {surname}"
+  first = each(
+    "{tokens.capitalized(surname)} said so.",
+    "Then {surname} said so.",
+    "Dr. {surname} said so.",
+  )
+  start = "{first} {tokens.capitalized(surname)} said no. Then {surname} said yes."
+  expect styled(rules, "{start} We saw Bo {surname}.") == "{start} We saw {surname}."
+}
+
+test "a full name that ends in a listed surname, or in part of one, is someone else's" {
+  rules = "{starter_sheet}{famous}\nsurname only: Gabriel García Márquez = García Márquez"
+  expect styled(rules, "Van Einstein said so. Albert Einstein left.")
+    .ends_with("[?]Albert Einstein left.")
+  expect styled(rules, "Bo Marquez said he read Garcia Marquez. Bo Marquez left.")
+    .ends_with("[?]Bo Marquez left.")
 }
