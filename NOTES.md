@@ -83,6 +83,7 @@
 - The surname alone stands for the listed person, whatever its case and accents, unless it's a relative's
   given name or someone else who has come up goes by it. They then share it, even if it was in speech or a
   headline. If the sheet lists two people by it, it stands for someone who may be neither.
+- A listed surname that's new to the article may still be the John in "John and Ann Ray", unless she's listed.
 - Once they've been introduced, a title that they haven't had may be someone else's, and is queried.
 - A longer name that's under `not a person` is taken whole, even if it starts with a listed name.
 

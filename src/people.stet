@@ -41,6 +41,7 @@ pub type People {
   by_title: Map<(Text, Text), List<PersonId>> = Map(),  // by a title and a surname's key
   surnames: Set<Text> = Set(),                          // in lower case, such as "van dyke"
   relatives: Relatives = Relatives(),
+  kin_names: Set<Text> = Set(),  // each relative's given name
 
   // The key of each person's likeliest surname. The roster also has middle names, and most of the
   // words of a headline.
@@ -226,11 +227,19 @@ fn People.see(
       return @see_answered_relative(sighting, relative, sheet, edit suggestions)
     }
 
+    @kin_names.add(given)
     @relatives.add(given.first_bytes(max_name_in_query))
     if mention.first < mention.last { @see_surnames(sighting, sheet) }
   } else {
     @see_surnames(sighting, sheet)
     if @famous_newcomer_in(sighting, sheet) is some(famous) {
+      // Dylan may still be a given name in "Dylan and Ann Ray", unless she's famous too.
+      if mention.first == mention.last
+          and found.get(index + 1) is some(next)
+          and not sheet.surname_only.has(next.name(paragraph)) {
+        @see_couple(sighting, next)
+      }
+
       @introduce_by_surname(sighting, famous)
       sighting.is_styled = false  // The style asks no more of this first mention.
     }
@@ -292,6 +301,9 @@ fn People.famous_newcomer_in(self, sighting: Sighting, sheet: Sheet) -> Famous? 
   (paragraph, mention) = (sighting.paragraph, sighting.mention)
   famous = try sheet.famous_as(sighting.name)
   if mentions.detached_given_name(paragraph, mention.name_start) is not none { return none }
+
+  is_kin_name = @kin_names.has(sighting.name) or sheet.relatives.entries.has(sighting.name)
+  if is_kin_name and mention.title is none { return none }
 
   // Garcia Marquez isn't a Bo Marquez who has come up, but may be a full name on the sheet.
   if @is_in_full(sighting) {

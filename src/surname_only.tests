@@ -160,6 +160,17 @@ test "a relative with a famous surname for a given name is still a relative" {
     .ends_with("said. Mao left.")
 }
 
+test "a relative who has come up or been answered isn't taken for the listed person" {
+  text = "Mao cooks.|It rained.|Ann Ray said she saw her son Mao. Ann Ray left."
+  expect in_style("We saw her son Mao. {text}").ends_with("[?]Ann Ray left.")
+  expect in_style(text, "relative: Mao = Ray").ends_with("[?]Ann Ray left.")
+}
+
+test "a listed surname may be a given name in a couple, but not beside another listed person" {
+  expect in_style("Mao and Ann Ray said so. Ann Ray left.").ends_with("[?]Ann Ray left.")
+  expect in_style("We like Mao and Albert Einstein.") == "We like Mao and Einstein."
+}
+
 test "a surname that two listed people have isn't taken for either" {
   rules = "{starter_sheet}surname only: Marie Curie = Curie\nsurname only: Pierre Curie = Curie"
   name = each("Marie Curie", "Pierre Curie")
