@@ -212,6 +212,21 @@ test "any jumble is corrected, its changes undo it, and its queries are in it" (
   expect_undone(paragraphs, correct_all(paragraphs))
 }
 
+test "a jumble is corrected and undone, whichever of its words are under surname only" (seed: u64) {
+  var rng = random.new(seed), rules: Text = starter_sheet
+  paragraphs = jumble(edit rng, "{scraps}|her son Bo|Cousin Ann|Bo Ray|Ann Ray".split('|').list())
+  for _ in 0..20 {
+    name = pick_phrase(edit rng, paragraphs)
+    if name.is_empty() { continue }
+    line = "surname only: {name} = {pick(edit rng, name.words().list())}\n"
+    _ = sheet.parse(rules + line) catch _ { continue }
+    rules.add(line)
+  }
+
+  var article = new_article(rules, "")
+  expect_undone(paragraphs, paragraphs.map(text => article.correct(text, is_last: false)))
+}
+
 // Returns a few words in a row, as they'd be written in an answer.
 fn pick_phrase(edit rng: random.Rng, paragraphs: [Text]) -> Text {
   words = paragraphs[rng.below(paragraphs.size)].words().list()

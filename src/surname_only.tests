@@ -200,3 +200,54 @@ test "a full name that ends in a listed surname, or in part of one, is someone e
   expect styled(rules, "Bo Marquez said he read Garcia Marquez. Bo Marquez left.")
     .ends_with("[?]Bo Marquez left.")
 }
+
+// ## Across an article
+
+// Only Albert Einstein and Mao Zedong are listed.
+table Who | full_name: Str    | surname: Str | is_listed: Bool {
+  albert  | "Albert Einstein" | "Einstein"   | true
+  bob     | "Bob Einstein"    | "Einstein"   | false
+  mao     | "Mao Zedong"      | "Mao"        | true
+  amy     | "Amy Mao"         | "Mao"        | false
+  ann     | "Ann Ray"         | "Ray"        | false
+}
+
+// Each shows that NAME is a person's.
+table Place | text: Str {
+  prose     | "Then NAME said no. "
+  speech    | "“Then NAME said no.” "
+  headline  | "|What NAME said today|"
+}
+
+data Appearance { who: Who, place: Place, is_in_full: Bool }
+
+test "names are shortened or queried as a plain model says" (
+  appearances: List<Appearance>,
+  has_rules: Bool,
+) {
+  var typed = "", expected = "", seen = Set<Who>(), introduced = Set<Who>()
+  for Appearance { who, place, is_in_full } in appearances {
+    bearers = seen.count(other => other.surname == who.surname)
+    listed = Who.all.first_where(other => other.is_listed and other.surname == who.surname)
+    name = if is_in_full { who.full_name } else { who.surname }
+    var written: Text = name
+    if is_in_full {
+      seen.add(who)
+      is_shared = seen.any(other => other != who and other.surname == who.surname)
+      if place is :prose and (who.is_listed or (has_rules and introduced.has(who))) {
+        written = if is_shared { "[?]{name}" } else { who.surname }
+      }
+
+      if place is :prose { introduced.add(who) }
+    } else if bearers == 0 and listed is some(person) {
+      seen.add(person)
+    } else if bearers != 1 and place is :prose and has_rules {
+      written = "[?]{name}"
+    }
+
+    typed.add(place.text.replace("NAME", name))
+    expected.add(place.text.replace("NAME", written))
+  }
+
+  expect (if has_rules { in_style(typed) } else { styled(famous, typed) }) == expected
+}

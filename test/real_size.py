@@ -187,6 +187,18 @@ def check_longest_figure_words():
     assert correct(f"up 5 xaaab{unit} or 5 xaaab\n") == f"up 5 xaaab{unit} or five xaaab\n"
 
 
+def check_most_famous_people():
+    rules = (f"surname only: Al X{word} = X{word}\n" for word in distinct_words())
+    sheet = fill(rules, MAX_SHEET - 1) + "\n"
+    assert talk(f"EDITOR {TOKEN}\nREVISE 2\n{sheet}-30-\n")[-1] == "OK edition 3"
+
+    words = itertools.cycle(itertools.islice(distinct_words(), sheet.count("=")))
+    article = largest_article(f"Dr. X{word} said so. Al X{word} left. " for word in words)
+    began = time.monotonic()
+    assert correct(article) == article.replace("Al ", "")
+    print(f"famous people: {time.monotonic() - began:.1f} s")
+
+
 def main():
     server = start()
     try:
@@ -203,6 +215,7 @@ def main():
         article = largest_article(itertools.repeat("xaaab "))
         assert correct(article) == article.replace("x", "y")
         check_longest_figure_words()
+        check_most_famous_people()
 
         server.terminate()
         assert server.wait(10) == 0
