@@ -232,17 +232,9 @@ fn People.see(
     if mention.first < mention.last { @see_surnames(sighting, sheet) }
   } else {
     @see_surnames(sighting, sheet)
-    if @famous_newcomer_in(sighting, sheet) is some(famous) {
-      // Dylan may still be a given name in "Dylan and Ann Ray", unless she's famous too.
-      if mention.first == mention.last
-          and found.get(index + 1) is some(next)
-          and not sheet.surname_only.has(next.name(paragraph)) {
-        @see_couple(sighting, next)
-      }
 
-      @introduce_by_surname(sighting, famous)
-      sighting.is_styled = false  // The style asks no more of this first mention.
-    }
+    // The style asks no more of such a first mention.
+    if @see_famous_surname(sighting, found.get(index + 1), sheet) { sighting.is_styled = false }
   }
 
   is_in_full = @is_in_full(sighting)
@@ -293,6 +285,26 @@ fn People.see_answered_relative(
   }
 
   @see_next_word(sighting)
+}
+
+// Returns whether this is a surname that's enough to introduce its bearer, and records them if so.
+fn People.see_famous_surname(edit self, sighting: Sighting, next: Mention?, sheet: Sheet) -> Bool {
+  claim @remembers(old self)
+
+  // Nothing happens here under a sheet that lists nobody this way.
+  claim if sheet.famous.is_empty() { not result and identical(self, old self) }
+
+  famous = @famous_newcomer_in(sighting, sheet) else return false
+
+  // Dylan may still be a given name in "Dylan and Ann Ray", unless she's famous too.
+  if sighting.mention.first == sighting.mention.last
+      and next is some(partner)
+      and not sheet.surname_only.has(partner.name(sighting.paragraph)) {
+    @see_couple(sighting, partner)
+  }
+
+  @introduce_by_surname(sighting, famous)
+  true
 }
 
 // Returns who this is, if it's the surname of someone under `surname only` who's yet to be
