@@ -73,3 +73,80 @@ These follow README.md, NOTES.md or the ticket, but could hurt a writer. I saw e
   `Local Democrats said so.`, a second `Local Democrats` becomes `Democrats`.
 - **Two smaller ones under Limits.** `not a person: Doctor X` still gives `I met Dr. X.`, and `spell: a.m. = am`
   can give `Which 1 a.m. I?`
+
+## 2027-01-07, a second review, at 2ecce23
+The code is the same, so the bugs above are still open, and these go on from their numbers. I ran about 350 more
+hand-written articles, looking mostly at sheets unlike the starter, titles, dashes and line breaks. Nothing went
+wrong in these:
+- A second server on the same data, directly and through a link, and a shutdown during an article and a revision.
+- The data folder replaced or removed while in use, and a write that fails. Each of those revisions got an `ERR`.
+- 600 editions of 240 KB and then a kill, and 150 of the largest articles on one connection (6 MB of memory).
+- A paragraph at its limit, huge edition numbers, CR LF, and copy that looks like HTTP or has `-30-` in it.
+- Sending 200 corrected articles through again, apart from one that then met bug 1, as described below.
+
+### Bugs, worst first
+The sheet is the starter sheet unless another is given, and `\n` is a line break. None of the wrong changes
+gets a query of its own.
+
+9. **Quoted words are changed after an inner quotation that runs on.** `“He told me, “I have 3 labs.\n\nAnd 4
+   more,” and my advisor left.\n\n“That was it,” he said.` has `advisor` changed to `adviser`. Only the inner
+   quotation has closed there, so it should come back as spoken (SPEC.md, and rule 1). Limits doesn't list this.
+10. **A shared surname is used if it's also under `not a person`.** Add `not a person: Washington`, for the
+    state, to the sheet or the answers. `Ann Washington said so. Her husband, Mr. Washington, agreed. Ann Washington
+    left.` ends `Washington left.` The state shares nobody's surname, but Mr. Washington does, so her name should
+    stay whole, with a query (SPEC.md, and rule 2). It does without that line.
+11. **A title that ends a line is deleted, with the line break.** It doesn't belong to the name on the next line,
+    so it should stay, or be queried (rule 4).
+    - `Ann Ray said so.\n\nThese are the new officers.\nBo Kim, Treasurer\nAnn Ray, Secretary` ends `Bo Kim, Ray,
+      Secretary`, on one line.
+    - `Ann Ray said so.\n\nRunning for President\nAnn Ray began in May.` ends `Running for Ray began in May.`
+12. **Half of a title is left on a surname.** NOTES.md says that a name is queried and not shortened if the words
+    before it wouldn't fit, as happens with `former President Ann Ray`. Each of these is a later mention:
+
+    | Sent | Came back |
+    |-|-|
+    | `Asst. Prof. Ann Ray left.` | `Asst. Ray left.` |
+    | `We met Calif. Gov. Ann Ray today.` | `We met Calif. Ray today.` |
+    | `Secretary/Treasurer Ann Ray left.` | `Secretary/Ray left.` |
+    | `We met Class of 2027 President Ann Ray.` | `We met Class of 2027 Ray.` |
+    | `We met women's Coach Ann Ray.` | `We met women’s Ray.` |
+    | `We met past President Ann Ray.` | `We met past Ray.` |
+13. **A sentence loses its period when an abbreviation is restyled.** It should be left, with a query (rule 4), as
+    `Doors open at 7 p.m. Come early.` is.
+    - Under `spell: pm = p.m.`, `Doors open at 7 p.m. "Come early," she said.` gives `7 pm “Come early,”`.
+    - Under `spell: US = U.S.`, `(She moved to the U.S.) She loves it.` gives `the US) She loves it.`
+    - Under `title: Doctor = Dr.`, `She lives on Oak Dr. The house is red.` gives `Oak Doctor The house is red.`
+14. **Two hyphens inside an address become a dash.** `Write to jo--ann@x.edu or see my--site.com.` becomes `Write to
+    jo — ann@x.edu or see my — site.com.`, which gives readers two wrong addresses. It should be unchanged, as
+    `www.my--site.com` is.
+15. **A sheet can list one name as both a person and not.** `later mention: surname`, `not a person: Ann Ray` and
+    `person: Ann Ray = Ray` get an `OK`. NOTES.md says that two rules about one phrase are refused, so it should
+    be `ERR line 3`. The `person` rule then does nothing, and `Ann Ray said so. Bo Ray said no. Bo Ray left.` ends
+    `Ray left.` Such a sheet may have been saved already, so rule 9 bears on this one.
+16. **More numbers are half changed, as in bug 8.** Each should be kept or queried (rule 4). `3 to 5 p.m.` is kept,
+    and `twenty five` is queried.
+    - `It runs from 3 until 5 p.m.` gives `from three until 5 p.m.`
+    - `It was her twenty first birthday.` gives `her 20 first birthday`.
+
+### For the owner to decide
+README.md and NOTES.md allow these or don't mention them, but they could hurt a writer. I saw each of them.
+- **A title in double marks ends speech that runs on with no opening marks.** In `"I have 3 labs.\n\nI saw "Hamlet"
+  twice.\n\nMy advisor saw it 4 times.\n\nIt was fun," he said.`, the third paragraph becomes `My adviser saw it
+  four times.`, and has no query. NOTES.md takes that mark to start a new quotation, but Limits doesn't warn of it.
+- **Speech is corrected if its marks aren't recognized.** `3 labs` becomes `three labs` between `´` marks, `″` marks
+  or `&quot;`, in `- > I have 3 labs.`, and in `He said'we have 3 labs' and left.`
+- **A mark in doubt is curled as well as queried.** `He said, 'cause and effect are 2 things.\n\n'And 3 more.'` comes
+  back with `’cause`. If that copy is sent again, its speech becomes `two things`.
+- **Answering for two relatives loses the second.** `Ann Ray said so. Her cousins Bo and Cy left. Ann Ray came.` is
+  queried. With `relative: Bo = Ito` and `relative: Cy = Ray`, it ends `Ray came.`, with no query or `UNUSED`.
+- **An unknown abbreviation puts a capital inside a sentence.** `Calif. 3 years ago` becomes `Calif. Three years
+  ago`, and `5 ft. 4 in.` becomes `five ft. Four in.`
+- **A comment after a rule switches it off.** `spell: email = e-mail  # AP style` is saved, and `e-mail` is then left.
+- **A surname that's new to the story is respelled at the start of a sentence.** Under `spell: gray = grey`, `Grey, a
+  junior, said so.` becomes `Gray, a junior, said so.`, with no query.
+- **A headline is a first mention if no blank line follows it,** or if it has a word such as `Calif.` So `Ann Ray
+  wins\nAnn Ray, a junior, won.` gives `Ray, a junior`.
+- **Smaller ones.** `d--n` becomes `d — n`, `5 °C` becomes `five °C`, and `two degrees from Yale` becomes `2 degrees
+  from Yale`. Under `spell: percent = %`, `12%` becomes `12percent`.
+- **A contrived sheet can stall a paragraph.** With `a/a/…/a`, of 461 bytes, under `figures after`, a 64 KiB
+  paragraph of `a 3 a 3 …` runs for 10 seconds, and its connection is then reset.
