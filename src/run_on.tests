@@ -1,5 +1,6 @@
 // Tests of speech that runs across paragraphs, with marks inside it that could pass for its end.
-import ./helpers { new_article }
+import random
+import ./helpers { new_article, styled }
 
 const starter_sheet: Str = embed "starter.sheet"
 
@@ -19,4 +20,49 @@ test "speech goes on after an inner quotation that runs on" {
   expect_kept_and_queried(
     "“He told me, “I have 3 labs.|{each("", "“")}And 4 more,” and my advisor left.|“That was it,” he said."
   )
+}
+
+data Marks { open: Text, close: Text }
+
+const marks: List<Marks> = [
+  Marks { open: "\"", close: "\"" },
+  Marks { open: "“", close: "”" },
+  Marks { open: "'", close: "'" },
+  Marks { open: "‘", close: "’" },
+]
+
+// Draws a quotation that may run on, and may have others inside it. `outer` has the opening marks
+// of those around it. A new paragraph repeats none of the marks, the first, the last or all.
+fn draw_quotation(edit rng: random.Rng, outer: [Text]) -> Text {
+  Marks { open, close } = marks[rng.below(marks.size)]
+  opened = outer + [open]
+  var text = "{open}I saw 3 men"
+  for _ in 0..rng.below(4) {
+    if opened.size < 3 and rng.below(2) == 0 {
+      text.add(" and he told me, {draw_quotation(edit rng, opened)} and my advisor left")
+    } else {
+      repeated: List<Text> = ["", opened[0], open, opened.join("")]
+      text.add(".|{repeated[rng.below(repeated.size)]}And 4 more")
+    }
+  }
+
+  "{text},{close}"
+}
+
+test "however quotations nest and run on, their words are kept and what follows is corrected" (
+  seed: u64,
+) {
+  var rng = random.new(seed)
+  for _ in 0..10 {
+    speech = draw_quotation(edit rng, [])
+    corrected = styled(starter_sheet, "{speech} he said.|My advisor has 2 cats.")
+    expect without_marks(corrected) == without_marks("{speech} he said.|My adviser has two cats.")
+    expect corrected.ends_with("|My adviser has two cats.")
+  }
+}
+
+fn without_marks(text: Str) -> Text {
+  var words: Text = text
+  for mark in ["[?]", "\"", "“", "”", "'", "‘", "’"] { words = words.replace(mark, "") }
+  words
 }
