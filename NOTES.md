@@ -8,7 +8,8 @@
   can pass for part of a longer name, and those stay as they were. So it's queried only if he has come up.
 
 ## Rules that must always hold
-1. Nobody's quoted words are changed, even when the quotation runs across paragraphs.
+1. Nobody's quoted words are changed, even when speech runs across paragraphs and has another quotation
+   inside it.
 2. A name is shortened to a surname only if nobody else introduced so far shares it.
 3. Undoing the listed changes gives me back exactly what I submitted.
 4. Where a rule is uncertain, my copy is left alone and I get a query.
@@ -34,8 +35,9 @@
 - Each of Unicode's quotation marks makes a quotation. So do ornamental marks, backticks, and a line that
   starts with `>`, to the end of its paragraph. Scare quotes and titles are protected like speech. Speech
   with no marks isn't, and a prime isn't a mark.
-- A quotation that's open at the end of a paragraph runs on. If the next paragraph doesn't start with a
-  mark, it's still speech and gets a query. An opening double mark there is taken to start a new quotation.
+- Each quotation that's open at the end of a paragraph runs on, and needs its own closing mark. If the next
+  paragraph doesn't start with a mark for each, it's still speech and gets a query. An opening mark later in
+  it starts a quotation inside the others.
 - A stray, backward or unclear mark gets a query, and its paragraph's words are left alone. After a
   closing mark that may mean inches or be an apostrophe, the rest of the paragraph is left alone.
 - The rest of a paragraph is left alone, with a query, if `'Tis`, `'90s` or the like is where speech could

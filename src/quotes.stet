@@ -6,10 +6,10 @@ import ./english
 import ./suggestions { Suggestions }
 import ./tokens { Paragraph, Token }
 
-// The quotations that are still open at the end of a paragraph.
-pub data Open { double: Bool = false, single: Bool = false }
+// How many quotations of each kind are still open at the end of a paragraph.
+pub data Open { doubles: Size = 0, singles: Size = 0 }
 
-pub fn Open.is_any(self) -> Bool { @double or @single }
+pub fn Open.is_any(self) -> Bool { @doubles > 0 or @singles > 0 }
 
 // What's on either side of a mark. An opening bracket counts as a gap on the left, and a comma or
 // the like as one on the right. An attribution is what leads up to speech, outside any quotation.
@@ -45,17 +45,35 @@ fn is_single_mark(text: Str) -> Bool {
     or text is "\u{201b}" | "\u{275b}" | "\u{275c}" | "\u{fe43}" | "\u{fe44}" | "\u{ff07}"
 }
 
+// The open quotations of one kind, double or single, each of which is inside the one before.
+type Nest {
+  depth: Size,
+  repeats_end: Size = 0,  // Before this token, a mark only repeats that of a quotation that ran on.
+}
+
+// Returns whether the mark opens a quotation inside another.
+fn Nest.open(edit self, paragraph: Paragraph, index: Int) -> Bool {
+  if @depth > 0 and (index < @repeats_end or may_start_paragraph(paragraph, index)) { return false }
+  @depth += 1
+  @depth > 1
+}
+
+// Without blank lines between paragraphs, the mark that continues a quotation starts a line.
+fn may_start_paragraph(paragraph: Paragraph, index: Int) -> Bool {
+  before = paragraph.at(index - 1).text
+  paragraph.at(index).gap is :line_break and (before.ends_with(".") or before is "?" | "!")
+}
+
 type Scanner {
-  doubles: Int,             // How many double quotations are open.
-  is_single_open: Bool,     // Single marks inside double ones aren't counted.
+  doubles: Nest,
+  singles: Nest,            // Single marks inside double ones aren't counted.
   may_have_opened: Bool,    // An earlier single mark might be the start of a quotation.
   has_year: Bool = false,   // An earlier single mark, outside double ones, was a year's.
-  is_unmarked: Bool,        // A quotation was carried in, and no mark has confirmed it.
   elision: Int? = none,     // The first mark like the one in 'Tis, where speech may start.
   held_from: Size? = none,  // The paragraph is held from this offset to its end.
 }
 
-fn Scanner.is_open(self) -> Bool { @doubles > 0 or @is_single_open }
+fn Scanner.is_open(self) -> Bool { @doubles.depth > 0 or @singles.depth > 0 }
 
 fn Scanner.hold(edit self, from: Size) { @held_from = min(from, @held_from else from) }
 
@@ -91,29 +109,31 @@ spec fn plainly_opens(paragraph: Paragraph, index: Int) -> Bool {
     and next.text is not "," | ";" | ":" | "!" | "?" | ")" | "]" | "}" | "."
 }
 
-// Whether the last double mark in the first `count` tokens plainly opens a quotation, or there's
-// none and a double quotation was carried in.
-spec fn is_in_double(paragraph: Paragraph, open: Open, count: Int) -> Bool {
-  if not 0 < count <= paragraph.tokens.size {
-    return open.double and not open.single and not is_double_quote(paragraph.at(0).text)
-  }
+// The fewest double quotations that can be open after the first `count` tokens. A mark closes one
+// at most, and none if it plainly opens. If it's also in the middle of a line, it opens one more.
+spec fn fewest_doubles(paragraph: Paragraph, open: Open, count: Int) -> Int {
+  if not 0 < count <= paragraph.tokens.size { return open.doubles }
 
-  if is_double_quote(paragraph.tokens[count - 1].text) {
-    return plainly_opens(paragraph, count - 1)
+  (before, mark) = (paragraph.at(count - 2), paragraph.tokens[count - 1])
+  earlier = fewest_doubles(paragraph, open, count - 1)
+  if not is_double_quote(mark.text) { return earlier }
+  if not plainly_opens(paragraph, count - 1) { return max(earlier - 1, 0) }
+  if mark.gap is :space and (before.is_wordlike() or before.text is "," | ":") {
+    earlier + 1
+  } else {
+    max(earlier, 1)
   }
-
-  is_in_double(paragraph, open, count - 1)
 }
 
 // Whether a single quotation was carried in, and the first `count` tokens have no single mark apart
 // from one that starts the paragraph.
 spec fn is_in_single(paragraph: Paragraph, open: Open, count: Int) -> Bool {
-  if not 1 < count <= paragraph.tokens.size { return open.single }
+  if not 1 < count <= paragraph.tokens.size { return open.singles > 0 }
   not is_single_quote(paragraph.tokens[count - 1].text) and is_in_single(paragraph, open, count - 1)
 }
 
 spec fn is_in_quotation(paragraph: Paragraph, open: Open, count: Int) -> Bool {
-  is_in_double(paragraph, open, count) or is_in_single(paragraph, open, count)
+  fewest_doubles(paragraph, open, count) > 0 or is_in_single(paragraph, open, count)
 }
 
 spec fn has_no_marks(words: [Token]) -> Bool {
@@ -137,9 +157,9 @@ pub fn scan(paragraph: Paragraph, open: Open) -> Speech {
     if is_in_quotation(paragraph, open, index) { covers(result.is_spoken, paragraph, index) }
   }
 
-  // If one is certainly open at the end, it runs on into the next paragraph.
-  claim if is_in_double(paragraph, open, paragraph.tokens.size) { result.open.double }
-  claim if is_in_single(paragraph, open, paragraph.tokens.size) { result.open.single }
+  // Each that's certainly open at the end runs on into the next paragraph.
+  claim result.open.doubles >= fewest_doubles(paragraph, open, paragraph.tokens.size)
+  claim if is_in_single(paragraph, open, paragraph.tokens.size) { result.open.singles > 0 }
 
   // Nothing is held in a paragraph that has no marks, unless a quotation was carried in.
   claim if not open.is_any() and has_no_marks(paragraph.tokens) {
@@ -153,9 +173,8 @@ pub fn scan(paragraph: Paragraph, open: Open) -> Speech {
   for index, token in paragraph.tokens {
     invariant is_spoken.size == paragraph.text.size
     invariant if index == 0 { left is :gap }
-    invariant if is_in_double(paragraph, open, index) { scanner.doubles > 0 }
-    invariant if is_in_single(paragraph, open, index) { scanner.is_single_open }
-    invariant scanner.doubles >= 0
+    invariant scanner.doubles.depth >= fewest_doubles(paragraph, open, index)
+    invariant if is_in_single(paragraph, open, index) { scanner.singles.depth > 0 }
     invariant every done in 0..index {
       if is_in_quotation(paragraph, open, done) { covers(is_spoken, paragraph, done) }
     }
@@ -205,30 +224,47 @@ pub fn scan(paragraph: Paragraph, open: Open) -> Speech {
 
   for at in (scanner.held_from else is_spoken.size)..is_spoken.size { is_spoken[at] = true }
 
-  left_open = Open { double: scanner.doubles > 0, single: scanner.is_single_open }
+  left_open = Open { doubles: scanner.doubles.depth, singles: scanner.singles.depth }
   Speech { is_spoken, open: left_open, suggestions }
 }
 
-// A quotation that runs on should have an opening mark at the start of each paragraph.
+// Each quotation that runs on should have an opening mark at the start of each paragraph.
 fn resume(paragraph: Paragraph, open: Open, edit suggestions: Suggestions) -> Scanner {
+  var scanner = Scanner {
+    doubles: Nest { depth: open.doubles },
+    singles: Nest { depth: open.singles },
+    may_have_opened: open.singles > 0,
+  }
+
+  var unmarked = open
+  for index, token in paragraph.tokens {
+    if token.kind is not :symbol { break }
+    if double_shape(token.text) is not none and unmarked.doubles > 0 {
+      unmarked.doubles -= 1
+      scanner.doubles.repeats_end = index + 1
+    } else if is_single_mark(token.text) and token.text != "’" and unmarked.singles > 0 {
+      unmarked.singles -= 1
+      scanner.singles.repeats_end = index + 1
+    } else if not is_single_mark(token.text) and not token.is_markup() and token.text != ">" {
+      break
+    }
+  }
+
   first = paragraph.at(0)
-  has_mark = if open.single {
-    is_single_mark(first.text) and first.text != "’"
+  has_mark = if open.singles > 0 {
+    is_single_mark(first.text)
   } else {
     double_shape(first.text) is not none
   }
 
-  is_unmarked = open.is_any() and not has_mark
-  if is_unmarked {
+  if unmarked.is_any() or (open.is_any() and not has_mark) {
     suggestions.ask(first, :quotes, "An earlier quotation is still open. Is a mark missing?")
+
+    // A mark that was taken for a repeat may then open another quotation.
+    if unmarked != open { scanner.hold(0) }
   }
 
-  Scanner {
-    doubles: if open.double and is_unmarked { 1 } else { 0 },
-    is_single_open: open.single,
-    may_have_opened: open.single,
-    is_unmarked,
-  }
+  scanner
 }
 
 fn follows_attribution(paragraph: Paragraph, index: Int) -> Bool {
@@ -302,6 +338,8 @@ fn Scanner.doubt_end(edit self, mark: Token, question: Str, edit suggestions: Su
   suggestions.ask(mark, :quotes, "{question} The rest of the paragraph was left alone.")
 }
 
+const opens_inside_another = "This opens a quotation inside another. Is a mark missing?"
+
 // Returns whether the mark opens a quotation.
 fn Scanner.read_double(
   edit self,
@@ -320,28 +358,19 @@ fn Scanner.read_double(
   match facing {
     :unclear => {
       @doubt(mark, "Does this mark open a quotation or close one?", edit suggestions)
-      @doubles = if @doubles > 0 { @doubles - 1 } else { 1 }
+      if index >= @doubles.repeats_end {
+        @doubles.depth = if @doubles.depth > 0 { @doubles.depth - 1 } else { 1 }
+      }
     }
     :opens => {
-      // Without blank lines between paragraphs, the mark that continues a quotation starts a line.
-      before = paragraph.at(index - 1).text
-      continues = mark.gap is :line_break and (before.ends_with(".") or before is "?" | "!")
-      if @doubles == 0 {
-        @doubles = 1
-      } else if @is_unmarked {
-        @hold(0)  // The earlier quotation has probably lost its closing mark.
-      } else if not continues {
-        suggestions.ask(mark, :quotes, "This opens a quotation inside another. Is a mark missing?")
-        @doubles += 1
-      }
-
+      if @doubles.open(paragraph, index) { suggestions.ask(mark, :quotes, opens_inside_another) }
       curl(mark, "“", edit suggestions)
     }
     :closes => {
       may_be_inches = follows_figure(paragraph, index)
-      if @doubles == 0 and may_be_inches {
+      if @doubles.depth == 0 and may_be_inches {
         suggestions.ask(mark, :quotes, "Does this mark mean inches?")
-      } else if @doubles == 0 {
+      } else if @doubles.depth == 0 or index == 0 {
         @doubt(mark, "Where does the quotation that ends here start?", edit suggestions)
         curl(mark, "”", edit suggestions)
       } else if may_be_inches and has_words_after(paragraph, index) {
@@ -350,11 +379,10 @@ fn Scanner.read_double(
         curl(mark, "”", edit suggestions)
       }
 
-      @doubles = max(@doubles - 1, 0)
+      @doubles.depth = max(@doubles.depth - 1, 0)
     }
   }
 
-  @is_unmarked = false
   facing is :opens
 }
 
@@ -374,7 +402,7 @@ fn Scanner.read_single(
 
   if paragraph.at(index + 1).kind is :year {
     curl(mark, "’", edit suggestions)
-    if @doubles == 0 { @has_year = true }
+    if @doubles.depth == 0 { @has_year = true }
     return false
   }
 
@@ -387,34 +415,32 @@ fn Scanner.read_single(
       }
 
       curl(mark, if opens { "‘" } else { "’" }, edit suggestions)
-      if @doubles == 0 {
-        if opens and @is_single_open and index > 0 {
-          @doubt(
-            mark,
-            "This opens a quotation inside another. Is a mark missing?",
-            edit suggestions,
-          )
+      if @doubles.depth == 0 {
+        if opens {
+          is_repeat = index < @singles.repeats_end
+          if @is_open() and not is_repeat { @doubt(mark, opens_inside_another, edit suggestions) }
+          _ = @singles.open(paragraph, index)
         }
 
         @may_have_opened = true
-        @is_single_open = @is_single_open or opens
       }
 
       return opens
     }
     :closes => {
-      may_be_feet = follows_figure(paragraph, index) and not @may_have_opened and @doubles == 0
+      may_be_feet =
+        follows_figure(paragraph, index) and not @may_have_opened and @doubles.depth == 0
       if not may_be_feet { curl(mark, "’", edit suggestions) }
-      if @doubles == 0 { @close_single(paragraph, index, edit suggestions) }
+      if @doubles.depth == 0 { @close_single(paragraph, index, edit suggestions) }
     }
     :unclear => {
       is_height = follows_figure(paragraph, index) and paragraph.at(index + 1).kind is :number
-      if @doubles == 0 and not is_height {
+      if @doubles.depth == 0 and not is_height {
         @doubt(mark, "Does this mark open a quotation or close one?", edit suggestions)
 
         // In "said,'Go", a space is missing before a quotation.
         if follows_attribution(paragraph, index) and right_of(paragraph, index) is not :gap {
-          @is_single_open = true
+          @singles.depth = max(@singles.depth, 1)
         }
       }
     }
@@ -433,8 +459,8 @@ fn Scanner.close_single(
 
   // Speech can start just as a year does, and only a mark that's no apostrophe gives it away.
   may_end_false_year = @has_year and not may_take_apostrophe(before)
-  if @is_single_open {
-    @is_single_open = false
+  if @singles.depth > 0 {
+    @singles.depth -= 1
     if may_take_apostrophe(before) and has_words_after(paragraph, index) {
       @doubt_end(
         mark,

@@ -90,7 +90,7 @@ test "a quotation runs across paragraphs" {
 
 test "a quotation that runs on without marks is still speech, until a mark settles it" {
   expect speech(`"A.|B.|C." d|e`) == `"A.|B.?|C."__?|_`
-  expect speech(`"A.|B "c" d|e`) == `"A.|B "c" d?|_`
+  expect speech(`"A.|B "c" d|e|"F," g|h`) == `"A.|B "c" d??|e?|"F,"__|_`
 }
 
 test "text that might be speech is held, with a query" {

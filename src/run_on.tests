@@ -22,6 +22,13 @@ test "speech goes on after an inner quotation that runs on" {
   )
 }
 
+test "speech that runs on with no marks goes on after a quotation inside it" {
+  inner = each(`I saw "Hamlet" twice.`, `He told me, "Go."`)
+  expect_kept_and_queried(
+    "\"I have 3 labs.|{inner}|My advisor saw it 4 times.|It was fun,\" he said."
+  )
+}
+
 data Marks { open: Text, close: Text }
 
 const marks: List<Marks> = [
