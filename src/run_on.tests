@@ -29,6 +29,12 @@ test "speech that runs on with no marks goes on after a quotation inside it" {
   )
 }
 
+test "speech goes on after an inner quotation that starts a line" {
+  expect_kept_and_queried(
+    "\"I have 3 labs.\n\"Okay\" is what my advisor said.|\"And 3 more,\" he said."
+  )
+}
+
 data Marks { open: Text, close: Text }
 
 const marks: List<Marks> = [
