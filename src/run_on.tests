@@ -79,3 +79,36 @@ fn without_marks(text: Str) -> Text {
   for mark in ["[?]", "\"", "“", "”", "'", "‘", "’"] { words = words.replace(mark, "") }
   words
 }
+
+test "speech is kept wherever its lines break, whatever is quoted inside it" {
+  (outer, inner) = (each(marks), each(marks))
+  for stop in [".", "?", "!", " in the U.S.", ",", ":", ""] {
+    for words in ["Okay", "Okay,", "Okay!", "I have 4.", "The cats"] {
+      for rest in ["is what my advisor said", "my advisor said", "he said. My advisor left"] {
+        start = "{outer.open}I have 3 labs{stop} {inner.open}{words}{inner.close} {rest}."
+        for at, byte in start.bytes {
+          if byte != ' ' { continue }
+          speech = "{start[..at]}\n{start[at + 1..]}|{outer.open}And 3 more,{outer.close} he said."
+          expect without_marks(styled(starter_sheet, "{speech}|We saw 2."))
+            == without_marks("{speech}|We saw two.")
+        }
+      }
+    }
+  }
+}
+
+test "speech goes on after a quoted word that starts one of its lines or paragraphs" {
+  Marks { open, close } = each(marks)
+  expect_kept_and_queried(
+    "{open}I have 3 labs.{each("\n", "|")}{open}Okay{close} is what my advisor said."
+      + "|My advisor has 4.|And 3 more,{close} he said."
+  )
+}
+
+test "the copy after speech that plainly ends is corrected, with no query" {
+  ending = each("more,” he said.", "more.”", "more” Bo Kim said.", "more” the dean said.")
+  expect styled(
+    starter_sheet,
+    "\"I have 3 labs.|\"And 4 {ending.replace("”", "\"")} My advisor has 2 cats.",
+  ) == "“I have 3 labs.|“And 4 {ending} My adviser has two cats."
+}
