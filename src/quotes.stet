@@ -45,17 +45,44 @@ fn is_single_mark(text: Str) -> Bool {
     or text is "\u{201b}" | "\u{275b}" | "\u{275c}" | "\u{fe43}" | "\u{fe44}" | "\u{ff07}"
 }
 
+// What a quotation's repeated mark came at the start of.
+type Repeat = paragraph | line
+
 // The open quotations of one kind, double or single, each of which is inside the one before.
 type Nest {
   depth: Size,
   repeats_end: Size = 0,  // Before this token, a mark only repeats that of a quotation that ran on.
+  last_repeat: Repeat? = none,
 }
 
 // Returns whether the mark opens a quotation inside another.
 fn Nest.open(edit self, paragraph: Paragraph, index: Int) -> Bool {
-  if @depth > 0 and (index < @repeats_end or may_start_paragraph(paragraph, index)) { return false }
+  if @depth > 0 and (index < @repeats_end or may_start_paragraph(paragraph, index)) {
+    @last_repeat = if index < @repeats_end { Repeat.paragraph } else { :line }
+    return false
+  }
+
   @depth += 1
   @depth > 1
+}
+
+// Returns whether the speech may go on though no quotation seems to be left, because what was taken
+// for a repeated mark may have opened an inner one.
+fn Nest.close(edit self, paragraph: Paragraph, index: Int) -> Bool {
+  repeat = if @depth == 1 { @last_repeat.take() } else { none }
+  if repeat is not none and is_mid_sentence(paragraph, index) { return true }
+  @depth = max(@depth - 1, 0)
+  repeat is some(:line) and index + 1 < paragraph.tokens.size
+}
+
+// Whether it's like the second mark in `"Okay" is fine`, and not in `"Okay" he said`.
+fn is_mid_sentence(paragraph: Paragraph, index: Int) -> Bool {
+  (before, next) = (paragraph.at(index - 1), paragraph.at(index + 1))
+  before.kind is not :symbol
+    and not before.text.ends_with(".")
+    and next.is_wordlike()
+    and not next.is_capitalized()
+    and not [1, 2, 3].any(step => english.speech_verbs.has(paragraph.at(index + step).text))
 }
 
 // Without blank lines between paragraphs, the mark that continues a quotation starts a line.
@@ -338,6 +365,12 @@ fn Scanner.doubt_end(edit self, mark: Token, question: Str, edit suggestions: Su
   suggestions.ask(mark, :quotes, "{question} The rest of the paragraph was left alone.")
 }
 
+// The mark closes a quotation, but perhaps not the outermost.
+fn Scanner.doubt_close(edit self, mark: Token, edit suggestions: Suggestions) {
+  if @held_from is not none { return }
+  @doubt_end(mark, "Does this mark end the speech, or a quotation inside it?", edit suggestions)
+}
+
 const opens_inside_another = "This opens a quotation inside another. Is a mark missing?"
 
 // Returns whether the mark opens a quotation.
@@ -379,7 +412,7 @@ fn Scanner.read_double(
         curl(mark, "”", edit suggestions)
       }
 
-      @doubles.depth = max(@doubles.depth - 1, 0)
+      if @doubles.close(paragraph, index) { @doubt_close(mark, edit suggestions) }
     }
   }
 
@@ -460,7 +493,6 @@ fn Scanner.close_single(
   // Speech can start just as a year does, and only a mark that's no apostrophe gives it away.
   may_end_false_year = @has_year and not may_take_apostrophe(before)
   if @singles.depth > 0 {
-    @singles.depth -= 1
     if may_take_apostrophe(before) and has_words_after(paragraph, index) {
       @doubt_end(
         mark,
@@ -468,6 +500,8 @@ fn Scanner.close_single(
         edit suggestions,
       )
     }
+
+    if @singles.close(paragraph, index) { @doubt_close(mark, edit suggestions) }
   } else if @may_have_opened or may_end_false_year or not before.is_wordlike() {
     @doubt(mark, "Does a quotation end here, and where does it start?", edit suggestions)
   }

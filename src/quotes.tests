@@ -83,7 +83,8 @@ test "an apostrophe isn't a quotation" {
 test "a quotation runs across paragraphs" {
   expect speech(`A "b.|"C.|"D." e|f`) == `__"b.|"C.|"D."__|_`
   expect speech(`A 'b.|'C.' d|e`) == `__'b.|'C.'__|_`
-  expect speech("\"A.\n\"B.\" c|d") == "\"A.\n\"B.\"__|_"
+  expect speech("\"A.\n\"B.\" c|d") == "\"A.\n\"B.\" c?|_"
+  expect speech("\"A.\n\"B.\"|d") == "\"A.\n\"B.\"|_"
   expect speech(`'Go.|'Tis b.|'C.' d`) == `'Go.|'Tis b.|'C.'__`
   expect speech(`"A.||"B." c`) == `"A.||"B."__`
 }
