@@ -35,6 +35,10 @@ test "speech goes on after an inner quotation that starts a line" {
   )
 }
 
+test "speech that starts with a backward single mark is kept" {
+  expect_kept_and_queried("He said, ’I have 3 labs and an advisor.|’And 3 more.’")
+}
+
 data Marks { open: Text, close: Text }
 
 const marks: List<Marks> = [
