@@ -116,3 +116,34 @@ test "the copy after speech that plainly ends is corrected, with no query" {
     "\"I have 3 labs.|\"And 4 {ending.replace("”", "\"")} My advisor has 2 cats.",
   ) == "“I have 3 labs.|“And 4 {ending} My adviser has two cats."
 }
+
+test "speech is kept and queried if its opening mark faces backward, however it starts" {
+  lead = each("", "It rained. ", "He said, ", "He said:", "He said ", "He shouted ", "He spoke (")
+  mark = each("’", "”")
+  for first in ["I", "We", "Students", "cats", "[It]", "...We", "3", "*We*"] {
+    expect_kept_and_queried(
+      "{lead}{mark}{first} had 3 labs and an advisor.|{mark}And 3 more.{mark}"
+    )
+  }
+
+  expect_kept_and_queried("{lead}{mark}I had 3 labs.|My advisor had 4.|And 3 more.{mark}")
+}
+
+test "speech goes on after an inner quotation whose mark looks like an apostrophe" {
+  start = each("’I have", "’Cats have", "'Tis")
+  expect_kept_and_queried("‘He told me, {start} 3 labs,’ and my advisor left.|‘And 3 more.’")
+}
+
+test "a typed apostrophe that starts a word costs no correction and gets no query" {
+  start = each(
+    "’Tis",
+    "’Til then",
+    "’Cause of",
+    "He said, ’twas",
+    "He said ’08 had",
+    "In ’90s",
+    "The ’Cats won",
+  )
+  expect styled(starter_sheet, "{start} the season for 3 cats.|We saw 2.")
+    == "{start} the season for three cats.|We saw two."
+}
