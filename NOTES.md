@@ -42,10 +42,13 @@
   inside it. So after the next closing mark, the rest of the paragraph is left alone, with a query.
 - If a line or a paragraph of speech starts as `"Okay" is what` does, with no punctuation or "said" at the
   closing mark, that's an inner quotation. The speech stays open, with a query.
-- A stray, backward or unclear mark gets a query, and its paragraph's words are left alone. After a
-  closing mark that may mean inches or be an apostrophe, the rest of the paragraph is left alone.
+- A stray or unclear mark, or a backward double one, gets a query, and its paragraph's words are left alone.
+  After a closing mark that may mean inches or be an apostrophe, the rest of the paragraph is left alone.
 - The rest of a paragraph is left alone, with a query, if `'Tis`, `'90s` or the like is where speech could
   start: at the start of a sentence, or after a comma, a colon or "said". Typing `’` avoids that.
+- A `’` that starts a word is an apostrophe before two digits or a known word such as `’Tis`, and after a word
+  such as "the". Anywhere else, the rest of the paragraph is left alone, with a query. It also starts a
+  quotation that can run on, before a common word such as "I", or a capital after a comma, a colon or "said".
 - An unclear mark in the middle of `said,'Go` or `said'I` starts a quotation, which can run on.
 - Marks for feet and inches stay straight, and so does any mark that could face either way.
 - Speech gets no queries, except about its marks.

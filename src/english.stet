@@ -23,6 +23,12 @@ pub const figure_labels = word_set("""
 // Words that start with an apostrophe, as 'em does.
 pub const elided_starts = word_set("em til till tis twas Tis Twas cause bout n")
 
+// These are taken to start with one only if it was typed as ’, since speech may well start with
+// them.
+pub const rarely_elided_starts = word_set(
+  "cept cos cuz fore fraid kay neath nother nuff round scuse sup tween twere twill twixt twould"
+)
+
 // Words that may end with an apostrophe, apart from plurals and those like runnin'.
 pub const elided_ends = word_set("ol o an th n")
 

@@ -266,10 +266,11 @@ fn resume(paragraph: Paragraph, open: Open, edit suggestions: Suggestions) -> Sc
   var unmarked = open
   for index, token in paragraph.tokens {
     if token.kind is not :symbol { break }
+    is_apostrophe = token.text == "’" and is_typed_elision(paragraph, index)
     if double_shape(token.text) is not none and unmarked.doubles > 0 {
       unmarked.doubles -= 1
       scanner.doubles.repeats_end = index + 1
-    } else if is_single_mark(token.text) and token.text != "’" and unmarked.singles > 0 {
+    } else if is_single_mark(token.text) and not is_apostrophe and unmarked.singles > 0 {
       unmarked.singles -= 1
       scanner.singles.repeats_end = index + 1
     } else if not is_single_mark(token.text) and not token.is_markup() and token.text != ">" {
@@ -440,22 +441,21 @@ fn Scanner.read_single(
   }
 
   match facing {
+    :opens if mark.text == "’" => @read_backward_single(paragraph, index, edit suggestions)
     :opens => {
-      is_elision = mark.text != "’" and starts_elision(paragraph, index)
-      opens = mark.text != "’" and not is_elision
-      if is_elision and not @is_open() and @elision is none and may_start_speech(paragraph, index) {
-        @elision = index
-      }
-
+      opens = not starts_elision(paragraph, index)
       curl(mark, if opens { "‘" } else { "’" }, edit suggestions)
-      if @doubles.depth == 0 {
-        if opens {
-          is_repeat = index < @singles.repeats_end
-          if @is_open() and not is_repeat { @doubt(mark, opens_inside_another, edit suggestions) }
-          _ = @singles.open(paragraph, index)
-        }
+      if @doubles.depth > 0 { return opens }
 
-        @may_have_opened = true
+      @may_have_opened = true
+      is_inner = @is_open() and index >= @singles.repeats_end
+      if opens {
+        if is_inner { @doubt(mark, opens_inside_another, edit suggestions) }
+        _ = @singles.open(paragraph, index)
+      } else if @elision is none and may_start_speech(paragraph, index) {
+        may_be_inner =
+          follows_attribution(paragraph, index) and paragraph.at(index + 1).is_capitalized()
+        if not @is_open() or may_be_inner { @elision = index }
       }
 
       return opens
@@ -480,6 +480,39 @@ fn Scanner.read_single(
   }
 
   false
+}
+
+// A ’ that starts a word is an apostrophe, or else an opening mark that faces the wrong way.
+fn Scanner.read_backward_single(
+  edit self,
+  paragraph: Paragraph,
+  index: Int,
+  edit suggestions: Suggestions,
+) {
+  if @doubles.depth > 0 { return }
+  @may_have_opened = true
+  if is_typed_elision(paragraph, index) { return }
+
+  question = "Does this mark face the wrong way, or is it an apostrophe?"
+  @doubt_end(paragraph.at(index), question, edit suggestions)
+
+  // A word such as ’Cats has no closing mark, so only what's plainly speech can run on.
+  next = paragraph.at(index + 1)
+  is_lower_case = next.kind is :word and not next.is_capitalized()
+  if english.is_common_word(next.text)
+      or (follows_attribution(paragraph, index) and not is_lower_case) {
+    _ = @singles.open(paragraph, index)
+  }
+}
+
+// Whether it's like the mark in ’Tis, ’08 or "the ’Cats".
+fn is_typed_elision(paragraph: Paragraph, index: Int) -> Bool {
+  word = paragraph.at(index + 1).text.lower_ascii()
+  digit_count = word.bytes.find_where(byte => not byte.is_digit()) else word.size
+  digit_count == 2
+    or english.elided_starts.has(word)
+    or english.rarely_elided_starts.has(word)
+    or english.determiners.has(paragraph.at(index - 1).text.lower_ascii())
 }
 
 fn Scanner.close_single(
