@@ -15,3 +15,40 @@ test "a title that ends a line isn't deleted" {
   )
   expect_only_queries("Ann Ray said so.|{text}")
 }
+
+// Tries each rule that shortens Ann Ray's name.
+fn each_sheet() -> Text {
+  rule = each("later mention: surname", "later mention: title and surname")
+  "title: Gov. = Governor\ntitle: Vice President\n{rule}\n{each("", "surname only: Ann Ray = Ray")}"
+}
+
+test "no rule for names changes a line on account of the name on the next" {
+  rules = each_sheet()
+  for title in ["Treasurer", "Dr.", "Governor", "Vice President"] {
+    for line_end in ["\n", "\r\n", " \n\t"] {
+      for name in ["Ann Ray", "Ray"] {
+        list = "Bo Kim, {title}{line_end}{name} spoke."
+        later = styled(rules, "{title} Ann Ray said so.|{list}").cut('|').1 else panic("it has two")
+        expect later.replace("[?]", "") == list
+        if name == "Ann Ray" { expect later.contains("[?]{title}") }
+      }
+    }
+  }
+}
+
+test "a title that ends a line isn't given to a later mention, until the copy confirms it" {
+  rules = "later mention: title and surname"
+  start = "Bo Kim, Treasurer\nAnn Ray spoke."
+  expect_only_queries("{start} [?]Ann Ray left.", rules)
+  expect styled(rules, "{start} Treasurer Ann Ray sat. Ann Ray left.")
+    == "{start} Treasurer Ray sat. Treasurer Ray left."
+  expect styled(rules, "Treasurer Ann Ray sat. {start} Ann Ray left.")
+    .ends_with(" Treasurer Ray left.")
+  expect styled(starter_sheet, "{start} Ann Ray left.") == "{start} Ray left."
+}
+
+test "a line break anywhere else doesn't stop a name from being shortened" {
+  name = each("with\nCoach Ann Ray", "with Coach Ann\nRay")
+  expect styled(starter_sheet, "Ann Ray said so. We spoke {name}.").replace("\n", " ")
+    == "Ann Ray said so. We spoke with Ray."
+}
