@@ -27,6 +27,7 @@
     of a sentence, as it is in the middle.
 12. Whatever I answer, quoted words are never changed, and undoing the listed changes gives back what I sent.
 13. A sheet that lists nobody under `surname only` styles names as it did before there was such a rule.
+14. Where it's unclear whose title or surname it is, the name stays whole and I get a query.
 
 ## Other rules
 ### Quotations
@@ -77,6 +78,9 @@
   byline is a paragraph with no punctuation to end a sentence.
 - A name is queried and not shortened if its surname is unclear ("Ana Garcia Lopez", "Henry VIII"), it
   ends in Jr. or Sr., or the words before it wouldn't fit ("the", or "former" before a title).
+- A name that has a line break after its title stays whole, with a query where it would have been shortened.
+  That title is queried and not restyled. So is a later mention that would be given it, until the title has
+  come on one line with the full name.
 - After initials such as J.K., or a line break, "He" or "So" may start a sentence. It stops that surname
   from being used, but isn't taken for part of the name.
 - A lone surname that two people share is queried.

@@ -219,6 +219,11 @@ pub fn Mention.may_be_given_name(self, paragraph: Paragraph) -> Bool {
   last.is_initial() or english.second_given_names.has(unicode.lower(last.text))
 }
 
+// Such a title may be someone else's, as in a list with "Bo Kim, Treasurer" above "Ann Ray".
+pub fn Mention.title_ends_line(self, paragraph: Paragraph) -> Bool {
+  @title is not none and paragraph.at(@name_start).gap is :line_break
+}
+
 pub fn Mention.name(self, paragraph: Paragraph) -> Text {
   phrases.key_of(paragraph.tokens[@name_start..=@last])
 }

@@ -18,10 +18,11 @@ const max_name_in_query = 100
 type Person {
   name: Text,
   title: Text? = none,
-  is_certain: Bool = false,     // There's evidence that this is a person.
-  is_introduced: Bool = false,  // A sentence of the writer's own has given their full name.
-  was_queried: Bool = false,    // We've asked whether this is a person.
-  is_namesake: Bool = false,    // Someone earlier has the same full name.
+  is_title_unsure: Bool = false,  // Their title has only come at the end of a line.
+  is_certain: Bool = false,       // There's evidence that this is a person.
+  is_introduced: Bool = false,    // A sentence of the writer's own has given their full name.
+  was_queried: Bool = false,      // We've asked whether this is a person.
+  is_namesake: Bool = false,      // Someone earlier has the same full name.
 }
 
 fn Person.label(self) -> Text {
@@ -415,8 +416,9 @@ fn respell_title(
   last = mention.name_start - 1
   if paragraph.span(mention.first, last) == now { return }
 
-  if evidence.judge(paragraph, mention) is :thing
-      and not sheet.has_person(mention.name(paragraph)) {
+  may_be_thing =
+    evidence.judge(paragraph, mention) is :thing and not sheet.has_person(mention.name(paragraph))
+  if may_be_thing or mention.title_ends_line(paragraph) {
     question = "Is this a person's title? If so, the style is “{now}”."
     suggestions.ask_about(paragraph, mention.first, last, :titles, question)
   } else {
@@ -564,6 +566,10 @@ fn People.see_full_name(
     @find_or_add(identity, sighting.name)
   } else {
     @identify(sighting.name, mention.title)
+  }
+
+  if mention.title is not none and (@all[id].title is none or @all[id].is_title_unsure) {
+    @all[id].is_title_unsure = mention.title_ends_line(paragraph)
   }
 
   @record(id, mention.title, mention.possible_surnames(paragraph))
@@ -747,7 +753,10 @@ fn People.propose_surname(
   (paragraph, mention) = (sighting.paragraph, sighting.mention)
   short: Text = if title is some(given) { "{given} {surname}" } else { surname }
   now = capitalized_if_first(paragraph, mention, short.replace("'", "’"))
-  if can_stand_in(paragraph, mention, keeps_title: title is not none) {
+  if mention.title_ends_line(paragraph) or (title is not none and @all[id].is_title_unsure) {
+    question = "Is the title that ends a line theirs? If so, the style is “{now}” here."
+    sighting.ask(question, edit suggestions)
+  } else if can_stand_in(paragraph, mention, keeps_title: title is not none) {
     suggestions.rewrite(paragraph, mention.first, mention.last, now, :names)
   } else {
     sighting.ask(
