@@ -52,3 +52,15 @@ test "a line break anywhere else doesn't stop a name from being shortened" {
   expect styled(starter_sheet, "Ann Ray said so. We spoke {name}.").replace("\n", " ")
     == "Ann Ray said so. We spoke with Ray."
 }
+
+test "half of a title isn't left on a surname" {
+  text = each(
+    "Asst. [?]Prof. Ann Ray left.",
+    "We met Calif. [?]Gov. Ann Ray today.",
+    "Secretary/[?]Treasurer Ann Ray left.",
+    "We met Class of 2027 [?]President Ann Ray.",
+    "We met women’s [?]Coach Ann Ray.",
+    "We met past [?]President Ann Ray.",
+  )
+  expect_only_queries("Ann Ray said so. {text}")
+}
