@@ -64,3 +64,48 @@ test "half of a title isn't left on a surname" {
   )
   expect_only_queries("Ann Ray said so. {text}")
 }
+
+// Each may be the first half of the title that follows it.
+const first_halves: [Str] = [
+  "former ", "Asst. ", "asst. ", "ASSOC. ", "Asst.\n", "Ret. ", "Maj. ", "Lt. ", "Atty. ",
+  "Calif. ", "Ill. ", "Mass. ", "N.Y. ", "W.Va. ", "U.S. ", "Secretary/", "player / ", "Secretary–",
+  "Secretary and ", "Secretary & ", "2027 ", "2026-27 ", "44th ", "Class of ’27 ", "our first ",
+  "the next ", "the then ", "women’s ", "girls’ ", "Texas’ ", "the U.S.’s ", "today’s ", "1999’s ",
+  "“Hamlet” ", "past ", "Past ", "immediate past ",
+]
+
+// After each of these, a title stands by itself.
+const lead_ins: [Str] = [
+  "",
+  "We spoke with ",
+  "Then ",
+  "At first ",
+  "In 2027, ",
+  "It was 2027. ",
+  "He fell ill. ",
+  "That’s in the past. ",
+  "It was the women’s. ",
+  "It’s ",
+  "“Go,” ",
+  "“Go.” ",
+  "‘Go,’ said ",
+  "(",
+  "It rained — ",
+  "We and ",
+  "We told her that ",
+]
+
+test "a title is dropped exactly when the words before it aren't part of it" {
+  rules = starter_sheet + each("", "surname only: Ann Ray = Ray")
+  title = each("Coach", "Prof.", "Vice President")
+  start = "{title} Ann Ray said so.|"
+  for name in ["{title} Ann Ray", "{title} Ray"] {
+    for half in first_halves {
+      expect styled(rules, "{start}We met {half}{name}.").ends_with("|We met {half}[?]{name}.")
+    }
+
+    for lead in lead_ins {
+      expect styled(rules, "{start}{lead}{name} left.").ends_with("|{lead}Ray left.")
+    }
+  }
+}
