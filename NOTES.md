@@ -78,6 +78,9 @@
   byline is a paragraph with no punctuation to end a sentence.
 - A name is queried and not shortened if its surname is unclear ("Ana Garcia Lopez", "Henry VIII"), it
   ends in Jr. or Sr., or the words before it wouldn't fit ("the", or "former" before a title).
+- Nor is a title dropped after a known abbreviation, a slash, a number, a possessive, "past", a quoted word,
+  another title and "and", or words such as "our first". The name stays whole, with a query. "It's" isn't a
+  possessive. Under `title and surname` the title stays, so the name is still shortened.
 - A name that has a line break after its title stays whole, with a query where it would have been shortened.
   That title is queried and not restyled. So is a later mention that would be given it, until the title has
   come on one line with the full name.

@@ -20,6 +20,27 @@ pub const figure_labels = word_set("""
   apt art bldg ca ch ep est ext fig figs hwy jul jun nos pg prop rm rte sec ste tel
   """)
 
+// A period after one of these is more often an abbreviation's than a sentence's, if a title
+// follows.
+const title_modifiers = word_set("""
+  adj adm admin assn assoc asst atty brig cmdr dep dept dir dist exec fmr gov intl jr lt maj natl
+  prof ret sec sr supt univ
+  """)
+
+// So is one after these, which need their capital.
+const states = word_set("""
+  Ala Ariz Ark Calif Colo Conn Del Fla Ga Ill Ind Kan Ky La Md Mass Mich Minn Miss Mo Mont Neb Nev
+  Okla Ore Pa Penn Tenn Tex Va Vt Wash Wis Wyo
+  """)
+
+// Whether a word that has a period after it may be like the Asst in "Asst. Prof."
+pub fn is_abbreviated_modifier(word: Str) -> Bool {
+  title_modifiers.has(word.lower_ascii()) or states.has(word)
+}
+
+// After one of these, 's stands for "is" or "has".
+pub const contracted_subjects = word_set("it he she that there here who what where")
+
 // Words that start with an apostrophe, as 'em does.
 pub const elided_starts = word_set("em til till tis twas Tis Twas cause bout n")
 

@@ -10,7 +10,7 @@ import ./relatives { Relatives }
 import ./roster { Entry, PersonId, Roster }
 import ./sheet { Famous, LaterMention, Relative, Sheet }
 import ./suggestions { Suggestions }
-import ./tokens { Paragraph }
+import ./tokens { Paragraph, Token }
 import ./years
 
 const max_name_in_query = 100
@@ -769,14 +769,27 @@ fn People.propose_surname(
 // Whether the sentence would still read well with the short form. It wouldn't in "the Ann Ray
 // prize" or "former President Ann Ray", and the period in "Al Ray Jr." may be the sentence's too.
 fn can_stand_in(paragraph: Paragraph, mention: Mention, keeps_title: Bool) -> Bool {
-  before = paragraph.at(mention.first - 1)
   if paragraph.at(mention.last).text.ends_with(".") { return false }
-  if before.kind is not :word or paragraph.at(mention.first).position is :starts_sentence {
-    return true
-  }
-
-  is_titled = mention.title is not none
-  if is_titled and keeps_title { return true }
-  if english.determiners.has(before.text.lower_ascii()) { return false }
-  not is_titled or english.is_common_word(before.text) or english.speech_verbs.has(before.text)
+  if mention.title is none { return not is_determiner(paragraph.at(mention.first - 1)) }
+  keeps_title or not may_modify_title(paragraph, mention.first - 1)
 }
+
+// Whether the token just before a title may end something that belongs with it.
+fn may_modify_title(paragraph: Paragraph, index: Int) -> Bool {
+  (earlier, token) = (paragraph.at(index - 1), paragraph.at(index))
+  match token.text.lower_ascii() {
+    "/" | "past" => true
+    "." => english.is_abbreviated_modifier(earlier.text)
+    "'s" | "’s" => not english.contracted_subjects.has(earlier.text.lower_ascii())
+    // as in girls' Coach, "Hamlet" Director and Secretary–Treasurer
+    "'" | "’" | "\"" | "”" | "–" => token.gap is :nothing and earlier.is_wordlike()
+    "and" | "&" => english.titles.has(earlier.text)
+    "first" | "next" | "last" | "then" => is_determiner(earlier) or earlier.kind is :possessive
+    else => is_determiner(token)
+      or (token.is_wordlike()
+        and not english.is_common_word(token.text)
+        and not english.speech_verbs.has(token.text))
+  }
+}
+
+fn is_determiner(token: Token) -> Bool { english.determiners.has(token.text.lower_ascii()) }

@@ -101,7 +101,10 @@ test "a title is dropped exactly when the words before it aren't part of it" {
   start = "{title} Ann Ray said so.|"
   for name in ["{title} Ann Ray", "{title} Ray"] {
     for half in first_halves {
-      expect styled(rules, "{start}We met {half}{name}.").ends_with("|We met {half}[?]{name}.")
+      // "Secretary and Coach Ray" reads as a couple, whose shared surname keeps the title already.
+      is_couple = name == "{title} Ray" and half is "Secretary and " | "Secretary & "
+      query = if is_couple { "" } else { "[?]" }
+      expect styled(rules, "{start}We met {half}{name}.").ends_with("|We met {half}{query}{name}.")
     }
 
     for lead in lead_ins {
