@@ -104,6 +104,16 @@ test "speech and headlines don't introduce anyone, and aren't shortened" {
     == "Dr. Ann Ray quits|“Ann Ray is gone.”|Ann Ray said so.|“Ann Ray is.”|By Ann Ray"
 }
 
+test "a headline that ends in a double mark isn't a first mention" {
+  story = "Ann Ray, a junior, plays the lead."
+  expect shortened("Ann Ray shines in \"Hamlet\"|{story} Ann Ray said so.")
+    == "Ann Ray shines in “Hamlet”|{story} Ray said so."
+  expect styled(
+    "surname only: William Shakespeare = Shakespeare",
+    `Club stages William Shakespeare's "Hamlet"`,
+  ) == "Club stages William Shakespeare’s “Hamlet”"
+}
+
 test "what may not be a person isn't shortened, and is queried once" {
   expect shortened("Red Rock won. Red Rock lost. Red Rock won.")
     == "Red Rock won. [?]Red Rock lost. Red Rock won."
