@@ -114,6 +114,21 @@ test "a headline that ends in a double mark isn't a first mention" {
   ) == "Club stages William Shakespeare’s “Hamlet”"
 }
 
+test "whatever marks end a paragraph, it's a first mention only if it has a sentence" {
+  (open, close) = each(("\"", "\""), ("“", "”"), ("'", "'"), ("‘", "’"), ("«", "»"), ("“‘", "’”"))
+  for words in ["Hamlet", "Cats", "1984", "E.T.", "Monsters, Inc.", "Me, Myself and Us"] {
+    expect shortened("Ann Ray shines in {open}{words}{close}|Ann Ray said so. Ann Ray left.")
+      .ends_with("|Ann Ray said so. Ray left.")
+  }
+
+  expect shortened("Ann Ray says {open}no{close}|Ann Ray left.").ends_with("|Ann Ray left.")
+  for words in ["We won.", "Who won?", "We won!"] {
+    expect shortened("Ann Ray said, {open}{words}{close}|Ann Ray left.").ends_with("|Ray left.")
+  }
+
+  expect shortened(`Ann Ray said, "We left at 5 p.m."|Ann Ray left.`).ends_with("|Ray left.")
+}
+
 test "what may not be a person isn't shortened, and is queried once" {
   expect shortened("Red Rock won. Red Rock lost. Red Rock won.")
     == "Red Rock won. [?]Red Rock lost. Red Rock won."
