@@ -28,6 +28,7 @@
 12. Whatever I answer, quoted words are never changed, and undoing the listed changes gives back what I sent.
 13. A sheet that lists nobody under `surname only` styles names as it did before there was such a rule.
 14. Where it's unclear whose title or surname it is, the name stays whole and I get a query.
+15. A headline never uses up a first mention because it ends in a quotation mark.
 
 ## Other rules
 ### Quotations
@@ -75,7 +76,8 @@
   nickname, an aside, a bracket or emphasis inside the name. The capitalized word after a name may be
   one too. "Ray-Cruz" is a surname of its own, and doesn't share "Ray".
 - Speech and headlines don't count as a first mention, and their names aren't shortened. A headline or a
-  byline is a paragraph with no punctuation to end a sentence.
+  byline is a paragraph with no punctuation to end a sentence. A closing mark alone doesn't end one. Nor does
+  the period in a final `"E.T."`, unless the paragraph has a verb such as "said".
 - A name is queried and not shortened if its surname is unclear ("Ana Garcia Lopez", "Henry VIII"), it
   ends in Jr. or Sr., or the words before it wouldn't fit ("the", or "former" before a title).
 - Nor is a title dropped after a known abbreviation, a slash, a number, a possessive, "past", a quoted word,

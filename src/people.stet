@@ -389,11 +389,15 @@ fn People.see_implied_people(edit self, sighting: Sighting, is_in_full: Bool, ne
   @see_next_word(sighting)
 }
 
-// A headline or a byline has no punctuation to end a sentence.
+// A headline or a byline has no punctuation to end a sentence. Just inside a closing mark, an
+// abbreviation's period counts only if someone is speaking, since "E.T." may end a headline.
 fn is_heading(paragraph: Paragraph) -> Bool {
-  ending = paragraph.at(paragraph.tokens.size - 1).text
+  last = paragraph.tokens.size - 1
+  ends_in_speech = paragraph.at(last).text is "\"" | "”"
+    and paragraph.tokens.any(token => english.speech_verbs.has(token.text))
+  ending = paragraph.at(if ends_in_speech { last - 1 } else { last }).text
   not ending.ends_with(".")
-    and ending is not ":" | "," | "\"" | "”"
+    and ending is not ":" | ","
     and not paragraph.tokens.any(token => token.text is "." | "?" | "!")
 }
 
