@@ -148,6 +148,13 @@ test "a titled surname that may be someone else's is queried" {
   expect in_style("{start}|Dr. Einstein left.") == "{start}|[?]Dr. Einstein left."
 }
 
+test "a teacher isn't taken for Shakespeare" {
+  rules = each_sheet()
+  expect styled(rules, "Ms. Shakespeare said her class will read William Shakespeare.")
+    == "Ms. Shakespeare said her class will read [?]William Shakespeare."
+  expect in_style("Professor Shakespeare said so.") == "Prof. Shakespeare said so."
+}
+
 test "a Mrs. needs no full name, but isn't taken for the listed person" {
   expect in_style("Mrs. Einstein said so. Mrs. Einstein sat. Albert Einstein left.")
     == "Mrs. Einstein said so. Mrs. Einstein sat. [?]Albert Einstein left."
