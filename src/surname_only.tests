@@ -155,6 +155,29 @@ test "a teacher isn't taken for Shakespeare" {
   expect in_style("Professor Shakespeare said so.") == "Prof. Shakespeare said so."
 }
 
+test "a full name stays whole after a titled surname, wherever that is and whatever came first" {
+  rules = each_sheet() + "\nsurname only: Dick Van Dyke = Van Dyke"
+  (name, surname) =
+    each(("Albert Einstein", "Einstein"), ("Mao Zedong", "Mao"), ("Dick Van Dyke", "Van Dyke"))
+  for start in ["", "NAME wins|", "LAST wins|", "“NAME won.” "] {
+    for place in Place.all {
+      for title in ["Ms.", "Dr.", "Coach", "Mrs."] {
+        earlier = start.replace("NAME", name).replace("LAST", surname)
+          + place.text.replace("NAME", "{title} {surname}")
+        for later in [Text(name), "{title} {name}"] {
+          expect styled(rules, "{earlier}{later} left. {later} sat.")
+            == "{earlier}[?]{later} left. [?]{later} sat."
+        }
+      }
+    }
+  }
+}
+
+test "a titled surname is the listed person once the full name has had that title" {
+  expect in_style("Dr. Mao Zedong wins|Dr. Mao said so. Mao Zedong sat.")
+    == "Dr. Mao Zedong wins|Dr. Mao said so. Mao sat."
+}
+
 test "a Mrs. needs no full name, but isn't taken for the listed person" {
   expect in_style("Mrs. Einstein said so. Mrs. Einstein sat. Albert Einstein left.")
     == "Mrs. Einstein said so. Mrs. Einstein sat. [?]Albert Einstein left."
