@@ -1,9 +1,6 @@
 # Notes
 
 ## Open questions about the spec
-- **Is "Mrs." before a `surname only` name that person?** It is in `Mrs. Margaret Thatcher`, and isn't in
-  `Mrs. Albert Einstein`, where dropping it would name her husband. So by rule 4 her first mention in full is
-  left alone, with a query. `Mrs. Einstein` isn't queried for a full name, but counts as someone else.
 - **Should `Physicist Albert Einstein said so.` be queried under `surname only`?** A sentence's first word
   can pass for part of a longer name, and those stay as they were. So it's queried only if he has come up.
 
@@ -101,6 +98,9 @@
 - The surname alone stands for the listed person, whatever its case and accents, unless it's a relative's
   given name or someone else who has come up goes by it. They then share it, even if it was in speech or a
   headline. If the sheet lists two people by it, it stands for someone who may be neither.
+- A titled surname may be someone else, even in speech or a headline, unless the full name has already had
+  that title. From the next full name on, they're two people who share the surname.
+- `Mrs. Einstein` isn't queried for a full name, but always counts as someone else.
 - A listed surname that's new to the article may still be the John in "John and Ann Ray", unless she's listed.
 - Once they've been introduced, a title that they haven't had may be someone else's, and is queried.
 - A longer name that's under `not a person` is taken whole, even if it starts with a listed name.

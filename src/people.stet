@@ -326,7 +326,7 @@ fn People.famous_newcomer_in(self, sighting: Sighting, sheet: Sheet) -> Famous? 
   if not @may_be_surname(sighting.name) { return famous }
 
   // They may have come up in speech or a headline.
-  id = try @by_name.get(Identity { name: unicode.lower(famous.name), title: none })
+  id = try @famous_bearer(famous, sighting.name)
   known = @all[id]
   has_other_title =
     mention.title is not none and known.title is not none and mention.title != known.title
@@ -334,12 +334,32 @@ fn People.famous_newcomer_in(self, sighting: Sighting, sheet: Sheet) -> Famous? 
   if is_alone and not known.is_introduced and not has_other_title { famous } else { none }
 }
 
+// Returns the surname's first bearer, if that's the listed person or a titled surname that may be.
+fn People.famous_bearer(self, famous: Famous, surname: Str) -> PersonId? {
+  id = (try @roster.bearers_of(surname)).first
+  (name, title) = (unicode.lower(famous.name), @all[id].title)
+  has_name = @by_name.get(Identity { name, title: none }) == some(id)
+    or @by_name.get(Identity { name, title }) == some(id)
+  if has_name and not is_mrs(title) { id } else { none }
+}
+
 fn People.introduce_by_surname(edit self, sighting: Sighting, famous: Famous) {
   claim @remembers(old self)
   claim @has_named(unicode.lower(famous.name), roster.key_of(sighting.name))
 
-  title = sighting.mention.title
-  id = @identify(famous.name, title)
+  var title = sighting.mention.title
+  if title is none and @famous_bearer(famous, sighting.name) is some(earlier) {
+    title = @all[earlier].title
+  }
+
+  // Ms. Shakespeare may be someone else, unless the listed full name has come up with that title.
+  listed = Identity { name: unicode.lower(famous.name), title: none }
+  id = if title is none or (@by_name.get(listed) is some(known) and @all[known].title == title) {
+    @find_or_add(listed, famous.name)
+  } else {
+    @find_or_add(Identity { ..listed, title }, sighting.name)
+  }
+
   @record(id, title, [sighting.name])
   @last_names.add(roster.key_of(sighting.name))
   @surnames.add(unicode.lower(sighting.name))
@@ -593,8 +613,12 @@ fn People.see_full_name(
   }
 
   if not sighting.is_styled { return }
-  is_surname_only = sheet.surname_only.has(sighting.name) and not @all[id].is_namesake
-  if is_surname_only and not is_mrs(mention.title) {
+  if sheet.surname_only.has(sighting.name) and not @all[id].is_namesake {
+    if is_mrs(mention.title) {
+      question = "Is this {sighting.name}, and not a spouse? If so, the style is a surname here."
+      return sighting.ask(question, edit suggestions)
+    }
+
     @all[id].is_introduced = true
     known = listed else panic("a surname only rule is a person rule too")
     return @shorten(id, known, sighting, sheet.later_mention else :surname, edit suggestions)
@@ -605,9 +629,6 @@ fn People.see_full_name(
     lacks_title = @all[id].is_certain and mention.title is none
     if lacks_title and sheet.first_mention is some(:title_and_full_name) {
       sighting.ask("The style is a title on first mention. What is theirs?", edit suggestions)
-    } else if is_surname_only {
-      question = "Is this {sighting.name}, and not a spouse? If so, the style is a surname here."
-      sighting.ask(question, edit suggestions)
     } else if @known_name_after_first_word(sighting) is some(known) {
       sighting.ask("Is this {@all[known].label()} again, or someone else?", edit suggestions)
     }

@@ -123,9 +123,9 @@ test "the surname is enough for a first mention, with or without a title" {
 
 test "after the surname, the next mention is a later one" {
   expect in_style("Dr. Einstein said so. Dr. Einstein left. Albert Einstein sat.")
-    == "Dr. Einstein said so. Einstein left. Einstein sat."
+    == "Dr. Einstein said so. Einstein left. [?]Albert Einstein sat."
   expect in_style("Dr. Mao wins|Dr. Mao said so. Dr. Mao left. Mao Zedong sat.")
-    == "Dr. Mao wins|Dr. Mao said so. Mao left. Mao sat."
+    == "Dr. Mao wins|Dr. Mao said so. Mao left. [?]Mao Zedong sat."
   expect styled("later mention: title and surname\n{famous}", "Dr. Mao came. Mao left.")
     == "Dr. Mao came. [?]Mao left."
 }
@@ -174,8 +174,12 @@ test "a full name stays whole after a titled surname, wherever that is and whate
 }
 
 test "a titled surname is the listed person once the full name has had that title" {
+  expect in_style("Dr. Albert Einstein wins|Dr. Einstein said so. Albert Einstein sat.")
+    == "Dr. Albert Einstein wins|Dr. Einstein said so. Einstein sat."
+
+  // A title isn't matched to a surname that comes first, so that one is still queried.
   expect in_style("Dr. Mao Zedong wins|Dr. Mao said so. Mao Zedong sat.")
-    == "Dr. Mao Zedong wins|Dr. Mao said so. Mao sat."
+    == "Dr. Mao Zedong wins|Dr. Mao said so. [?]Mao Zedong sat."
 }
 
 test "a Mrs. needs no full name, but isn't taken for the listed person" {
@@ -220,7 +224,8 @@ test "a surname of any shape is enough, at the start of a sentence or inside one
     "Dr. {surname} said so.",
   )
   start = "{first} {tokens.capitalized(surname)} said no. Then {surname} said yes."
-  expect styled(rules, "{start} We saw Bo {surname}.") == "{start} We saw {surname}."
+  last: Text = if first.starts_with("Dr.") { "[?]Bo {surname}" } else { surname }
+  expect styled(rules, "{start} We saw Bo {surname}.") == "{start} We saw {last}."
 }
 
 test "a full name that ends in a listed surname, or in part of one, is someone else's" {
