@@ -1,8 +1,7 @@
 # Notes
 
 ## Open questions about the spec
-- **Should `Physicist Albert Einstein said so.` be queried under `surname only`?** A sentence's first word
-  can pass for part of a longer name, and those stay as they were. So it's queried only if he has come up.
+None.
 
 ## Rules that must always hold
 1. Nobody's quoted words are changed, even when speech runs across paragraphs and has another quotation

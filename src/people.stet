@@ -215,6 +215,7 @@ fn People.see(
   has_rule = sheet.first_mention is not none
     or sheet.later_mention is not none
     or sheet.surname_only.has(name)
+    or famous_name_after_first_word(paragraph, mention, name, sheet) is not none
   var sighting = Sighting {
     paragraph,
     mention,
@@ -624,6 +625,10 @@ fn People.see_full_name(
     return @shorten(id, known, sighting, sheet.later_mention else :surname, edit suggestions)
   }
 
+  if famous_name_after_first_word(paragraph, mention, sighting.name, sheet) is some(name) {
+    return sighting.ask("Is this {name}? If so, the style is a surname here.", edit suggestions)
+  }
+
   if not @all[id].is_introduced {
     @all[id].is_introduced = true
     lacks_title = @all[id].is_certain and mention.title is none
@@ -653,9 +658,23 @@ fn People.see_full_name(
 }
 
 // A sentence's first word can pass for part of the name after it, as in "Luckily Ann Ray won".
+fn name_after_first_word(paragraph: Paragraph, mention: Mention, name: Str) -> Str? {
+  if paragraph.at(mention.name_start).position is :inside_sentence { none } else { name.cut(' ').1 }
+}
+
+fn famous_name_after_first_word(
+  paragraph: Paragraph,
+  mention: Mention,
+  name: Str,
+  sheet: Sheet,
+) -> Str? {
+  rest = try name_after_first_word(paragraph, mention, name)
+  if sheet.surname_only.has(rest) and not sheet.people.entries.has(name) { rest } else { none }
+}
+
 fn People.known_name_after_first_word(self, sighting: Sighting) -> PersonId? {
-  if sighting.paragraph.at(sighting.mention.name_start).position is :inside_sentence { return none }
-  name = unicode.lower(try sighting.name.cut(' ').1)
+  name =
+    unicode.lower(try name_after_first_word(sighting.paragraph, sighting.mention, sighting.name))
   id = try @by_name.get(Identity { name, title: none })
   if @all[id].is_certain { id } else { none }
 }

@@ -69,6 +69,27 @@ test "a longer name is left as it is" {
   expect in_style("Albert Einstein left.", "not a person: Albert") == "Einstein left."
 }
 
+test "a listed name after a sentence's first word is queried, whether or not it has come up" {
+  rules = each_sheet()
+  for name in [
+    "Physicist Albert Einstein",
+    "Playwright William Shakespeare",
+    "Chairman Mao Zedong",
+  ] {
+    expect styled(rules, "{name} said so. {name} left.") == "[?]{name} said so. [?]{name} left."
+    for text in ["{name} wins", "“{name} said so.”", "We saw {name} go.", "{name} Hall is shut."] {
+      expect styled(rules, text) == text
+    }
+
+    expect styled(rules, "{name} is shut.", "not a person: {name}") == "{name} is shut."
+  }
+}
+
+test "a person rule settles that a sentence's first word is part of the name" {
+  text = "Hans Albert Einstein said so."
+  expect in_style(text, "person: Hans Albert Einstein = Einstein") == text
+}
+
 test "a name whose surname may be shared is left whole with a query, under any sheet" {
   start = each(
     "We saw Bob Einstein. ",
