@@ -194,3 +194,8 @@ test "a respelling doesn't move the start of a sentence" {
 test "a number inside a respelled phrase doesn't affect the others" {
   expect respelled("The Title 9 office had 3 aides.") == "The [?]Title IX office had three aides."
 }
+
+test "a figure that may be a time is queried" {
+  expect numbered("The game begins at 7 on Friday.") == "The game begins at [?]7 on Friday."
+  expect numbered("She taught at 3 schools.") == "She taught at three schools."
+}
