@@ -199,3 +199,27 @@ test "a figure that may be a time is queried" {
   expect numbered("The game begins at 7 on Friday.") == "The game begins at [?]7 on Friday."
   expect numbered("She taught at 3 schools.") == "She taught at three schools."
 }
+
+test "after “at”, a figure is queried before a day or its sentence's end, and a count is spelled" {
+  (hour, start) = (each(1..=12), each("We met at", "At", "We met (at", "We met at\n"))
+  rules = "spell out below: 100\nfigures before: p.m.\nspell: Friday = fri"
+  times = [
+    " on the dot.", " Monday.", " Sunday night.", ".", "?", "!", "...", "…", ").", ".)",
+    ". We won.", "", "\n", "\nThe team won.",
+  ]
+  for rest in times {
+    expect styled(rules, "{start} {hour}{rest}") == "{start} [?]{hour}{rest}"
+  }
+
+  for rest in [" schools.", "\nschools.", " of them.", " online schools."] {
+    expect styled(rules, "{start} {hour}{rest}") == "{start} {number_words.cardinal(hour)}{rest}"
+  }
+
+  expect styled(rules, "{start} {hour} fri.") == "{start} [?]{hour} Friday."
+  expect styled(rules, "{start} {hour} p.m.") == "{start} {hour} p.m."
+}
+
+test "what wouldn't be spelled out, or can't be a time, gets no query after “at”" {
+  expect numbered("We met at 10. We left at 7:30. He stopped at 3rd. We saw 3 on Friday.")
+    == "We met at 10. We left at 7:30. He stopped at third. We saw three on Friday."
+}
