@@ -106,9 +106,27 @@ fn decide_figure(site: Site, sheet: Sheet, threshold: Int) -> Decision {
     :ask("Does a sentence start here? The style is “{words}”, with a capital if so.")
   } else if is_doubtful {
     :ask("Is this a score, a range or part of a name? If not, the style is “{words}”.")
+  } else if may_be_hour(paragraph, index) {
+    :ask("Is this a time? If not, the style is “{words}”.")
   } else {
     :write(words)
   }
+}
+
+// Whether it's like the 7 in "at 7 on Friday", "at 7 Friday" or "It begins at 7."
+fn may_be_hour(paragraph: Paragraph, index: Int) -> Bool {
+  next = paragraph.at(index + 1).text
+  paragraph.at(index - 1).text.lower_ascii() == "at"
+    and paragraph.at(index).text.parse_digits(10) is not none
+    and (next.lower_ascii() == "on"
+      or english.weekdays.has(next)
+      or ends_sentence(paragraph, index))
+}
+
+fn ends_sentence(paragraph: Paragraph, index: Int) -> Bool {
+  is_in_brackets = paragraph.at(index + 1).text is ")" | "]"
+  next = paragraph.at(if is_in_brackets { index + 2 } else { index + 1 })
+  next.text is "." | "?" | "!" or next.position is not :inside_sentence
 }
 
 fn decide_word(site: Site, sheet: Sheet, threshold: Int) -> Decision {

@@ -201,10 +201,10 @@ test "a figure that may be a time is queried" {
 }
 
 test "after “at”, a figure is queried before a day or its sentence's end, and a count is spelled" {
-  (hour, start) = (each(1..=12), each("We met at", "At", "We met (at", "We met at\n"))
+  (hour, start) = (each(1..=12), each("We met at", "At", "We met (at"))
   rules = "spell out below: 100\nfigures before: p.m.\nspell: Friday = fri"
   times = [
-    " on the dot.", " Monday.", " Sunday night.", ".", "?", "!", "...", "…", ").", ".)",
+    " on the dot.", " Monday.", " Sunday night.", ".", "?", "!", "...", ").", ".)",
     ". We won.", "", "\n", "\nThe team won.",
   ]
   for rest in times {
@@ -216,10 +216,16 @@ test "after “at”, a figure is queried before a day or its sentence's end, an
   }
 
   expect styled(rules, "{start} {hour} fri.") == "{start} [?]{hour} Friday."
-  expect styled(rules, "{start} {hour} p.m.") == "{start} {hour} p.m."
+  for rest in [" p.m.", "…"] {
+    expect styled(rules, "{start} {hour}{rest}") == "{start} {hour}{rest}"
+  }
 }
 
 test "what wouldn't be spelled out, or can't be a time, gets no query after “at”" {
   expect numbered("We met at 10. We left at 7:30. He stopped at 3rd. We saw 3 on Friday.")
     == "We met at 10. We left at 7:30. He stopped at third. We saw three on Friday."
+
+  // At the start of a line, "7." is kept as a list label is.
+  expect numbered("We met at\n7. We left at\n8 on Friday.")
+    == "We met at\n7. We left at\n[?]8 on Friday."
 }
