@@ -447,6 +447,11 @@ test "a number is a figure before a word that's respelled as one that takes figu
     == ["11 numbers five > 5", "13 spelling per cent > percent", "38 spelling per cent > percent"]
 }
 
+test "a figure is kept before “Per Cent”" {
+  expect in_house_style("Tuition rose 5 Per Cent this year.")
+    == "Tuition rose 5 Per Cent this year."
+}
+
 fn listed(corrected: Corrected) -> List<Text> {
   corrected.changes.map(change => "{change.at} {change.rule.name} {change.was} > {change.now}")
 }
