@@ -229,3 +229,21 @@ test "what wouldn't be spelled out, or can't be a time, gets no query after “a
   expect numbered("We met at\n7. We left at\n8 on Friday.")
     == "We met at\n7. We left at\n[?]8 on Friday."
 }
+
+test "a word for figures counts in either spelling, whatever its capitals" {
+  (preferred, variant) = each(spelling_pairs.filter(pair => pair.1 == pair.1.lower_ascii()))
+  listed = each([preferred, variant].filter(word => not word.has(' ')))
+  (list, sentence) = each(("before", "We saw 5 WORD there."), ("after", "We saw WORD 5 there."))
+  rules = "spell out below: 10\nspell: {preferred} = {variant}, per zag\nfigures {list}: {listed}"
+  for word in [preferred, variant, "per zag"] {
+    titled = word.words().map(part => tokens.capitalized(part)).join(" ")
+    for typed in [Text(word), tokens.capitalized(word), titled, word.upper_ascii()] {
+      expect styled(rules, sentence.replace("WORD", typed)).contains(" 5 ")
+    }
+  }
+}
+
+test "a spelling that's corrected only in capitals doesn't count for figures without them" {
+  rules = "spell out below: 10\nspell: inches = IN\nfigures before: inches"
+  expect styled(rules, "We saw 3 in all, of 3 IN each.") == "We saw three in all, of 3 inches each."
+}
