@@ -119,7 +119,8 @@ None.
   includes a range's link, a month and a capital, so `3 okay films` is queried as `3 OK films` is, and
   `3 Web site pages` is spelled out. Where its sentence starts goes by what was typed, but the period of
   a word on `figures after`, as in "Fig. 3", doesn't end one.
-- If a list for figures has a spelling that the sheet corrects, the preferred spelling counts too.
+- If a list for figures has a spelling that the sheet corrects, the preferred spelling counts too. A spelling
+  that's corrected from lower case counts with any capitals, so `5 Per Cent` stays as it is.
 - A spelling matches whole words as they're on the sheet, or with a first capital. If that may be a
   name, or has come up as a surname, it's queried. A title matches only as it's on the sheet.
 - Web and mail addresses, #tags and @handles are never respelled.

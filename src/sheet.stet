@@ -30,7 +30,7 @@ pub data Famous { name: Text, surname: Text }
 pub data Sheet {
   spellings: Phrases<Advice> = Phrases<Advice>.new(),
   spell_out_below: Threshold? = none,
-  // These two have the sheet's spelling of each word as well.
+  // These two have the sheet's other spellings of each word as well.
   figures_after: WordList = WordList(),
   figures_before: WordList = WordList(),
   titles: Phrases<Text> = Phrases<Text>.new(),    // The preferred form of each.
@@ -83,6 +83,7 @@ pub fn parse(text: Str) -> Sheet {
   var sheet = Sheet {}
   for_each_rule(text, (name, value) => sheet.add_rule(name, value))
   sheet.list_preferred_spellings()
+  sheet.list_corrected_spellings()
   sheet
 }
 
@@ -117,6 +118,19 @@ fn Sheet.list_preferred_spellings(edit self) {
     words = tokens.read(variant)
     if after.is_before(words, words.tokens.size) { @figures_after.add(preferred) }
     if before.is_after(words, -1) { @figures_before.add(preferred) }
+  }
+}
+
+// The lists ignore capitals, so this makes "Per Cent" count, though only "per cent" is respelled. A
+// spelling that has its own capitals, as IN does, may be another word without them.
+fn Sheet.list_corrected_spellings(edit self) {
+  (after, before) = (copy @figures_after, copy @figures_before)
+  for variant, advice in @spellings.entries {
+    :respell(preferred) = advice else continue
+    if variant != unicode.lower(variant) { continue }
+    words = tokens.read(preferred)
+    if after.is_before(words, words.tokens.size) { @figures_after.add(variant) }
+    if before.is_after(words, -1) { @figures_before.add(variant) }
   }
 }
 

@@ -12,7 +12,13 @@ pub fn WordList.new() -> WordList { WordList {} }
 fn key_of(words: [Token]) -> Text { unicode.lower(phrases.key_of(words)) }
 
 pub fn WordList.add(edit self, phrase: Str) {
-  words = tokens.read(phrase).tokens
+  @add_words(tokens.read(phrase).tokens)
+
+  // "Vol." is one token, but "VOL." is two.
+  if phrase.has('.') { @add_words(tokens.read(phrase.upper_ascii()).tokens) }
+}
+
+fn WordList.add_words(edit self, words: [Token]) {
   @entries.add(key_of(words))
   if words.size == 1 { return }
   for key in [key_of(words.first_items(1)), key_of(words.last_items(1))] {
