@@ -141,6 +141,17 @@ test "what may not be a person isn't shortened, and is queried once" {
   expect shortened(text) == text
 }
 
+test "a repeated name that ends in Church or Friday is queried, and an answer settles it" {
+  surname = each("Church", "Friday")
+  start = "Ann {surname} said so."
+  expect shortened("{start} Ann {surname} left.") == "{start} [?]Ann {surname} left."
+  expect styled(
+    "later mention: surname",
+    "{start} Ann {surname} left.",
+    "person: Ann {surname} = {surname}",
+  ) == "{start} {surname} left."
+}
+
 test "the sheet settles who is a person, and what their surname is" {
   rules = "later mention: surname\nperson: Xi Jinping = Xi\nnot a person: Goldman Sachs"
   expect styled(rules, "Xi Jinping came. Xi Jinping left. Bo Xi came. Xi Jinping left.")
