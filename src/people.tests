@@ -152,6 +152,36 @@ test "a repeated name that ends in Church or Friday is queried, and an answer se
   ) == "{start} {surname} left."
 }
 
+test "a repeated name whose surname is also another kind of word is queried once" {
+  surname = each("Church Bank Press Council Daily Monday Friday Sunday".words().list())
+  for given in ["Ann", "Ann T.", "Coach Ann"] {
+    name = "{given} {surname}"
+    for setting in Setting.all {
+      (first, second) = (setting.text.replace("NAME", name), "We fed {name}’s cat. ")
+      queried = "We fed [?]{name}’s cat. "
+      expect shortened("{first}{second}{second}")
+        == if setting.is_prose { "{first}{queried}{second}" } else { "{first}{second}{queried}" }
+    }
+  }
+}
+
+test "a day after a known surname or a place, and a plain institution, get no query" {
+  text = each(
+    "Ann Ray said so. We met Ray Friday. We left Ray Friday.",
+    "We play in Boston Friday. We stay in Boston Friday.",
+    "Boston University said no. Boston University said yes.",
+    "Student Council said no. Student Council said yes.",
+    "We met at Grace Church. We sang at Grace Church.",
+  )
+  expect shortened(text) == text
+}
+
+test "a name that ends in a weekday gets its one query clear of stet" {
+  start = "Ann Friday said so. Ann Friday sat."
+  expect styled("later mention: surname", "{start} Ann Friday left.", "stet: Friday sat")
+    == "{start} [?]Ann Friday left."
+}
+
 test "the sheet settles who is a person, and what their surname is" {
   rules = "later mention: surname\nperson: Xi Jinping = Xi\nnot a person: Goldman Sachs"
   expect styled(rules, "Xi Jinping came. Xi Jinping left. Bo Xi came. Xi Jinping left.")
