@@ -58,6 +58,8 @@ None.
   namesake, as README.md describes.
 - A name is a person's if it has a title, is on the sheet, is the subject of a verb such as "said", or is
   followed by an age, "who" or a description such as "a junior". Another repeated name is queried once.
+- So is one that ends in a weekday, or in a word such as Church or Bank that's also a surname, even with
+  "said" or a title. `Ray Friday` isn't once Ann Ray has been introduced, and nor is `Boston University`.
 - A class year after a name is passed over, so "Ann Ray, '27, said" counts as "Ann Ray said".
 - A company that "said" something can pass for a person, and a surname is taken to come last. The sheet's
   `not a person` and `person` correct those. A name that's listed there is taken whole, so a title in it

@@ -135,3 +135,7 @@ pub const institution_words = word_set("""
   Inc. Institute Journal Library Life Ministry Motors Museum News Office Officer Party Police Press
   Safety School Senate Services Society State States Student Team Times Union United University
   """)
+
+// Those of them that are also surnames.
+pub const institution_surnames =
+  word_set("Bank Board Bureau Center Church Council Daily Officer Press States Union")

@@ -4,16 +4,25 @@ import ./mentions { Mention }
 import ./tokens { Paragraph }
 import ./years
 
-pub type Verdict = person | thing | unknown
+pub type Verdict =
+  | person
+  | thing
+  | either  // Its last word is both a surname and a word for an institution, as Church is.
+  | unknown
 
 pub fn judge(paragraph: Paragraph, mention: Mention) -> Verdict {
   words = paragraph.tokens[mention.name_start..=mention.last]
   before = paragraph.at(mention.first - 1).text.lower_ascii()
-  if words.any(word => english.institution_words.has(word.text)) { return :thing }
+  is_placed = english.determiners.has(before) or before is "in" | "at" | "on" | "near"
+  if is_placed and mention.title is none { return :thing }
+  if words.find_where(word => english.institution_words.has(word.text)) is some(index) {
+    may_be_surname = index == words.size - 1 and english.institution_surnames.has(words[index].text)
+    return if may_be_surname { :either } else { :thing }
+  }
+
   if mention.title is not none { return :person }
 
   // In "the mayor of New York said", it isn't New York that speaks.
-  if english.determiners.has(before) or before is "in" | "at" | "on" | "near" { return :thing }
   if before is "of" | "from" | "for" | "with" { return :unknown }
   if follows(paragraph, mention) or ends_attribution(paragraph, mention) {
     :person

@@ -249,6 +249,7 @@ fn People.see(
   }
 
   @see_implied_people(sighting, is_in_full, found.get(index + 1))
+  @see_weekday_surname(sighting, is_stet, sheet, edit suggestions)
 }
 
 // Returns the relative's given name, if this mention is a relative.
@@ -441,8 +442,8 @@ fn respell_title(
   last = mention.name_start - 1
   if paragraph.span(mention.first, last) == now { return }
 
-  may_be_thing =
-    evidence.judge(paragraph, mention) is :thing and not sheet.has_person(mention.name(paragraph))
+  may_be_thing = evidence.judge(paragraph, mention) is :thing | :either
+    and not sheet.has_person(mention.name(paragraph))
   if may_be_thing or mention.title_ends_line(paragraph) {
     question = "Is this a person's title? If so, the style is “{now}”."
     suggestions.ask_about(paragraph, mention.first, last, :titles, question)
@@ -651,10 +652,60 @@ fn People.see_full_name(
     }
 
     sighting.ask("The style is a surname here. Which part of this name is it?", edit suggestions)
-  } else if verdict is :unknown and surname is not none and not @all[id].was_queried {
-    @all[id].was_queried = not sighting.is_stet
-    sighting.ask("Is this a person? If so, the style is a surname here.", edit suggestions)
+  } else if verdict is :either or (verdict is :unknown and surname is not none) {
+    @ask_once_if_person(id, sighting, edit suggestions)
   }
+}
+
+fn People.ask_once_if_person(
+  edit self,
+  id: PersonId,
+  sighting: Sighting,
+  edit suggestions: Suggestions,
+) {
+  if @all[id].was_queried { return }
+  @all[id].was_queried = not sighting.is_stet
+  sighting.ask("Is this a person? If so, the style is a surname here.", edit suggestions)
+}
+
+// A weekday isn't read as part of a name, but it may be the surname in "Ann Friday".
+fn People.see_weekday_surname(
+  edit self,
+  sighting: Sighting,
+  is_stet: [Bool],
+  sheet: Sheet,
+  edit suggestions: Suggestions,
+) {
+  claim @remembers(old self)
+
+  (paragraph, mention) = (sighting.paragraph, sighting.mention)
+  day = paragraph.at(mention.last + 1).text
+  if not english.weekdays.has(day) or not sighting.is_styled or sheet.later_mention is none {
+    return
+  }
+
+  if not @is_given_name(sighting) or evidence.judge(paragraph, mention) is :thing { return }
+
+  whole = Sighting {
+    paragraph,
+    mention: Mention { ..mention, last: mention.last + 1 },
+    name: "{sighting.name} {day}",
+    is_styled: true,
+    is_stet: paragraph.overlaps(mention.first, mention.last + 1, is_stet),
+  }
+
+  id = @identify(whole.name, none)
+  if @all[id].is_introduced { @ask_once_if_person(id, whole, edit suggestions) }
+  @all[id].is_introduced = true
+}
+
+// Whether it's like "Ann" or "Ann T.", and isn't the surname of someone who has been introduced.
+fn People.is_given_name(self, sighting: Sighting) -> Bool {
+  mention = sighting.mention
+  if mention.name_start < mention.last { return sighting.paragraph.at(mention.last).is_initial() }
+  bearers = @roster.bearers_of(sighting.name) else return true
+  not (@all[bearers.first].is_introduced
+    or (bearers.second is some(other) and @all[other].is_introduced))
 }
 
 // A sentence's first word can pass for part of the name after it, as in "Luckily Ann Ray won".
