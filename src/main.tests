@@ -169,6 +169,16 @@ test "a revision that's wrong, out of date, unfinished or can't be saved changes
   })
 }
 
+const torn_sheet = "later mention: surname\nnot a person: Ann Ray\nperson: Ann Ray = Ray"
+
+test "a revision that lists one name as a person and as not one is refused" {
+  with_server(() => {
+    sign_in("ann")
+    expect revise("ann", 0, torn_sheet) == "ERR line 3: another rule is already about Ann Ray\n"
+    expect send("a", "HISTORY\n") == "OK edition 0\n"
+  })
+}
+
 test "an article keeps the edition that it started with" {
   with_server(() => {
     sign_in("ann")
