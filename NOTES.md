@@ -132,6 +132,8 @@ None.
 ### The sheet
 - An editor needs a token to change the sheet. Anyone who can connect may read it and submit copy.
 - A sheet with a mistake or with two rules about one phrase is refused whole, with the line's number.
+- So is a revision with one name under both `person` and `not a person`. In an edition that was saved that way,
+  the name isn't a person's. Its text has to be mended before it can be saved again.
 - Every edition is kept. To go back to one, an editor saves its text as a new edition.
 - Copy isn't saved or logged.
 

@@ -1,7 +1,7 @@
 // Reads a style sheet, in which each line is a rule, a comment or blank. README.md lists the rules.
 //
-// The saved edition is parsed again for each article, so nothing that was ever accepted here can be
-// refused later. old_sheets.tests checks that.
+// The saved edition is parsed again for each article, so `parse` can never refuse what it once
+// accepted. old_sheets.tests checks that. A new reason to refuse a sheet goes in `check_revision`.
 import text_search
 import unicode
 import ./english
@@ -85,6 +85,27 @@ pub fn parse(text: Str) -> Sheet {
   sheet.list_preferred_spellings()
   sheet.list_corrected_spellings()
   sheet
+}
+
+// Fails at the first mistake in a sheet that's yet to be saved.
+pub fn check_revision(text: Str) {
+  var sheet = Sheet {}
+  for_each_rule(text, (name, value) => {
+    sheet.add_rule(name, value)
+    listed: List<Str> = match name {
+      "person" => [parse_person(value).0]
+      "not a person" => parse_list(value)
+      else => []
+    }
+
+    for phrase in listed {
+      if sheet.people.get(phrase) is not none and sheet.not_people.get(phrase) is not none {
+        fail clash(phrase)
+      }
+    }
+  })
+
+  _ = parse(text)  // This is how it will be read once it's saved.
 }
 
 // Gives `add` what's before and after the colon, for each line that isn't blank or a comment.

@@ -49,10 +49,12 @@ pub fn State.revise(edit self, based_on: Int, take edition: Edition) -> Int fail
     @editions.size() == result and @editions.get(result) == some(edition)
   }
 
-  claim succeeds == (based_on == old @editions.size() and sheet.parse(edition.text) succeeds)
+  claim if succeeds { sheet.parse(edition.text) succeeds }
+  claim succeeds
+    == (based_on == old @editions.size() and sheet.check_revision(edition.text) succeeds)
 
   if based_on != @latest() { fail Refusal.out_of_date(@latest()) }
-  _ = sheet.parse(edition.text) catch e { fail Refusal.bad_sheet(e) }
+  sheet.check_revision(edition.text) catch e { fail Refusal.bad_sheet(e) }
   @editions.insert(based_on + 1, edition)
   based_on + 1
 }
