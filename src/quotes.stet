@@ -136,16 +136,18 @@ spec fn plainly_opens(paragraph: Paragraph, index: Int) -> Bool {
     and next.text is not "," | ";" | ":" | "!" | "?" | ")" | "]" | "}" | "."
 }
 
+spec fn is_mid_clause(token: Token) -> Bool { token.is_wordlike() or token.text is "," | ":" }
+
 // The fewest double quotations that can be open after the first `count` tokens. A mark closes one
 // at most, and none if it plainly opens. If it's also in the middle of a line, it opens one more.
 spec fn fewest_doubles(paragraph: Paragraph, open: Open, count: Int) -> Int {
   if not 0 < count <= paragraph.tokens.size { return open.doubles }
 
-  (before, mark) = (paragraph.at(count - 2), paragraph.tokens[count - 1])
+  mark = paragraph.tokens[count - 1]
   earlier = fewest_doubles(paragraph, open, count - 1)
   if not is_double_quote(mark.text) { return earlier }
   if not plainly_opens(paragraph, count - 1) { return max(earlier - 1, 0) }
-  if mark.gap is :space and (before.is_wordlike() or before.text is "," | ":") {
+  if mark.gap is :space and is_mid_clause(paragraph.at(count - 2)) {
     earlier + 1
   } else {
     max(earlier, 1)
@@ -200,6 +202,7 @@ pub fn scan(paragraph: Paragraph, open: Open) -> Speech {
   for index, token in paragraph.tokens {
     invariant is_spoken.size == paragraph.text.size
     invariant if index == 0 { left is :gap }
+    invariant every at in 0..scanner.doubles.repeats_end { not is_mid_clause(paragraph.at(at)) }
     invariant scanner.doubles.depth >= fewest_doubles(paragraph, open, index)
     invariant if is_in_single(paragraph, open, index) { scanner.singles.depth > 0 }
     invariant every done in 0..index {
@@ -257,6 +260,9 @@ pub fn scan(paragraph: Paragraph, open: Open) -> Speech {
 
 // Each quotation that runs on should have an opening mark at the start of each paragraph.
 fn resume(paragraph: Paragraph, open: Open, edit suggestions: Suggestions) -> Scanner {
+  claim result.doubles.depth == open.doubles and result.singles.depth == open.singles
+  claim every at in 0..result.doubles.repeats_end { not is_mid_clause(paragraph.at(at)) }
+
   var scanner = Scanner {
     doubles: Nest { depth: open.doubles },
     singles: Nest { depth: open.singles },
@@ -265,6 +271,9 @@ fn resume(paragraph: Paragraph, open: Open, edit suggestions: Suggestions) -> Sc
 
   var unmarked = open
   for index, token in paragraph.tokens {
+    invariant scanner.doubles.repeats_end <= index
+    invariant every at in 0..index { not is_mid_clause(paragraph.at(at)) }
+
     if token.kind is not :symbol { break }
     is_apostrophe = token.text == "’" and is_typed_elision(paragraph, index)
     if double_shape(token.text) is not none and unmarked.doubles > 0 {
