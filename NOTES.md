@@ -44,9 +44,10 @@ None.
   After a closing mark that may mean inches or be an apostrophe, the rest of the paragraph is left alone.
 - The rest of a paragraph is left alone, with a query, if `'Tis`, `'90s` or the like is where speech could
   start: at the start of a sentence, or after a comma, a colon or "said". Typing `’` avoids that.
-- A `’` that starts a word is an apostrophe before two digits or a known word such as `’Tis`, and after a word
-  such as "the". Anywhere else, the rest of the paragraph is left alone, with a query. It also starts a
-  quotation that can run on, before a common word such as "I", or a capital after a comma, a colon or "said".
+- A `’` that starts a word is an apostrophe in a known word such as `’Tis` or `’90s`, after a word such as
+  "the", and before two digits, except as in `said, ’20`. Anywhere else, the rest of the paragraph is left alone,
+  with a query. It also starts a quotation that can run on, if it's before a common word such as "I", or between
+  a comma, a colon or "said" and a capital or a symbol.
 - An unclear mark in the middle of `said,'Go` or `said'I` starts a quotation, which can run on.
 - Marks for feet and inches stay straight, and so does any mark that could face either way.
 - Speech gets no queries, except about its marks.

@@ -507,18 +507,21 @@ fn Scanner.read_backward_single(
 
   // A word such as ’Cats has no closing mark, so only what's plainly speech can run on.
   next = paragraph.at(index + 1)
-  is_lower_case = next.kind is :word and not next.is_capitalized()
+  lacks_capital = next.is_wordlike() and not next.is_capitalized()
   if english.is_common_word(next.text)
-      or (follows_attribution(paragraph, index) and not is_lower_case) {
+      or (follows_attribution(paragraph, index) and not lacks_capital) {
     _ = @singles.open(paragraph, index)
   }
 }
 
-// Whether it's like the mark in ’Tis, ’08 or "the ’Cats".
+// Whether it's like the mark in ’Tis, ’08 or "the ’Cats", and not in "He said, ’20 came".
 fn is_typed_elision(paragraph: Paragraph, index: Int) -> Bool {
   word = paragraph.at(index + 1).text.lower_ascii()
   digit_count = word.bytes.find_where(byte => not byte.is_digit()) else word.size
-  digit_count == 2
+  follows_said = paragraph.at(index - 1).text is "," | ":"
+    and english.speech_verbs.has(paragraph.at(index - 2).text)
+  is_year = digit_count == 2 and (word.ends_with("s") or not follows_said)
+  is_year
     or english.elided_starts.has(word)
     or english.rarely_elided_starts.has(word)
     or english.determiners.has(paragraph.at(index - 1).text.lower_ascii())

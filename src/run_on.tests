@@ -129,6 +129,10 @@ test "speech is kept and queried if its opening mark faces backward, however it 
   expect_kept_and_queried("{lead}{mark}I had 3 labs.|My advisor had 4.|And 3 more.{mark}")
 }
 
+test "a backward mark after “said,” isn't taken for a year's" {
+  expect_kept_and_queried("He said{each(",", ":")} ’20 people had an advisor.|’And 3 more.’")
+}
+
 test "speech goes on after an inner quotation whose mark looks like an apostrophe" {
   start = each("’I have", "’Cats have", "'Tis")
   expect_kept_and_queried("‘He told me, {start} 3 labs,’ and my advisor left.|‘And 3 more.’")
