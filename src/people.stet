@@ -870,7 +870,12 @@ fn can_stand_in(paragraph: Paragraph, mention: Mention, keeps_title: Bool) -> Bo
 }
 
 // Whether the token just before a title may end something that belongs with it.
-fn may_modify_title(paragraph: Paragraph, index: Int) -> Bool {
+fn may_modify_title(paragraph: Paragraph, before: Int) -> Bool {
+  var index = before
+  while paragraph.at(index).is_markup() and paragraph.at(index).gap is not :line_break {
+    index -= 1
+  }
+
   (earlier, token) = (paragraph.at(index - 1), paragraph.at(index))
   match token.text.lower_ascii() {
     "/" | "past" => true

@@ -71,7 +71,7 @@ const first_halves: [Str] = [
   "Calif. ", "Ill. ", "Mass. ", "N.Y. ", "W.Va. ", "U.S. ", "Secretary/", "player / ", "Secretary–",
   "Secretary and ", "Secretary & ", "2027 ", "2026-27 ", "44th ", "Class of ’27 ", "our first ",
   "the next ", "the then ", "women’s ", "girls’ ", "Texas’ ", "the U.S.’s ", "today’s ", "1999’s ",
-  "“Hamlet” ", "past ", "Past ", "immediate past ",
+  "“Hamlet” ", "past ", "Past ", "immediate past ", "women’s **", "*former* ",
 ]
 
 // After each of these, a title stands by itself.
@@ -93,6 +93,8 @@ const lead_ins: [Str] = [
   "It rained — ",
   "We and ",
   "We told her that ",
+  "We spoke with **",
+  "The list\n* ",
 ]
 
 test "a title is dropped exactly when the words before it aren't part of it" {
