@@ -114,6 +114,10 @@ def check_largest_articles():
         "asides": itertools.repeat('A "b" [C] *d* de '),
         "emphasis": itertools.repeat("*" * 999 + "> A "),
         "almost addresses": itertools.repeat("a+"),
+        "nested quotations": itertools.repeat('He said, "a '),
+        "continued lines": itertools.repeat('".\n"." '),
+        "backward marks": itertools.repeat("said, ’I "),
+        "half titles": itertools.repeat("Asst. Prof. Ann Ray said Prof.\nAnn Ray met Ann Friday at 7. "),
         "short paragraphs": None,
     }
     for name, pieces in articles.items():
