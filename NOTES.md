@@ -1,7 +1,11 @@
 # Notes
 
 ## Open questions about the spec
-None.
+- **Should the next quotation make up for a lost closing mark?** In a later paragraph with no opening
+  mark, `She said, "Go."` may be new speech or a quotation inside the old. By rule 1 it's taken for an inner one,
+  so the paragraphs after it are left alone too, each with a query.
+- **Is `Ann Ray shines in "Oklahoma!"` a headline?** It reads like `Ann Ray shouted "Go!"`, so it's taken for a
+  sentence. That's for its `!` and not its mark, but it does use up a first mention.
 
 ## Rules that must always hold
 1. Nobody's quoted words are changed, even when speech runs across paragraphs and has another quotation
@@ -22,7 +26,7 @@ None.
 11. A phrase that I marked `stet` comes back as I typed it, apart from curled marks. It's kept at the end
     of a sentence, as it is in the middle.
 12. Whatever I answer, quoted words are never changed, and undoing the listed changes gives back what I sent.
-13. A sheet that lists nobody under `surname only` styles names as it did before there was such a rule.
+13. A sheet that lists nobody under `surname only` styles names as it would if there were no such rule.
 14. Where it's unclear whose title or surname it is, the name stays whole and I get a query.
 15. A headline never uses up a first mention because it ends in a quotation mark.
 

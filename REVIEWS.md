@@ -1,5 +1,8 @@
 # Reviews
 
+Bugs 1, 3, 9, 11, 12 and 15 have since been fixed. So have the gaps about `Ms. Shakespeare`, `Mrs. Albert Einstein`
+and a title in double marks inside speech. The rest are still open.
+
 ## 2027-01-07, at 2ca6c12
 I read the code and ran the built server on about 300 hand-written articles. Nothing went wrong in these:
 - 770,000 random articles, with random answers, under 12,000 random sheets. Each got its `OK` and was undone exactly.
