@@ -42,8 +42,8 @@
   it starts a quotation inside the others.
 - In speech, an opening mark that starts a line after a sentence may continue the quotation or start one
   inside it. So after the next closing mark, the rest of the paragraph is left alone, with a query.
-- If a line or a paragraph of speech starts as `"Okay" is what` does, with no punctuation or "said" at the
-  closing mark, that's an inner quotation. The speech stays open, with a query.
+- If a line or a paragraph of speech starts as `"Okay" is what` does, with no punctuation at the closing mark
+  and no "said" in the next three words, that's an inner quotation. The speech stays open, with a query.
 - A stray or unclear mark, or a backward double one, gets a query, and its paragraph's words are left alone.
   After a closing mark that may mean inches or be an apostrophe, the rest of the paragraph is left alone.
 - The rest of a paragraph is left alone, with a query, if `'Tis`, `'90s` or the like is where speech could

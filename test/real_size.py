@@ -199,7 +199,9 @@ def check_most_famous_people():
     words = itertools.cycle(itertools.islice(distinct_words(), sheet.count("=")))
     article = largest_article(f"Dr. X{word} said so. Al X{word} left. " for word in words)
     began = time.monotonic()
-    assert correct(article) == article.replace("Al ", "")
+    assert correct(article) == article  # Each Dr. may be someone else.
+    untitled = largest_article(f"X{word} said so. Al X{word} left. " for word in words)
+    assert correct(untitled) == untitled.replace("Al ", "")
     print(f"famous people: {time.monotonic() - began:.1f} s")
 
 
