@@ -1,34 +1,26 @@
 # Notes
 
-## Open questions about the spec
-- **Should the next quotation make up for a lost closing mark?** In a later paragraph with no opening
-  mark, `She said, "Go."` may be new speech or a quotation inside the old. By rule 1 it's taken for an inner one,
-  so the paragraphs after it are left alone too, each with a query.
-- **Is `Ann Ray shines in "Oklahoma!"` a headline?** It reads like `Ann Ray shouted "Go!"`, so it's taken for a
-  sentence. That's for its `!` and not its mark, but it does use up a first mention.
-
 ## Rules that must always hold
-1. Nobody's quoted words are changed, even when speech runs across paragraphs and has another quotation
-   inside it.
-2. A name is shortened to a surname only if nobody else introduced so far shares it.
-3. Undoing the listed changes gives me back exactly what I submitted.
-4. Where a rule is uncertain, my copy is left alone and I get a query.
-5. The style never changes by accident: only an editor revises the sheet, nobody overwrites a
-   revision that they haven't seen, a confirmed revision is never lost, and one article gets one style.
-6. A year written with an apostrophe, in the forms that README.md lists, never costs me a correction
+[Limits](README.md#limits) has the cases where the program still falls short of a rule on this page.
+
+1. Nobody's quoted words are changed, whatever I answer, even when speech runs across paragraphs and has another
+   quotation inside it.
+2. A name is shortened to a surname only if nobody else introduced so far shares it. That includes a relative or a
+   namesake who may share it. Once I've given a relative's surname, that's the only one that they may.
+3. Undoing the listed changes gives me back exactly what I submitted, whatever I answer.
+4. Where a rule is uncertain, my copy is left alone and I get a query. So a name stays whole where it's unclear
+   whose title or surname it is.
+5. The style never changes by accident: only an editor revises the sheet, nobody overwrites a revision that they
+   haven't seen, and one article gets one style.
+6. A confirmed revision is never lost, and still corrects my copy after the server is upgraded.
+7. My answers affect my next article alone: never a later one, anyone else's, or the sheet.
+8. A phrase that I marked `stet` comes back as I typed it, apart from curled marks. It's kept at the end
+   of a sentence, as it is in the middle.
+9. A year written with an apostrophe, in the forms that README.md lists, never costs me a correction
    elsewhere in the article.
-7. A number gets the same style whether I typed the word beside it in the sheet's spelling or in one that
-   the sheet corrects to it.
-8. A relative or a namesake, in the forms that README.md gives, stops a name from being shortened to a
-   surname that they may share. Once I've given a relative's surname, that's the only one that they may.
-9. A sheet that was once saved still corrects my copy after the server is upgraded.
-10. My answers affect my next article alone: never a later one, anyone else's, or the sheet.
-11. A phrase that I marked `stet` comes back as I typed it, apart from curled marks. It's kept at the end
-    of a sentence, as it is in the middle.
-12. Whatever I answer, quoted words are never changed, and undoing the listed changes gives back what I sent.
-13. A sheet that lists nobody under `surname only` styles names as it would if there were no such rule.
-14. Where it's unclear whose title or surname it is, the name stays whole and I get a query.
-15. A headline never uses up a first mention because it ends in a quotation mark.
+10. A number gets the same style whether I typed the word beside it in the sheet's spelling or in one that
+    the sheet corrects to it.
+11. A headline never uses up a first mention because it ends in a quotation mark.
 
 ## Other rules
 ### Quotations
@@ -98,8 +90,7 @@
 - A word that has only been a middle name can still be a relative. What the sheet says isn't a person can't.
 
 ### Surname only
-- Whatever stops a later mention from being shortened stops a listed name too, such as a shared surname, a
-  relative, a Jr. or "the" before it. It gets that query even if the sheet has no rules for mentions.
+- A listed name that can't be shortened is queried even if the sheet has no rules for mentions.
 - Under `later mention: title and surname`, a listed name gets the title that it has had in the article.
 - The surname alone stands for the listed person, whatever its case and accents, unless it's a relative's
   given name or someone else who has come up goes by it. They then share it, even if it was in speech or a
@@ -135,7 +126,6 @@
   `stet` phrase doesn't count.
 
 ### The sheet
-- An editor needs a token to change the sheet. Anyone who can connect may read it and submit copy.
 - A sheet with a mistake or with two rules about one phrase is refused whole, with the line's number.
 - So is a revision with one name under both `person` and `not a person`. In an edition that was saved that way,
   the name isn't a person's. Its text has to be mended before it can be saved again.
@@ -145,7 +135,7 @@
 ### Answers
 - Other commands between `ANSWERS` and `COPY` leave the answers waiting. An empty `ANSWERS` withdraws them.
 - Answers that are over a sheet's size close the connection, as such a sheet does.
-- Phrases and surnames that differ only in their spacing or their apostrophes are the same.
+- Surnames that differ only in their spacing or their apostrophes are the same.
 - A `person` and a `relative` answer disagree if they give one name two surnames. Answers can disagree
   even if the sheet outranks them both.
 - The sheet lists each form of a title, and a person's full name but not their surname alone.
@@ -156,8 +146,6 @@
   relative who has no answer may share it too.
 - A `relative` answer doesn't stop the first-mention query on `her son Ken said`, since the copy still has
   no full name. `stet: Ken` does.
-- A `stet` phrase also appears where the period of an initial or an abbreviation follows its last word. It
-  then isn't `UNUSED`, though another answer about that phrase doesn't apply there.
 - A number beside a `stet` phrase is styled as usual, so `five per cent` becomes `5 per cent` under
   `stet: per cent`.
 - A name that's queried only once gets that query at the first such mention that's clear of `stet`.
