@@ -107,6 +107,7 @@
 - Money, dates, times, decimals, ages after a name, list labels and compounds such as 9-year-old keep
   their figures. Scores, ranges, a figure next to a proper noun and a number's word between two are
   queried. So `Corrie ten Boom` is queried, and `twelve Danes` becomes `12 Danes`.
+  [Limits](README.md#limits) has the ages, list labels, dates, times, scores and ranges that are missed.
 - After a common abbreviation such as "Rm." or "Jul.", a figure isn't taken to start a sentence. A small
   one is queried, unless the word is on `figures after`. The period of an abbreviation that we don't
   know does end a sentence.
@@ -121,7 +122,8 @@
   that's corrected from lower case counts with any capitals, so `5 Per Cent` stays as it is.
 - A spelling matches whole words as they're on the sheet, or with a first capital. If that may be a
   name, or has come up as a surname, it's queried. A title matches only as it's on the sheet.
-- Web and mail addresses, #tags and @handles are never respelled.
+- Web and mail addresses, #tags and @handles are never respelled. [Limits](README.md#limits) has the addresses
+  that are given a dash.
 - Where two changes overlap, the one that starts first is made, and then the longer. One that overlaps a
   `stet` phrase doesn't count.
 
