@@ -1,17 +1,14 @@
-import ./helpers { new_article, styled }
-
-const starter_sheet: Str = embed "starter.sheet"
+import ./helpers { mistake_in, new_article, starter_sheet, styled }
 
 fn answered(answers: Str, submitted: Str) -> Text { styled(starter_sheet, submitted, answers) }
 
 // ## Reading answers
 
-fn problem(text: Str) -> Text {
-  _ = parse(text) catch e { return "{e.line_number}: {e.problem}" }
-  "none"
+fn answer_mistake(text: Str) -> Text {
+  mistake_in(() => { _ = parse(text) })
 }
 
-test problem {
+test answer_mistake {
   "# A comment\r\n\n title :\tDean of Students" => "none"
   "\ntitle Quarterback"                         => "2: expected a rule's name and a colon"
   "spell out below: 2"                          => "1: there's no answer called spell out below"
@@ -35,14 +32,14 @@ test problem {
   "not a person: \"Oak Ridge\""                 => "1: a phrase can't have a quotation mark"
 }
 
-expect problem("title: {"A".repeat(493)}") == "none"
-expect problem("title: {"A".repeat(494)}") == "1: it's over 500 bytes"
+expect answer_mistake("title: {"A".repeat(493)}") == "none"
+expect answer_mistake("title: {"A".repeat(494)}") == "1: it's over 500 bytes"
 
 test "two answers about one phrase have to agree, however it's spaced or its apostrophe is typed" {
   lines = ["person: AL = O'Day", "person: AL = Al", "not a person: Elm, AL", "title: AL"]
   (first, second) = (each(lines), each(lines))
   (earlier, later) = (first.replace("AL", "Al O'Day"), second.replace("AL", "Al  O'Day"))
-  expect problem("{earlier}\n\n{later.replace("'", "’")}")
+  expect answer_mistake("{earlier}\n\n{later.replace("'", "’")}")
     == if first == second { "none" } else { "3: an earlier answer disagrees about Al  O’Day" }
 }
 

@@ -3,21 +3,8 @@
 import random
 import ./answers
 import ./drafts
-import ./helpers { new_article, styled }
-
-const starter_sheet: Str = embed "starter.sheet"
-
-fn correct_all(paragraphs: [Text], answered: Str = "") -> List<Corrected> {
-  var article = new_article(starter_sheet, answered)
-  var corrected = List<Corrected>()
-  for index, paragraph in paragraphs {
-    corrected.push(article.correct(paragraph, is_last: index == paragraphs.size - 1))
-  }
-
-  corrected
-}
-
-fn pick(edit rng: random.Rng, choices: [Str]) -> Text { choices[rng.below(choices.size)] }
+import ./draws { pick }
+import ./helpers { correct_all, in_house_style, new_article, starter_sheet, styled }
 
 fn straightened(text: Str) -> Text {
   text.replace("“", "\"").replace("”", "\"").replace("‘", "'").replace("’", "'")
@@ -62,7 +49,7 @@ fn phrase(edit rng: random.Rng, edit count: Int) -> Text {
 }
 
 // Ann Ray is written as she is after a first mention. Two numbers side by side are only queried.
-fn in_style(words: Str) -> Text {
+fn as_narration(words: Str) -> Text {
   words
     .replace("3 cats", "three cats")
     .replace("twelve", "12")
@@ -112,7 +99,7 @@ test "speech comes back as it was spoken, and the rest is corrected or has a que
     place = paragraphs.find_where(text => text.contains(words)) else panic("it's in a paragraph")
     text = straightened(results[place].text).replace("Prof. Ann Ray", "Ray")
     is_held = results[place].queries.any(query => query.rule is :quotes)
-    expect is_held or text.contains(in_style(words))
+    expect is_held or text.contains(as_narration(words))
   }
 }
 
@@ -229,7 +216,7 @@ test "a jumble is corrected and undone, whichever of its words are under surname
 
 // Returns a few words in a row, as they'd be written in an answer.
 fn pick_phrase(edit rng: random.Rng, paragraphs: [Text]) -> Text {
-  words = paragraphs[rng.below(paragraphs.size)].words().list()
+  words = pick(edit rng, paragraphs).words().list()
   words[rng.below(words.size + 1)..].first_items(1 + rng.below(3)).join(" ")
 }
 
@@ -301,7 +288,7 @@ test "stet withdraws just the changes and queries that overlap it" (seed: u64) {
 
   // A tag that appears just once pins the phrase to one place.
   places = places_of("said there were", draft.typed)
-  start = places[rng.below(places.size)].1 + 1
+  start = pick(edit rng, places).1 + 1
   (before, rest) = (draft.typed[..start], draft.typed[start..])
   marked = "tag {rest.words().list().first_items(1 + rng.below(6)).join(" ")}"
   _ = answers.parse("stet: {marked}") catch _ { return }  // It has a quotation mark.
@@ -323,8 +310,6 @@ test "stet withdraws just the changes and queries that overlap it" (seed: u64) {
   )
   expect kept.queries.map(query => query.question) == asked.map(query => query.question)
 }
-
-fn in_house_style(article: Str) -> Text { styled(starter_sheet, article) }
 
 test "speech in a wire service's marks, or after a file's byte order mark, is left alone" {
   text = each(
@@ -416,8 +401,8 @@ test "an article gets the same corrections and queries as it would without its y
   for _ in 0..=rng.below(6) {
     sentence = pick(edit rng, sentences_with_years) + pick(edit rng, [" ", "\n", "|"])
     name = pick(edit rng, ["Karen Liu", "Bo Kim", "Li He", "Omar al-Hassan", "Al Day Jr.", "John"])
-    (year, _) = class_years[rng.below(class_years.size)]
-    (season, timeless) = seasons[rng.below(seasons.size)]
+    (year, _) = pick(edit rng, class_years)
+    (season, timeless) = pick(edit rng, seasons)
     dated.add(
       sentence
         .replace("NAME", name + year.replace("'", mark))

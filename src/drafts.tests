@@ -3,6 +3,7 @@
 // Each piece of the article is written twice, as it's typed and as README.md says it comes back. So
 // this calls none of the program's code, and has no way to go wrong together with it.
 import random
+import ./draws { pick }
 
 // In `styled`, each query is shown as [?] before the text that it's about.
 pub data Draft { sheet: Text, typed: Text, styled: Text }
@@ -44,10 +45,8 @@ const numbers: [(Int, Str, Str, Str)] = [
   (99, "ninety-nine", "99th", "ninety-ninth"),
 ]
 
-fn one_of<T: Copy>(edit rng: random.Rng, choices: [T]) -> T { choices[rng.below(choices.size)] }
-
 fn maybe<T: Copy>(edit rng: random.Rng, choices: [T]) -> T? {
-  if rng.below(4) == 0 { none } else { one_of(edit rng, choices) }
+  if rng.below(4) == 0 { none } else { pick(edit rng, choices) }
 }
 
 fn draw_style(edit rng: random.Rng) -> Style {
@@ -93,7 +92,7 @@ type Writer {
   is_spoken: Bool = false,
 }
 
-fn Writer.pick<T: Copy>(edit self, choices: [T]) -> T { one_of(edit @rng, choices) }
+fn Writer.pick<T: Copy>(edit self, choices: [T]) -> T { pick(edit @rng, choices) }
 
 // Adds text that the style changes to `styled`, unless it's in speech.
 fn Writer.add(edit self, typed: Str, styled: Str) {

@@ -1,7 +1,9 @@
 // Helpers for the tests of the style rules.
 import ./answers
-import ./article { Article }
-import ./sheet
+import ./article { Article, Corrected }
+import ./sheet { BadSheet }
+
+pub const starter_sheet: Str = embed "starter.sheet"
 
 pub fn new_article(rules: Str, answered: Str) -> Article {
   Article(sheet.parse(rules), answers.parse(answered)) catch e {
@@ -22,4 +24,24 @@ pub fn styled(rules: Str, submitted: Str, answered: Str = "") -> Text {
   }
 
   shown.join("|")
+}
+
+// The same, under the starter sheet.
+pub fn in_house_style(submitted: Str) -> Text { styled(starter_sheet, submitted) }
+
+// Corrects a whole article under the starter sheet, and returns all that's said of each paragraph.
+pub fn correct_all(paragraphs: [Text], answered: Str = "") -> List<Corrected> {
+  var article = new_article(starter_sheet, answered)
+  var corrected = List<Corrected>()
+  for index, paragraph in paragraphs {
+    corrected.push(article.correct(paragraph, is_last: index == paragraphs.size - 1))
+  }
+
+  corrected
+}
+
+// Shows the mistake that `parse` finds in a sheet or in answers.
+pub fn mistake_in(parse: fn() fails BadSheet) -> Text {
+  parse() catch e { return "{e.line_number}: {e.problem}" }
+  "none"
 }

@@ -1,4 +1,5 @@
 import random
+import ./draws { pick }
 import ./helpers { styled }
 
 fn numbered(text: Str) -> Text {
@@ -144,7 +145,7 @@ test "a number gets the same style, whichever way the words beside it were spell
     var right = "We saw", wrong = "We saw"
     for _ in 0..=rng.below(3) {
       number = ["3", "5", "12", "2nd", "five", "twelve", "3 to 5", "cats"][rng.below(8)]
-      (preferred, variant) = spelling_pairs[rng.below(spelling_pairs.size)]
+      (preferred, variant) = pick(edit rng, spelling_pairs)
 
       // After "p.m.", a figure may start a sentence, which is a rule of its own.
       ending = if preferred == "p.m." or rng.below(3) == 0 { " there," } else { "" }

@@ -1,8 +1,7 @@
 import random
-import ./article { Article }
+import ./draws { pick }
 import ./english
-import ./helpers { styled }
-import ./sheet
+import ./helpers { new_article, styled }
 
 const titles = "title: Prof. = Professor, professor\ntitle: Supt.\nspell: gray = grey\n"
 
@@ -242,7 +241,7 @@ test "the rules for titles and names never change a queried title, or remove que
   title = each("Professor", "professor", "Prof.", "Coach")
   name = each("Ann Ray", "Ann Church", "Grey Ray", "Ann Grey")
   surname = name.cut(' ').1 else name
-  var article = Article(sheet.parse(rules) catch _ { panic("the sheet is valid") })
+  var article = new_article(rules, "")
   for mention in ["{title} {name}", "{title} {surname}", "{title} {name}", "{name}"] {
     corrected = article.correct("Then {mention} said hi.", is_last: false)
     for query in corrected.queries {
@@ -439,7 +438,7 @@ data Figure { name: Text, surname: Text, family: Size, middle_family: Size?, can
 // They're drawn from three families, so that they often share one.
 fn draw_figure(edit rng: random.Rng, first_family: Size) -> Figure {
   family = (first_family + rng.below(3)) % families.size
-  (drawn, surname) = (given_names[rng.below(given_names.size)], families[family][rng.below(3)])
+  (drawn, surname) = (pick(edit rng, given_names), families[family][rng.below(3)])
 
   // "J.K. He" reads just as "D.C. He" does, so it's never shortened. The test above covers it.
   given = if drawn == "J.K." and surname == "He" { "Li" } else { drawn }
@@ -481,7 +480,7 @@ test "across an article, a later mention is shortened or else queried, as a plai
 
   var bearers = Set<(Size, Text)>(), known = Set<Text>(), mentions = Map<Text, Int>()
   for _ in 0..=rng.below(12) {
-    (figure, setting) = (cast[rng.below(cast.size)], Setting.all[rng.below(Setting.all.size)])
+    (figure, setting) = (pick(edit rng, cast), pick(edit rng, Setting.all))
     name = figure.name.replace("'", "’")
     who = unicode.lower(name)
     bearers.add((figure.family, who))

@@ -1,11 +1,12 @@
 import random
+import ./draws { pick }
 
 const pieces: [Str] = [
   "a", "ab", "É", "O'", "O’", "'s", "Dr", ".", "+", ",", "3", " ", " ", "  ", "\n",
 ]
 
 fn draw(edit rng: random.Rng, count: Size) -> Text {
-  List.filled_by(count, _ => pieces[rng.below(pieces.size)]).join("")
+  List.filled_by(count, _ => pick(edit rng, pieces)).join("")
 }
 
 test "a search finds just the runs of tokens that have a phrase's key" (seed: u64) {

@@ -1,7 +1,6 @@
 import random
-import ./article { Article }
-import ./helpers { styled }
-import ./sheet
+import ./draws { pick }
+import ./helpers { new_article, styled }
 
 const rules = "later mention: surname\nperson: Xi Jinping = Xi\nnot a person: Google"
 
@@ -113,7 +112,7 @@ fn draw_event(edit rng: random.Rng) -> Event {
     4 => :titled(person)
     5 => :surname(person)
     6 => :quoted(person)
-    7 => :relative(relatives[rng.below(relatives.size)])
+    7 => :relative(pick(edit rng, relatives))
     else => :nothing
   }
 }
@@ -127,7 +126,7 @@ fn names(events: [Event], person: Size) -> Bool {
 
 test "across an article, a relative stops just the names that a plain model says" (seed: u64) {
   var rng = random.new(seed)
-  var article = Article(sheet.parse(rules) catch _ { panic("the sheet is valid") })
+  var article = new_article(rules, "")
   for (given, surname) in cast {
     _ = article.correct("Dr. {given} {surname} said hi.", is_last: false)
   }
@@ -149,7 +148,7 @@ test "across an article, a relative stops just the names that a plain model says
             if names(previous, person) or names(events, person) { found.push(name) }
           }
 
-          ("her {kin[rng.below(kin.size)]}{["", ","][rng.below(2)]} {name}", none)
+          ("her {pick(edit rng, kin)}{["", ","][rng.below(2)]} {name}", none)
         }
       }
 

@@ -1,8 +1,7 @@
 // Tests of speech that runs across paragraphs, with marks inside it that could pass for its end.
 import random
-import ./helpers { new_article, styled }
-
-const starter_sheet: Str = embed "starter.sheet"
+import ./draws { pick }
+import ./helpers { new_article, starter_sheet, styled }
 
 // Expects nothing but marks to change, and a query about them in each paragraph with an advisor.
 fn expect_kept_and_queried(text: Str) {
@@ -51,7 +50,7 @@ const marks: List<Marks> = [
 // Draws a quotation that may run on, and may have others inside it. `outer` has the opening marks
 // of those around it. A new paragraph repeats none of the marks, the first, the last or all.
 fn draw_quotation(edit rng: random.Rng, outer: [Text]) -> Text {
-  Marks { open, close } = marks[rng.below(marks.size)]
+  Marks { open, close } = pick(edit rng, marks)
   opened = outer + [open]
   var text = "{open}I saw 3 men"
   for _ in 0..rng.below(4) {
@@ -59,7 +58,7 @@ fn draw_quotation(edit rng: random.Rng, outer: [Text]) -> Text {
       text.add(" and he told me, {draw_quotation(edit rng, opened)} and my advisor left")
     } else {
       repeated: List<Text> = ["", opened[0], open, opened.join("")]
-      text.add(".|{repeated[rng.below(repeated.size)]}And 4 more")
+      text.add(".|{pick(edit rng, repeated)}And 4 more")
     }
   }
 

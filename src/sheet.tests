@@ -1,9 +1,10 @@
-fn problem(text: Str) -> Text {
-  _ = parse(text) catch e { return "{e.line_number}: {e.problem}" }
-  "none"
+import ./helpers { mistake_in }
+
+fn sheet_mistake(text: Str) -> Text {
+  mistake_in(() => { _ = parse(text) })
 }
 
-test problem {
+test sheet_mistake {
   "person: Al \u{a0} Vo = \u{a0}"            => "1: expected A = B"
   "# A comment\r\n\n spell :\ta = b, c d\nspell: a = e" => "none"
   "\nspell a = b"                            => "2: expected a rule's name and a colon"
@@ -31,7 +32,7 @@ test problem {
   "serial comma: maybe"                      => "1: expected yes or no"
 }
 
-expect problem("spell: a = {"b".repeat(490)}") == "1: it's over 500 bytes"
+expect sheet_mistake("spell: a = {"b".repeat(490)}") == "1: it's over 500 bytes"
 
 test "a surname only rule can be repeated but not contradicted, whichever line comes first" {
   (other, agrees) = each(
@@ -43,6 +44,7 @@ test "a surname only rule can be repeated but not contradicted, whichever line c
     ("not a person: Elm, AL", false),
   )
   (first, second) = each(("surname only: AL = Al", other), (other, "surname only: AL = Al"))
-  expect problem("{first.replace("AL", "Al O'Day Vo")}\n\n{second.replace("AL", "Al  O’Day Vo")}")
-    == if agrees { "none" } else { "3: another rule is already about Al  O’Day Vo" }
+  expect sheet_mistake(
+    "{first.replace("AL", "Al O'Day Vo")}\n\n{second.replace("AL", "Al  O’Day Vo")}"
+  ) == if agrees { "none" } else { "3: another rule is already about Al  O’Day Vo" }
 }

@@ -1,8 +1,6 @@
 // Tests of the `surname only` rule.
-import ./helpers { styled }
+import ./helpers { starter_sheet, styled }
 import ./tokens
-
-const starter_sheet: Str = embed "starter.sheet"
 
 const famous = """
   surname only: William Shakespeare = Shakespeare
@@ -11,10 +9,12 @@ const famous = """
   surname only: Mao Zedong = Mao
   """
 
-fn in_style(text: Str, answers: Str = "") -> Text { styled(starter_sheet + famous, text, answers) }
+fn with_famous(text: Str, answers: Str = "") -> Text {
+  styled(starter_sheet + famous, text, answers)
+}
 
 // Tries each way to set the rules for mentions, or to leave them out.
-fn each_sheet() -> Text {
+fn each_famous_sheet() -> Text {
   first = each("", "first mention: full name", "first mention: title and full name")
   later = each("", "later mention: surname", "later mention: title and surname")
   "{first}\n{later}\n{famous}"
@@ -23,14 +23,14 @@ fn each_sheet() -> Text {
 // ## The full name
 
 test "the full name becomes the surname from the first mention on" {
-  expect in_style(
+  expect with_famous(
     "The club read 3 plays by William Shakespeare. William Shakespeare's sonnets come next."
   ) == "The club read three plays by Shakespeare. Shakespeare’s sonnets come next."
-  expect in_style(
+  expect with_famous(
     "Professor Albert Einstein admired Ludwig van Beethoven. Mao Zedong wrote poems. "
       + "Ann Ray said so. Ann Ray left."
   ) == "Einstein admired Beethoven. Mao wrote poems. Ann Ray said so. Ray left."
-  expect styled(each_sheet(), "Albert Einstein said so. Albert\nEinstein left.")
+  expect styled(each_famous_sheet(), "Albert Einstein said so. Albert\nEinstein left.")
     == "Einstein said so. Einstein left."
 }
 
@@ -55,22 +55,22 @@ test "headlines, bylines and speech keep the full name" {
     "By William Shakespeare",
     "“William Shakespeare is back.”",
   )
-  expect in_style("{first}|The club will stage William Shakespeare in May.")
+  expect with_famous("{first}|The club will stage William Shakespeare in May.")
     == "{first}|The club will stage Shakespeare in May."
 }
 
 test "a longer name is left as it is" {
   text = each("We met at the William Shakespeare Theater.", "We saw Hans Albert Einstein go.")
-  expect in_style(text) == text
+  expect with_famous(text) == text
 
   name = each("Albert Einstein College of Medicine", "Albert Einstein’s Bagels")
-  expect in_style("We saw {name}. Albert Einstein left.", "not a person: {name}")
+  expect with_famous("We saw {name}. Albert Einstein left.", "not a person: {name}")
     == "We saw {name}. Einstein left."
-  expect in_style("Albert Einstein left.", "not a person: Albert") == "Einstein left."
+  expect with_famous("Albert Einstein left.", "not a person: Albert") == "Einstein left."
 }
 
 test "a listed name after a sentence's first word is queried, whether or not it has come up" {
-  rules = each_sheet()
+  rules = each_famous_sheet()
   for name in [
     "Physicist Albert Einstein",
     "Playwright William Shakespeare",
@@ -87,7 +87,7 @@ test "a listed name after a sentence's first word is queried, whether or not it 
 
 test "a person rule settles that a sentence's first word is part of the name" {
   text = "Hans Albert Einstein said so."
-  expect in_style(text, "person: Hans Albert Einstein = Einstein") == text
+  expect with_famous(text, "person: Hans Albert Einstein = Einstein") == text
 }
 
 test "a name whose surname may be shared is left whole with a query, under any sheet" {
@@ -99,36 +99,37 @@ test "a name whose surname may be shared is left whole with a query, under any s
     "We saw her son Hans with ",
     "“Albert Einstein met another Albert Einstein, a junior.” ",
   )
-  expect styled(each_sheet(), "{start}Albert Einstein too.") == "{start}[?]Albert Einstein too."
+  expect styled(each_famous_sheet(), "{start}Albert Einstein too.")
+    == "{start}[?]Albert Einstein too."
 }
 
 test "a namesake is left whole" {
-  expect in_style("Albert Einstein met another Albert Einstein, a junior. Albert Einstein left.")
+  expect with_famous("Albert Einstein met another Albert Einstein, a junior. Albert Einstein left.")
     == "Einstein met another Albert Einstein, a junior. [?]Albert Einstein left."
 }
 
 test "a short form that wouldn't read well, or may name a husband for his wife, is queried" {
   text = each("We won the [?]Albert Einstein prize.", "We met [?]Mrs. Albert Einstein.")
-  expect styled(each_sheet(), text.replace("[?]", "")) == text
+  expect styled(each_famous_sheet(), text.replace("[?]", "")) == text
 }
 
 test "a title isn't dropped after a word that may describe it, as on anyone's later mention" {
   start = each("We met former", "We met famed", "We quoted")
-  expect in_style("{start} Dean Albert Einstein.") == "{start} [?]Dean Albert Einstein."
-  expect in_style("Dean Al Vo came. {start} Dean Al Vo.").ends_with("{start} [?]Dean Al Vo.")
+  expect with_famous("{start} Dean Albert Einstein.") == "{start} [?]Dean Albert Einstein."
+  expect with_famous("Dean Al Vo came. {start} Dean Al Vo.").ends_with("{start} [?]Dean Al Vo.")
 }
 
 test "stet keeps the full name" {
-  expect in_style("We read Albert Einstein. Albert Einstein left.", "stet: read Albert")
+  expect with_famous("We read Albert Einstein. Albert Einstein left.", "stet: read Albert")
     == "We read Albert Einstein. Einstein left."
 }
 
 // ## The surname alone
 
 test "the surname is enough for a first mention, with or without a title" {
-  expect in_style("Professor Einstein said so.") == "Prof. Einstein said so."
+  expect with_famous("Professor Einstein said so.") == "Prof. Einstein said so."
 
-  rules = each_sheet()
+  rules = each_famous_sheet()
   for earlier in [
     "",
     "Albert Einstein wins|",
@@ -143,9 +144,9 @@ test "the surname is enough for a first mention, with or without a title" {
 }
 
 test "after the surname, the next mention is a later one" {
-  expect in_style("Dr. Einstein said so. Dr. Einstein left. Albert Einstein sat.")
+  expect with_famous("Dr. Einstein said so. Dr. Einstein left. Albert Einstein sat.")
     == "Dr. Einstein said so. Einstein left. [?]Albert Einstein sat."
-  expect in_style("Dr. Mao wins|Dr. Mao said so. Dr. Mao left. Mao Zedong sat.")
+  expect with_famous("Dr. Mao wins|Dr. Mao said so. Dr. Mao left. Mao Zedong sat.")
     == "Dr. Mao wins|Dr. Mao said so. Mao left. [?]Mao Zedong sat."
   expect styled("later mention: title and surname\n{famous}", "Dr. Mao came. Mao left.")
     == "Dr. Mao came. [?]Mao left."
@@ -154,30 +155,30 @@ test "after the surname, the next mention is a later one" {
 test "someone who has come up by their surname shares it" {
   start =
     each("Einstein was right.", "Dr. Einstein was right.", "“Einstein was right.”", "Einstein wins")
-  expect in_style("{start}|Bob Einstein said so. Bob Einstein left. Einstein sat.")
+  expect with_famous("{start}|Bob Einstein said so. Bob Einstein left. Einstein sat.")
     == "{start}|Bob Einstein said so. [?]Bob Einstein left. [?]Einstein sat."
 }
 
 test "a listed person who hasn't come up shares nobody's surname" {
   start =
     each("Bob Einstein said so. Einstein sat.", "Bob “the Kid” Einstein sat. Bob Einstein said so.")
-  expect in_style("{start} Bob Einstein left.") == "{start} Einstein left."
+  expect with_famous("{start} Bob Einstein left.") == "{start} Einstein left."
 }
 
 test "a titled surname that may be someone else's is queried" {
   start = each("Bob Einstein said so.", "Einstein said so.", "Dean Einstein wins")
-  expect in_style("{start}|Dr. Einstein left.") == "{start}|[?]Dr. Einstein left."
+  expect with_famous("{start}|Dr. Einstein left.") == "{start}|[?]Dr. Einstein left."
 }
 
 test "a teacher isn't taken for Shakespeare" {
-  rules = each_sheet()
+  rules = each_famous_sheet()
   expect styled(rules, "Ms. Shakespeare said her class will read William Shakespeare.")
     == "Ms. Shakespeare said her class will read [?]William Shakespeare."
-  expect in_style("Professor Shakespeare said so.") == "Prof. Shakespeare said so."
+  expect with_famous("Professor Shakespeare said so.") == "Prof. Shakespeare said so."
 }
 
 test "a full name stays whole after a titled surname, wherever that is and whatever came first" {
-  rules = each_sheet() + "\nsurname only: Dick Van Dyke = Van Dyke"
+  rules = each_famous_sheet() + "\nsurname only: Dick Van Dyke = Van Dyke"
   (name, surname) =
     each(("Albert Einstein", "Einstein"), ("Mao Zedong", "Mao"), ("Dick Van Dyke", "Van Dyke"))
   for start in ["", "NAME wins|", "LAST wins|", "“NAME won.” "] {
@@ -195,35 +196,35 @@ test "a full name stays whole after a titled surname, wherever that is and whate
 }
 
 test "a titled surname is the listed person once the full name has had that title" {
-  expect in_style("Dr. Albert Einstein wins|Dr. Einstein said so. Albert Einstein sat.")
+  expect with_famous("Dr. Albert Einstein wins|Dr. Einstein said so. Albert Einstein sat.")
     == "Dr. Albert Einstein wins|Dr. Einstein said so. Einstein sat."
 
   // A title isn't matched to a surname that comes first, so that one is still queried.
-  expect in_style("Dr. Mao Zedong wins|Dr. Mao said so. Mao Zedong sat.")
+  expect with_famous("Dr. Mao Zedong wins|Dr. Mao said so. Mao Zedong sat.")
     == "Dr. Mao Zedong wins|Dr. Mao said so. [?]Mao Zedong sat."
 }
 
 test "a Mrs. needs no full name, but isn't taken for the listed person" {
-  expect in_style("Mrs. Einstein said so. Mrs. Einstein sat. Albert Einstein left.")
+  expect with_famous("Mrs. Einstein said so. Mrs. Einstein sat. Albert Einstein left.")
     == "Mrs. Einstein said so. Mrs. Einstein sat. [?]Albert Einstein left."
 }
 
 test "a relative with a famous surname for a given name is still a relative" {
   start = "We saw her son Mao.|It rained.|Ann Ray said she saw her son Mao."
-  expect in_style("{start} Ann Ray left.") == "{start} [?]Ann Ray left."
-  expect in_style("Mao won. It pleased his mother, Mao said. Mao Zedong left.")
+  expect with_famous("{start} Ann Ray left.") == "{start} [?]Ann Ray left."
+  expect with_famous("Mao won. It pleased his mother, Mao said. Mao Zedong left.")
     .ends_with("said. Mao left.")
 }
 
 test "a relative who has come up or been answered isn't taken for the listed person" {
   text = "Mao cooks.|It rained.|Ann Ray said she saw her son Mao. Ann Ray left."
-  expect in_style("We saw her son Mao. {text}").ends_with("[?]Ann Ray left.")
-  expect in_style(text, "relative: Mao = Ray").ends_with("[?]Ann Ray left.")
+  expect with_famous("We saw her son Mao. {text}").ends_with("[?]Ann Ray left.")
+  expect with_famous(text, "relative: Mao = Ray").ends_with("[?]Ann Ray left.")
 }
 
 test "a listed surname may be a given name in a couple, but not beside another listed person" {
-  expect in_style("Mao and Ann Ray said so. Ann Ray left.").ends_with("[?]Ann Ray left.")
-  expect in_style("We like Mao and Albert Einstein.") == "We like Mao and Einstein."
+  expect with_famous("Mao and Ann Ray said so. Ann Ray left.").ends_with("[?]Ann Ray left.")
+  expect with_famous("We like Mao and Albert Einstein.") == "We like Mao and Einstein."
 }
 
 test "a surname that two listed people have isn't taken for either" {
@@ -305,5 +306,5 @@ test "names are shortened or queried as a plain model says" (
     expected.add(place.text.replace("NAME", written))
   }
 
-  expect (if has_rules { in_style(typed) } else { styled(famous, typed) }) == expected
+  expect (if has_rules { with_famous(typed) } else { styled(famous, typed) }) == expected
 }

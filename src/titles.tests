@@ -1,7 +1,5 @@
 // Tests of titles that can't simply be dropped when a name is shortened.
-import ./helpers { styled }
-
-const starter_sheet: Str = embed "starter.sheet"
+import ./helpers { starter_sheet, styled }
 
 // Expects the text to come back as it is, with a query at each [?].
 fn expect_only_queries(text: Str, rules: Str = starter_sheet) {
@@ -17,13 +15,13 @@ test "a title that ends a line isn't deleted" {
 }
 
 // Tries each rule that shortens Ann Ray's name.
-fn each_sheet() -> Text {
+fn each_shortening_sheet() -> Text {
   rule = each("later mention: surname", "later mention: title and surname")
   "title: Gov. = Governor\ntitle: Vice President\n{rule}\n{each("", "surname only: Ann Ray = Ray")}"
 }
 
 test "no rule for names changes a line on account of the name on the next" {
-  rules = each_sheet()
+  rules = each_shortening_sheet()
   for title in ["Treasurer", "Dr.", "Governor", "Vice President"] {
     for line_end in ["\n", "\r\n", " \n\t"] {
       for name in ["Ann Ray", "Ray"] {
