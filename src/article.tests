@@ -310,175 +310,3 @@ test "stet withdraws just the changes and queries that overlap it" (seed: u64) {
   )
   expect kept.queries.map(query => query.question) == asked.map(query => query.question)
 }
-
-test "speech in a wire service's marks, or after a file's byte order mark, is left alone" {
-  text = each(
-    "He said, ``My advisor saw 3 cats.",
-    "He said \u{275d}my advisor saw 3 cats\u{275e} today.",
-    "\u{feff}> My advisor saw 3 cats.",
-  )
-  expect in_house_style(text).contains("advisor saw 3 cats")
-}
-
-test "speech whose opening mark looks like something else is left alone, with a query" {
-  expect in_house_style("'Tis my advisor.|'I saw 3,' he said.")
-    == "[?]’Tis my advisor.|‘I saw 3,’ he said."
-  expect in_house_style("He said'I saw 3 cats' today.") == "He said[?]'I saw 3 cats[?]’ today."
-  expect in_house_style(`He said,"[It] saw 3.|We saw 4," and left.`)
-    == `He said,[?]"[It] saw 3.|[?]We saw 4,” and left.`
-}
-
-test "no rule changes an address, whatever its parts, and the copy around it is corrected" {
-  host = each("x.edu", "www.x.edu", "3m.com", "e-mail.x.co.uk", "10.0.0.1")
-  var addresses = List<Text>()
-  for scheme in ["", "https://"] {
-    for port in ["", ":8080"] {
-      for rest in ["/advisor", "/3/a--b", "?q=advisor&n=(3)x", "#a=advisor", "/~okay/e-mail.html"] {
-        addresses.push("{scheme}{host}{port}{rest}")
-      }
-    }
-  }
-
-  for user in ["advisor", "advisor+3", "3+okay+x", "a.b+advisor", "mailto:okay+e-mail"] {
-    addresses.push("{user}@{host}")
-  }
-
-  for address in addresses {
-    expect in_house_style("My advisor (see {address}) has {address}, okay?")
-      == "My adviser (see {address}) has {address}, OK?"
-  }
-}
-
-test "a class year doesn't stop the corrections" {
-  expect in_house_style(`Karen Liu, '27, has 3 cats.|"Hi," she said.|The advisor left with 4 dogs.`)
-    == "Karen Liu, ’27, has three cats.|“Hi,” she said.|The adviser left with four dogs."
-  expect in_house_style(
-    "It ran from '08 to '12 and cost 3 jobs. Bo Kim ('29) played 4 games in the '26-'27 season."
-  )
-    == "It ran from ’08 to ’12 and cost three jobs. Bo Kim (’29) played four games in the ’26-’27 season."
-  expect in_house_style("Karen Liu, ‘27, has 3 cats.|The Class of '27 and '28 raised 4 flags.")
-    == "Karen Liu, ‘27, has three cats.|The Class of ’27 and ’28 raised four flags."
-}
-
-test "a year in speech gets an apostrophe" {
-  expect in_house_style(`"I was here from '08 to '12 and paid five per cent," the advisor said.`)
-    == "“I was here from ’08 to ’12 and paid five per cent,” the adviser said."
-}
-
-test "speech that starts with a number runs across paragraphs" {
-  expect in_house_style("He said, '20 people saw 3 cats.|'They saw 4 dogs.' The advisor left.")
-    == "He said, ‘20 people saw 3 cats.|‘They saw 4 dogs.’ The adviser left."
-}
-
-// Each way of writing a year, and what the sentence says without it.
-const class_years: [(Str, Str)] = [(", '27,", ""), (" ('29)", "")]
-
-const seasons: [(Str, Str)] = [
-  ("from '08 to '12", "from then to now"),
-  ("the Class of '27 and '28", "the Class of old and new"),
-  ("the '26-'27 season", "the last season"),
-]
-
-// NAME stands for a name with a class year, and WHEN for one of the seasons.
-const sentences_with_years: [Str] = [
-  "NAME has 3 cats.",
-  "NAME said the advisor left.",
-  "NAME fed the kids' 3 cats, runnin' with a 6' pole.",
-  "We met NAME and Ann Ray on 3 days.",
-  "Then Ann Ray said no to Karen Liu and to Bo Kim.",
-  "We recall WHEN, 3 of us.",
-  "We won WHEN 3 times, with twelve aides.",
-  "\"I recall WHEN and 3 cats,\" the advisor said.",
-  "\"I recall WHEN\" was on 4 flags.",
-  "'I told NAME of 3 cats in WHEN' was on 4 flags.",
-  "He said, '20 people saw 3 cats.|'They recall WHEN.' The advisor left.",
-  "'20 came,' NAME told 4 aides.",
-]
-
-test "an article gets the same corrections and queries as it would without its years" (seed: u64) {
-  var rng = random.new(seed), dated = "", undated = ""
-  mark = pick(edit rng, ["'", "‘", "’"])
-  for _ in 0..=rng.below(6) {
-    sentence = pick(edit rng, sentences_with_years) + pick(edit rng, [" ", "\n", "|"])
-    name = pick(edit rng, ["Karen Liu", "Bo Kim", "Li He", "Omar al-Hassan", "Al Day Jr.", "John"])
-    (year, _) = pick(edit rng, class_years)
-    (season, timeless) = pick(edit rng, seasons)
-    dated.add(
-      sentence
-        .replace("NAME", name + year.replace("'", mark))
-        .replace("WHEN", season.replace("'", mark))
-    )
-    undated.add(sentence.replace("NAME", name).replace("WHEN", timeless))
-  }
-
-  // A straight mark comes back as an apostrophe, and a curly one as it was typed.
-  var corrected = in_house_style(dated)
-  for (year, without) in class_years + seasons {
-    corrected = corrected.replace(year.replace("'", if mark == "'" { "’" } else { mark }), without)
-  }
-
-  expect corrected == in_house_style(undated)
-}
-
-test "a number is a figure before a word that's respelled as one that takes figures" {
-  [fees, rents] = correct_all([
-    "Fees rose 5 per cent.",
-    "Rents rose five per cent. Pay rose 3 to 5 per cent.",
-  ])[..] else panic("there are two paragraphs")
-  expect fees.text == "Fees rose 5 percent." and fees.queries.is_empty()
-  expect listed(fees) == ["12 spelling per cent > percent"]
-  expect rents.text == "Rents rose 5 percent. Pay rose 3 to 5 percent." and rents.queries.is_empty()
-  expect listed(rents)
-    == ["11 numbers five > 5", "13 spelling per cent > percent", "38 spelling per cent > percent"]
-}
-
-test "a figure is kept before “Per Cent”" {
-  expect in_house_style("Tuition rose 5 Per Cent this year.")
-    == "Tuition rose 5 Per Cent this year."
-}
-
-fn listed(corrected: Corrected) -> List<Text> {
-  corrected.changes.map(change => "{change.at} {change.rule.name} {change.was} > {change.now}")
-}
-
-test "a number's word before “am I” is left alone, with a query" {
-  expect styled(starter_sheet, "Which one am I? At 5 am I woke. He left at five am.")
-    == "Which [?]one am I? At 5 am I woke. He left at 5 am."
-}
-
-test "a mention whose title is queried stays as typed, until the sheet says that it's a person" {
-  text = "Professor Ann Church said hi. Professor Church left."
-  expect styled(starter_sheet, text) == "[?]Professor Ann Church said hi. [?]Professor Church left."
-  expect styled("{starter_sheet}person: Ann Church = Church", text)
-    == "Prof. Ann Church said hi. Church left."
-}
-
-test "a namesake is left whole, and shares the surname" {
-  text = "Ann Ray said hi. The list has another Ann Ray, a junior."
-  expect styled(starter_sheet, "{text} Ann Ray left.") == "{text} [?]Ann Ray left."
-  expect correct_all(["{text} Ann Ray left."])[0].queries[0].question.contains("another Ann Ray")
-}
-
-test "a relative stops a name from being shortened, with a query that names them" {
-  text = "Ann Ray said she runs the truck with her brother, Bo."
-  expect styled(starter_sheet, "{text} Ann Ray drives.") == "{text} [?]Ann Ray drives."
-  expect correct_all(["{text} Ann Ray drives."])[0].queries[0].question.contains("Bo")
-}
-
-test "a relative counts in speech, and a lone surname gets no query for one" {
-  expect styled(starter_sheet, `"My sister Jo cooks," Ann Ray said.|Ann Ray drives. Ray is 20.`)
-    == "“My sister Jo cooks,” Ann Ray said.|[?]Ann Ray drives. Ray is 20."
-}
-
-test "neither a surname that has come up nor a full name is a relative" {
-  start = "Ann Ray said hi. She learned it from her mother, Ray said."
-  cooks = "cooks with her cousin, Bo Kim, on Fridays."
-  expect styled(starter_sheet, "{start} Ann Ray {cooks} Ann Ray drives.")
-    == "{start} Ray {cooks} Ray drives."
-}
-
-test "a relative doesn't affect someone who was named two paragraphs before" {
-  start = "Coach Dana Reed said hi.|It rained.|Ann Ray said she plays with her twin Jo."
-  expect styled(starter_sheet, "{start}|Dana Reed left, and Ann Ray stayed.")
-    == "{start}|Reed left, and [?]Ann Ray stayed."
-}

@@ -1,6 +1,7 @@
 import random
+import ./article { Corrected }
 import ./draws { pick }
-import ./helpers { styled }
+import ./helpers { correct_all, in_house_style, starter_sheet, styled }
 
 fn numbered(text: Str) -> Text {
   styled("spell out below: 10\nfigures after: room, No.\nfigures before: percent, p.m.", text)
@@ -75,6 +76,46 @@ test "a number's word is queried between two proper nouns, where it may be part 
     == "We met Corrie [?]ten Boom and 10 Danes."
 }
 
+test "a figure that may be a time is queried" {
+  expect numbered("The game begins at 7 on Friday.") == "The game begins at [?]7 on Friday."
+  expect numbered("She taught at 3 schools.") == "She taught at three schools."
+}
+
+test "after “at”, a figure is queried before a day or its sentence's end, and a count is spelled" {
+  (hour, start) = (each(1..=12), each("We met at", "At", "We met (at"))
+  rules = "spell out below: 100\nfigures before: p.m.\nspell: Friday = fri"
+  times = [
+    " on the dot.", " Monday.", " Sunday night.", ".", "?", "!", "...", ").", ".)",
+    ". We won.", "", "\n", "\nThe team won.",
+  ]
+  for rest in times {
+    expect styled(rules, "{start} {hour}{rest}") == "{start} [?]{hour}{rest}"
+  }
+
+  for rest in [" schools.", "\nschools.", " of them.", " online schools."] {
+    expect styled(rules, "{start} {hour}{rest}") == "{start} {number_words.cardinal(hour)}{rest}"
+  }
+
+  expect styled(rules, "{start} {hour} fri.") == "{start} [?]{hour} Friday."
+  for rest in [" p.m.", "…"] {
+    expect styled(rules, "{start} {hour}{rest}") == "{start} {hour}{rest}"
+  }
+}
+
+test "what wouldn't be spelled out, or can't be a time, gets no query after “at”" {
+  expect numbered("We met at 10. We left at 7:30. He stopped at 3rd. We saw 3 on Friday.")
+    == "We met at 10. We left at 7:30. He stopped at third. We saw three on Friday."
+
+  // At the start of a line, "7." is kept as a list label is.
+  expect numbered("We met at\n7. We left at\n8 on Friday.")
+    == "We met at\n7. We left at\n[?]8 on Friday."
+}
+
+test "a number's word before “am I” is left alone, with a query" {
+  expect styled(starter_sheet, "Which one am I? At 5 am I woke. He left at five am.")
+    == "Which [?]one am I? At 5 am I woke. He left at 5 am."
+}
+
 test "any number is kept as it was typed before “am I”, and is a figure in a plain time" {
   threshold = each(0, 10, 100)
   rules = "spell out below: {threshold}\nfigures before: am, a.m., pm"
@@ -100,6 +141,27 @@ test "“am” is read as the sheet spells it, so that both spellings get one st
 test "numbers in speech are neither changed nor queried" {
   expect numbered(`"I had 3, then twelve, and won 3 to 2," said 1 fan.`)
     == "“I had 3, then twelve, and won 3 to 2,” said one fan."
+}
+
+fn listed(corrected: Corrected) -> List<Text> {
+  corrected.changes.map(change => "{change.at} {change.rule.name} {change.was} > {change.now}")
+}
+
+test "a number is a figure before a word that's respelled as one that takes figures" {
+  [fees, rents] = correct_all([
+    "Fees rose 5 per cent.",
+    "Rents rose five per cent. Pay rose 3 to 5 per cent.",
+  ])[..] else panic("there are two paragraphs")
+  expect fees.text == "Fees rose 5 percent." and fees.queries.is_empty()
+  expect listed(fees) == ["12 spelling per cent > percent"]
+  expect rents.text == "Rents rose 5 percent. Pay rose 3 to 5 percent." and rents.queries.is_empty()
+  expect listed(rents)
+    == ["11 numbers five > 5", "13 spelling per cent > percent", "38 spelling per cent > percent"]
+}
+
+test "a figure is kept before “Per Cent”" {
+  expect in_house_style("Tuition rose 5 Per Cent this year.")
+    == "Tuition rose 5 Per Cent this year."
 }
 
 test "the editors' own spellings count for figures" {
@@ -194,41 +256,6 @@ test "a respelling doesn't move the start of a sentence" {
 
 test "a number inside a respelled phrase doesn't affect the others" {
   expect respelled("The Title 9 office had 3 aides.") == "The [?]Title IX office had three aides."
-}
-
-test "a figure that may be a time is queried" {
-  expect numbered("The game begins at 7 on Friday.") == "The game begins at [?]7 on Friday."
-  expect numbered("She taught at 3 schools.") == "She taught at three schools."
-}
-
-test "after “at”, a figure is queried before a day or its sentence's end, and a count is spelled" {
-  (hour, start) = (each(1..=12), each("We met at", "At", "We met (at"))
-  rules = "spell out below: 100\nfigures before: p.m.\nspell: Friday = fri"
-  times = [
-    " on the dot.", " Monday.", " Sunday night.", ".", "?", "!", "...", ").", ".)",
-    ". We won.", "", "\n", "\nThe team won.",
-  ]
-  for rest in times {
-    expect styled(rules, "{start} {hour}{rest}") == "{start} [?]{hour}{rest}"
-  }
-
-  for rest in [" schools.", "\nschools.", " of them.", " online schools."] {
-    expect styled(rules, "{start} {hour}{rest}") == "{start} {number_words.cardinal(hour)}{rest}"
-  }
-
-  expect styled(rules, "{start} {hour} fri.") == "{start} [?]{hour} Friday."
-  for rest in [" p.m.", "…"] {
-    expect styled(rules, "{start} {hour}{rest}") == "{start} {hour}{rest}"
-  }
-}
-
-test "what wouldn't be spelled out, or can't be a time, gets no query after “at”" {
-  expect numbered("We met at 10. We left at 7:30. He stopped at 3rd. We saw 3 on Friday.")
-    == "We met at 10. We left at 7:30. He stopped at third. We saw three on Friday."
-
-  // At the start of a line, "7." is kept as a list label is.
-  expect numbered("We met at\n7. We left at\n8 on Friday.")
-    == "We met at\n7. We left at\n[?]8 on Friday."
 }
 
 test "a word for figures counts in either spelling, whatever its capitals" {

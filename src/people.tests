@@ -1,7 +1,7 @@
 import random
 import ./draws { pick }
 import ./english
-import ./helpers { new_article, styled }
+import ./helpers { correct_all, new_article, starter_sheet, styled }
 
 const titles = "title: Prof. = Professor, professor\ntitle: Supt.\nspell: gray = grey\n"
 
@@ -505,6 +505,12 @@ test "across an article, a later mention is shortened or else queried, as a plai
   }
 
   expect shortened(typed) == expected
+}
+
+test "a namesake is left whole, and shares the surname" {
+  text = "Ann Ray said hi. The list has another Ann Ray, a junior."
+  expect styled(starter_sheet, "{text} Ann Ray left.") == "{text} [?]Ann Ray left."
+  expect correct_all(["{text} Ann Ray left."])[0].queries[0].question.contains("another Ann Ray")
 }
 
 // Each is evidence of a person, after their name.

@@ -1,4 +1,5 @@
 import ./changes
+import ./helpers { in_house_style }
 
 // Shows the speech in the paragraphs, which | separates, as it is, and each other byte as _. A ? is
 // added for each query.
@@ -105,6 +106,23 @@ test "text that might be speech is held, with a query" {
   expect speech(`'A 'go' b.|'C,' d`) == `'A 'go' b.?|'C,'__`
   expect speech(`'cause of it' b`) == `'cause of it' b?`
   expect speech(`A 12" b`) == `_______?`
+}
+
+test "speech in a wire service's marks, or after a file's byte order mark, is left alone" {
+  text = each(
+    "He said, ``My advisor saw 3 cats.",
+    "He said \u{275d}my advisor saw 3 cats\u{275e} today.",
+    "\u{feff}> My advisor saw 3 cats.",
+  )
+  expect in_house_style(text).contains("advisor saw 3 cats")
+}
+
+test "speech whose opening mark looks like something else is left alone, with a query" {
+  expect in_house_style("'Tis my advisor.|'I saw 3,' he said.")
+    == "[?]’Tis my advisor.|‘I saw 3,’ he said."
+  expect in_house_style("He said'I saw 3 cats' today.") == "He said[?]'I saw 3 cats[?]’ today."
+  expect in_house_style(`He said,"[It] saw 3.|We saw 4," and left.`)
+    == `He said,[?]"[It] saw 3.|[?]We saw 4,” and left.`
 }
 
 fn curled(text: Str) -> Text {

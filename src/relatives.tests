@@ -1,6 +1,6 @@
 import random
 import ./draws { pick }
-import ./helpers { new_article, styled }
+import ./helpers { correct_all, new_article, starter_sheet, styled }
 
 const rules = "later mention: surname\nperson: Xi Jinping = Xi\nnot a person: Google"
 
@@ -9,6 +9,30 @@ const kin: [Str] = [
   "brothers", "sisters", "twins", "husbands", "wives", "mothers", "fathers", "sons", "daughters",
   "cousins",
 ]
+
+test "a relative stops a name from being shortened, with a query that names them" {
+  text = "Ann Ray said she runs the truck with her brother, Bo."
+  expect styled(starter_sheet, "{text} Ann Ray drives.") == "{text} [?]Ann Ray drives."
+  expect correct_all(["{text} Ann Ray drives."])[0].queries[0].question.contains("Bo")
+}
+
+test "a relative counts in speech, and a lone surname gets no query for one" {
+  expect styled(starter_sheet, `"My sister Jo cooks," Ann Ray said.|Ann Ray drives. Ray is 20.`)
+    == "“My sister Jo cooks,” Ann Ray said.|[?]Ann Ray drives. Ray is 20."
+}
+
+test "neither a surname that has come up nor a full name is a relative" {
+  start = "Ann Ray said hi. She learned it from her mother, Ray said."
+  cooks = "cooks with her cousin, Bo Kim, on Fridays."
+  expect styled(starter_sheet, "{start} Ann Ray {cooks} Ann Ray drives.")
+    == "{start} Ray {cooks} Ray drives."
+}
+
+test "a relative doesn't affect someone who was named two paragraphs before" {
+  start = "Coach Dana Reed said hi.|It rained.|Ann Ray said she plays with her twin Jo."
+  expect styled(starter_sheet, "{start}|Dana Reed left, and Ann Ray stayed.")
+    == "{start}|Reed left, and [?]Ann Ray stayed."
+}
 
 // Whether Ann Ray is queried after this paragraph. If she isn't, she has to be shortened.
 fn stops_ray(paragraph: Str) -> Bool {

@@ -6,6 +6,13 @@ fn expect_only_queries(text: Str, rules: Str = starter_sheet) {
   expect styled(rules, text.replace("[?]", "")) == text
 }
 
+test "a mention whose title is queried stays as typed, until the sheet says that it's a person" {
+  text = "Professor Ann Church said hi. Professor Church left."
+  expect styled(starter_sheet, text) == "[?]Professor Ann Church said hi. [?]Professor Church left."
+  expect styled("{starter_sheet}person: Ann Church = Church", text)
+    == "Prof. Ann Church said hi. Church left."
+}
+
 test "a title that ends a line isn't deleted" {
   text = each(
     "These are the new officers.\nBo Kim, [?]Treasurer\nAnn Ray, Secretary",

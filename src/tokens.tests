@@ -1,3 +1,5 @@
+import ./helpers { in_house_style }
+
 fn split(text: Str) -> Text { read(text).tokens.map(token => token.text).join("|") }
 
 test split {
@@ -40,4 +42,25 @@ test "the tokens are the text without its white space, in order" (text: Text) {
   }
 
   expect unicode.trim(text[end..]).is_empty()
+}
+
+test "no rule changes an address, whatever its parts, and the copy around it is corrected" {
+  host = each("x.edu", "www.x.edu", "3m.com", "e-mail.x.co.uk", "10.0.0.1")
+  var addresses = List<Text>()
+  for scheme in ["", "https://"] {
+    for port in ["", ":8080"] {
+      for rest in ["/advisor", "/3/a--b", "?q=advisor&n=(3)x", "#a=advisor", "/~okay/e-mail.html"] {
+        addresses.push("{scheme}{host}{port}{rest}")
+      }
+    }
+  }
+
+  for user in ["advisor", "advisor+3", "3+okay+x", "a.b+advisor", "mailto:okay+e-mail"] {
+    addresses.push("{user}@{host}")
+  }
+
+  for address in addresses {
+    expect in_house_style("My advisor (see {address}) has {address}, okay?")
+      == "My adviser (see {address}) has {address}, OK?"
+  }
 }

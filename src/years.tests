@@ -1,4 +1,6 @@
-import ./helpers { styled }
+import random
+import ./draws { pick }
+import ./helpers { in_house_style, styled }
 
 fn years_in(text: Str) -> Text {
   tokens.read(text).tokens.filter(token => token.kind is :year).map(token => token.text).join(" ")
@@ -60,4 +62,75 @@ test "a class year doesn't hide that two people share a surname" {
   john = each("John, ’27,", "John (’27)")
   expect corrected("We met {john} and Ann Ray. Then Ann Ray said no.")
     == "We met {john} and Ann Ray. Then [?]Ann Ray said no."
+}
+
+test "a class year doesn't stop the corrections" {
+  expect in_house_style(`Karen Liu, '27, has 3 cats.|"Hi," she said.|The advisor left with 4 dogs.`)
+    == "Karen Liu, ’27, has three cats.|“Hi,” she said.|The adviser left with four dogs."
+  expect in_house_style(
+    "It ran from '08 to '12 and cost 3 jobs. Bo Kim ('29) played 4 games in the '26-'27 season."
+  )
+    == "It ran from ’08 to ’12 and cost three jobs. Bo Kim (’29) played four games in the ’26-’27 season."
+  expect in_house_style("Karen Liu, ‘27, has 3 cats.|The Class of '27 and '28 raised 4 flags.")
+    == "Karen Liu, ‘27, has three cats.|The Class of ’27 and ’28 raised four flags."
+}
+
+test "a year in speech gets an apostrophe" {
+  expect in_house_style(`"I was here from '08 to '12 and paid five per cent," the advisor said.`)
+    == "“I was here from ’08 to ’12 and paid five per cent,” the adviser said."
+}
+
+test "speech that starts with a number runs across paragraphs" {
+  expect in_house_style("He said, '20 people saw 3 cats.|'They saw 4 dogs.' The advisor left.")
+    == "He said, ‘20 people saw 3 cats.|‘They saw 4 dogs.’ The adviser left."
+}
+
+// Each way of writing a year, and what the sentence says without it.
+const class_years: [(Str, Str)] = [(", '27,", ""), (" ('29)", "")]
+
+const seasons: [(Str, Str)] = [
+  ("from '08 to '12", "from then to now"),
+  ("the Class of '27 and '28", "the Class of old and new"),
+  ("the '26-'27 season", "the last season"),
+]
+
+// NAME stands for a name with a class year, and WHEN for one of the seasons.
+const sentences_with_years: [Str] = [
+  "NAME has 3 cats.",
+  "NAME said the advisor left.",
+  "NAME fed the kids' 3 cats, runnin' with a 6' pole.",
+  "We met NAME and Ann Ray on 3 days.",
+  "Then Ann Ray said no to Karen Liu and to Bo Kim.",
+  "We recall WHEN, 3 of us.",
+  "We won WHEN 3 times, with twelve aides.",
+  "\"I recall WHEN and 3 cats,\" the advisor said.",
+  "\"I recall WHEN\" was on 4 flags.",
+  "'I told NAME of 3 cats in WHEN' was on 4 flags.",
+  "He said, '20 people saw 3 cats.|'They recall WHEN.' The advisor left.",
+  "'20 came,' NAME told 4 aides.",
+]
+
+test "an article gets the same corrections and queries as it would without its years" (seed: u64) {
+  var rng = random.new(seed), dated = "", undated = ""
+  mark = pick(edit rng, ["'", "‘", "’"])
+  for _ in 0..=rng.below(6) {
+    sentence = pick(edit rng, sentences_with_years) + pick(edit rng, [" ", "\n", "|"])
+    name = pick(edit rng, ["Karen Liu", "Bo Kim", "Li He", "Omar al-Hassan", "Al Day Jr.", "John"])
+    (year, _) = pick(edit rng, class_years)
+    (season, timeless) = pick(edit rng, seasons)
+    dated.add(
+      sentence
+        .replace("NAME", name + year.replace("'", mark))
+        .replace("WHEN", season.replace("'", mark))
+    )
+    undated.add(sentence.replace("NAME", name).replace("WHEN", timeless))
+  }
+
+  // A straight mark comes back as an apostrophe, and a curly one as it was typed.
+  var corrected = in_house_style(dated)
+  for (year, without) in class_years + seasons {
+    corrected = corrected.replace(year.replace("'", if mark == "'" { "’" } else { mark }), without)
+  }
+
+  expect corrected == in_house_style(undated)
 }
