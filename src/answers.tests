@@ -1,4 +1,4 @@
-import ./helpers { mistake_in, new_article, starter_sheet, styled }
+import ./helpers { correct_all, mistake_in, new_article, queries_in, starter_sheet, styled }
 
 fn answered(answers: Str, submitted: Str) -> Text { styled(starter_sheet, submitted, answers) }
 
@@ -96,6 +96,12 @@ test "the sheet outranks an answer about a phrase that it lists in any way" {
 test "a title's spacing in an answer sets no style" {
   text = "We met Dean of Students Karen Liu."
   expect answered("title: Dean  of\tStudents", text) == text
+}
+
+test "an answered abbreviation is kept with the title after it" {
+  text = "Ann Ray said so. Vis. Prof. Ann Ray left."
+  corrected = correct_all([text], "title: Vis.")[0]
+  expect corrected.text == text and queries_in(corrected) == ["names: Prof. Ann Ray"]
 }
 
 // ## Unused phrases
@@ -361,4 +367,13 @@ test "a word that may be the rest of an answered relative's name is still shared
 test "an answered relative's given name is still queried as a first mention" {
   expect answered("relative: Ken = Ito", "Then her son Ken said hi.")
     == "Then her son [?]Ken said hi."
+}
+
+test "stet withdraws the query on an answered relative, who still shares their surname" {
+  answers = "relative: Ken = Ito\nstet: Ken"
+  text = "Then her son Ken said hi. Cy Ito said so. Cy Ito left."
+  corrected = correct_all([text], answers)[0]
+  expect corrected.text == text and queries_in(corrected) == ["names: Cy Ito"]
+  expect answered(answers, text).ends_with("[?]Cy Ito left.")
+  expect unused(answers, text) == ""
 }

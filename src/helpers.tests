@@ -40,6 +40,11 @@ pub fn correct_all(paragraphs: [Text], answered: Str = "") -> List<Corrected> {
   corrected
 }
 
+// Shows each query's rule, and the text that it's about.
+pub fn queries_in(corrected: Corrected) -> List<Text> {
+  corrected.queries.map(query => "{query.rule.name}: {query.about}")
+}
+
 // Shows the mistake that `parse` finds in a sheet or in answers.
 pub fn mistake_in(parse: fn() fails BadSheet) -> Text {
   parse() catch e { return "{e.line_number}: {e.problem}" }

@@ -133,6 +133,21 @@ test "a revision applies to later copy, and outlasts a power failure along with 
   })
 }
 
+test "an editor goes back to an edition by saving its text again" {
+  with_server(() => {
+    sign_in("ann")
+    expect revise("ann", 0, "spell out below: 2") == "OK edition 1\n"
+    expect submit("a", "He has 3 cats.") == "He has 3 cats."
+
+    listing = send("a", "SHEET 0\n")
+    starter = listing.lines().filter_map(line => line.strip_prefix("| ")).join("\n")
+    expect revise("ann", 1, starter) == "OK edition 2\n"
+    expect submit("a", "He has 3 cats.") == "He has three cats."
+    expect send("a", "SHEET\n") == listing.replace("OK edition 0", "OK edition 2")
+    expect send("a", "SHEET 1\n") == "| spell out below: 2\nOK edition 1\n"
+  })
+}
+
 test "a saved sheet with marks in a phrase still corrects copy after a restart" {
   with_server(() => {
     sign_in("ann")

@@ -1,7 +1,7 @@
 import random
 import ./article { Corrected }
 import ./draws { pick }
-import ./helpers { correct_all, in_house_style, starter_sheet, styled }
+import ./helpers { correct_all, in_house_style, queries_in, starter_sheet, styled }
 
 fn numbered(text: Str) -> Text {
   styled("spell out below: 10\nfigures after: room, No.\nfigures before: percent, p.m.", text)
@@ -162,6 +162,12 @@ test "a number is a figure before a word that's respelled as one that takes figu
 test "a figure is kept before “Per Cent”" {
   expect in_house_style("Tuition rose 5 Per Cent this year.")
     == "Tuition rose 5 Per Cent this year."
+}
+
+test "a number's neighbor has a capital only if the sheet spells it with one" {
+  expect in_house_style("We saw 3 okay films.") == "We saw [?]3 OK films."
+  expect queries_in(correct_all(["We saw 3 okay films."])[0]) == ["numbers: 3"]
+  expect in_house_style("We read 3 Web site pages.") == "We read three website pages."
 }
 
 test "the editors' own spellings count for figures" {

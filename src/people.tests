@@ -113,6 +113,13 @@ test "a headline that ends in a double mark isn't a first mention" {
   ) == "Club stages William Shakespeare’s “Hamlet”"
 }
 
+test "a headline with a quoted exclamation mark is a sentence, and so a first mention" {
+  text = `Ann Ray shines in "Oklahoma!"|Ann Ray, a junior, sings.`
+  expect styled(starter_sheet, text) == "Ann Ray shines in “Oklahoma!”|Ray, a junior, sings."
+  expect styled(starter_sheet, "{text} Ann Ray left.", "stet: Ann Ray, a junior")
+    == "Ann Ray shines in “Oklahoma!”|Ann Ray, a junior, sings. Ray left."
+}
+
 test "whatever marks end a paragraph, it's a first mention only if it has a sentence" {
   (open, close) = each(("\"", "\""), ("“", "”"), ("'", "'"), ("‘", "’"), ("«", "»"), ("“‘", "’”"))
   for words in ["Hamlet", "Cats", "1984", "E.T.", "Monsters, Inc.", "Me, Myself and Us"] {

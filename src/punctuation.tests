@@ -1,4 +1,4 @@
-import ./helpers { styled }
+import ./helpers { correct_all, queries_in, styled }
 
 test "extra spaces go, apart from indents and those in speech" {
   expect styled("single spaces: yes", "  One ,  two .  \"A  b ,\"  c\t\td .5 . . .  \n  e")
@@ -30,4 +30,14 @@ test "a comma or a period after a closing mark is queried" {
 test "a possessive ends a word as a letter does" {
   expect styled("single spaces: yes", "It's Jo's ; not Al's .") == "It’s Jo’s; not Al’s."
   expect styled("commas inside quotes: yes", `"Jo's", I said.`) == "“Jo’s”[?], I said."
+}
+
+test "the rules for spaces and commas can be switched off" {
+  text = `We saw  two "cats", then left .`
+  expect styled("single spaces: no\ncommas inside quotes: no", text)
+    == "We saw  two “cats”, then left ."
+
+  corrected = correct_all([text])[0]
+  expect corrected.text == "We saw two “cats”, then left."
+  expect queries_in(corrected) == ["punctuation: ,"]
 }

@@ -48,3 +48,9 @@ test "a surname only rule can be repeated but not contradicted, whichever line c
     "{first.replace("AL", "Al O'Day Vo")}\n\n{second.replace("AL", "Al  O’Day Vo")}"
   ) == if agrees { "none" } else { "3: another rule is already about Al  O’Day Vo" }
 }
+
+test "of several names that one line contradicts, one under surname only is reported first" {
+  (rule, reported) = each(("person", "Al Vo"), ("surname only", "Bo Kim"))
+  text = "person: Al Vo = Vo\n{rule}: Bo Kim = Kim\nnot a person: Al Vo, Bo Kim"
+  expect mistake_in(() => check_revision(text)) == "3: another rule is already about {reported}"
+}
