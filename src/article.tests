@@ -303,10 +303,10 @@ test "stet withdraws just the changes and queries that overlap it" (seed: u64) {
   expect kept.changes.map(change => (change.from, change.now))
     == clear.map(change => (change.from, change.now))
 
-  revision = changes.Revision { text: usual.text, changes: usual.changes }
+  rewritten = changes.Rewritten { text: usual.text, changes: usual.changes }
   asked = usual.queries.filter(
     query => query.rule is :quotes
-      or not revision.corrected_offset(from) <= query.at < revision.corrected_offset(to)
+      or not rewritten.corrected_offset(from) <= query.at < rewritten.corrected_offset(to)
   )
   expect kept.queries.map(query => query.question) == asked.map(query => query.question)
 }

@@ -1,5 +1,6 @@
 // Makes the changes to a paragraph. The style rules only propose changes, and this is the one place
-// that carries them out, so it's where speech is protected and the list of changes is kept.
+// that carries them out. So it's where speech and stet phrases are protected, and where the list of
+// changes is kept.
 
 // The part of the style that a change or a query comes from.
 pub type Rule = quotes | spelling | numbers | titles | names | punctuation
@@ -10,7 +11,8 @@ pub data Proposal { start: Size, end: Size, now: Text, rule: Rule } where start 
 // `was` is at the offset `from` in the submitted text, and `now` is at `at` in the corrected text.
 pub data Change { from: Size, at: Size, was: Text, now: Text, rule: Rule }
 
-pub data Revision { text: Text, changes: List<Change> }
+// A text with changes made to it.
+pub data Rewritten { text: Text, changes: List<Change> }
 
 // Returns the text with the changes undone from last to first, or none if one doesn't fit it.
 pub spec fn undo(text: [u8], changes: [Change]) -> [u8]? {
@@ -28,32 +30,32 @@ spec fn redo(text: [u8], changes: [Change]) -> [u8]? {
   (try redo(text[..last.from], changes[..changes.size - 1])) + last.now.bytes + text[end..]
 }
 
-// Whether replacing `was` at `from` by `now` leaves the speaker's words alone. It has to replace
-// something, or it could put a word between two of theirs.
-spec fn spares_speech(is_spoken: [Bool], from: Int, was: [u8], now: [u8]) -> Bool {
+// Whether replacing `was` at `from` by `now` leaves the protected words alone. It has to replace
+// something, or it could put a word between two of them.
+spec fn spares_protected(is_protected: [Bool], from: Int, was: [u8], now: [u8]) -> Bool {
   (was == "\"".bytes and (now == "“".bytes or now == "”".bytes))
     or (was == "'".bytes and (now == "‘".bytes or now == "’".bytes))
-    or (was.size > 0 and every i in 0..is_spoken.size {
-      if from <= i < from + was.size { not is_spoken[i] }
+    or (was.size > 0 and every i in 0..is_protected.size {
+      if from <= i < from + was.size { not is_protected[i] }
     })
 }
 
-// Whether only the listed changes were made, and inside a quotation they only curl a straight mark.
-pub spec fn keeps_speech(
+// Whether only the listed changes were made, and in protected text they only curl a straight mark.
+pub spec fn keeps_protected(
   submitted: [u8],
-  is_spoken: [Bool],
+  is_protected: [Bool],
   text: [u8],
   changes: [Change],
 ) -> Bool {
   redo(submitted, changes) == text and every change in changes {
-    spares_speech(is_spoken, change.from, change.was.bytes, change.now.bytes)
+    spares_protected(is_protected, change.from, change.was.bytes, change.now.bytes)
   }
 }
 
-spec fn is_clear(is_spoken: [Bool], proposals: [Proposal], index: Int) -> Bool {
+spec fn is_clear(is_protected: [Bool], proposals: [Proposal], index: Int) -> Bool {
   proposal = proposals.get(index) else return false
-  every i in 0..is_spoken.size {
-    if proposal.start <= i < proposal.end { not is_spoken[i] }
+  every i in 0..is_protected.size {
+    if proposal.start <= i < proposal.end { not is_protected[i] }
   } and every i in 0..index { proposals[i].end <= proposal.start }
 }
 
@@ -65,10 +67,10 @@ spec fn is_made(proposal: Proposal, changes: [Change]) -> Bool {
   }
 }
 
-fn is_allowed(submitted: Str, is_spoken: [Bool], proposal: Proposal) -> Bool {
-  require proposal.end <= submitted.size, is_spoken.size == submitted.size
-  claim result == spares_speech(
-    is_spoken,
+fn is_allowed(submitted: Str, is_protected: [Bool], proposal: Proposal) -> Bool {
+  require proposal.end <= submitted.size, is_protected.size == submitted.size
+  claim result == spares_protected(
+    is_protected,
     proposal.start,
     submitted.bytes[proposal.start..proposal.end],
     proposal.now.bytes,
@@ -77,23 +79,23 @@ fn is_allowed(submitted: Str, is_spoken: [Bool], proposal: Proposal) -> Bool {
   was = submitted[proposal.start..proposal.end]
   if was == "\"" and proposal.now is "“" | "”" { return true }
   if was == "'" and proposal.now is "‘" | "’" { return true }
-  is_spoken[proposal.start..proposal.end].all(is_speech => not is_speech)
+  is_protected[proposal.start..proposal.end].all(is_kept => not is_kept)
 }
 
-// Makes each proposed change that spares speech, unless it overlaps an earlier one that was made.
-// `is_spoken` says, for each byte, whether it's part of a quotation or has to be kept like one.
-pub fn apply(submitted: Str, is_spoken: [Bool], proposals: [Proposal]) -> Revision {
-  require is_spoken.size == submitted.size
+// Makes each proposed change that spares protected text, unless it overlaps an earlier one that was
+// made. `is_protected` says, for each byte, whether it's in speech or a stet phrase.
+pub fn apply(submitted: Str, is_protected: [Bool], proposals: [Proposal]) -> Rewritten {
+  require is_protected.size == submitted.size
   require proposals.all(proposal => proposal.end <= submitted.size)
 
   // Undoing the listed changes restores the submitted text exactly.
   claim undo(result.text.bytes, result.changes) == submitted.bytes
 
-  claim keeps_speech(submitted.bytes, is_spoken, result.text.bytes, result.changes)
+  claim keeps_protected(submitted.bytes, is_protected, result.text.bytes, result.changes)
 
-  // A proposal is made if it's outside any quotation, and clear of the earlier proposals.
+  // A proposal is made if it's clear of protected text, and of the earlier proposals.
   claim every i in 0..proposals.size {
-    if is_clear(is_spoken, proposals, i) { is_made(proposals[i], result.changes) }
+    if is_clear(is_protected, proposals, i) { is_made(proposals[i], result.changes) }
   }
 
   var text = "", changes = List<Change>(), done: Size = 0
@@ -103,7 +105,7 @@ pub fn apply(submitted: Str, is_spoken: [Bool], proposals: [Proposal]) -> Revisi
     invariant undo(text.bytes, changes) == submitted.bytes[..done]
     invariant redo(submitted.bytes[..done], changes) == text.bytes
 
-    if proposal.start < done or not is_allowed(submitted, is_spoken, proposal) { continue }
+    if proposal.start < done or not is_allowed(submitted, is_protected, proposal) { continue }
     text.add(submitted[done..proposal.start])
     changes.push(Change {
       from: proposal.start,
@@ -118,12 +120,12 @@ pub fn apply(submitted: Str, is_spoken: [Bool], proposals: [Proposal]) -> Revisi
   }
 
   text.add(submitted[done..])
-  Revision { text, changes }
+  Rewritten { text, changes }
 }
 
 // Returns where a submitted offset is in the corrected text. An offset inside a change goes to the
 // start of that change.
-pub fn Revision.corrected_offset(self, offset: Size) -> Size {
+pub fn Rewritten.corrected_offset(self, offset: Size) -> Size {
   count = @changes.partition_point(change => change.from <= offset)
   change = @changes[..count].last() else return offset
   end = change.from + change.was.size

@@ -1,7 +1,7 @@
 // Helpers for the tests of the style rules.
 import ./answers
 import ./article { Article, Corrected }
-import ./sheet { BadSheet }
+import ./sheet { BadLine }
 
 pub const starter_sheet: Str = embed "starter.sheet"
 
@@ -46,7 +46,7 @@ pub fn queries_in(corrected: Corrected) -> List<Text> {
 }
 
 // Shows the mistake that `parse` finds in a sheet or in answers.
-pub fn mistake_in(parse: fn() fails BadSheet) -> Text {
+pub fn mistake_in(parse: fn() fails BadLine) -> Text {
   parse() catch e { return "{e.line_number}: {e.problem}" }
   "none"
 }

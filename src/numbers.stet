@@ -22,11 +22,11 @@ pub fn check(
   threshold = sheet.spell_out_below else return
   if not typed.tokens.any(token => is_number(token)) { return }
 
-  revision = changes.apply(typed.text, List.filled(typed.text.size, false), respellings)
+  rewritten = changes.apply(typed.text, List.filled(typed.text.size, false), respellings)
   respelled = if respellings.is_empty() {
     none
   } else {
-    tokens.read(revision.text, sheet.abbreviations)
+    tokens.read(rewritten.text, sheet.abbreviations)
   }
 
   for index, token in typed.tokens {
@@ -35,7 +35,7 @@ pub fn check(
     // A number that's part of a respelled phrase may be gone, and is then judged as it was typed.
     (position, is_plain) = (token.position, stands_alone(typed, index))
     site = if respelled is some(paragraph)
-        and find(paragraph, token.text, revision.corrected_offset(token.start)) is some(found) {
+        and find(paragraph, token.text, rewritten.corrected_offset(token.start)) is some(found) {
       Site { paragraph, index: found, position, is_plain }
     } else {
       Site { paragraph: typed, index, position, is_plain }

@@ -3,7 +3,7 @@ import json { quote }
 import ./article { Corrected }
 import ./changes { Change }
 import ./client { Edit, Line }
-import ./sheet { BadSheet }
+import ./sheet { BadLine }
 import ./state { Refusal }
 import ./suggestions { Query }
 
@@ -40,7 +40,7 @@ pub fn refusal(reason: Refusal) -> Text {
   }
 }
 
-pub fn mistake(bad: BadSheet) -> Text { "ERR line {bad.line_number}: {bad.problem}\n" }
+pub fn mistake(bad: BadLine) -> Text { "ERR line {bad.line_number}: {bad.problem}\n" }
 
 pub fn paragraph(corrected: Corrected) -> Text {
   // A client can read these lines, and undo the paragraph from them alone.

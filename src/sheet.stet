@@ -75,7 +75,7 @@ fn famous_key(surname: Str) -> Text {
   text_search.fold(name)
 }
 
-pub data BadSheet { line_number: Int, problem: Text }
+pub data BadLine { line_number: Int, problem: Text }
 
 pub data BadRule { problem: Text }
 
@@ -114,7 +114,7 @@ pub fn for_each_rule(text: Str, add: fn(Str, Str) fails BadRule) {
     {
       if split_rule(line.trim()) is some((name, value)) { add(name, value) }
     } catch e {
-      fail BadSheet { line_number: index + 1, problem: e.problem }
+      fail BadLine { line_number: index + 1, problem: e.problem }
     }
   }
 }

@@ -1,7 +1,7 @@
 // The saved data, which is every edition of the style sheet.
 import server/saved_state
 import server/store
-import ./sheet { BadSheet, Sheet }
+import ./sheet { BadLine, Sheet }
 
 // Edition 0, which is in force until an editor revises it.
 const starter_sheet: Str = embed "starter.sheet"
@@ -37,7 +37,7 @@ pub fn State.sheet_in_force(self) -> (Size, Sheet) {
 }
 
 // Why a revision was refused.
-pub type Refusal = out_of_date(latest: Size) | bad_sheet(BadSheet)
+pub type Refusal = out_of_date(latest: Size) | bad_sheet(BadLine)
 
 // Adds an edition and returns its number. `based_on` is the edition that the editor has revised.
 pub fn State.revise(edit self, based_on: Int, take edition: Edition) -> Int fails Refusal {

@@ -33,7 +33,7 @@ test "a revision is refused at the later of two rules exactly when they disagree
   text = "{first.replace("AL", "Al O'Day Vo")}\n\n{second.replace("AL", name)}\n# The end"
   var state = State {}
   if is_same and one != other {
-    expect state.revise(0, edition("{text}\nA later mistake")) fails Refusal.bad_sheet(BadSheet {
+    expect state.revise(0, edition("{text}\nA later mistake")) fails Refusal.bad_sheet(BadLine {
       line_number: 3,
       ..,
     })

@@ -75,8 +75,9 @@ pub fn Paragraph.overlaps(self, first: Int, last: Int, is_marked: [Bool]) -> Boo
   is_marked[@at(first).start..@at(last).end()].has(true)
 }
 
-// `titles` has the style sheet's own titles, some of which are abbreviations.
-pub fn read(text: Str, titles: Set<Text> = Set()) -> Paragraph {
+// `abbreviations` are the words of the sheet's titles that end in a period. English's own are
+// always known.
+pub fn read(text: Str, abbreviations: Set<Text> = Set()) -> Paragraph {
   var tokens = List<Token>(), at: Size = 0, gap = Gap.line_break
   while at < text.size {
     char = char_at(text, at)
@@ -87,7 +88,7 @@ pub fn read(text: Str, titles: Set<Text> = Set()) -> Paragraph {
     }
 
     follows_name = tokens.last() is some(last) and last.is_capitalized()
-    (kind, size) = measure(text[at..], titles, follows_name)
+    (kind, size) = measure(text[at..], abbreviations, follows_name)
     whole = text[at..at + size]
     stem = if kind is :address { whole } else { without_possessive(whole) }
     tokens.push(Token { text: stem, start: at, kind, gap, position: :inside_sentence })
@@ -105,7 +106,7 @@ pub fn read(text: Str, titles: Set<Text> = Set()) -> Paragraph {
     gap = :nothing
   }
 
-  mark_sentences(edit tokens, titles)
+  mark_sentences(edit tokens, abbreviations)
   var paragraph = Paragraph { text, tokens }
   years.mark(edit paragraph)
   paragraph
@@ -126,7 +127,7 @@ fn without_possessive(word: Str) -> Str {
 }
 
 // Returns the kind and the size of the token that `rest` starts with.
-fn measure(rest: Str, titles: Set<Text>, follows_name: Bool) -> (Kind, Size) {
+fn measure(rest: Str, abbreviations: Set<Text>, follows_name: Bool) -> (Kind, Size) {
   first = char_at(rest, 0)
   if not is_word_char(first) { return (:symbol, first.utf8_size()) }
 
@@ -141,7 +142,7 @@ fn measure(rest: Str, titles: Set<Text>, follows_name: Bool) -> (Kind, Size) {
   is_abbreviation = match word {
     "I" => follows_name
     "No" | "no" | "p" => char_at(after[1..].trim_start(), 0).is_digit()
-    else => titles.has(dotted)
+    else => abbreviations.has(dotted)
       or english.leading_abbreviations.has(dotted)
       or english.trailing_abbreviations.has(dotted)
       or (word.char_count() == 1 and unicode.is_upper(first))
@@ -209,7 +210,7 @@ fn address_tail(rest: Str) -> Str {
   kept
 }
 
-fn mark_sentences(edit tokens: List<Token>, titles: Set<Text>) {
+fn mark_sentences(edit tokens: List<Token>, abbreviations: Set<Text>) {
   var expected = Position.starts_sentence, previous: Str = ""
   for edit token in tokens {
     if not token.is_wordlike() {
@@ -225,7 +226,7 @@ fn mark_sentences(edit tokens: List<Token>, titles: Set<Text>) {
       }
 
       leads = token.is_initial() and token.text.count(".") == 1
-        or titles.has(token.text)
+        or abbreviations.has(token.text)
         or english.leading_abbreviations.has(token.text)
         or token.text is "No." | "no." | "p."
       expected = if token.text.ends_with(".") and not leads {
