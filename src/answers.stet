@@ -1,5 +1,5 @@
 // What a writer knows about one article. It's written as a sheet is, and README.md lists the kinds.
-import ./phrases { Found, Phrases }
+import ./phrases { Phrases }
 import ./sheet { BadRule, Relative, Sheet }
 import ./tokens { Paragraph }
 
@@ -110,11 +110,6 @@ pub fn Answers.added_to(self, take edition: Sheet) -> Sheet {
   rules
 }
 
-// Finds each phrase that starts at a token. Only `stet` finds "Doctor X" in "I met Doctor X."
-fn Answers.find_all(self, paragraph: Paragraph, first: Size) -> List<Found<Size>> {
-  @places.find_all_loosely(paragraph, first, place => @all[place].is_stet)
-}
-
 // Returns, for each byte of the paragraph, whether it's in a phrase that's marked stet.
 pub fn Answers.find_stet(self, paragraph: Paragraph) -> List<Bool> {
   claim result.size == paragraph.text.size
@@ -122,9 +117,12 @@ pub fn Answers.find_stet(self, paragraph: Paragraph) -> List<Bool> {
   var is_stet = List.filled(paragraph.text.size, false)
   if @is_empty() { return is_stet }
   for first, token in paragraph.tokens {
-    found = @find_all(paragraph, first)
-    longest = found.last_where(phrase => @all[phrase.value].is_stet) else continue
-    for at in token.start..paragraph.at(longest.last).end() { is_stet[at] = true }
+    var end = token.start
+    @places.each_match(paragraph, first, (last, place, _) => {
+      if @all[place].is_stet { end = paragraph.tokens[last].end() }
+    })
+
+    for at in token.start..end { is_stet[at] = true }
   }
 
   is_stet
@@ -137,7 +135,10 @@ pub fn Answers.note_ignored(edit self, edition: Sheet) {
 pub fn Answers.note_appearances(edit self, paragraph: Paragraph) {
   if @is_empty() { return }
   for first in 0..paragraph.tokens.size {
-    for found in @find_all(paragraph, first) { @all[found.value].has_appeared = true }
+    @places.each_match(paragraph, first, (_, place, fit) => {
+      // Only `stet` finds "Doctor X" in "I met Doctor X."
+      if fit is :whole or @all[place].is_stet { @all[place].has_appeared = true }
+    })
   }
 }
 

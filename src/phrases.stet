@@ -1,6 +1,5 @@
 // Looks up the style sheet's phrases in a paragraph. A phrase matches whole words, however they're
 // spaced or broken across lines, and whether their apostrophes are straight or curly.
-import unicode
 import ./tokens { Paragraph, Token }
 
 // Any writer's answers can have long phrases, so a search takes one small step for each character.
@@ -21,6 +20,10 @@ pub fn Phrases.new() -> Phrases<T> { Phrases<T> {} }
 
 // `last` is the index of the phrase's last token.
 pub data Found<T: Copy> { last: Size, value: T }
+
+// How much of its last token a phrase matches. The period of an initial or an abbreviation is part
+// of its token, so "Doctor X" matches "Doctor X." only up to the period.
+pub type Fit = whole | up_to_period
 
 fn extend_key(edit key: Text, token: Token) {
   if not key.is_empty() and token.gap is not :nothing { key.push(' ') }
@@ -55,62 +58,40 @@ pub fn Phrases.put(edit self, phrase: Str, take value: T) {
   @steps.value_at(node).entry = @entries.position(key)
 }
 
-// Finds the longest phrase that starts at a token.
-pub fn Phrases.find(self, paragraph: Paragraph, first: Size) -> Found<T>? {
+// Finds the longest phrase that's made of whole tokens, from `first` up to but not including
+// `limit`. If there's a `first_word`, it's read in place of the first token.
+pub fn Phrases.find(
+  self,
+  paragraph: Paragraph,
+  first: Size,
+  limit: Size? = none,
+  first_word: Str? = none,
+) -> Found<T>? {
   var longest: (Size, Size)? = none
-  word = paragraph.at(first).text
-  @search(paragraph, first, word, _ => false, (last, entry) => { longest = (last, entry) })
+  end = limit else paragraph.tokens.size
+  @search(paragraph, first, first_word else paragraph.at(first).text, (last, entry, fit) => {
+    if fit is :whole and last < end { longest = (last, entry) }
+  })
+
   (last, entry) = try longest
   Found { last, value: @entries.value_at(entry) }
 }
 
-// Finds each phrase that starts at a token, from the shortest to the longest.
-pub fn Phrases.find_all(self, paragraph: Paragraph, first: Size) -> List<Found<T>> {
-  @find_from(paragraph, first, paragraph.at(first).text, _ => false)
+// Gives `visit` the last token, the value and the fit of each phrase that starts at a token, from
+// the shortest to the longest.
+pub fn Phrases.each_match(self, paragraph: Paragraph, first: Size, visit: fn(Size, T, Fit)) {
+  @search(paragraph, first, paragraph.at(first).text, (last, entry, fit) => {
+    visit(last, @entries.value_at(entry), fit)
+  })
 }
 
-// The same, but as if that token had no capital.
-pub fn Phrases.find_all_uncapitalized(self, paragraph: Paragraph, first: Size) -> List<Found<T>> {
-  word = paragraph.at(first).text
-  letter = word.first_chars(1)
-  @find_from(paragraph, first, unicode.lower(letter) + word[letter.size..], _ => false)
-}
-
-// The period of an initial or an abbreviation is part of its token, so find_all doesn't find
-// "Doctor X" in "Doctor X." This does, for the phrases that `may_omit_period` accepts.
-pub fn Phrases.find_all_loosely(
-  self,
-  paragraph: Paragraph,
-  first: Size,
-  may_omit_period: fn(T) -> Bool,
-) -> List<Found<T>> {
-  @find_from(paragraph, first, paragraph.at(first).text, may_omit_period)
-}
-
-fn Phrases.find_from(
-  self,
-  paragraph: Paragraph,
-  first: Size,
-  first_word: Str,
-  may_omit_period: fn(T) -> Bool,
-) -> List<Found<T>> {
-  var found = List<Found<T>>()
-  @search(paragraph, first, first_word, may_omit_period, (last, entry) => found.push(Found {
-    last,
-    value: @entries.value_at(entry),
-  }))
-
-  found
-}
-
-// Gives `visit` the last token of each phrase that's found, and its position in `entries`.
+// This gives a phrase's position in `entries`, so that `find` copies just the one value.
 fn Phrases.search(
   self,
   paragraph: Paragraph,
   first: Size,
   first_word: Str,
-  may_omit_period: fn(T) -> Bool,
-  visit: fn(Size, Size),
+  visit: fn(Size, Size, Fit),
 ) {
   var node = root
   for last in first..paragraph.tokens.size {
@@ -119,10 +100,8 @@ fn Phrases.search(
     var rest = if last == first { first_word } else { token.text }
     while rest.next_char() is some(char) {
       is_final_period = char == '.' and rest.is_empty() and token.kind is :word
-      if is_final_period
-          and @steps.value_at(node).entry is some(entry)
-          and may_omit_period(@entries.value_at(entry)) {
-        visit(last, entry)
+      if is_final_period and @steps.value_at(node).entry is some(entry) {
+        visit(last, entry, :up_to_period)
       }
 
       node = @step(node, if char == '’' { '\'' } else { char }) else return
@@ -130,7 +109,7 @@ fn Phrases.search(
 
     reached = @steps.value_at(node)
     if not reached.ends_token { return }
-    if reached.entry is some(entry) { visit(last, entry) }
+    if reached.entry is some(entry) { visit(last, entry, :whole) }
   }
 }
 

@@ -27,13 +27,21 @@ test "a search finds just the runs of tokens that have a phrase's key" (seed: u6
       if model.get(key) is some(value) { expected.push(Found { last, value }) }
     }
 
-    expect known.find_all(paragraph, first) == expected
+    var found = List<Found<Int>>()
+    known.each_match(paragraph, first, (last, value, fit) => {
+      if fit is :whole { found.push(Found { last, value }) }
+    })
+
+    expect found == expected
     expect known.find(paragraph, first) == expected.last()
+    for index, longer in expected {
+      expect known.find(paragraph, first, limit: longer.last) == expected[..index].last()
+    }
   }
 }
 
 test "a word that has lost its capital doesn't take in the period after it" {
   var known = Phrases<Int>.new()
   known.put("etc.", 1)
-  expect known.find_all_uncapitalized(tokens.read("Etc. Go"), 0).is_empty()
+  expect known.find(tokens.read("Etc. Go"), 0, first_word: tokens.uncapitalized("Etc")) is none
 }

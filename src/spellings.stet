@@ -62,19 +62,15 @@ fn find(paragraph: Paragraph, sheet: Sheet, index: Size, limit: Size) -> (Found<
   is_tag = token.gap is :nothing and paragraph.at(index - 1).text is "#" | "@"
   if is_tag or token.kind is :address { return none }
 
-  exact = longest_before(limit, sheet.spellings.find_all(paragraph, index))
+  exact = sheet.spellings.find(paragraph, index, limit)
   if token.is_capitalized()
-      and longest_before(limit, sheet.spellings.find_all_uncapitalized(paragraph, index))
+      and sheet.spellings.find(paragraph, index, limit, tokens.uncapitalized(token.text))
         is some(loose)
       and loose.last > (exact?.last else -1) {
     return (loose, false)
   }
 
   (try exact, true)
-}
-
-fn longest_before(limit: Size, found: [Found<Advice>]) -> Found<Advice>? {
-  found.last_where(phrase => phrase.last < limit)
 }
 
 fn may_be_name(

@@ -50,6 +50,11 @@ pub fn capitalized(text: Str) -> Text {
   unicode.upper(letter) + text[letter.size..]
 }
 
+pub fn uncapitalized(text: Str) -> Text {
+  letter = text.first_chars(1)
+  unicode.lower(letter) + text[letter.size..]
+}
+
 pub data Paragraph { text: Str, tokens: List<Token> }
 
 // Returns the token at an index. Rules look at their neighbors, so beyond either end of the
