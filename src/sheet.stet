@@ -82,8 +82,7 @@ pub data BadRule { problem: Text }
 pub fn parse(text: Str) -> Sheet {
   var sheet = Sheet {}
   for_each_rule(text, (name, value) => sheet.add_rule(name, value))
-  sheet.list_preferred_spellings()
-  sheet.list_corrected_spellings()
+  sheet.list_other_spellings()
   sheet
 }
 
@@ -131,27 +130,31 @@ fn split_rule(line: Str) -> (Str, Str)? {
   (name.trim(), value.trim())
 }
 
-// A word that's listed for figures still counts once it has been respelled.
-fn Sheet.list_preferred_spellings(edit self) {
-  (after, before) = (copy @figures_after, copy @figures_before)
+// Adds the sheet's other spellings of each word that's listed for figures.
+fn Sheet.list_other_spellings(edit self) {
+  var to_preferred = List<(Str, Str)>(), to_variant = List<(Str, Str)>()
   for variant, advice in @spellings.entries {
     :respell(preferred) = advice else continue
-    words = tokens.read(variant)
-    if after.is_before(words, words.tokens.size) { @figures_after.add(preferred) }
-    if before.is_after(words, -1) { @figures_before.add(preferred) }
+
+    // A listed word still counts once it has been respelled.
+    to_preferred.push((variant, preferred))
+
+    // The lists ignore capitals, so this makes "Per Cent" count, though only "per cent" is
+    // respelled. A spelling with its own capitals, such as IN, may be another word without them.
+    if variant == unicode.lower(variant) { to_variant.push((preferred, variant)) }
   }
+
+  extend_figure_lists(edit @figures_after, edit @figures_before, to_preferred)
+  extend_figure_lists(edit @figures_after, edit @figures_before, to_variant)
 }
 
-// The lists ignore capitals, so this makes "Per Cent" count, though only "per cent" is respelled. A
-// spelling that has its own capitals, as IN does, may be another word without them.
-fn Sheet.list_corrected_spellings(edit self) {
-  (after, before) = (copy @figures_after, copy @figures_before)
-  for variant, advice in @spellings.entries {
-    :respell(preferred) = advice else continue
-    if variant != unicode.lower(variant) { continue }
-    words = tokens.read(preferred)
-    if after.is_before(words, words.tokens.size) { @figures_after.add(variant) }
-    if before.is_after(words, -1) { @figures_before.add(variant) }
+// Lists the second spelling of each pair, if a number beside the first already takes figures.
+fn extend_figure_lists(edit after: WordList, edit before: WordList, pairs: [(Str, Str)]) {
+  (listed_after, listed_before) = (copy after, copy before)
+  for (known, other) in pairs {
+    words = tokens.read(known)
+    if listed_after.is_at_end(words.tokens) { after.add(other) }
+    if listed_before.is_at_start(words.tokens) { before.add(other) }
   }
 }
 

@@ -27,15 +27,24 @@ fn WordList.add_words(edit self, words: [Token]) {
   }
 }
 
+// Whether these words start with an entry.
+pub fn WordList.is_at_start(self, words: [Token]) -> Bool {
+  @has_any(size => key_of(words.first_items(size)))
+}
+
+// Whether these words end with an entry.
+pub fn WordList.is_at_end(self, words: [Token]) -> Bool {
+  @has_any(size => key_of(words.last_items(size)))
+}
+
 // Whether an entry comes right after this token.
 pub fn WordList.is_after(self, paragraph: Paragraph, index: Int) -> Bool {
-  rest = paragraph.tokens[index + 1..]
-  @has_any(size => key_of(rest.first_items(size)))
+  @is_at_start(paragraph.tokens[index + 1..])
 }
 
 // Whether an entry comes right before this token.
 pub fn WordList.is_before(self, paragraph: Paragraph, index: Int) -> Bool {
-  @has_any(size => key_of(paragraph.tokens[..index].last_items(size)))
+  @is_at_end(paragraph.tokens[..index])
 }
 
 // `nearest` returns the key of that many tokens.
