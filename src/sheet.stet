@@ -91,20 +91,26 @@ pub fn check_revision(text: Str) {
   var sheet = Sheet {}
   for_each_rule(text, (name, value) => {
     sheet.add_rule(name, value)
-    listed: List<Str> = match name {
-      "person" => [parse_person(value).0]
-      "not a person" => parse_list(value)
-      else => []
-    }
-
-    for phrase in listed {
-      if sheet.people.get(phrase) is not none and sheet.not_people.get(phrase) is not none {
-        fail clash(phrase)
-      }
-    }
+    sheet.check_names(name, value)
   })
 
   _ = parse(text)  // This is how it will be read once it's saved.
+}
+
+// Fails if the rule that was just added leaves a name listed both as a person and as not one.
+fn Sheet.check_names(self, rule: Str, value: Str) {
+  names: List<Str> = match rule {
+    "person" | "surname only" => [parse_person(value).0]
+    "not a person" => parse_list(value)
+    else => return
+  }
+
+  clashing =
+    names.filter(name => @not_people.get(name) is not none and @people.get(name) is not none)
+  first = clashing.first() else return
+
+  // Of several, one that's under `surname only` is reported first.
+  fail clash(clashing.first_where(name => @surname_only.has(phrases.key_for(name))) else first)
 }
 
 // Gives `add` what's before and after the colon, for each line that isn't blank or a comment.
@@ -183,10 +189,7 @@ fn Sheet.add_rule(edit self, name: Str, value: Str) {
       (full_name, surname) = parse_person(value)
       @add_surname_only(full_name, surname)
     }
-    "not a person" => for phrase in parse_list(value) {
-      if @surname_only.has(phrases.key_for(phrase)) { fail clash(phrase) }
-      @not_people.put(phrase, true)
-    }
+    "not a person" => for phrase in parse_list(value) { @not_people.put(phrase, true) }
     "first mention" => set_once(edit @first_mention, match value {
       "full name" => FirstMention.full_name
       "title and full name" => :title_and_full_name
@@ -213,7 +216,6 @@ pub fn Sheet.add_person(edit self, full_name: Str, surname: Str) {
 }
 
 fn Sheet.add_surname_only(edit self, full_name: Str, surname: Str) {
-  if @not_people.get(full_name) is not none { fail clash(full_name) }
   @add_person(full_name, surname)
 
   person = Famous { name: phrases.key_for(full_name), surname: phrases.key_for(surname) }

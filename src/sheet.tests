@@ -1,8 +1,6 @@
 import ./helpers { mistake_in }
 
-fn sheet_mistake(text: Str) -> Text {
-  mistake_in(() => { _ = parse(text) })
-}
+fn sheet_mistake(text: Str) -> Text { mistake_in(() => check_revision(text)) }
 
 test sheet_mistake {
   "person: Al \u{a0} Vo = \u{a0}"            => "1: expected A = B"
@@ -52,5 +50,5 @@ test "a surname only rule can be repeated but not contradicted, whichever line c
 test "of several names that one line contradicts, one under surname only is reported first" {
   (rule, reported) = each(("person", "Al Vo"), ("surname only", "Bo Kim"))
   text = "person: Al Vo = Vo\n{rule}: Bo Kim = Kim\nnot a person: Al Vo, Bo Kim"
-  expect mistake_in(() => check_revision(text)) == "3: another rule is already about {reported}"
+  expect sheet_mistake(text) == "3: another rule is already about {reported}"
 }
