@@ -8,8 +8,9 @@ import ./evidence
 import ./mentions { Mention }
 import ./relatives { Relatives }
 import ./roster { Entry, PersonId, Roster }
-import ./sheet { Famous, LaterMention, Relative, Sheet }
+import ./sheet { LaterMention, Relative, Sheet }
 import ./suggestions { Suggestions }
+import ./surname_only { Famous }
 import ./tokens { Paragraph, Token }
 import ./years
 
@@ -295,7 +296,7 @@ fn People.see_famous_surname(edit self, sighting: Sighting, next: Mention?, shee
   claim @remembers(old self)
 
   // Nothing happens here under a sheet that lists nobody this way.
-  claim if sheet.famous.is_empty() { not result and identical(self, old self) }
+  claim if sheet.surname_only.is_empty() { not result and identical(self, old self) }
 
   famous = @famous_newcomer_in(sighting, sheet) else return false
 
@@ -314,7 +315,7 @@ fn People.see_famous_surname(edit self, sighting: Sighting, next: Mention?, shee
 // introduced, and doesn't mean anyone else who has come up.
 fn People.famous_newcomer_in(self, sighting: Sighting, sheet: Sheet) -> Famous? {
   (paragraph, mention) = (sighting.paragraph, sighting.mention)
-  famous = try sheet.famous_as(sighting.name)
+  famous = try sheet.surname_only.who_goes_by(sighting.name)
   if mentions.detached_given_name(paragraph, mention.name_start) is not none { return none }
 
   is_kin_name = @kin_names.has(sighting.name) or sheet.relatives.entries.has(sighting.name)
@@ -339,7 +340,7 @@ fn People.famous_newcomer_in(self, sighting: Sighting, sheet: Sheet) -> Famous? 
 // Returns the surname's first bearer, if that's the listed person or a titled surname that may be.
 fn People.famous_bearer(self, famous: Famous, surname: Str) -> PersonId? {
   id = (try @roster.bearers_of(surname)).first
-  (name, title) = (unicode.lower(famous.name), @all[id].title)
+  (name, title) = (unicode.lower(famous.name()), @all[id].title)
   has_name = @by_name.get(Identity { name, title: none }) == some(id)
     or @by_name.get(Identity { name, title }) == some(id)
   if has_name and not is_mrs(title) { id } else { none }
@@ -347,7 +348,7 @@ fn People.famous_bearer(self, famous: Famous, surname: Str) -> PersonId? {
 
 fn People.introduce_by_surname(edit self, sighting: Sighting, famous: Famous) {
   claim @remembers(old self)
-  claim @has_named(unicode.lower(famous.name), roster.key_of(sighting.name))
+  claim @has_named(unicode.lower(famous.name()), roster.key_of(sighting.name))
 
   var title = sighting.mention.title
   if title is none and @famous_bearer(famous, sighting.name) is some(earlier) {
@@ -355,9 +356,9 @@ fn People.introduce_by_surname(edit self, sighting: Sighting, famous: Famous) {
   }
 
   // Ms. Shakespeare may be someone else, unless the listed full name has come up with that title.
-  listed = Identity { name: unicode.lower(famous.name), title: none }
+  listed = Identity { name: unicode.lower(famous.name()), title: none }
   id = if title is none or (@by_name.get(listed) is some(known) and @all[known].title == title) {
-    @find_or_add(listed, famous.name)
+    @find_or_add(listed, famous.name())
   } else {
     @find_or_add(Identity { ..listed, title }, sighting.name)
   }

@@ -2,11 +2,10 @@
 //
 // The saved edition is parsed again for each article, so `parse` can never refuse what it once
 // accepted. old_sheets.tests checks that. A new reason to refuse a sheet goes in `check_revision`.
-import text_search
 import unicode
-import ./english
 import ./phrases { Phrases }
 import ./roster
+import ./surname_only { SurnameOnly }
 import ./tokens { Paragraph }
 import ./word_lists { WordList }
 
@@ -24,9 +23,6 @@ pub type Dashes = spaced | closed
 // A relative whose surname the writer has given.
 pub data Relative { full_name: Text, surname: Text }
 
-// Someone who's under `surname only`. If several have the surname, `name` is just that.
-pub data Famous { name: Text, surname: Text }
-
 pub data Sheet {
   spellings: Phrases<Advice> = Phrases<Advice>.new(),
   spell_out_below: Threshold? = none,
@@ -38,8 +34,7 @@ pub data Sheet {
   people: Phrases<Text> = Phrases<Text>.new(),    // The surname for each full name.
   surnames: Phrases<Bool> = Phrases<Bool>.new(),  // Those surnames by themselves.
   leading_surnames: Set<Text> = Set(),            // The keys of those that come first, as Xi does.
-  surname_only: Set<Text> = Set(),                // The keys of the full names under that rule.
-  famous: Map<Text, Famous> = Map(),              // The same people, by famous_key.
+  surname_only: SurnameOnly = SurnameOnly(),      // Each of these is in `people` too.
   not_people: Phrases<Bool> = Phrases<Bool>.new(),
   relatives: Phrases<Relative> = Phrases<Relative>.new(),  // By given name, and only from answers.
   first_mention: FirstMention? = none,
@@ -60,19 +55,6 @@ pub fn Sheet.lists(self, phrase: Str) -> Bool {
   @people.get(phrase) is not none
     or @not_people.get(phrase) is not none
     or @titles.get(phrase) is not none
-}
-
-// Returns whoever goes by this surname under `surname only`.
-pub fn Sheet.famous_as(self, surname: Str) -> Famous? {
-  if @famous.is_empty() { none } else { @famous.get(famous_key(surname)) }
-}
-
-// The name that's found in "by van Gogh" is just Gogh, so a particle is left out. With a capital it
-// stays, since it may be a given name, as in Van Morrison.
-fn famous_key(surname: Str) -> Text {
-  var name = surname
-  while name.cut(' ') is (word, some(rest)) and english.particles.has(word) { name = rest }
-  text_search.fold(name)
 }
 
 pub data BadLine { line_number: Int, problem: Text }
@@ -187,7 +169,8 @@ fn Sheet.add_rule(edit self, name: Str, value: Str) {
     }
     "surname only" => {
       (full_name, surname) = parse_person(value)
-      @add_surname_only(full_name, surname)
+      @add_person(full_name, surname)
+      @surname_only.add(full_name, surname)
     }
     "not a person" => for phrase in parse_list(value) { @not_people.put(phrase, true) }
     "first mention" => set_once(edit @first_mention, match value {
@@ -213,17 +196,6 @@ pub fn Sheet.add_person(edit self, full_name: Str, surname: Str) {
   define(edit @people, full_name, Text(surname))
   @surnames.put(surname, true)
   if full_name.starts_with("{surname} ") { @leading_surnames.add(roster.key_of(surname)) }
-}
-
-fn Sheet.add_surname_only(edit self, full_name: Str, surname: Str) {
-  @add_person(full_name, surname)
-
-  person = Famous { name: phrases.key_for(full_name), surname: phrases.key_for(surname) }
-  @surname_only.add(person.name)
-  for form in [unicode.lower(person.surname), tokens.capitalized(person.surname)] {
-    edit known = @famous.get_or_insert(famous_key(form), person)
-    if known.name != person.name { known.name = known.surname }
-  }
 }
 
 pub fn Sheet.add_title(edit self, value: Str) {

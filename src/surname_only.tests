@@ -1,6 +1,5 @@
 // Tests of the `surname only` rule.
 import ./helpers { starter_sheet, styled }
-import ./tokens
 
 const famous = """
   surname only: William Shakespeare = Shakespeare
