@@ -1,5 +1,6 @@
 // Judges from the words around a name whether it's a person's.
 import ./english
+import ./marks
 import ./mentions { Mention }
 import ./tokens { Paragraph }
 import ./years
@@ -40,7 +41,7 @@ pub fn follows(paragraph: Paragraph, mention: Mention) -> Bool {
 // Whether it's `," said Ray`, and not `he said New York is big`.
 fn ends_attribution(paragraph: Paragraph, mention: Mention) -> Bool {
   english.speech_verbs.has(paragraph.at(mention.first - 1).text)
-    and paragraph.at(mention.first - 2).text is "\"" | "”" | "'" | "’"
+    and marks.may_close(paragraph.at(mention.first - 2).text)
 }
 
 // Whether it's followed by an age, by "who" or by something like "a junior".

@@ -2,6 +2,7 @@
 import text_search
 import unicode
 import ./english
+import ./marks
 import ./phrases { Found }
 import ./sheet { Sheet }
 import ./tokens { Paragraph, Token }
@@ -115,10 +116,10 @@ fn next_name_word(paragraph: Paragraph, index: Int) -> Size? {
 
 // This is the Ray in: Robert "Big Bob" Ray.
 fn after_nickname(paragraph: Paragraph, index: Int) -> Size? {
-  if paragraph.at(index + 1).text is not "\"" | "“" | "'" | "‘" | "(" { return none }
+  if not marks.may_open_aside(paragraph.at(index + 1).text) { return none }
   if not paragraph.at(index + 2).is_capitalized() { return none }
   close = if paragraph.at(index + 3).is_capitalized() { index + 4 } else { index + 3 }
-  if paragraph.at(close).text is not "\"" | "”" | "'" | "’" | ")" { return none }
+  if not marks.may_close_aside(paragraph.at(close).text) { return none }
   next_name_word(paragraph, close)
 }
 
@@ -204,10 +205,10 @@ fn is_filler(token: Token) -> Bool {
 
 // Returns the first token of the short aside, in marks or parentheses, that ends at this one.
 fn aside_start(paragraph: Paragraph, end: Int) -> Int? {
-  is_closed = paragraph.at(end).text is "\"" | "”" | "'" | "’" | ")"
+  is_closed = marks.may_close_aside(paragraph.at(end).text)
   if not is_closed or not paragraph.at(end - 1).is_wordlike() { return none }
   for start in reverse end - max_aside_size..end {
-    if paragraph.at(start).text is "\"" | "“" | "'" | "‘" | "(" { return start }
+    if marks.may_open_aside(paragraph.at(start).text) { return start }
   }
 
   none

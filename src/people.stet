@@ -5,6 +5,7 @@
 import unicode
 import ./english
 import ./evidence
+import ./marks
 import ./mentions { Mention }
 import ./relatives { Relatives }
 import ./roster { Entry, PersonId, Roster }
@@ -416,7 +417,7 @@ fn People.see_implied_people(edit self, sighting: Sighting, is_in_full: Bool, ne
 // abbreviation's period counts only if someone is speaking, since "E.T." may end a headline.
 fn is_heading(paragraph: Paragraph) -> Bool {
   last = paragraph.tokens.size - 1
-  ends_in_speech = paragraph.at(last).text is "\"" | "”"
+  ends_in_speech = marks.may_close_double(paragraph.at(last).text)
     and paragraph.tokens.any(token => english.speech_verbs.has(token.text))
   ending = paragraph.at(if ends_in_speech { last - 1 } else { last }).text
   not ending.ends_with(".")
@@ -535,7 +536,8 @@ fn People.see_couple(edit self, sighting: Sighting, next: Mention) {
 // After a period, as in J.K.'s, a possessive is two tokens.
 fn after_possessive(paragraph: Paragraph, index: Int) -> Int {
   if paragraph.at(index).kind is :possessive { return index + 1 }
-  is_split = paragraph.at(index).text is "'" | "’" and paragraph.at(index + 1).text == "s"
+  is_split =
+    marks.may_be_apostrophe(paragraph.at(index).text) and paragraph.at(index + 1).text == "s"
   if is_split { index + 2 } else { index }
 }
 
@@ -883,7 +885,8 @@ fn may_modify_title(paragraph: Paragraph, before: Int) -> Bool {
     "." => english.is_abbreviated_modifier(earlier.text)
     "'s" | "’s" => not english.contracted_subjects.has(earlier.text.lower_ascii())
     // as in girls' Coach, "Hamlet" Director and Secretary–Treasurer
-    "'" | "’" | "\"" | "”" | "–" => token.gap is :nothing and earlier.is_wordlike()
+    _ if marks.may_close(token.text) or token.text == "–" =>
+      token.gap is :nothing and earlier.is_wordlike()
     "and" | "&" => english.titles.has(earlier.text)
     "first" | "next" | "last" | "then" => is_determiner(earlier) or earlier.kind is :possessive
     else => is_determiner(token)

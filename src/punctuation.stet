@@ -1,4 +1,5 @@
 // Fixes spacing and dashes, and queries the commas and periods that the style may want moved.
+import ./marks
 import ./sheet { Dashes, Sheet }
 import ./suggestions { Suggestions }
 import ./tokens { Paragraph }
@@ -91,7 +92,9 @@ fn check_serial_comma(
 // Moving it would put something into a quotation, so that's left to the writer.
 fn check_closing_mark(paragraph: Paragraph, index: Int, edit suggestions: Suggestions) {
   (word, mark, token) = (paragraph.at(index - 2), paragraph.at(index - 1), paragraph.at(index))
-  if token.text is "," | "." and mark.text is "\"" | "”" and word.kind is :word | :possessive {
+  if token.text is "," | "."
+      and marks.may_close_double(mark.text)
+      and word.kind is :word | :possessive {
     suggestions.ask(token, :punctuation, "The style puts this inside the quotation marks. Move it?")
   }
 }

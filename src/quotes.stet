@@ -3,6 +3,7 @@
 // Marks are often ambiguous or missing. Wherever they are, this *holds* the text that might be
 // speech, which protects it as if it were, and raises a query.
 import ./english
+import ./marks
 import ./suggestions { Suggestions }
 import ./tokens { Paragraph, Token }
 
@@ -563,7 +564,7 @@ fn is_sure_apostrophe(paragraph: Paragraph, index: Int) -> Bool {
 fn is_clipped_and(paragraph: Paragraph, index: Int) -> Bool {
   paragraph.at(index).text == "n"
     and is_single_mark(paragraph.at(index - 1).text)
-    and paragraph.at(index + 1).text is "'" | "’"
+    and marks.may_be_apostrophe(paragraph.at(index + 1).text)
 }
 
 // Whether the mark probably starts a word such as 'em or '90s, or a year as in "since '08". Unlike

@@ -1,6 +1,7 @@
 // Keeps track of the surnames that a relative may share, as the Bo in "her brother, Bo" may share
 // Ann Ray's. They're kept off the roster, since they make no lone surname worth a query.
 import ./english
+import ./marks
 import ./mentions { Mention }
 import ./roster
 import ./tokens { Paragraph }
@@ -81,5 +82,5 @@ fn is_kin(paragraph: Paragraph, index: Int) -> Bool {
   english.kin.has(word.text.lower_ascii())
     and (not word.is_capitalized()
       or word.position is not :inside_sentence
-      or paragraph.at(index - 1).text is "\"" | "“" | "'" | "‘")
+      or marks.may_open(paragraph.at(index - 1).text))
 }

@@ -1,6 +1,7 @@
 // Splits a paragraph into words, numbers and symbols, and works out where its sentences start.
 import unicode
 import ./english
+import ./marks
 import ./years
 
 const max_mail_user_size = 64  // RFC 5321's limit on what comes before the @
@@ -252,7 +253,7 @@ fn position_after_symbol(symbol: Str, previous: Str, expected: Position) -> Posi
     "…" => :may_start_sentence
     "," | ";" => :inside_sentence
     // The sentence often goes on, as in: "Why?" Lopez asked.
-    "\"" | "”" | "'" | "’" | ")" if previous is "?" | "!" => :may_start_sentence
+    _ if previous is "?" | "!" and marks.may_close_aside(symbol) => :may_start_sentence
     else => expected
   }
 }
