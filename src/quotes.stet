@@ -4,6 +4,7 @@
 // speech, which protects it as if it were, and raises a query.
 import ./english
 import ./marks
+import ./nests { Nest }
 import ./suggestions { Suggestions }
 import ./tokens { Paragraph, Token }
 
@@ -44,52 +45,6 @@ table double_shape(mark: Str) -> Facing? {
 fn is_single_mark(text: Str) -> Bool {
   text is "'" | "‘" | "’" | "‚" | "‹" | "›" | "『" | "』" | "`"
     or text is "\u{201b}" | "\u{275b}" | "\u{275c}" | "\u{fe43}" | "\u{fe44}" | "\u{ff07}"
-}
-
-// What a quotation's repeated mark came at the start of.
-type Repeat = paragraph | line
-
-// The open quotations of one kind, double or single, each of which is inside the one before.
-type Nest {
-  depth: Size,
-  repeats_end: Size = 0,  // Before this token, a mark only repeats that of a quotation that ran on.
-  last_repeat: Repeat? = none,
-}
-
-// Returns whether the mark opens a quotation inside another.
-fn Nest.open(edit self, paragraph: Paragraph, index: Int) -> Bool {
-  if @depth > 0 and (index < @repeats_end or may_start_paragraph(paragraph, index)) {
-    @last_repeat = if index < @repeats_end { Repeat.paragraph } else { :line }
-    return false
-  }
-
-  @depth += 1
-  @depth > 1
-}
-
-// Returns whether the speech may go on though no quotation seems to be left, because what was taken
-// for a repeated mark may have opened an inner one.
-fn Nest.close(edit self, paragraph: Paragraph, index: Int) -> Bool {
-  repeat = if @depth == 1 { @last_repeat.take() } else { none }
-  if repeat is not none and is_mid_sentence(paragraph, index) { return true }
-  @depth = max(@depth - 1, 0)
-  repeat is some(:line) and index + 1 < paragraph.tokens.size
-}
-
-// Whether it's like the second mark in `"Okay" is fine`, and not in `"Okay" he said`.
-fn is_mid_sentence(paragraph: Paragraph, index: Int) -> Bool {
-  (before, next) = (paragraph.at(index - 1), paragraph.at(index + 1))
-  before.kind is not :symbol
-    and not before.text.ends_with(".")
-    and next.is_wordlike()
-    and not next.is_capitalized()
-    and not [1, 2, 3].any(step => english.speech_verbs.has(paragraph.at(index + step).text))
-}
-
-// Without blank lines between paragraphs, the mark that continues a quotation starts a line.
-fn may_start_paragraph(paragraph: Paragraph, index: Int) -> Bool {
-  before = paragraph.at(index - 1).text
-  paragraph.at(index).gap is :line_break and (before.ends_with(".") or before is "?" | "!")
 }
 
 type Scanner {
@@ -137,7 +92,9 @@ spec fn plainly_opens(paragraph: Paragraph, index: Int) -> Bool {
     and next.text is not "," | ";" | ":" | "!" | "?" | ")" | "]" | "}" | "."
 }
 
-spec fn is_mid_clause(token: Token) -> Bool { token.is_wordlike() or token.text is "," | ":" }
+spec fn may_lead_into_quotation(token: Token) -> Bool {
+  token.is_wordlike() or token.text is "," | ":"
+}
 
 // The fewest double quotations that can be open after the first `count` tokens. A mark closes one
 // at most, and none if it plainly opens. If it's also in the middle of a line, it opens one more.
@@ -148,7 +105,7 @@ spec fn fewest_doubles(paragraph: Paragraph, open: Open, count: Int) -> Int {
   earlier = fewest_doubles(paragraph, open, count - 1)
   if not is_double_quote(mark.text) { return earlier }
   if not plainly_opens(paragraph, count - 1) { return max(earlier - 1, 0) }
-  if mark.gap is :space and is_mid_clause(paragraph.at(count - 2)) {
+  if mark.gap is :space and may_lead_into_quotation(paragraph.at(count - 2)) {
     earlier + 1
   } else {
     max(earlier, 1)
@@ -203,7 +160,10 @@ pub fn scan(paragraph: Paragraph, open: Open) -> Speech {
   for index, token in paragraph.tokens {
     invariant is_spoken.size == paragraph.text.size
     invariant if index == 0 { left is :gap }
-    invariant every at in 0..scanner.doubles.repeats_end { not is_mid_clause(paragraph.at(at)) }
+    invariant every at in 0..scanner.doubles.repeats_end {
+      not may_lead_into_quotation(paragraph.at(at))
+    }
+
     invariant scanner.doubles.depth >= fewest_doubles(paragraph, open, index)
     invariant if is_in_single(paragraph, open, index) { scanner.singles.depth > 0 }
     invariant every done in 0..index {
@@ -262,27 +222,27 @@ pub fn scan(paragraph: Paragraph, open: Open) -> Speech {
 // Each quotation that runs on should have an opening mark at the start of each paragraph.
 fn resume(paragraph: Paragraph, open: Open, edit suggestions: Suggestions) -> Scanner {
   claim result.doubles.depth == open.doubles and result.singles.depth == open.singles
-  claim every at in 0..result.doubles.repeats_end { not is_mid_clause(paragraph.at(at)) }
+  claim every at in 0..result.doubles.repeats_end { not may_lead_into_quotation(paragraph.at(at)) }
 
   var scanner = Scanner {
-    doubles: Nest { depth: open.doubles },
-    singles: Nest { depth: open.singles },
+    doubles: Nest(open.doubles),
+    singles: Nest(open.singles),
     may_have_opened: open.singles > 0,
   }
 
   var unmarked = open
   for index, token in paragraph.tokens {
     invariant scanner.doubles.repeats_end <= index
-    invariant every at in 0..index { not is_mid_clause(paragraph.at(at)) }
+    invariant every at in 0..index { not may_lead_into_quotation(paragraph.at(at)) }
 
     if token.kind is not :symbol { break }
     is_apostrophe = token.text == "’" and is_typed_elision(paragraph, index)
     if double_shape(token.text) is not none and unmarked.doubles > 0 {
       unmarked.doubles -= 1
-      scanner.doubles.repeats_end = index + 1
+      scanner.doubles.note_repeat(index)
     } else if is_single_mark(token.text) and not is_apostrophe and unmarked.singles > 0 {
       unmarked.singles -= 1
-      scanner.singles.repeats_end = index + 1
+      scanner.singles.note_repeat(index)
     } else if not is_single_mark(token.text) and not token.is_markup() and token.text != ">" {
       break
     }
@@ -402,12 +362,13 @@ fn Scanner.read_double(
   match facing {
     :unclear => {
       @doubt(mark, "Does this mark open a quotation or close one?", edit suggestions)
-      if index >= @doubles.repeats_end {
-        @doubles.depth = if @doubles.depth > 0 { @doubles.depth - 1 } else { 1 }
-      }
+      @doubles.open_or_close(index)
     }
     :opens => {
-      if @doubles.open(paragraph, index) { suggestions.ask(mark, :quotes, opens_inside_another) }
+      if @doubles.open(paragraph, index) is :inner {
+        suggestions.ask(mark, :quotes, opens_inside_another)
+      }
+
       curl(mark, "“", edit suggestions)
     }
     :closes => {
@@ -423,7 +384,7 @@ fn Scanner.read_double(
         curl(mark, "”", edit suggestions)
       }
 
-      if @doubles.close(paragraph, index) { @doubt_close(mark, edit suggestions) }
+      if @doubles.close(paragraph, index) is :doubtful { @doubt_close(mark, edit suggestions) }
     }
   }
 
@@ -458,7 +419,7 @@ fn Scanner.read_single(
       if @doubles.depth > 0 { return opens }
 
       @may_have_opened = true
-      is_inner = @is_open() and index >= @singles.repeats_end
+      is_inner = @is_open() and not @singles.is_repeat(index)
       if opens {
         if is_inner { @doubt(mark, opens_inside_another, edit suggestions) }
         _ = @singles.open(paragraph, index)
@@ -483,7 +444,7 @@ fn Scanner.read_single(
 
         // In "said,'Go", a space is missing before a quotation.
         if follows_attribution(paragraph, index) and right_of(paragraph, index) is not :gap {
-          @singles.depth = max(@singles.depth, 1)
+          @singles.ensure_open()
         }
       }
     }
@@ -547,7 +508,7 @@ fn Scanner.close_single(
       )
     }
 
-    if @singles.close(paragraph, index) { @doubt_close(mark, edit suggestions) }
+    if @singles.close(paragraph, index) is :doubtful { @doubt_close(mark, edit suggestions) }
   } else if @may_have_opened or may_end_false_year or not before.is_wordlike() {
     @doubt(mark, "Does a quotation end here, and where does it start?", edit suggestions)
   }
