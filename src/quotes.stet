@@ -135,6 +135,8 @@ spec fn covers(is_spoken: [Bool], paragraph: Paragraph, index: Int) -> Bool {
   }
 }
 
+// ## Reading a paragraph
+
 // `open` is what the paragraph before this one left open.
 pub fn scan(paragraph: Paragraph, open: Open) -> Speech {
   claim result.is_spoken.size == paragraph.text.size
@@ -324,6 +326,8 @@ fn has_words_after(paragraph: Paragraph, index: Int) -> Bool {
   paragraph.tokens[index + 1..].any(token => token.is_wordlike())
 }
 
+// ## Reading a mark
+
 // Holds the whole paragraph, because this mark leaves it unclear where the speech is.
 fn Scanner.doubt(edit self, mark: Token, question: Str, edit suggestions: Suggestions) {
   @hold(0)
@@ -413,44 +417,61 @@ fn Scanner.read_single(
 
   match facing {
     :opens if mark.text == "’" => @read_backward_single(paragraph, index, edit suggestions)
+    :opens if starts_elision(paragraph, index) => @read_elision(paragraph, index, edit suggestions)
     :opens => {
-      opens = not starts_elision(paragraph, index)
-      curl(mark, if opens { "‘" } else { "’" }, edit suggestions)
-      if @doubles.depth > 0 { return opens }
-
-      @may_have_opened = true
-      is_inner = @is_open() and not @singles.is_repeat(index)
-      if opens {
-        if is_inner { @doubt(mark, opens_inside_another, edit suggestions) }
-        _ = @singles.open(paragraph, index)
-      } else if @elision is none and may_start_speech(paragraph, index) {
-        may_be_inner =
-          follows_attribution(paragraph, index) and paragraph.at(index + 1).is_capitalized()
-        if not @is_open() or may_be_inner { @elision = index }
-      }
-
-      return opens
+      @open_single(paragraph, index, edit suggestions)
+      return true
     }
-    :closes => {
-      may_be_feet =
-        follows_figure(paragraph, index) and not @may_have_opened and @doubles.depth == 0
-      if not may_be_feet { curl(mark, "’", edit suggestions) }
-      if @doubles.depth == 0 { @close_single(paragraph, index, edit suggestions) }
-    }
-    :unclear => {
-      is_height = follows_figure(paragraph, index) and paragraph.at(index + 1).kind is :number
-      if @doubles.depth == 0 and not is_height {
-        @doubt(mark, "Does this mark open a quotation or close one?", edit suggestions)
-
-        // In "said,'Go", a space is missing before a quotation.
-        if follows_attribution(paragraph, index) and right_of(paragraph, index) is not :gap {
-          @singles.ensure_open()
-        }
-      }
-    }
+    :closes => @close_single(paragraph, index, edit suggestions)
+    :unclear => @read_unclear_single(paragraph, index, edit suggestions)
   }
 
   false
+}
+
+fn Scanner.open_single(edit self, paragraph: Paragraph, index: Int, edit suggestions: Suggestions) {
+  mark = paragraph.at(index)
+  curl(mark, "‘", edit suggestions)
+  if @doubles.depth > 0 { return }
+
+  @may_have_opened = true
+  if @is_open() and not @singles.is_repeat(index) {
+    @doubt(mark, opens_inside_another, edit suggestions)
+  }
+
+  _ = @singles.open(paragraph, index)
+}
+
+// The mark is taken for an apostrophe, though it may turn out to have opened a quotation.
+fn Scanner.read_elision(
+  edit self,
+  paragraph: Paragraph,
+  index: Int,
+  edit suggestions: Suggestions,
+) {
+  curl(paragraph.at(index), "’", edit suggestions)
+  if @doubles.depth > 0 { return }
+
+  @may_have_opened = true
+  if @elision is not none or not may_start_speech(paragraph, index) { return }
+  may_be_inner = follows_attribution(paragraph, index) and paragraph.at(index + 1).is_capitalized()
+  if not @is_open() or may_be_inner { @elision = index }
+}
+
+fn Scanner.read_unclear_single(
+  edit self,
+  paragraph: Paragraph,
+  index: Int,
+  edit suggestions: Suggestions,
+) {
+  is_height = follows_figure(paragraph, index) and paragraph.at(index + 1).kind is :number
+  if @doubles.depth > 0 or is_height { return }
+  @doubt(paragraph.at(index), "Does this mark open a quotation or close one?", edit suggestions)
+
+  // In "said,'Go", a space is missing before a quotation.
+  if follows_attribution(paragraph, index) and right_of(paragraph, index) is not :gap {
+    @singles.ensure_open()
+  }
 }
 
 // A ’ that starts a word is an apostrophe, or else an opening mark that faces the wrong way.
@@ -476,19 +497,6 @@ fn Scanner.read_backward_single(
   }
 }
 
-// Whether it's like the mark in ’Tis, ’08 or "the ’Cats", and not in "He said, ’20 came".
-fn is_typed_elision(paragraph: Paragraph, index: Int) -> Bool {
-  word = paragraph.at(index + 1).text.lower_ascii()
-  digit_count = word.bytes.find_where(byte => not byte.is_digit()) else word.size
-  follows_said = paragraph.at(index - 1).text is "," | ":"
-    and english.speech_verbs.has(paragraph.at(index - 2).text)
-  is_year = digit_count == 2 and (word.ends_with("s") or not follows_said)
-  is_year
-    or english.elided_starts.has(word)
-    or english.rarely_elided_starts.has(word)
-    or english.determiners.has(paragraph.at(index - 1).text.lower_ascii())
-}
-
 fn Scanner.close_single(
   edit self,
   paragraph: Paragraph,
@@ -496,6 +504,9 @@ fn Scanner.close_single(
   edit suggestions: Suggestions,
 ) {
   (before, mark) = (paragraph.at(index - 1), paragraph.at(index))
+  may_be_feet = follows_figure(paragraph, index) and not @may_have_opened and @doubles.depth == 0
+  if not may_be_feet { curl(mark, "’", edit suggestions) }
+  if @doubles.depth > 0 { return }
 
   // Speech can start just as a year does, and only a mark that's no apostrophe gives it away.
   may_end_false_year = @has_year and not may_take_apostrophe(before)
@@ -514,6 +525,8 @@ fn Scanner.close_single(
   }
 }
 
+// ## Apostrophes
+
 // These are the marks in U.S.'s and in rock 'n' roll.
 fn is_sure_apostrophe(paragraph: Paragraph, index: Int) -> Bool {
   is_joined = paragraph.at(index).gap is :nothing and paragraph.at(index + 1).gap is :nothing
@@ -528,15 +541,38 @@ fn is_clipped_and(paragraph: Paragraph, index: Int) -> Bool {
     and marks.may_be_apostrophe(paragraph.at(index + 1).text)
 }
 
-// Whether the mark probably starts a word such as 'em or '90s, or a year as in "since '08". Unlike
-// the forms in years.stet, any later closing mark in the paragraph casts doubt on these.
+// Whether a mark that wasn't typed as ’ probably starts a word such as 'em, or a year.
 fn starts_elision(paragraph: Paragraph, index: Int) -> Bool {
+  is_likely_year(paragraph, index) or english.elided_starts.has(paragraph.at(index + 1).text)
+}
+
+// Whether a ’ is the apostrophe that it looks like, as in ’Tis, ’08 or "the ’Cats".
+fn is_typed_elision(paragraph: Paragraph, index: Int) -> Bool {
+  word = paragraph.at(index + 1).text.lower_ascii()
+  is_possible_year(paragraph, index)
+    or english.elided_starts.has(word)
+    or english.rarely_elided_starts.has(word)
+    or english.determiners.has(paragraph.at(index - 1).text.lower_ascii())
+}
+
+// A mark that isn't ’ usually opens speech, so a year needs evidence, as in '90s or "since '08".
+// Unlike the forms in years.stet, any later closing mark in the paragraph casts doubt on these.
+fn is_likely_year(paragraph: Paragraph, index: Int) -> Bool {
   (before, word) = (paragraph.at(index - 1), paragraph.at(index + 1).text)
   digits = word.trim_suffix("s")
-  is_year = digits.size == 2
+  digits.size == 2
     and digits.bytes.all(byte => byte.is_digit())
     and (word.ends_with("s") or before.has_capital() or before.text is "of" | "in" | "since")
-  is_year or english.elided_starts.has(word)
+}
+
+// A ’ is usually an apostrophe, so there it's speech that needs evidence, as in "said, ’20 came".
+fn is_possible_year(paragraph: Paragraph, index: Int) -> Bool {
+  word = paragraph.at(index + 1).text
+  digit_count = word.bytes.find_where(byte => not byte.is_digit()) else word.size
+  is_decade = word.ends_with("s") or word.ends_with("S")
+  follows_said = paragraph.at(index - 1).text is "," | ":"
+    and english.speech_verbs.has(paragraph.at(index - 2).text)
+  digit_count == 2 and (is_decade or not follows_said)
 }
 
 // Whether a mark after this token could belong to it, as in students', runnin' or 6'.
