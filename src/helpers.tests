@@ -29,6 +29,11 @@ pub fn styled(rules: Str, submitted: Str, answered: Str = "") -> Text {
 // The same, under the starter sheet.
 pub fn in_house_style(submitted: Str) -> Text { styled(starter_sheet, submitted) }
 
+// Two titles, and a spelling that's also a surname.
+pub const name_rules = "title: Prof. = Professor, professor\ntitle: Supt.\nspell: gray = grey\n"
+
+pub fn shortened(text: Str) -> Text { styled(name_rules + "later mention: surname", text) }
+
 // Corrects a whole article under the starter sheet, and returns all that's said of each paragraph.
 pub fn correct_all(paragraphs: [Text], answered: Str = "") -> List<Corrected> {
   var article = new_article(starter_sheet, answered)

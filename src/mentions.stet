@@ -229,6 +229,11 @@ pub fn Mention.name(self, paragraph: Paragraph) -> Text {
   phrases.key_of(paragraph.tokens[@name_start..=@last])
 }
 
+// Returns text that's to take its place, with a capital if it starts a sentence.
+pub fn Mention.capitalized_if_first(self, paragraph: Paragraph, text: Str) -> Text {
+  if paragraph.at(@first).position is :starts_sentence { tokens.capitalized(text) } else { text }
+}
+
 // Whether a word of a name could be its surname.
 fn is_main_word(token: Token) -> Bool {
   token.kind is :word

@@ -5,6 +5,7 @@
 import unicode
 import ./english
 import ./evidence
+import ./headlines
 import ./marks
 import ./mentions { Mention }
 import ./relatives { Relatives }
@@ -12,7 +13,8 @@ import ./roster { Entry, PersonId, Roster }
 import ./sheet { LaterMention, Relative, Sheet }
 import ./suggestions { Suggestions }
 import ./surname_only { Famous }
-import ./tokens { Paragraph, Token }
+import ./titles
+import ./tokens { Paragraph }
 import ./years
 
 const max_name_in_query = 100
@@ -176,7 +178,7 @@ pub fn People.check(
   claim @has_recorded_all(paragraph, mentions.find(paragraph, sheet), sheet)
   claim @remembers(old self)
 
-  is_prose = not is_heading(paragraph)
+  is_prose = not headlines.is_headline_or_byline(paragraph)
   found = mentions.find(paragraph, sheet)
   @relatives.start_paragraph()
   for index, mention in found {
@@ -212,7 +214,7 @@ fn People.see(
   mention = found[index]
   name = mention.name(paragraph)
   if sheet.not_people.get(name) is not none { return }
-  respell_title(paragraph, mention, sheet, edit suggestions)
+  titles.restyle(paragraph, mention, sheet, edit suggestions)
 
   has_rule = sheet.first_mention is not none
     or sheet.later_mention is not none
@@ -344,7 +346,7 @@ fn People.famous_bearer(self, famous: Famous, surname: Str) -> PersonId? {
   (name, title) = (unicode.lower(famous.name()), @all[id].title)
   has_name = @by_name.get(Identity { name, title: none }) == some(id)
     or @by_name.get(Identity { name, title }) == some(id)
-  if has_name and not is_mrs(title) { id } else { none }
+  if has_name and not titles.is_mrs(title) { id } else { none }
 }
 
 fn People.introduce_by_surname(edit self, sighting: Sighting, famous: Famous) {
@@ -369,7 +371,7 @@ fn People.introduce_by_surname(edit self, sighting: Sighting, famous: Famous) {
   @surnames.add(unicode.lower(sighting.name))
   @surnames.add(unicode.lower(famous.surname))
   @all[id].is_certain = true
-  if sighting.is_styled and not is_mrs(title) { @all[id].is_introduced = true }
+  if sighting.is_styled and not titles.is_mrs(title) { @all[id].is_introduced = true }
 }
 
 // Whether it has several words, and isn't a known surname such as Van Dyke.
@@ -413,50 +415,12 @@ fn People.see_implied_people(edit self, sighting: Sighting, is_in_full: Bool, ne
   @see_next_word(sighting)
 }
 
-// A headline or a byline has no punctuation to end a sentence. Just inside a closing mark, an
-// abbreviation's period counts only if someone is speaking, since "E.T." may end a headline.
-fn is_heading(paragraph: Paragraph) -> Bool {
-  last = paragraph.tokens.size - 1
-  ends_in_speech = marks.may_close_double(paragraph.at(last).text)
-    and paragraph.tokens.any(token => english.speech_verbs.has(token.text))
-  ending = paragraph.at(if ends_in_speech { last - 1 } else { last }).text
-  not ending.ends_with(".")
-    and ending is not ":" | ","
-    and not paragraph.tokens.any(token => token.text is "." | "?" | "!")
-}
-
 pub fn People.may_be_surname(self, word: Str) -> Bool { @roster.bearers_of(word) is not none }
 
 // Whether a word is the surname of someone who is certainly a person.
 fn People.is_surname(self, word: Str) -> Bool {
   bearers = @roster.bearers_of(word) else return false
   @all[bearers.first].is_certain or (bearers.second is some(other) and @all[other].is_certain)
-}
-
-fn respell_title(
-  paragraph: Paragraph,
-  mention: Mention,
-  sheet: Sheet,
-  edit suggestions: Suggestions,
-) {
-  title = mention.title else return
-  now = capitalized_if_first(paragraph, mention, title)
-  last = mention.name_start - 1
-  if paragraph.span(mention.first, last) == now { return }
-
-  may_be_thing = evidence.judge(paragraph, mention) is :thing | :either
-    and not sheet.has_person(mention.name(paragraph))
-  if may_be_thing or mention.title_ends_line(paragraph) {
-    question = "Is this a person's title? If so, the style is “{now}”."
-    suggestions.ask_about(paragraph, mention.first, last, :titles, question)
-  } else {
-    suggestions.rewrite(paragraph, mention.first, last, now, :titles)
-  }
-}
-
-fn capitalized_if_first(paragraph: Paragraph, mention: Mention, text: Str) -> Text {
-  is_first = paragraph.at(mention.first).position is :starts_sentence
-  if is_first { tokens.capitalized(text) } else { text }
 }
 
 // ## Who is who
@@ -479,12 +443,10 @@ fn People.identify(edit self, name: Str, title: Text?) -> PersonId {
   identity = Identity { name: unicode.lower(name), title: none }
   id = @find_or_add(identity, name)
   given = title else return id
-  is_same = if @all[id].title is some(known) { known == given } else { not is_mrs(title) }
+  is_same = if @all[id].title is some(known) { known == given } else { not titles.is_mrs(title) }
 
   if is_same { id } else { @find_or_add(Identity { ..identity, title }, name) }
 }
-
-fn is_mrs(title: Text?) -> Bool { title is some(given) and given.starts_with("Mrs") }
 
 // Returns the identity of the second person in "another Ann Ray, a junior", if an Ann Ray has come
 // up.
@@ -619,7 +581,7 @@ fn People.see_full_name(
 
   if not sighting.is_styled { return }
   if sheet.surname_only.has(sighting.name) and not @all[id].is_namesake {
-    if is_mrs(mention.title) {
+    if titles.is_mrs(mention.title) {
       question = "Is this {sighting.name}, and not a spouse? If so, the style is a surname here."
       return sighting.ask(question, edit suggestions)
     }
@@ -850,7 +812,7 @@ fn People.propose_surname(
 
   (paragraph, mention) = (sighting.paragraph, sighting.mention)
   short: Text = if title is some(given) { "{given} {surname}" } else { surname }
-  now = capitalized_if_first(paragraph, mention, short.replace("'", "’"))
+  now = mention.capitalized_if_first(paragraph, short.replace("'", "’"))
   if mention.title_ends_line(paragraph) or (title is not none and @all[id].is_title_unsure) {
     question = "Is the title that ends a line theirs? If so, the style is “{now}” here."
     sighting.ask(question, edit suggestions)
@@ -868,32 +830,6 @@ fn People.propose_surname(
 // prize" or "former President Ann Ray", and the period in "Al Ray Jr." may be the sentence's too.
 fn can_stand_in(paragraph: Paragraph, mention: Mention, keeps_title: Bool) -> Bool {
   if paragraph.at(mention.last).text.ends_with(".") { return false }
-  if mention.title is none { return not is_determiner(paragraph.at(mention.first - 1)) }
-  keeps_title or not may_modify_title(paragraph, mention.first - 1)
+  if mention.title is none { return not paragraph.at(mention.first - 1).is_determiner() }
+  keeps_title or not titles.may_have_modifier(paragraph, mention)
 }
-
-// Whether the token just before a title may end something that belongs with it.
-fn may_modify_title(paragraph: Paragraph, before: Int) -> Bool {
-  var index = before
-  while paragraph.at(index).is_markup() and paragraph.at(index).gap is not :line_break {
-    index -= 1
-  }
-
-  (earlier, token) = (paragraph.at(index - 1), paragraph.at(index))
-  match token.text.lower_ascii() {
-    "/" | "past" => true
-    "." => english.is_abbreviated_modifier(earlier.text)
-    "'s" | "’s" => not english.contracted_subjects.has(earlier.text.lower_ascii())
-    // as in girls' Coach, "Hamlet" Director and Secretary–Treasurer
-    _ if marks.may_close(token.text) or token.text == "–" =>
-      token.gap is :nothing and earlier.is_wordlike()
-    "and" | "&" => english.titles.has(earlier.text)
-    "first" | "next" | "last" | "then" => is_determiner(earlier) or earlier.kind is :possessive
-    else => is_determiner(token)
-      or (token.is_wordlike()
-        and not english.is_common_word(token.text)
-        and not english.speech_verbs.has(token.text))
-  }
-}
-
-fn is_determiner(token: Token) -> Bool { english.determiners.has(token.text.lower_ascii()) }

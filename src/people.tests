@@ -1,11 +1,9 @@
 import random
 import ./draws { pick }
 import ./english
-import ./helpers { correct_all, new_article, starter_sheet, styled }
+import ./helpers { correct_all, name_rules, new_article, shortened, starter_sheet, styled }
 
-const titles = "title: Prof. = Professor, professor\ntitle: Supt.\nspell: gray = grey\n"
-
-fn introduced(text: Str) -> Text { styled(titles + "first mention: full name", text) }
+fn introduced(text: Str) -> Text { styled(name_rules + "first mention: full name", text) }
 
 test "a title takes its preferred form before a name, outside speech" {
   expect introduced(`Ask professor Ann Ray, a professor. "Professor Ray is in," he said.`)
@@ -37,8 +35,6 @@ test "a surname isn't respelled, even at the start of a sentence" {
   expect introduced("Jo Grey won.|Grey left.") == "Jo [?]Grey won.|[?]Grey left."
 }
 
-fn shortened(text: Str) -> Text { styled(titles + "later mention: surname", text) }
-
 test "a later mention is shortened to the surname" {
   expect shortened("Professor Ann Ray teaches.|I spoke to Professor Ann Ray. Prof. Ray left.")
     == "Prof. Ann Ray teaches.|I spoke to Ray. Ray left."
@@ -50,7 +46,7 @@ test "a later mention is shortened to the surname" {
 
 test "the style can keep a title, or leave names as they're written" {
   text = "Professor Ann Ray teaches. Ann Ray left. Prof. Ray came. Ray sat."
-  expect styled(titles + "later mention: title and surname", text)
+  expect styled(name_rules + "later mention: title and surname", text)
     == "Prof. Ann Ray teaches. Prof. Ray left. Prof. Ray came. [?]Ray sat."
   expect styled("", text) == text
   expect styled("first mention: full name", "Ann Ray said hi. Ann Ray left.")
@@ -96,43 +92,6 @@ test "a stranger whose name is broken up or run together stops a surname from be
     ("Sen", "We met Bo Sen."),
   )
   expect shortened("Ann {ours} said hi.|{other}|Ann {ours} left.").ends_with("|[?]Ann {ours} left.")
-}
-
-test "speech and headlines don't introduce anyone, and aren't shortened" {
-  expect shortened(`Dr. Ann Ray quits|"Ann Ray is gone."|Ann Ray said so.|"Ann Ray is."|By Ann Ray`)
-    == "Dr. Ann Ray quits|“Ann Ray is gone.”|Ann Ray said so.|“Ann Ray is.”|By Ann Ray"
-}
-
-test "a headline that ends in a double mark isn't a first mention" {
-  story = "Ann Ray, a junior, plays the lead."
-  expect shortened("Ann Ray shines in \"Hamlet\"|{story} Ann Ray said so.")
-    == "Ann Ray shines in “Hamlet”|{story} Ray said so."
-  expect styled(
-    "surname only: William Shakespeare = Shakespeare",
-    `Club stages William Shakespeare's "Hamlet"`,
-  ) == "Club stages William Shakespeare’s “Hamlet”"
-}
-
-test "a headline with a quoted exclamation mark is a sentence, and so a first mention" {
-  text = `Ann Ray shines in "Oklahoma!"|Ann Ray, a junior, sings.`
-  expect styled(starter_sheet, text) == "Ann Ray shines in “Oklahoma!”|Ray, a junior, sings."
-  expect styled(starter_sheet, "{text} Ann Ray left.", "stet: Ann Ray, a junior")
-    == "Ann Ray shines in “Oklahoma!”|Ann Ray, a junior, sings. Ray left."
-}
-
-test "whatever marks end a paragraph, it's a first mention only if it has a sentence" {
-  (open, close) = each(("\"", "\""), ("“", "”"), ("'", "'"), ("‘", "’"), ("«", "»"), ("“‘", "’”"))
-  for words in ["Hamlet", "Cats", "1984", "E.T.", "Monsters, Inc.", "Me, Myself and Us"] {
-    expect shortened("Ann Ray shines in {open}{words}{close}|Ann Ray said so. Ann Ray left.")
-      .ends_with("|Ann Ray said so. Ray left.")
-  }
-
-  expect shortened("Ann Ray says {open}no{close}|Ann Ray left.").ends_with("|Ann Ray left.")
-  for words in ["We won.", "Who won?", "We won!"] {
-    expect shortened("Ann Ray said, {open}{words}{close}|Ann Ray left.").ends_with("|Ray left.")
-  }
-
-  expect shortened(`Ann Ray said, "We left at 5 p.m."|Ann Ray left.`).ends_with("|Ray left.")
 }
 
 test "what may not be a person isn't shortened, and is queried once" {
@@ -223,7 +182,7 @@ const listed_names: [Str] = [
 
 test "what the sheet says isn't a person is never changed, and shares nobody's surname" {
   name = each(listed_names)
-  rules = titles + "later mention: surname\nnot a person: {name}"
+  rules = name_rules + "later mention: surname\nnot a person: {name}"
   text = "{name} said no. We saw {name} there. Ann Rock said so."
   expect styled(rules, "{text} Ann Rock left.") == "{text} Rock left."
 }
@@ -234,7 +193,7 @@ test "a person on the sheet gets the surname that it gives, until anyone else ma
   is_first = each(false, true) and words[0] == "Red"
   surname = if is_first { words[0] } else { words[words.size - 1] }
   stranger = if is_first { "{surname} Mingze" } else { "Bo {surname}" }
-  rules = titles + "later mention: surname\nperson: {name} = {surname}"
+  rules = name_rules + "later mention: surname\nperson: {name} = {surname}"
   expect styled(
     rules,
     "We saw {name} go. We saw {name} go. We saw {stranger} go. So did {name} go.",
@@ -244,7 +203,7 @@ test "a person on the sheet gets the surname that it gives, until anyone else ma
 
 test "the rules for titles and names never change a queried title, or remove queried words" {
   doubt = each("", "query: professor = Why?", "query: Coach = Why?", "query: Ann = Why?")
-  rules = "{titles}later mention: {each("surname", "title and surname")}\n{doubt}"
+  rules = "{name_rules}later mention: {each("surname", "title and surname")}\n{doubt}"
   title = each("Professor", "professor", "Prof.", "Coach")
   name = each("Ann Ray", "Ann Church", "Grey Ray", "Ann Grey")
   surname = name.cut(' ').1 else name
@@ -267,7 +226,7 @@ test "a query about a surname doesn't stop the name from being shortened" {
 
 test "a person on the sheet is treated like any other, whatever their surname" {
   style = each("surname", "title and surname")
-  rules = "{titles}first mention: full name\nlater mention: {style}\nperson: Ann LAST = LAST"
+  rules = "{name_rules}first mention: full name\nlater mention: {style}\nperson: Ann LAST = LAST"
   text = each(
     "Professor Ann LAST came. Professor LAST left. We saw professor Ann LAST. Ann LAST sat.",
     "Professor LAST came. Ann LAST left. Ann LAST sat.",
@@ -282,7 +241,7 @@ test "a person on the sheet is treated like any other, whatever their surname" {
 }
 
 test "the sheet's word on one person doesn't settle another name" {
-  rules = "{titles}person: Ann Church = Church"
+  rules = "{name_rules}person: Ann Church = Church"
   name = each("Bo Church", "Ann Church Library", "Assembly")
   expect styled(rules, "Professor {name} came.") == "[?]Professor {name} came."
 }

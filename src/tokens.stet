@@ -32,6 +32,8 @@ pub fn Token.has_capital(self) -> Bool {
 
 pub fn Token.is_wordlike(self) -> Bool { @kind is :word | :number | :year | :address }
 
+pub fn Token.is_determiner(self) -> Bool { english.determiners.has(@text.lower_ascii()) }
+
 // Whether it's a sign for emphasis, or can't be seen.
 pub fn Token.is_markup(self) -> Bool {
   @text is "*" | "_" | "\u{feff}" | "\u{200b}" | "\u{200e}" | "\u{200f}" | "\u{2060}"
