@@ -11,13 +11,11 @@ import ./mentions { Mention }
 import ./relatives { Relatives }
 import ./roster { Entry, PersonId, Roster }
 import ./sheet { LaterMention, Relative, Sheet }
-import ./suggestions { Suggestions }
+import ./suggestions { max_name_in_query, Suggestions }
 import ./surname_only { Famous }
 import ./titles
 import ./tokens { Paragraph }
 import ./years
-
-const max_name_in_query = 100
 
 type Person {
   name: Text,
@@ -41,16 +39,21 @@ data Identity { name: Text, title: Text?, is_namesake: Bool = false }
 
 pub type People {
   all: List<Person> = [],
-  roster: Roster = Roster(),
   by_name: Map<Identity, PersonId> = Map(),
   by_title: Map<(Text, Text), List<PersonId>> = Map(),  // by a title and a surname's key
-  surnames: Set<Text> = Set(),                          // in lower case, such as "van dyke"
   relatives: Relatives = Relatives(),
-  kin_names: Set<Text> = Set(),  // each relative's given name
 
-  // The key of each person's likeliest surname. The roster also has middle names, and most of the
-  // words of a headline.
-  last_names: Set<Text> = Set(),
+  // This roster has each word that may be someone's surname, even a middle name or most of a
+  // headline. It decides whether a surname is shared.
+  possible_surnames: Roster = Roster(),
+
+  // The key of each person's likeliest surname. Such a word isn't taken for a relative's given
+  // name.
+  likely_surnames: Set<Text> = Set(),
+
+  // The whole surname, in lower case, of each who is certainly a person. So once it has "van dyke",
+  // that isn't taken for a full name.
+  certain_surnames: Set<Text> = Set(),
 }
   // Two different names are never taken for one person.
   claim every identity, id in @by_name {
@@ -64,7 +67,7 @@ pub type People {
     every id in ids {
       id < @all.size
         and @all[id].title == some(title)
-        and @roster.entries.has(Entry { person: id, key })
+        and @possible_surnames.entries.has(Entry { person: id, key })
     }
   }
 
@@ -91,7 +94,7 @@ fn Sighting.ask(self, question: Str, edit suggestions: Suggestions) {
 // Whether the roster has this surname for someone with this name, which is in lower case.
 spec fn People.has_named(self, name: Text, key: Text) -> Bool {
   any identity, person in @by_name {
-    identity.name == name and @roster.entries.has(Entry { person, key })
+    identity.name == name and @possible_surnames.entries.has(Entry { person, key })
   }
 }
 
@@ -105,16 +108,16 @@ spec fn People.has_two_names(self, key: Text) -> Bool {
 
 // Whether the roster has this surname for someone with this title.
 spec fn People.has_titled(self, title: Text, key: Text) -> Bool {
-  any entry in @roster.entries {
+  any entry in @possible_surnames.entries {
     entry.key == key and entry.person < @all.size and @all[entry.person].title == some(title)
   }
 }
 
 // Whether nobody who was recorded earlier has been forgotten.
 pub spec fn People.remembers(self, earlier: People) -> Bool {
-  every entry in earlier.roster.entries { @roster.entries.has(entry) }
+  every entry in earlier.possible_surnames.entries { @possible_surnames.entries.has(entry) }
     and every identity, id in earlier.by_name { @by_name.get(identity) == some(id) }
-    and every surname in earlier.surnames { @surnames.has(surname) }
+    and every surname in earlier.certain_surnames { @certain_surnames.has(surname) }
     and @relatives.remembers(earlier.relatives)
     and earlier.all.size <= @all.size
     and every id, person in earlier.all { person.title is none or @all[id].title == person.title }
@@ -140,7 +143,7 @@ spec fn People.has_recorded(self, paragraph: Paragraph, mention: Mention, sheet:
     return true
   }
 
-  (not is_in_full or @surnames.has(unicode.lower(name)))
+  (not is_in_full or @certain_surnames.has(unicode.lower(name)))
     and if mention.title is some(title) { @has_titled(title, roster.key_of(name)) }
 }
 
@@ -233,8 +236,7 @@ fn People.see(
       return @see_answered_relative(sighting, relative, sheet, edit suggestions)
     }
 
-    @kin_names.add(given)
-    @relatives.add(given.first_bytes(max_name_in_query))
+    @relatives.add(given)
     if mention.first < mention.last { @see_surnames(sighting, sheet) }
   } else {
     @see_surnames(sighting, sheet)
@@ -261,7 +263,7 @@ fn People.relative_in(self, sighting: Sighting, sheet: Sheet) -> Text? {
   mention = sighting.mention
   name = try relatives.name_after_kin(sighting.paragraph, mention)
   is_listed = mention.first < mention.last and sheet.people.entries.has(sighting.name)
-  if is_listed or @last_names.has(roster.key_of(name)) { none } else { name }
+  if is_listed or @likely_surnames.has(roster.key_of(name)) { none } else { name }
 }
 
 // The relative comes up as they would if speech gave their full name here.
@@ -276,7 +278,7 @@ fn People.see_answered_relative(
   claim @has_named(unicode.lower(relative.full_name), roster.key_of(relative.surname))
 
   id = @identify(relative.full_name, none)
-  @roster.add(id, relative.surname)
+  @possible_surnames.add(id, relative.surname)
   if evidence.judge(sighting.paragraph, sighting.mention) is :person { @all[id].is_certain = true }
 
   words = tokens.read(relative.full_name)
@@ -321,8 +323,9 @@ fn People.famous_newcomer_in(self, sighting: Sighting, sheet: Sheet) -> Famous? 
   famous = try sheet.surname_only.who_goes_by(sighting.name)
   if mentions.detached_given_name(paragraph, mention.name_start) is not none { return none }
 
-  is_kin_name = @kin_names.has(sighting.name) or sheet.relatives.entries.has(sighting.name)
-  if is_kin_name and mention.title is none { return none }
+  is_relative =
+    @relatives.has_given_name(sighting.name) or sheet.relatives.entries.has(sighting.name)
+  if is_relative and mention.title is none { return none }
 
   // Garcia Marquez isn't a Bo Marquez who has come up, but may be a full name on the sheet.
   if @is_in_full(sighting) {
@@ -336,13 +339,13 @@ fn People.famous_newcomer_in(self, sighting: Sighting, sheet: Sheet) -> Famous? 
   known = @all[id]
   has_other_title =
     mention.title is not none and known.title is not none and mention.title != known.title
-  is_alone = @roster.is_sole_bearer(id, sighting.name)
+  is_alone = @possible_surnames.is_sole_bearer(id, sighting.name)
   if is_alone and not known.is_introduced and not has_other_title { famous } else { none }
 }
 
 // Returns the surname's first bearer, if that's the listed person or a titled surname that may be.
 fn People.famous_bearer(self, famous: Famous, surname: Str) -> PersonId? {
-  id = (try @roster.bearers_of(surname)).first
+  id = (try @possible_surnames.bearers_of(surname)).first
   (name, title) = (unicode.lower(famous.name()), @all[id].title)
   has_name = @by_name.get(Identity { name, title: none }) == some(id)
     or @by_name.get(Identity { name, title }) == some(id)
@@ -367,9 +370,9 @@ fn People.introduce_by_surname(edit self, sighting: Sighting, famous: Famous) {
   }
 
   @record(id, title, [sighting.name])
-  @last_names.add(roster.key_of(sighting.name))
-  @surnames.add(unicode.lower(sighting.name))
-  @surnames.add(unicode.lower(famous.surname))
+  @likely_surnames.add(roster.key_of(sighting.name))
+  @certain_surnames.add(unicode.lower(sighting.name))
+  @certain_surnames.add(unicode.lower(famous.surname))
   @all[id].is_certain = true
   if sighting.is_styled and not titles.is_mrs(title) { @all[id].is_introduced = true }
 }
@@ -377,7 +380,7 @@ fn People.introduce_by_surname(edit self, sighting: Sighting, famous: Famous) {
 // Whether it has several words, and isn't a known surname such as Van Dyke.
 fn People.is_in_full(self, sighting: Sighting) -> Bool {
   sighting.mention.name_start < sighting.mention.last
-    and not @surnames.has(unicode.lower(sighting.name))
+    and not @certain_surnames.has(unicode.lower(sighting.name))
 }
 
 // Notes the surnames in a mention, which a relative nearby may share.
@@ -415,11 +418,13 @@ fn People.see_implied_people(edit self, sighting: Sighting, is_in_full: Bool, ne
   @see_next_word(sighting)
 }
 
-pub fn People.may_be_surname(self, word: Str) -> Bool { @roster.bearers_of(word) is not none }
+pub fn People.may_be_surname(self, word: Str) -> Bool {
+  @possible_surnames.bearers_of(word) is not none
+}
 
 // Whether a word is the surname of someone who is certainly a person.
 fn People.is_surname(self, word: Str) -> Bool {
-  bearers = @roster.bearers_of(word) else return false
+  bearers = @possible_surnames.bearers_of(word) else return false
   @all[bearers.first].is_certain or (bearers.second is some(other) and @all[other].is_certain)
 }
 
@@ -429,7 +434,7 @@ fn People.find_or_add(edit self, identity: Identity, name: Str) -> PersonId {
   claim @remembers(old self) and @by_name.get(identity) == some(result)
 
   if @by_name.get(identity) is some(id) { return id }
-  if not relatives.is_kin_and_name(name) { @last_names.add(roster.key_of(name)) }
+  if not relatives.is_kin_and_name(name) { @likely_surnames.add(roster.key_of(name)) }
   @by_name[identity] = @all.size
   @all.push(Person { name, is_namesake: identity.is_namesake })
   @all.size - 1
@@ -461,17 +466,17 @@ fn People.namesake(self, sighting: Sighting) -> Identity? {
 fn People.record(edit self, id: PersonId, title: Text?, surnames: [Str]) {
   claim @remembers(old self)
   claim every surname in surnames {
-    @roster.entries.has(Entry { person: id, key: roster.key_of(surname) })
+    @possible_surnames.entries.has(Entry { person: id, key: roster.key_of(surname) })
   }
 
   claim if title is not none and (old @all)[id].title is none { @all[id].title == title }
 
   for index, surname in surnames {
     invariant every done in surnames[..index] {
-      @roster.entries.has(Entry { person: id, key: roster.key_of(done) })
+      @possible_surnames.entries.has(Entry { person: id, key: roster.key_of(done) })
     }
 
-    @roster.add(id, surname)
+    @possible_surnames.add(id, surname)
   }
 
   if title is some(given) and @all[id].title is none {
@@ -521,10 +526,10 @@ fn People.see_detached_name(edit self, sighting: Sighting) {
 
   (paragraph, mention) = (sighting.paragraph, sighting.mention)
   given = mentions.detached_given_name(paragraph, mention.first) else return
-  is_known = @surnames.has(unicode.lower(sighting.name))
+  is_known = @certain_surnames.has(unicode.lower(sighting.name))
   surname: Str = if is_known { sighting.name } else { paragraph.at(mention.first).text }
   id = @identify("{given} {surname}", none)
-  @roster.add(id, surname)
+  @possible_surnames.add(id, surname)
 }
 
 // "The Bo Ray-led team" and "BO RAY'S WIN" each have someone called Ray.
@@ -567,16 +572,18 @@ fn People.see_full_name(
 
   // If the sheet has Xi Jinping's surname as Xi, that may be Xi Mingze's too.
   first_word = paragraph.at(mention.name_start).text
-  if sheet.leading_surnames.has(roster.key_of(first_word)) { @roster.add(id, first_word) }
+  if sheet.leading_surnames.has(roster.key_of(first_word)) {
+    @possible_surnames.add(id, first_word)
+  }
 
   verdict = evidence.judge(paragraph, mention)
   if listed is not none or verdict is :person { @all[id].is_certain = true }
   if surname is some(known) {
-    @roster.add(id, known)
-    if @all[id].is_certain { @surnames.add(unicode.lower(known)) }
+    @possible_surnames.add(id, known)
+    if @all[id].is_certain { @certain_surnames.add(unicode.lower(known)) }
 
     // A name's last word is listed already, but isn't the surname in Al Ray Jr. or Xi Jinping.
-    if not sighting.name.ends_with(known) { @last_names.add(roster.key_of(known)) }
+    if not sighting.name.ends_with(known) { @likely_surnames.add(roster.key_of(known)) }
   }
 
   if not sighting.is_styled { return }
@@ -668,7 +675,7 @@ fn People.see_weekday_surname(
 fn People.is_given_name(self, sighting: Sighting) -> Bool {
   mention = sighting.mention
   if mention.name_start < mention.last { return sighting.paragraph.at(mention.last).is_initial() }
-  bearers = @roster.bearers_of(sighting.name) else return true
+  bearers = @possible_surnames.bearers_of(sighting.name) else return true
   not (@all[bearers.first].is_introduced
     or (bearers.second is some(other) and @all[other].is_introduced))
 }
@@ -709,21 +716,21 @@ fn People.see_titled_surname(
     @by_title.get((Text(title), roster.key_of(surname)))?.first_items(2).map(id => id) else []
   match holders[..] {
     [] => {
-      if @roster.bearers_of(surname) is some(bearers) {
+      if @possible_surnames.bearers_of(surname) is some(bearers) {
         question = "Is this {@all[bearers.first].label()}, or someone else?"
         sighting.ask(question, edit suggestions)
       } else if sheet.first_mention is not none {
         sighting.ask(needs_full_name, edit suggestions)
       }
 
-      @last_names.add(roster.key_of(surname))
+      @likely_surnames.add(roster.key_of(surname))
       @all.push(Person { name: surname, is_certain: true })
       @record(@all.size - 1, title, [surname])
     }
     [id] => if sheet.later_mention is some(:surname)
         and sighting.is_styled
         and @all[id].is_introduced
-        and @roster.is_sole_bearer(id, surname) {
+        and @possible_surnames.is_sole_bearer(id, surname) {
       @shorten(id, surname, sighting, :surname, edit suggestions)
     }
     [first, second, ..] => sighting.ask(@which(first, second), edit suggestions)
@@ -737,7 +744,7 @@ fn People.which(self, first: PersonId, second: PersonId) -> Text {
 }
 
 fn People.see_lone_name(self, sighting: Sighting, sheet: Sheet, edit suggestions: Suggestions) {
-  bearers = @roster.bearers_of(sighting.name) else {
+  bearers = @possible_surnames.bearers_of(sighting.name) else {
     // At the start of a sentence, it's as likely to be "Officials said".
     is_proper = sighting.paragraph.at(sighting.mention.first).position is not :starts_sentence
     is_person = evidence.judge(sighting.paragraph, sighting.mention) is :person
@@ -770,8 +777,9 @@ fn People.shorten(
   style: LaterMention,
   edit suggestions: Suggestions,
 ) {
-  if not @roster.is_sole_bearer(id, surname) {
-    bearers = @roster.bearers_of(surname) else panic("a person's surname is on the roster")
+  if not @possible_surnames.is_sole_bearer(id, surname) {
+    bearers =
+      @possible_surnames.bearers_of(surname) else panic("a person's surname is on the roster")
     other = if bearers.first != id {
       bearers.first
     } else {
@@ -802,7 +810,7 @@ fn People.propose_surname(
   edit suggestions: Suggestions,
 ) {
   // A name is shortened to a surname only if nobody else introduced so far shares it.
-  proved require roster.nobody_else_bears(@roster.entries, id, roster.key_of(surname))
+  proved require roster.nobody_else_bears(@possible_surnames.entries, id, roster.key_of(surname))
 
   // So a reader never gets a surname that two different full names have had.
   proved require not @has_two_names(roster.key_of(surname))

@@ -4,6 +4,7 @@ import ./english
 import ./marks
 import ./mentions { Mention }
 import ./roster
+import ./suggestions { max_name_in_query }
 import ./tokens { Paragraph }
 
 pub type Relatives {
@@ -12,6 +13,7 @@ pub type Relatives {
   pub readonly current: Set<Text> = Set(),
   pub readonly in_paragraph: Text? = none,  // this paragraph's first relative
   by_surname: Map<Text, Text> = Map(),      // a relative for each surname's key
+  given_names: Set<Text> = Set(),           // of all the relatives so far
 }
   // A relative may share any surname in their paragraph or the one before.
   claim if @in_paragraph is not none {
@@ -46,15 +48,20 @@ pub fn Relatives.add_surname(edit self, surname: Str) {
   if @in_paragraph is some(relative) { @by_surname[roster.key_of(surname)] = relative }
 }
 
-pub fn Relatives.add(edit self, name: Str) {
+pub fn Relatives.add(edit self, given_name: Str) {
   claim @current == old @current and @previous == old @previous
   claim @in_paragraph is not none and @remembers(old self)
 
+  @given_names.add(given_name)
   if @in_paragraph is not none { return }
+
+  name = given_name.first_bytes(max_name_in_query)
   for surname in @previous { @by_surname[roster.key_of(surname)] = name }
   for surname in @current { @by_surname[roster.key_of(surname)] = name }
   @in_paragraph = name
 }
+
+pub fn Relatives.has_given_name(self, name: Str) -> Bool { @given_names.has(name) }
 
 // Returns a relative who may have this surname.
 pub fn Relatives.sharer_of(self, surname: Str) -> Text? {

@@ -3,6 +3,9 @@ import unicode
 import ./changes { Proposal, Rule }
 import ./tokens { Paragraph, Token }
 
+// A question cuts off any name that has more bytes than this.
+pub const max_name_in_query = 100
+
 // A question for the writer about the text at the offset `at`.
 pub data Query { at: Size, rule: Rule, about: Text, question: Text }
 
