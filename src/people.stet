@@ -4,7 +4,7 @@
 // That errs toward finding a surname shared, which costs a query and not a confused reader.
 import unicode
 import ./english
-import ./evidence
+import ./evidence { Verdict }
 import ./headlines
 import ./marks
 import ./mentions { Mention }
@@ -73,21 +73,26 @@ pub type People {
 
 pub fn People.new() -> People { People {} }
 
-// One mention, and what the rules need to know about its place.
-data Sighting {
-  paragraph: read Paragraph,
-  mention: Mention,
-  name: Text,
-  // The sheet has a rule for this mention, and it isn't in speech, a headline or a byline.
-  is_styled: Bool,
-  is_stet: Bool = false,  // It overlaps a stet phrase, so a query about it will be dropped.
-}
+// One mention in its paragraph, with the name that it gives.
+data Sighting { paragraph: read Paragraph, mention: Mention, name: Text }
 
 fn Sighting.ask(self, question: Str, edit suggestions: Suggestions) {
-  if @is_styled {
-    suggestions.ask_about(@paragraph, @mention.first, @mention.last, :names, question)
-  }
+  suggestions.ask_about(@paragraph, @mention.first, @mention.last, :names, question)
 }
+
+// What a mention turned out to be, given who had come up before it.
+type Reading =
+  | full_name(FullName)
+  | titled_surname(Holders)
+  | famous_surname(PersonId)  // It's enough to introduce someone who is under `surname only`.
+  | answered_relative
+  | lone_name  // It has no title, and may be a surname or a given name.
+
+// There's no `surname` if it's unclear which part of the name that is.
+data FullName { person: PersonId, surname: Text?, verdict: Verdict }
+
+// Who had a title and a surname before. If nobody did, someone may still have had the surname.
+type Holders = nobody(bearer: PersonId?) | one(PersonId) | several(PersonId, PersonId)
 
 // ## What's on the roster
 
@@ -219,43 +224,58 @@ fn People.see(
   if sheet.not_people.get(name) is not none { return }
   titles.restyle(paragraph, mention, sheet, edit suggestions)
 
-  has_rule = sheet.first_mention is not none
-    or sheet.later_mention is not none
-    or sheet.surname_only.has(name)
-    or famous_name_after_first_word(paragraph, mention, name, sheet) is not none
-  var sighting = Sighting {
-    paragraph,
-    mention,
-    name,
-    is_styled: is_narration and has_rule,
-    is_stet: paragraph.overlaps(mention.first, mention.last, is_stet),
+  sighting = Sighting { paragraph, mention, name }
+  next = found.get(index + 1)
+  is_styled = is_narration and has_rule_for(sighting, sheet)
+
+  reading = @record_mention(sighting, next, sheet)
+  if is_styled {
+    @check_mention(reading, sighting, is_stet, sheet, edit suggestions)
   }
 
+  // Anyone that it implies comes up after it, so they only bear on later mentions.
+  @record_implied_people(reading, sighting, next)
+  if is_styled and reading is not :famous_surname(_) | :answered_relative {
+    @check_weekday_surname(sighting, is_stet, sheet, edit suggestions)
+  }
+}
+
+fn has_rule_for(sighting: Sighting, sheet: Sheet) -> Bool {
+  sheet.first_mention is not none
+    or sheet.later_mention is not none
+    or sheet.surname_only.has(sighting.name)
+    or famous_name_after_first_word(sighting, sheet) is not none
+}
+
+// Records whoever a mention names. `next` is the mention after it in its paragraph.
+fn People.record_mention(edit self, sighting: Sighting, next: Mention?, sheet: Sheet) -> Reading {
+  proved require sighting.name == sighting.mention.name(sighting.paragraph)
+  claim @has_recorded(sighting.paragraph, sighting.mention, sheet) and @remembers(old self)
+
+  mention = sighting.mention
   if @relative_in(sighting, sheet) is some(given) {
     if sheet.relatives.get(given) is some(relative) {
-      return @see_answered_relative(sighting, relative, sheet, edit suggestions)
+      @record_answered_relative(sighting, relative, sheet)
+      return :answered_relative
     }
 
     @relatives.add(given)
-    if mention.first < mention.last { @see_surnames(sighting, sheet) }
+    if mention.first < mention.last { @share_with_relatives(sighting, sheet) }
   } else {
-    @see_surnames(sighting, sheet)
-
-    // The style asks no more of such a first mention.
-    if @see_famous_surname(sighting, found.get(index + 1), sheet) { sighting.is_styled = false }
+    @share_with_relatives(sighting, sheet)
+    if @record_famous_surname(sighting, next, sheet) is some(id) {
+      if mention.title is some(title) { _ = @record_titled_surname(title, sighting.name) }
+      return :famous_surname(id)
+    }
   }
 
-  is_in_full = @is_in_full(sighting)
-  if is_in_full {
-    @see_full_name(sighting, sheet, edit suggestions)
+  if @is_in_full(sighting) {
+    :full_name(@record_full_name(sighting, sheet))
   } else if mention.title is some(title) {
-    @see_titled_surname(sighting, title, sheet, edit suggestions)
+    :titled_surname(@record_titled_surname(title, sighting.name))
   } else {
-    @see_lone_name(sighting, sheet, edit suggestions)
+    :lone_name
   }
-
-  @see_implied_people(sighting, is_in_full, found.get(index + 1))
-  @see_weekday_surname(sighting, is_stet, sheet, edit suggestions)
 }
 
 // Returns the relative's given name, if this mention is a relative.
@@ -267,12 +287,11 @@ fn People.relative_in(self, sighting: Sighting, sheet: Sheet) -> Text? {
 }
 
 // The relative comes up as they would if speech gave their full name here.
-fn People.see_answered_relative(
+fn People.record_answered_relative(
   edit self,
   sighting: Sighting,
   relative: Relative,
   sheet: Sheet,
-  edit suggestions: Suggestions,
 ) {
   claim @remembers(old self)
   claim @has_named(unicode.lower(relative.full_name), roster.key_of(relative.surname))
@@ -283,37 +302,35 @@ fn People.see_answered_relative(
 
   words = tokens.read(relative.full_name)
   mention = Mention { first: 0, name_start: 0, last: words.tokens.size - 1, title: none }
-  spoken = Sighting { paragraph: words, mention, name: relative.full_name, is_styled: false }
-  @see_surnames(spoken, sheet)
-  @see_full_name(spoken, sheet, edit suggestions)
-  @see_stems(spoken)
-
-  // The copy still has just the given name.
-  if sighting.mention.first == sighting.mention.last {
-    @see_lone_name(sighting, sheet, edit suggestions)
-  }
-
-  @see_next_word(sighting)
+  spoken = Sighting { paragraph: words, mention, name: relative.full_name }
+  @share_with_relatives(spoken, sheet)
+  _ = @record_full_name(spoken, sheet)
+  @record_stems(spoken)
 }
 
-// Returns whether this is a surname that's enough to introduce its bearer, and records them if so.
-fn People.see_famous_surname(edit self, sighting: Sighting, next: Mention?, sheet: Sheet) -> Bool {
+// If this is a surname that's enough to introduce its bearer, records them and returns who they
+// are.
+fn People.record_famous_surname(
+  edit self,
+  sighting: Sighting,
+  next: Mention?,
+  sheet: Sheet,
+) -> PersonId? {
   claim @remembers(old self)
 
   // Nothing happens here under a sheet that lists nobody this way.
-  claim if sheet.surname_only.is_empty() { not result and identical(self, old self) }
+  claim if sheet.surname_only.is_empty() { result is none and identical(self, old self) }
 
-  famous = @famous_newcomer_in(sighting, sheet) else return false
+  famous = try @famous_newcomer_in(sighting, sheet)
 
   // Dylan may still be a given name in "Dylan and Ann Ray", unless she's famous too.
   if sighting.mention.first == sighting.mention.last
       and next is some(partner)
       and not sheet.surname_only.has(partner.name(sighting.paragraph)) {
-    @see_couple(sighting, partner)
+    @record_couple(sighting, partner)
   }
 
-  @introduce_by_surname(sighting, famous)
-  true
+  @record_as_famous(sighting, famous)
 }
 
 // Returns who this is, if it's the surname of someone under `surname only` who's yet to be
@@ -352,7 +369,7 @@ fn People.famous_bearer(self, famous: Famous, surname: Str) -> PersonId? {
   if has_name and not titles.is_mrs(title) { id } else { none }
 }
 
-fn People.introduce_by_surname(edit self, sighting: Sighting, famous: Famous) {
+fn People.record_as_famous(edit self, sighting: Sighting, famous: Famous) -> PersonId {
   claim @remembers(old self)
   claim @has_named(unicode.lower(famous.name()), roster.key_of(sighting.name))
 
@@ -374,7 +391,7 @@ fn People.introduce_by_surname(edit self, sighting: Sighting, famous: Famous) {
   @certain_surnames.add(unicode.lower(sighting.name))
   @certain_surnames.add(unicode.lower(famous.surname))
   @all[id].is_certain = true
-  if sighting.is_styled and not titles.is_mrs(title) { @all[id].is_introduced = true }
+  id
 }
 
 // Whether it has several words, and isn't a known surname such as Van Dyke.
@@ -384,14 +401,14 @@ fn People.is_in_full(self, sighting: Sighting) -> Bool {
 }
 
 // Notes the surnames in a mention, which a relative nearby may share.
-fn People.see_surnames(edit self, sighting: Sighting, sheet: Sheet) {
+fn People.share_with_relatives(edit self, sighting: Sighting, sheet: Sheet) {
   claim @remembers(old self)
 
   (paragraph, mention) = (sighting.paragraph, sighting.mention)
   var surnames = mention.possible_surnames(paragraph)
   if sheet.people.entries.get(sighting.name) is some(surname) { surnames.push(surname) }
 
-  // The next word may be the surname, for the reasons that see_next_word gives.
+  // The next word may be the surname, for the reasons that record_next_word gives.
   next = paragraph.at(mention.last + 1)
   if next.is_capitalized() { surnames.push(next.text) }
 
@@ -402,20 +419,23 @@ fn People.see_surnames(edit self, sighting: Sighting, sheet: Sheet) {
 }
 
 // Records whoever else the words in and around a mention may stand for.
-fn People.see_implied_people(edit self, sighting: Sighting, is_in_full: Bool, next: Mention?) {
+fn People.record_implied_people(edit self, reading: Reading, sighting: Sighting, next: Mention?) {
   claim @remembers(old self)
 
+  // The writer has said who this is, which leaves only the word after it in doubt.
+  if reading is :answered_relative { return @record_next_word(sighting) }
+
   mention = sighting.mention
-  may_lack_surname = if is_in_full {
+  may_lack_surname = if reading is :full_name(_) {
     mention.may_be_given_name(sighting.paragraph)
   } else {
     mention.title is none
   }
 
-  if may_lack_surname and next is some(partner) { @see_couple(sighting, partner) }
-  @see_detached_name(sighting)
-  @see_stems(sighting)
-  @see_next_word(sighting)
+  if may_lack_surname and next is some(partner) { @record_couple(sighting, partner) }
+  @record_detached_name(sighting)
+  @record_stems(sighting)
+  @record_next_word(sighting)
 }
 
 pub fn People.may_be_surname(self, word: Str) -> Bool {
@@ -488,7 +508,7 @@ fn People.record(edit self, id: PersonId, title: Text?, surnames: [Str]) {
 }
 
 // "John and Maria Lopez" introduces a John Lopez, and "Mr. and Mrs. Lopez" a Mr. Lopez.
-fn People.see_couple(edit self, sighting: Sighting, next: Mention) {
+fn People.record_couple(edit self, sighting: Sighting, next: Mention) {
   claim @remembers(old self)
 
   paragraph = sighting.paragraph
@@ -510,7 +530,7 @@ fn after_possessive(paragraph: Paragraph, index: Int) -> Int {
 
 // The word after a name may be its surname, though it was read as a title, a date or a sentence's
 // first word. That happens in a list with Bo Dean above Al Kim, or if a line breaks inside Li He.
-fn People.see_next_word(edit self, sighting: Sighting) {
+fn People.record_next_word(edit self, sighting: Sighting) {
   claim @remembers(old self)
 
   word = sighting.paragraph.at(sighting.mention.last + 1)
@@ -521,7 +541,7 @@ fn People.see_next_word(edit self, sighting: Sighting) {
 }
 
 // A mention can start with a surname, if something came between that and the given name.
-fn People.see_detached_name(edit self, sighting: Sighting) {
+fn People.record_detached_name(edit self, sighting: Sighting) {
   claim @remembers(old self)
 
   (paragraph, mention) = (sighting.paragraph, sighting.mention)
@@ -533,7 +553,7 @@ fn People.see_detached_name(edit self, sighting: Sighting) {
 }
 
 // "The Bo Ray-led team" and "BO RAY'S WIN" each have someone called Ray.
-fn People.see_stems(edit self, sighting: Sighting) {
+fn People.record_stems(edit self, sighting: Sighting) {
   claim @remembers(old self)
 
   stems = sighting.mention.stems(sighting.paragraph)
@@ -542,14 +562,7 @@ fn People.see_stems(edit self, sighting: Sighting) {
   @record(id, none, stems)
 }
 
-// ## The rules
-
-fn People.see_full_name(
-  edit self,
-  sighting: Sighting,
-  sheet: Sheet,
-  edit suggestions: Suggestions,
-) {
+fn People.record_full_name(edit self, sighting: Sighting, sheet: Sheet) -> FullName {
   claim @remembers(old self)
   claim every surname in sighting.mention.possible_surnames(sighting.paragraph) {
     @has_named(unicode.lower(sighting.name), roster.key_of(surname))
@@ -586,46 +599,133 @@ fn People.see_full_name(
     if not sighting.name.ends_with(known) { @likely_surnames.add(roster.key_of(known)) }
   }
 
-  if not sighting.is_styled { return }
-  if sheet.surname_only.has(sighting.name) and not @all[id].is_namesake {
-    if titles.is_mrs(mention.title) {
-      question = "Is this {sighting.name}, and not a spouse? If so, the style is a surname here."
-      return sighting.ask(question, edit suggestions)
-    }
+  FullName { person: id, surname, verdict }
+}
 
-    @all[id].is_introduced = true
-    known = listed else panic("a surname only rule is a person rule too")
-    return @shorten(id, known, sighting, sheet.later_mention else :surname, edit suggestions)
+fn People.record_titled_surname(edit self, title: Str, surname: Str) -> Holders {
+  claim @remembers(old self) and @has_titled(Text(title), roster.key_of(surname))
+
+  if @by_title.get((Text(title), roster.key_of(surname))) is some(holders) {
+    if holders is [first, second, ..] { return :several(first, second) }
+    if holders is [id] { return :one(id) }
   }
 
-  if famous_name_after_first_word(paragraph, mention, sighting.name, sheet) is some(name) {
-    return sighting.ask("Is this {name}? If so, the style is a surname here.", edit suggestions)
+  bearer = @possible_surnames.bearers_of(surname)?.first
+  @likely_surnames.add(roster.key_of(surname))
+  @all.push(Person { name: surname, is_certain: true })
+  @record(@all.size - 1, title, [surname])
+  :nobody(bearer)
+}
+
+fn People.mark_introduced(edit self, id: PersonId) { @all[id].is_introduced = true }
+
+fn People.mark_queried(edit self, id: PersonId) { @all[id].was_queried = true }
+
+// Returns the first person who had this full name.
+fn People.named(self, name: Str) -> PersonId? {
+  @by_name.get(Identity { name: unicode.lower(name), title: none })
+}
+
+// ## The rules
+
+fn People.check_mention(
+  edit self,
+  reading: Reading,
+  sighting: Sighting,
+  is_stet: [Bool],
+  sheet: Sheet,
+  edit suggestions: Suggestions,
+) {
+  claim @remembers(old self)
+
+  mention = sighting.mention
+  match reading {
+    :full_name(name) => @check_full_name(name, sighting, is_stet, sheet, edit suggestions)
+    :titled_surname(holders) => @check_titled_surname(holders, sighting, sheet, edit suggestions)
+    :lone_name => @check_lone_name(sighting, sheet, edit suggestions)
+    // The style asks no more of this first mention.
+    :famous_surname(id) => if not titles.is_mrs(mention.title) { @mark_introduced(id) }
+    // The copy still has just the given name.
+    :answered_relative => if mention.first == mention.last {
+      @check_lone_name(sighting, sheet, edit suggestions)
+    }
+  }
+}
+
+// ## Full names
+
+fn People.check_full_name(
+  edit self,
+  name: FullName,
+  sighting: Sighting,
+  is_stet: [Bool],
+  sheet: Sheet,
+  edit suggestions: Suggestions,
+) {
+  // Each "another" may be someone new, so it's neither a famous person nor a later mention.
+  is_namesake = @all[name.person].is_namesake
+  if sheet.surname_only.has(sighting.name) and not is_namesake {
+    @check_famous_name(name, sighting, sheet, edit suggestions)
+  } else if famous_name_after_first_word(sighting, sheet) is some(famous) {
+    sighting.ask("Is this {famous}? If so, the style is a surname here.", edit suggestions)
+  } else if not @all[name.person].is_introduced {
+    @check_first_mention(name.person, sighting, sheet, edit suggestions)
+  } else if not is_namesake and sheet.later_mention is some(style) {
+    @check_later_mention(name, sighting, is_stet, style, edit suggestions)
+  }
+}
+
+fn People.check_famous_name(
+  edit self,
+  name: FullName,
+  sighting: Sighting,
+  sheet: Sheet,
+  edit suggestions: Suggestions,
+) {
+  if titles.is_mrs(sighting.mention.title) {
+    question = "Is this {sighting.name}, and not a spouse? If so, the style is a surname here."
+    return sighting.ask(question, edit suggestions)
   }
 
-  if not @all[id].is_introduced {
-    @all[id].is_introduced = true
-    lacks_title = @all[id].is_certain and mention.title is none
-    if lacks_title and sheet.first_mention is some(:title_and_full_name) {
-      sighting.ask("The style is a title on first mention. What is theirs?", edit suggestions)
-    } else if @known_name_after_first_word(sighting) is some(known) {
-      sighting.ask("Is this {@all[known].label()} again, or someone else?", edit suggestions)
-    }
+  @mark_introduced(name.person)
+  surname = name.surname else panic("a surname only rule gives the surname")
+  @shorten(name.person, surname, sighting, sheet.later_mention else :surname, edit suggestions)
+}
 
-    return
+fn People.check_first_mention(
+  edit self,
+  id: PersonId,
+  sighting: Sighting,
+  sheet: Sheet,
+  edit suggestions: Suggestions,
+) {
+  @mark_introduced(id)
+  lacks_title = @all[id].is_certain and sighting.mention.title is none
+  if lacks_title and sheet.first_mention is some(:title_and_full_name) {
+    sighting.ask("The style is a title on first mention. What is theirs?", edit suggestions)
+  } else if @known_name_after_first_word(sighting) is some(known) {
+    sighting.ask("Is this {@all[known].label()} again, or someone else?", edit suggestions)
   }
+}
 
-  // Each "another" may be someone new, so it's never a later mention.
-  if @all[id].is_namesake { return }
-
-  style = sheet.later_mention else return
-  if @all[id].is_certain {
-    if surname is some(known) {
-      return @shorten(id, known, sighting, style, edit suggestions)
+fn People.check_later_mention(
+  edit self,
+  name: FullName,
+  sighting: Sighting,
+  is_stet: [Bool],
+  style: LaterMention,
+  edit suggestions: Suggestions,
+) {
+  if not @all[name.person].is_certain {
+    may_be_person =
+      name.verdict is :either or (name.verdict is :unknown and name.surname is not none)
+    if may_be_person {
+      @ask_once_if_person(name.person, sighting, is_stet, edit suggestions)
     }
-
+  } else if name.surname is some(surname) {
+    @shorten(name.person, surname, sighting, style, edit suggestions)
+  } else {
     sighting.ask("The style is a surname here. Which part of this name is it?", edit suggestions)
-  } else if verdict is :either or (verdict is :unknown and surname is not none) {
-    @ask_once_if_person(id, sighting, edit suggestions)
   }
 }
 
@@ -633,15 +733,18 @@ fn People.ask_once_if_person(
   edit self,
   id: PersonId,
   sighting: Sighting,
+  is_stet: [Bool],
   edit suggestions: Suggestions,
 ) {
-  if @all[id].was_queried { return }
-  @all[id].was_queried = not sighting.is_stet
+  // The one query isn't spent on a stet phrase, where it would be dropped.
+  (paragraph, mention) = (sighting.paragraph, sighting.mention)
+  if @all[id].was_queried or paragraph.overlaps(mention.first, mention.last, is_stet) { return }
+  @mark_queried(id)
   sighting.ask("Is this a person? If so, the style is a surname here.", edit suggestions)
 }
 
 // A weekday isn't read as part of a name, but it may be the surname in "Ann Friday".
-fn People.see_weekday_surname(
+fn People.check_weekday_surname(
   edit self,
   sighting: Sighting,
   is_stet: [Bool],
@@ -652,23 +755,18 @@ fn People.see_weekday_surname(
 
   (paragraph, mention) = (sighting.paragraph, sighting.mention)
   day = paragraph.at(mention.last + 1).text
-  if not english.weekdays.has(day) or not sighting.is_styled or sheet.later_mention is none {
-    return
-  }
-
+  if not english.weekdays.has(day) or sheet.later_mention is none { return }
   if not @is_given_name(sighting) or evidence.judge(paragraph, mention) is :thing { return }
 
   whole = Sighting {
     paragraph,
     mention: Mention { ..mention, last: mention.last + 1 },
     name: "{sighting.name} {day}",
-    is_styled: true,
-    is_stet: paragraph.overlaps(mention.first, mention.last + 1, is_stet),
   }
 
   id = @identify(whole.name, none)
-  if @all[id].is_introduced { @ask_once_if_person(id, whole, edit suggestions) }
-  @all[id].is_introduced = true
+  if @all[id].is_introduced { @ask_once_if_person(id, whole, is_stet, edit suggestions) }
+  @mark_introduced(id)
 }
 
 // Whether it's like "Ann" or "Ann T.", and isn't the surname of someone who has been introduced.
@@ -681,59 +779,43 @@ fn People.is_given_name(self, sighting: Sighting) -> Bool {
 }
 
 // A sentence's first word can pass for part of the name after it, as in "Luckily Ann Ray won".
-fn name_after_first_word(paragraph: Paragraph, mention: Mention, name: Str) -> Str? {
-  if paragraph.at(mention.name_start).position is :inside_sentence { none } else { name.cut(' ').1 }
+fn name_after_first_word(sighting: Sighting) -> Str? {
+  first_word = sighting.paragraph.at(sighting.mention.name_start)
+  if first_word.position is :inside_sentence { none } else { sighting.name.cut(' ').1 }
 }
 
-fn famous_name_after_first_word(
-  paragraph: Paragraph,
-  mention: Mention,
-  name: Str,
-  sheet: Sheet,
-) -> Str? {
-  rest = try name_after_first_word(paragraph, mention, name)
-  if sheet.surname_only.has(rest) and not sheet.people.entries.has(name) { rest } else { none }
+fn famous_name_after_first_word(sighting: Sighting, sheet: Sheet) -> Str? {
+  rest = try name_after_first_word(sighting)
+  is_famous = sheet.surname_only.has(rest) and not sheet.people.entries.has(sighting.name)
+  if is_famous { rest } else { none }
 }
 
 fn People.known_name_after_first_word(self, sighting: Sighting) -> PersonId? {
-  name =
-    unicode.lower(try name_after_first_word(sighting.paragraph, sighting.mention, sighting.name))
-  id = try @by_name.get(Identity { name, title: none })
+  id = try @named(try name_after_first_word(sighting))
   if @all[id].is_certain { id } else { none }
 }
 
-fn People.see_titled_surname(
-  edit self,
+// ## Names that aren't in full
+
+fn People.check_titled_surname(
+  self,
+  holders: Holders,
   sighting: Sighting,
-  title: Str,
   sheet: Sheet,
   edit suggestions: Suggestions,
 ) {
-  claim @remembers(old self) and @has_titled(Text(title), roster.key_of(sighting.name))
-
-  surname = sighting.name
-  holders =
-    @by_title.get((Text(title), roster.key_of(surname)))?.first_items(2).map(id => id) else []
-  match holders[..] {
-    [] => {
-      if @possible_surnames.bearers_of(surname) is some(bearers) {
-        question = "Is this {@all[bearers.first].label()}, or someone else?"
-        sighting.ask(question, edit suggestions)
-      } else if sheet.first_mention is not none {
-        sighting.ask(needs_full_name, edit suggestions)
-      }
-
-      @likely_surnames.add(roster.key_of(surname))
-      @all.push(Person { name: surname, is_certain: true })
-      @record(@all.size - 1, title, [surname])
+  match holders {
+    :nobody(some(bearer)) =>
+      sighting.ask("Is this {@all[bearer].label()}, or someone else?", edit suggestions)
+    :nobody(none) => if sheet.first_mention is not none {
+      sighting.ask(needs_full_name, edit suggestions)
     }
-    [id] => if sheet.later_mention is some(:surname)
-        and sighting.is_styled
+    :one(id) => if sheet.later_mention is some(:surname)
         and @all[id].is_introduced
-        and @possible_surnames.is_sole_bearer(id, surname) {
-      @shorten(id, surname, sighting, :surname, edit suggestions)
+        and @possible_surnames.is_sole_bearer(id, sighting.name) {
+      @shorten(id, sighting.name, sighting, :surname, edit suggestions)
     }
-    [first, second, ..] => sighting.ask(@which(first, second), edit suggestions)
+    :several(first, second) => sighting.ask(@which(first, second), edit suggestions)
   }
 }
 
@@ -743,7 +825,7 @@ fn People.which(self, first: PersonId, second: PersonId) -> Text {
   "Who is this? Both {@all[first].label()} and {@all[second].label()} have come up."
 }
 
-fn People.see_lone_name(self, sighting: Sighting, sheet: Sheet, edit suggestions: Suggestions) {
+fn People.check_lone_name(self, sighting: Sighting, sheet: Sheet, edit suggestions: Suggestions) {
   bearers = @possible_surnames.bearers_of(sighting.name) else {
     // At the start of a sentence, it's as likely to be "Officials said".
     is_proper = sighting.paragraph.at(sighting.mention.first).position is not :starts_sentence
