@@ -2,6 +2,7 @@
 import ./answers { Answers }
 import ./changes { Change }
 import ./mentions
+import ./naming
 import ./numbers
 import ./people { People }
 import ./punctuation
@@ -81,7 +82,7 @@ pub fn Article.correct(edit self, submitted: Str, is_last: Bool) -> Corrected {
 
   is_stet = @answers.find_stet(paragraph)
   @answers.note_appearances(paragraph)
-  @people.check(paragraph, is_spoken, is_stet, @sheet, edit suggestions)
+  naming.check(edit @people, paragraph, is_spoken, is_stet, @sheet, edit suggestions)
   respellings = spellings.check(paragraph, is_stet, @sheet, @people, edit suggestions)
   numbers.check(paragraph, respellings, @sheet, edit suggestions)
   punctuation.check(paragraph, @sheet, edit suggestions)

@@ -32,6 +32,8 @@ pub fn in_house_style(submitted: Str) -> Text { styled(starter_sheet, submitted)
 // Two titles, and a spelling that's also a surname.
 pub const name_rules = "title: Prof. = Professor, professor\ntitle: Supt.\nspell: gray = grey\n"
 
+pub fn introduced(text: Str) -> Text { styled(name_rules + "first mention: full name", text) }
+
 pub fn shortened(text: Str) -> Text { styled(name_rules + "later mention: surname", text) }
 
 // Corrects a whole article under the starter sheet, and returns all that's said of each paragraph.

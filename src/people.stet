@@ -1,23 +1,23 @@
-// Keeps track of the people in an article, and applies the style for titles and mentions.
+// Keeps track of who is who in an article. What the style makes of them is in naming.stet.
 //
 // Anything that looks like a name is taken for someone new, unless it's plainly someone we've met.
 // That errs toward finding a surname shared, which costs a query and not a confused reader.
 import unicode
 import ./english
 import ./evidence { Verdict }
-import ./headlines
 import ./marks
 import ./mentions { Mention }
 import ./relatives { Relatives }
 import ./roster { Entry, PersonId, Roster }
-import ./sheet { LaterMention, Relative, Sheet }
-import ./suggestions { max_name_in_query, Suggestions }
+import ./sheet { Relative, Sheet }
+import ./sightings { Sighting }
+import ./suggestions { max_name_in_query }
 import ./surname_only { Famous }
 import ./titles
 import ./tokens { Paragraph }
 import ./years
 
-type Person {
+pub data Person {
   name: Text,
   title: Text? = none,
   is_title_unsure: Bool = false,  // Their title has only come at the end of a line.
@@ -27,7 +27,7 @@ type Person {
   is_namesake: Bool = false,      // Someone earlier has the same full name.
 }
 
-fn Person.label(self) -> Text {
+pub fn Person.label(self) -> Text {
   name = @name.first_bytes(max_name_in_query)
   titled: Text = if @title is some(title) { "{title} {name}" } else { name }
   if @is_namesake { "another {titled}" } else { titled }
@@ -38,14 +38,14 @@ fn Person.label(self) -> Text {
 data Identity { name: Text, title: Text?, is_namesake: Bool = false }
 
 pub type People {
-  all: List<Person> = [],
+  pub readonly all: List<Person> = [],
   by_name: Map<Identity, PersonId> = Map(),
   by_title: Map<(Text, Text), List<PersonId>> = Map(),  // by a title and a surname's key
-  relatives: Relatives = Relatives(),
+  pub readonly relatives: Relatives = Relatives(),
 
   // This roster has each word that may be someone's surname, even a middle name or most of a
   // headline. It decides whether a surname is shared.
-  possible_surnames: Roster = Roster(),
+  pub readonly possible_surnames: Roster = Roster(),
 
   // The key of each person's likeliest surname. Such a word isn't taken for a relative's given
   // name.
@@ -73,15 +73,8 @@ pub type People {
 
 pub fn People.new() -> People { People {} }
 
-// One mention in its paragraph, with the name that it gives.
-data Sighting { paragraph: read Paragraph, mention: Mention, name: Text }
-
-fn Sighting.ask(self, question: Str, edit suggestions: Suggestions) {
-  suggestions.ask_about(@paragraph, @mention.first, @mention.last, :names, question)
-}
-
 // What a mention turned out to be, given who had come up before it.
-type Reading =
+pub type Reading =
   | full_name(FullName)
   | titled_surname(Holders)
   | famous_surname(PersonId)  // It's enough to introduce someone who is under `surname only`.
@@ -89,10 +82,10 @@ type Reading =
   | lone_name  // It has no title, and may be a surname or a given name.
 
 // There's no `surname` if it's unclear which part of the name that is.
-data FullName { person: PersonId, surname: Text?, verdict: Verdict }
+pub data FullName { person: PersonId, surname: Text?, verdict: Verdict }
 
 // Who had a title and a surname before. If nobody did, someone may still have had the surname.
-type Holders = nobody(bearer: PersonId?) | one(PersonId) | several(PersonId, PersonId)
+pub type Holders = nobody(bearer: PersonId?) | one(PersonId) | several(PersonId, PersonId)
 
 // ## What's on the roster
 
@@ -103,7 +96,7 @@ spec fn People.has_named(self, name: Text, key: Text) -> Bool {
   }
 }
 
-spec fn People.has_two_names(self, key: Text) -> Bool {
+pub spec fn People.has_two_names(self, key: Text) -> Bool {
   any one: Text {
     any other: Text {
       one != other and @has_named(one, key) and @has_named(other, key)
@@ -130,7 +123,12 @@ pub spec fn People.remembers(self, earlier: People) -> Bool {
 
 // Whether a name that was found is on the roster, under each word that could be its surname. One
 // word, or a known surname such as "Van Dyke", has to be there only if it has a title.
-spec fn People.has_recorded(self, paragraph: Paragraph, mention: Mention, sheet: Sheet) -> Bool {
+pub spec fn People.has_recorded(
+  self,
+  paragraph: Paragraph,
+  mention: Mention,
+  sheet: Sheet,
+) -> Bool {
   name = mention.name(paragraph)
   if sheet.not_people.get(name) is not none { return true }
 
@@ -173,82 +171,17 @@ pub proof fn stay_recorded(
   claim later.has_recorded_all(paragraph, found, sheet)
 }
 
-// ## Reading a paragraph
+// ## Recording a mention
 
-pub fn People.check(
-  edit self,
-  paragraph: Paragraph,
-  is_spoken: [Bool],
-  is_stet: [Bool],
-  sheet: Sheet,
-  edit suggestions: Suggestions,
-) {
-  claim @has_recorded_all(paragraph, mentions.find(paragraph, sheet), sheet)
-  claim @remembers(old self)
-
-  is_prose = not headlines.is_headline_or_byline(paragraph)
-  found = mentions.find(paragraph, sheet)
-  @relatives.start_paragraph()
-  for index, mention in found {
-    // Nobody from an earlier paragraph is forgotten.
-    invariant @remembers(old self)
-
-    // Seeing a name records it, and forgets none of those before it.
-    invariant @has_recorded_all(paragraph, found[..index], sheet)
-
-    spec before = self
-    is_narration = is_prose and not is_spoken[paragraph.at(mention.first).start]
-    @see(paragraph, found, index, is_narration, is_stet, sheet, edit suggestions)
-    proof stay_recorded(before, self, paragraph, found[..index], sheet)
-  }
-}
-
-fn People.see(
-  edit self,
-  paragraph: Paragraph,
-  found: [Mention],
-  index: Size,
-  is_narration: Bool,
-  is_stet: [Bool],
-  sheet: Sheet,
-  edit suggestions: Suggestions,
-) {
-  require index < found.size
-
-  // A name isn't looked at, and so can't be shortened, until those before it are on the roster.
-  proved require @has_recorded_all(paragraph, found[..index], sheet)
-  claim @has_recorded(paragraph, found[index], sheet) and @remembers(old self)
-
-  mention = found[index]
-  name = mention.name(paragraph)
-  if sheet.not_people.get(name) is not none { return }
-  titles.restyle(paragraph, mention, sheet, edit suggestions)
-
-  sighting = Sighting { paragraph, mention, name }
-  next = found.get(index + 1)
-  is_styled = is_narration and has_rule_for(sighting, sheet)
-
-  reading = @record_mention(sighting, next, sheet)
-  if is_styled {
-    @check_mention(reading, sighting, is_stet, sheet, edit suggestions)
-  }
-
-  // Anyone that it implies comes up after it, so they only bear on later mentions.
-  @record_implied_people(reading, sighting, next)
-  if is_styled and reading is not :famous_surname(_) | :answered_relative {
-    @check_weekday_surname(sighting, is_stet, sheet, edit suggestions)
-  }
-}
-
-fn has_rule_for(sighting: Sighting, sheet: Sheet) -> Bool {
-  sheet.first_mention is not none
-    or sheet.later_mention is not none
-    or sheet.surname_only.has(sighting.name)
-    or famous_name_after_first_word(sighting, sheet) is not none
-}
+pub fn People.start_paragraph(edit self) { @relatives.start_paragraph() }
 
 // Records whoever a mention names. `next` is the mention after it in its paragraph.
-fn People.record_mention(edit self, sighting: Sighting, next: Mention?, sheet: Sheet) -> Reading {
+pub fn People.record_mention(
+  edit self,
+  sighting: Sighting,
+  next: Mention?,
+  sheet: Sheet,
+) -> Reading {
   proved require sighting.name == sighting.mention.name(sighting.paragraph)
   claim @has_recorded(sighting.paragraph, sighting.mention, sheet) and @remembers(old self)
 
@@ -419,7 +352,12 @@ fn People.share_with_relatives(edit self, sighting: Sighting, sheet: Sheet) {
 }
 
 // Records whoever else the words in and around a mention may stand for.
-fn People.record_implied_people(edit self, reading: Reading, sighting: Sighting, next: Mention?) {
+pub fn People.record_implied_people(
+  edit self,
+  reading: Reading,
+  sighting: Sighting,
+  next: Mention?,
+) {
   claim @remembers(old self)
 
   // The writer has said who this is, which leaves only the word after it in doubt.
@@ -443,7 +381,7 @@ pub fn People.may_be_surname(self, word: Str) -> Bool {
 }
 
 // Whether a word is the surname of someone who is certainly a person.
-fn People.is_surname(self, word: Str) -> Bool {
+pub fn People.is_surname(self, word: Str) -> Bool {
   bearers = @possible_surnames.bearers_of(word) else return false
   @all[bearers.first].is_certain or (bearers.second is some(other) and @all[other].is_certain)
 }
@@ -461,7 +399,7 @@ fn People.find_or_add(edit self, identity: Identity, name: Str) -> PersonId {
 }
 
 // The same name with another title is someone else, as Mrs. John Ray is.
-fn People.identify(edit self, name: Str, title: Text?) -> PersonId {
+pub fn People.identify(edit self, name: Str, title: Text?) -> PersonId {
   claim @remembers(old self)
   claim any identity, id in @by_name { identity.name == unicode.lower(name) and id == result }
 
@@ -617,309 +555,11 @@ fn People.record_titled_surname(edit self, title: Str, surname: Str) -> Holders 
   :nobody(bearer)
 }
 
-fn People.mark_introduced(edit self, id: PersonId) { @all[id].is_introduced = true }
+pub fn People.mark_introduced(edit self, id: PersonId) { @all[id].is_introduced = true }
 
-fn People.mark_queried(edit self, id: PersonId) { @all[id].was_queried = true }
+pub fn People.mark_queried(edit self, id: PersonId) { @all[id].was_queried = true }
 
 // Returns the first person who had this full name.
-fn People.named(self, name: Str) -> PersonId? {
+pub fn People.named(self, name: Str) -> PersonId? {
   @by_name.get(Identity { name: unicode.lower(name), title: none })
-}
-
-// ## The rules
-
-fn People.check_mention(
-  edit self,
-  reading: Reading,
-  sighting: Sighting,
-  is_stet: [Bool],
-  sheet: Sheet,
-  edit suggestions: Suggestions,
-) {
-  claim @remembers(old self)
-
-  mention = sighting.mention
-  match reading {
-    :full_name(name) => @check_full_name(name, sighting, is_stet, sheet, edit suggestions)
-    :titled_surname(holders) => @check_titled_surname(holders, sighting, sheet, edit suggestions)
-    :lone_name => @check_lone_name(sighting, sheet, edit suggestions)
-    // The style asks no more of this first mention.
-    :famous_surname(id) => if not titles.is_mrs(mention.title) { @mark_introduced(id) }
-    // The copy still has just the given name.
-    :answered_relative => if mention.first == mention.last {
-      @check_lone_name(sighting, sheet, edit suggestions)
-    }
-  }
-}
-
-// ## Full names
-
-fn People.check_full_name(
-  edit self,
-  name: FullName,
-  sighting: Sighting,
-  is_stet: [Bool],
-  sheet: Sheet,
-  edit suggestions: Suggestions,
-) {
-  // Each "another" may be someone new, so it's neither a famous person nor a later mention.
-  is_namesake = @all[name.person].is_namesake
-  if sheet.surname_only.has(sighting.name) and not is_namesake {
-    @check_famous_name(name, sighting, sheet, edit suggestions)
-  } else if famous_name_after_first_word(sighting, sheet) is some(famous) {
-    sighting.ask("Is this {famous}? If so, the style is a surname here.", edit suggestions)
-  } else if not @all[name.person].is_introduced {
-    @check_first_mention(name.person, sighting, sheet, edit suggestions)
-  } else if not is_namesake and sheet.later_mention is some(style) {
-    @check_later_mention(name, sighting, is_stet, style, edit suggestions)
-  }
-}
-
-fn People.check_famous_name(
-  edit self,
-  name: FullName,
-  sighting: Sighting,
-  sheet: Sheet,
-  edit suggestions: Suggestions,
-) {
-  if titles.is_mrs(sighting.mention.title) {
-    question = "Is this {sighting.name}, and not a spouse? If so, the style is a surname here."
-    return sighting.ask(question, edit suggestions)
-  }
-
-  @mark_introduced(name.person)
-  surname = name.surname else panic("a surname only rule gives the surname")
-  @shorten(name.person, surname, sighting, sheet.later_mention else :surname, edit suggestions)
-}
-
-fn People.check_first_mention(
-  edit self,
-  id: PersonId,
-  sighting: Sighting,
-  sheet: Sheet,
-  edit suggestions: Suggestions,
-) {
-  @mark_introduced(id)
-  lacks_title = @all[id].is_certain and sighting.mention.title is none
-  if lacks_title and sheet.first_mention is some(:title_and_full_name) {
-    sighting.ask("The style is a title on first mention. What is theirs?", edit suggestions)
-  } else if @known_name_after_first_word(sighting) is some(known) {
-    sighting.ask("Is this {@all[known].label()} again, or someone else?", edit suggestions)
-  }
-}
-
-fn People.check_later_mention(
-  edit self,
-  name: FullName,
-  sighting: Sighting,
-  is_stet: [Bool],
-  style: LaterMention,
-  edit suggestions: Suggestions,
-) {
-  if not @all[name.person].is_certain {
-    may_be_person =
-      name.verdict is :either or (name.verdict is :unknown and name.surname is not none)
-    if may_be_person {
-      @ask_once_if_person(name.person, sighting, is_stet, edit suggestions)
-    }
-  } else if name.surname is some(surname) {
-    @shorten(name.person, surname, sighting, style, edit suggestions)
-  } else {
-    sighting.ask("The style is a surname here. Which part of this name is it?", edit suggestions)
-  }
-}
-
-fn People.ask_once_if_person(
-  edit self,
-  id: PersonId,
-  sighting: Sighting,
-  is_stet: [Bool],
-  edit suggestions: Suggestions,
-) {
-  // The one query isn't spent on a stet phrase, where it would be dropped.
-  (paragraph, mention) = (sighting.paragraph, sighting.mention)
-  if @all[id].was_queried or paragraph.overlaps(mention.first, mention.last, is_stet) { return }
-  @mark_queried(id)
-  sighting.ask("Is this a person? If so, the style is a surname here.", edit suggestions)
-}
-
-// A weekday isn't read as part of a name, but it may be the surname in "Ann Friday".
-fn People.check_weekday_surname(
-  edit self,
-  sighting: Sighting,
-  is_stet: [Bool],
-  sheet: Sheet,
-  edit suggestions: Suggestions,
-) {
-  claim @remembers(old self)
-
-  (paragraph, mention) = (sighting.paragraph, sighting.mention)
-  day = paragraph.at(mention.last + 1).text
-  if not english.weekdays.has(day) or sheet.later_mention is none { return }
-  if not @is_given_name(sighting) or evidence.judge(paragraph, mention) is :thing { return }
-
-  whole = Sighting {
-    paragraph,
-    mention: Mention { ..mention, last: mention.last + 1 },
-    name: "{sighting.name} {day}",
-  }
-
-  id = @identify(whole.name, none)
-  if @all[id].is_introduced { @ask_once_if_person(id, whole, is_stet, edit suggestions) }
-  @mark_introduced(id)
-}
-
-// Whether it's like "Ann" or "Ann T.", and isn't the surname of someone who has been introduced.
-fn People.is_given_name(self, sighting: Sighting) -> Bool {
-  mention = sighting.mention
-  if mention.name_start < mention.last { return sighting.paragraph.at(mention.last).is_initial() }
-  bearers = @possible_surnames.bearers_of(sighting.name) else return true
-  not (@all[bearers.first].is_introduced
-    or (bearers.second is some(other) and @all[other].is_introduced))
-}
-
-// A sentence's first word can pass for part of the name after it, as in "Luckily Ann Ray won".
-fn name_after_first_word(sighting: Sighting) -> Str? {
-  first_word = sighting.paragraph.at(sighting.mention.name_start)
-  if first_word.position is :inside_sentence { none } else { sighting.name.cut(' ').1 }
-}
-
-fn famous_name_after_first_word(sighting: Sighting, sheet: Sheet) -> Str? {
-  rest = try name_after_first_word(sighting)
-  is_famous = sheet.surname_only.has(rest) and not sheet.people.entries.has(sighting.name)
-  if is_famous { rest } else { none }
-}
-
-fn People.known_name_after_first_word(self, sighting: Sighting) -> PersonId? {
-  id = try @named(try name_after_first_word(sighting))
-  if @all[id].is_certain { id } else { none }
-}
-
-// ## Names that aren't in full
-
-fn People.check_titled_surname(
-  self,
-  holders: Holders,
-  sighting: Sighting,
-  sheet: Sheet,
-  edit suggestions: Suggestions,
-) {
-  match holders {
-    :nobody(some(bearer)) =>
-      sighting.ask("Is this {@all[bearer].label()}, or someone else?", edit suggestions)
-    :nobody(none) => if sheet.first_mention is not none {
-      sighting.ask(needs_full_name, edit suggestions)
-    }
-    :one(id) => if sheet.later_mention is some(:surname)
-        and @all[id].is_introduced
-        and @possible_surnames.is_sole_bearer(id, sighting.name) {
-      @shorten(id, sighting.name, sighting, :surname, edit suggestions)
-    }
-    :several(first, second) => sighting.ask(@which(first, second), edit suggestions)
-  }
-}
-
-const needs_full_name = "The style is a full name on first mention. Who is this?"
-
-fn People.which(self, first: PersonId, second: PersonId) -> Text {
-  "Who is this? Both {@all[first].label()} and {@all[second].label()} have come up."
-}
-
-fn People.check_lone_name(self, sighting: Sighting, sheet: Sheet, edit suggestions: Suggestions) {
-  bearers = @possible_surnames.bearers_of(sighting.name) else {
-    // At the start of a sentence, it's as likely to be "Officials said".
-    is_proper = sighting.paragraph.at(sighting.mention.first).position is not :starts_sentence
-    is_person = evidence.judge(sighting.paragraph, sighting.mention) is :person
-    if sheet.first_mention is not none and is_proper and is_person {
-      sighting.ask(needs_full_name, edit suggestions)
-    }
-
-    return
-  }
-
-  if not @is_surname(sighting.name) { return }
-  if bearers.second is some(other) {
-    sighting.ask(@which(bearers.first, other), edit suggestions)
-  } else if sheet.later_mention is some(:title_and_surname)
-      and @all[bearers.first].title is some(title) {
-    sighting.ask(
-      "The style is “{title} {sighting.name}”, if this is the same person.",
-      edit suggestions,
-    )
-  }
-}
-
-// ## Shortening
-
-fn People.shorten(
-  self,
-  id: PersonId,
-  surname: Str,
-  sighting: Sighting,
-  style: LaterMention,
-  edit suggestions: Suggestions,
-) {
-  if not @possible_surnames.is_sole_bearer(id, surname) {
-    bearers =
-      @possible_surnames.bearers_of(surname) else panic("a person's surname is on the roster")
-    other = if bearers.first != id {
-      bearers.first
-    } else {
-      bearers.second else panic("it's shared")
-    }
-
-    question =
-      "This wasn't shortened, since {@all[other].label()} shares the name. Is that someone else?"
-    return sighting.ask(question, edit suggestions)
-  }
-
-  if @relatives.sharer_of(surname) is some(relative) {
-    question = "This wasn't shortened, since a relative, {relative}, may share the name. Do they?"
-    return sighting.ask(question, edit suggestions)
-  }
-
-  title = if style is :title_and_surname { @all[id].title } else { none }
-  @propose_surname(id, surname, title, sighting, edit suggestions)
-}
-
-// This is the only place where a name is shortened.
-fn People.propose_surname(
-  self,
-  id: PersonId,
-  surname: Str,
-  title: Text?,
-  sighting: Sighting,
-  edit suggestions: Suggestions,
-) {
-  // A name is shortened to a surname only if nobody else introduced so far shares it.
-  proved require roster.nobody_else_bears(@possible_surnames.entries, id, roster.key_of(surname))
-
-  // So a reader never gets a surname that two different full names have had.
-  proved require not @has_two_names(roster.key_of(surname))
-
-  // Nor one that a relative may share.
-  proved require @relatives.sharer_of(surname) is none
-
-  (paragraph, mention) = (sighting.paragraph, sighting.mention)
-  short: Text = if title is some(given) { "{given} {surname}" } else { surname }
-  now = mention.capitalized_if_first(paragraph, short.replace("'", "’"))
-  if mention.title_ends_line(paragraph) or (title is not none and @all[id].is_title_unsure) {
-    question = "Is the title that ends a line theirs? If so, the style is “{now}” here."
-    sighting.ask(question, edit suggestions)
-  } else if can_stand_in(paragraph, mention, keeps_title: title is not none) {
-    suggestions.rewrite(paragraph, mention.first, mention.last, now, :names)
-  } else {
-    sighting.ask(
-      "The style is “{now}” here. Can the sentence be recast for that?",
-      edit suggestions,
-    )
-  }
-}
-
-// Whether the sentence would still read well with the short form. It wouldn't in "the Ann Ray
-// prize" or "former President Ann Ray", and the period in "Al Ray Jr." may be the sentence's too.
-fn can_stand_in(paragraph: Paragraph, mention: Mention, keeps_title: Bool) -> Bool {
-  if paragraph.at(mention.last).text.ends_with(".") { return false }
-  if mention.title is none { return not paragraph.at(mention.first - 1).is_determiner() }
-  keeps_title or not titles.may_have_modifier(paragraph, mention)
 }

@@ -1,63 +1,12 @@
 import random
 import ./draws { pick }
 import ./english
-import ./helpers { correct_all, name_rules, new_article, shortened, starter_sheet, styled }
-
-fn introduced(text: Str) -> Text { styled(name_rules + "first mention: full name", text) }
-
-test "a title takes its preferred form before a name, outside speech" {
-  expect introduced(`Ask professor Ann Ray, a professor. "Professor Ray is in," he said.`)
-    == "Ask Prof. Ann Ray, a professor. “Professor Ray is in,” he said."
-}
-
-test "a first mention that lacks what the style asks for is queried" {
-  expect introduced(`Supt. Ray left. "Go," Kim said. Officials said so.`)
-    == "[?]Supt. Ray left. “Go,” [?]Kim said. Officials said so."
-  expect introduced(`Bo Kim came.|"Go," Kim said.`) == "Bo Kim came.|“Go,” Kim said."
-  expect styled("first mention: title and full name", "Bo Kim said Dr. Al Ray likes New York.")
-    == "[?]Bo Kim said Dr. Al Ray likes New York."
-  expect styled("", "Dr. Ray left.") == "Dr. Ray left."
-}
-
-test "a surname that could mean two people is queried" {
-  expect introduced("Ann Ray said hi. Ray left.|Bo Ray came. Ray left.")
-    == "Ann Ray said hi. Ray left.|Bo Ray came. [?]Ray left."
-  expect introduced("Dr. Ann Ray met Dr. Bo Ray and Prof. Cy Ray. Dr. Ray met Prof. Ray.")
-    == "Dr. Ann Ray met Dr. Bo Ray and Prof. Cy Ray. [?]Dr. Ray met Prof. Ray."
-  expect introduced("Bo Ray said hi. Mrs. Ray left.") == "Bo Ray said hi. [?]Mrs. Ray left."
-  expect introduced("Dick Van Dyke said hi. Van Dyke left. Van Dyke came.")
-    == "Dick Van Dyke said hi. Van Dyke left. Van Dyke came."
-}
+import ./helpers { correct_all, introduced, name_rules, shortened, starter_sheet, styled }
 
 test "a surname isn't respelled, even at the start of a sentence" {
   expect introduced("Grey days. Jo Grey said hi.") == "[?]Grey days. Jo [?]Grey said hi."
   expect introduced("Jo Grey said hi.|Grey left.") == "Jo [?]Grey said hi.|[?]Grey left."
   expect introduced("Jo Grey won.|Grey left.") == "Jo [?]Grey won.|[?]Grey left."
-}
-
-test "a later mention is shortened to the surname" {
-  expect shortened("Professor Ann Ray teaches.|I spoke to Professor Ann Ray. Prof. Ray left.")
-    == "Prof. Ann Ray teaches.|I spoke to Ray. Ray left."
-  expect shortened(`Jo O'Neil won. "Yes," said Jo O'Neil. Jo O'Neil's cup shone.`)
-    == "Jo O’Neil won. “Yes,” said O’Neil. O’Neil’s cup shone."
-  expect shortened("Ana de la Cruz, 19, won. Ana de la Cruz left with Ana\nde la Cruz's cup.")
-    == "Ana de la Cruz, 19, won. De la Cruz left with de la Cruz’s cup."
-}
-
-test "the style can keep a title, or leave names as they're written" {
-  text = "Professor Ann Ray teaches. Ann Ray left. Prof. Ray came. Ray sat."
-  expect styled(name_rules + "later mention: title and surname", text)
-    == "Prof. Ann Ray teaches. Prof. Ray left. Prof. Ray came. [?]Ray sat."
-  expect styled("", text) == text
-  expect styled("first mention: full name", "Ann Ray said hi. Ann Ray left.")
-    == "Ann Ray said hi. Ann Ray left."
-  expect styled("later mention: title and surname", "Rev. Al Vo came. I saw the Rev. Al Vo.")
-    == "Rev. Al Vo came. I saw the Rev. Vo."
-}
-
-test "a name is shortened until someone else with its surname is introduced" {
-  expect shortened("Ann Ray said hi. Ann Ray left. Bo Ray said hi. Ann Ray left.|Bo Ray left.")
-    == "Ann Ray said hi. Ray left. Bo Ray said hi. [?]Ann Ray left.|[?]Bo Ray left."
 }
 
 test "anyone who may share a surname stops it from being used" {
@@ -92,59 +41,6 @@ test "a stranger whose name is broken up or run together stops a surname from be
     ("Sen", "We met Bo Sen."),
   )
   expect shortened("Ann {ours} said hi.|{other}|Ann {ours} left.").ends_with("|[?]Ann {ours} left.")
-}
-
-test "what may not be a person isn't shortened, and is queried once" {
-  expect shortened("Red Rock won. Red Rock lost. Red Rock won.")
-    == "Red Rock won. [?]Red Rock lost. Red Rock won."
-
-  text = each(
-    "City Hall said no. City Hall said yes.",
-    "The Blue Jays said no. The Blue Jays said yes.",
-    "He said Los Altos is big. A man in Los Altos said so.",
-  )
-  expect shortened(text) == text
-}
-
-test "a repeated name that ends in Church or Friday is queried, and an answer settles it" {
-  surname = each("Church", "Friday")
-  start = "Ann {surname} said so."
-  expect shortened("{start} Ann {surname} left.") == "{start} [?]Ann {surname} left."
-  expect styled(
-    "later mention: surname",
-    "{start} Ann {surname} left.",
-    "person: Ann {surname} = {surname}",
-  ) == "{start} {surname} left."
-}
-
-test "a repeated name whose surname is also another kind of word is queried once" {
-  surname = each("Church Bank Press Council Daily Monday Friday Sunday".words().list())
-  for given in ["Ann", "Ann T.", "Coach Ann"] {
-    name = "{given} {surname}"
-    for setting in Setting.all {
-      (first, second) = (setting.text.replace("NAME", name), "We fed {name}’s cat. ")
-      queried = "We fed [?]{name}’s cat. "
-      expect shortened("{first}{second}{second}")
-        == if setting.is_prose { "{first}{queried}{second}" } else { "{first}{second}{queried}" }
-    }
-  }
-}
-
-test "a day after a known surname or a place, and a plain institution, get no query" {
-  text = each(
-    "Ann Ray said so. We met Ray Friday. We left Ray Friday.",
-    "We play in Boston Friday. We stay in Boston Friday.",
-    "Boston University said no. Boston University said yes.",
-    "Student Council said no. Student Council said yes.",
-    "We met at Grace Church. We sang at Grace Church.",
-  )
-  expect shortened(text) == text
-}
-
-test "a name that ends in a weekday gets its one query clear of stet" {
-  start = "Ann Friday said so. Ann Friday sat."
-  expect styled("later mention: surname", "{start} Ann Friday left.", "stet: Friday sat")
-    == "{start} [?]Ann Friday left."
 }
 
 test "the sheet settles who is a person, and what their surname is" {
@@ -201,29 +97,6 @@ test "a person on the sheet gets the surname that it gives, until anyone else ma
     == "We saw {name} go. We saw {surname} go. We saw {stranger} go. So did {name} go."
 }
 
-test "the rules for titles and names never change a queried title, or remove queried words" {
-  doubt = each("", "query: professor = Why?", "query: Coach = Why?", "query: Ann = Why?")
-  rules = "{name_rules}later mention: {each("surname", "title and surname")}\n{doubt}"
-  title = each("Professor", "professor", "Prof.", "Coach")
-  name = each("Ann Ray", "Ann Church", "Grey Ray", "Ann Grey")
-  surname = name.cut(' ').1 else name
-  var article = new_article(rules, "")
-  for mention in ["{title} {name}", "{title} {surname}", "{title} {name}", "{name}"] {
-    corrected = article.correct("Then {mention} said hi.", is_last: false)
-    for query in corrected.queries {
-      if query.rule is not :names { expect corrected.text.contains(query.about) }
-      if query.about == title { expect corrected.text == "Then {mention} said hi." }
-    }
-  }
-}
-
-test "a query about a surname doesn't stop the name from being shortened" {
-  expect shortened("Jo Grey said hi. Jo Grey left.") == "Jo [?]Grey said hi. [?]Grey left."
-  rules = "later mention: surname\nspell out below: 10"
-  expect styled(rules, "Corrie ten Boom said hi. Corrie ten Boom left.")
-    == "Corrie [?]ten Boom said hi. [?]Ten Boom left."
-}
-
 test "a person on the sheet is treated like any other, whatever their surname" {
   style = each("surname", "title and surname")
   rules = "{name_rules}first mention: full name\nlater mention: {style}\nperson: Ann LAST = LAST"
@@ -246,36 +119,9 @@ test "the sheet's word on one person doesn't settle another name" {
   expect styled(rules, "Professor {name} came.") == "[?]Professor {name} came."
 }
 
-test "a short form that's unclear or wouldn't read well is queried" {
-  expect shortened("Ana Garcia Lopez said hi. Ana Garcia Lopez left.")
-    == "Ana Garcia Lopez said hi. [?]Ana Garcia Lopez left."
-  expect shortened("Dean Ann Ray came. I won the Ann Ray prize from former Dean Ann Ray.")
-    == "Dean Ann Ray came. I won the [?]Ann Ray prize from former [?]Dean Ann Ray."
-  expect shortened("Al Ray Jr. said hi. I like Al Ray Jr.")
-    == "Al Ray Jr. said hi. I like [?]Al Ray Jr."
-}
-
-test "a name isn't shortened to a numeral, a letter or a degree" {
-  name = each("Henry VIII", "Malcolm X", "Dr. Ray MD")
-  expect shortened("{name} said hi. {name} left.") == "{name} said hi. [?]{name} left."
-}
-
-test "whatever letters follow a name, a later mention still has the name in it" {
-  letters = each("I II III IV V VI VIII IX X XIV XXIII B MD DDS RN CPA OBE PhD Esq".words().list())
-  name = each("Ray", "Dr. Ray", "Ann Ray", "Dr. Ann Ray", "Ann T. Ray", "Ana de la Ray")
-  mention = "{name}{each(" ", ", ")}{letters}"
-  later = shortened("{mention} said hi.|We saw {mention} leave.").cut('|').1 else ""
-  expect later.contains("Ray")
-}
-
 test "a surname that's also a title is still seen to be shared" {
   other = each("Bo Dean came.", "Bo Dean Jr. came.", "Bo Dean\nAl Kim")
   expect shortened("Ann Dean said hi.|{other}|Ann Dean left.").ends_with("|[?]Ann Dean left.")
-}
-
-test "a known name after a sentence's first word is shortened, or else queried" {
-  expect shortened("Ann Ray said hi. Neither Ann Ray nor I won. Luckily Ann Ray left.")
-    == "Ann Ray said hi. Neither Ray nor I won. [?]Luckily Ann Ray left."
 }
 
 test "a description after a name shows that it's a person's" {
@@ -523,4 +369,17 @@ test "a surname that has come up in any way is never respelled" {
     each("Grey left.", "Grey's cat left.", "We saw Grey.", "Why? Grey left.", "Grey, 19, left.")
   article = "{first.replace("FIRST", "Jo").replace("LAST", "Grey")}|{later}"
   expect not introduced(article).contains("Gray")
+}
+
+test "a repeated name whose surname is also another kind of word is queried once" {
+  surname = each("Church Bank Press Council Daily Monday Friday Sunday".words().list())
+  for given in ["Ann", "Ann T.", "Coach Ann"] {
+    name = "{given} {surname}"
+    for setting in Setting.all {
+      (first, second) = (setting.text.replace("NAME", name), "We fed {name}’s cat. ")
+      queried = "We fed [?]{name}’s cat. "
+      expect shortened("{first}{second}{second}")
+        == if setting.is_prose { "{first}{queried}{second}" } else { "{first}{second}{queried}" }
+    }
+  }
 }

@@ -1,9 +1,14 @@
-// Tests of titles that can't simply be dropped when a name is shortened.
-import ./helpers { starter_sheet, styled }
+// Tests of how a title is styled, and of when it can't be dropped from a name.
+import ./helpers { introduced, starter_sheet, styled }
 
 // Expects the text to come back as it is, with a query at each [?].
 fn expect_only_queries(text: Str, rules: Str = starter_sheet) {
   expect styled(rules, text.replace("[?]", "")) == text
+}
+
+test "a title takes its preferred form before a name, outside speech" {
+  expect introduced(`Ask professor Ann Ray, a professor. "Professor Ray is in," he said.`)
+    == "Ask Prof. Ann Ray, a professor. “Professor Ray is in,” he said."
 }
 
 test "a mention whose title is queried stays as typed, until the sheet says that it's a person" {
