@@ -3,7 +3,7 @@ import ./english
 import ./evidence
 import ./headlines
 import ./mentions { Mention }
-import ./people { FullName, Holders, People, Reading, stay_recorded }
+import ./people { FullName, Holders, one_stays_recorded, People, Reading, stay_recorded }
 import ./roster { PersonId }
 import ./sheet { LaterMention, Sheet }
 import ./shortening { shorten }
@@ -75,6 +75,7 @@ fn record_and_check(
   is_styled = is_narration and has_rule_for(sighting, sheet)
 
   reading = people.record_mention(sighting, next, sheet)
+  spec recorded = people
   if is_styled {
     check_mention(edit people, reading, sighting, is_stet, sheet, edit suggestions)
   }
@@ -84,6 +85,8 @@ fn record_and_check(
   if is_styled and reading is not :famous_surname(_) | :answered_relative {
     check_weekday_surname(edit people, sighting, is_stet, sheet, edit suggestions)
   }
+
+  proof one_stays_recorded(recorded, people, paragraph, mention, sheet)
 }
 
 fn has_rule_for(sighting: Sighting, sheet: Sheet) -> Bool {

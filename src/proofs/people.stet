@@ -82,3 +82,15 @@ pub proof fn stay_recorded(
   require later.remembers(earlier), earlier.has_recorded_all(paragraph, found, sheet)
   claim later.has_recorded_all(paragraph, found, sheet)
 }
+
+// The same, for one name.
+pub proof fn one_stays_recorded(
+  earlier: People,
+  later: People,
+  paragraph: Paragraph,
+  mention: Mention,
+  sheet: Sheet,
+) {
+  require later.remembers(earlier), earlier.has_recorded(paragraph, mention, sheet)
+  claim later.has_recorded(paragraph, mention, sheet)
+}
