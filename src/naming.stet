@@ -71,17 +71,16 @@ fn record_and_check(
   titles.restyle(paragraph, mention, sheet, edit suggestions)
 
   sighting = Sighting { paragraph, mention, name }
-  next = found.get(index + 1)
   is_styled = is_narration and has_rule_for(sighting, sheet)
 
-  reading = people.record_mention(sighting, next, sheet)
+  reading = people.record_mention(sighting, found.get(index + 1), sheet)
   spec recorded = people
   if is_styled {
     check_mention(edit people, reading, sighting, is_stet, sheet, edit suggestions)
   }
 
   // Anyone that it implies comes up after it, so they only bear on later mentions.
-  people.record_implied_people(reading, sighting, next)
+  people.record_implied_people(reading, sighting, found.get(index + 1))
   if is_styled and reading is not :famous_surname(_) | :answered_relative {
     check_weekday_surname(edit people, sighting, is_stet, sheet, edit suggestions)
   }

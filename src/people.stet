@@ -142,7 +142,7 @@ fn People.record_full_name(edit self, sighting: Sighting, sheet: Sheet) -> FullN
   }
 
   (paragraph, mention) = (sighting.paragraph, sighting.mention)
-  listed = sheet.people.get(sighting.name)
+  listed = sheet.people.entries.get(sighting.name)
   surname = listed else mention.surname(paragraph)
   id = if @namesake(sighting) is some(identity) {
     @find_or_add(identity, sighting.name)
